@@ -1,0 +1,88 @@
+import ./dictionary
+
+// Gives the word with a capital for each letter that the toll points at, and then the charge.
+fn marked(toll: Toll, word: Str) -> Text {
+  places = toll.sightings(word).flat_map(sighting => sighting.places)
+  var text = ""
+  for at in 0..word.size {
+    letter = word[at..at + 1]
+    text.add(if places.has(at) { letter.upper_ascii() } else { letter })
+  }
+
+  "{text} {toll.charge(word)}"
+}
+
+// Each toll has words that pay it and a near miss that doesn't, all worked out by hand.
+table examples(toll: Toll) -> Str {
+  :doubles          => "baLLOOn 8, bRRr 4, banana 0"
+  :final_e          => "bridgE 3, trees 0"
+  :opening_pair     => "TRoll 3, STrap 3, GYm 3, toll 0, ask 0"
+  :closing_pair     => "troLL 2, ciTY 2, goat 0"
+  :opening_vowel    => "Oak 3, yak 0"
+  :vowel_pair       => "gOAt 3, qUEUE 6, bEAuty 3, day 0"
+  :three_consonants => "STReNGTh 6, RHYTHM 6, troll 0"
+  :final_s          => "goatS 3, horse 0"
+  :final_ed         => "taxED 4, edge 0"
+  :final_ing        => "singING 5, ingot 0"
+  :final_er         => "rivER 4, rivers 0"
+  :final_y          => "billY 3, yak 0"
+  :final_t          => "goaT 3, tote 0"
+  :final_vowel      => "llamA 4, skI 4, zoO 4, emU 4, toe 0"
+  :opening_s        => "Sass 3, ask 0"
+  :opening_late     => "Toll 3, Urn 3, Vex 3, Wax 3, Xenon 3, Yak 3, Zoo 3, sty 0"
+  :opening_early    => "Ask 2, Baa 2, Cud 2, Dab 2, ebb 0"
+  :three_letters    => "KID 4, kids 0"
+  :four_letters     => "GOAT 3, kid 0, goats 0"
+  :five_letters     => "TROLL 3, toll 0, bridge 0"
+  :six_letters      => "BRIDGE 3, troll 0, bridges 0"
+  :long_load        => "crossinG 2, footbriDGE 6, bridges 0"
+  :lone_vowel       => "trOll 2, dAy 2, goat 0, gym 0, level 0"
+  :seesaw           => "BANANA 3, OPERA 3, goat 0, opens 0"
+  :bookends         => "GoinG 5, goat 0"
+  :neighbors        => "DEfroST 6, fiRSt 3, fed 0"
+  :hush             => "CHurCH 8, PHew 4, SHeaTH 8, WHy 4, ghost 0"
+  :oddities         => "JaZZ 9, QuiXotic 6, kayak 0"
+  :letter_a         => "bAA 4, bee 0"
+  :letter_i         => "skIIng 4, sky 0"
+  :letter_o         => "hOOf 4, half 0"
+  :letter_u         => "UsUal 4, oval 0"
+  :letter_e         => "gEEsE 3, goat 0"
+  :letter_r         => "RiveR 4, level 0"
+  :letter_l         => "troLL 4, trot 0"
+  :letter_n         => "NaNNy 6, mummy 0"
+  :letter_t         => "TroT 2, rod 0"
+  :letter_g         => "GaG 4, jab 0"
+  :b_and_p          => "BumP 4, dud 0"
+  :c_and_k          => "KiCK 6, quit 0"
+  :f_and_v          => "FiVe 4, wipe 0"
+  :m_and_w          => "WorM 4, nun 0"
+}
+
+test "each toll charges what its wording says, and points at the right letters" {
+  for toll in Toll.all {
+    for example in examples(toll).split_text(", ") {
+      expect marked(toll, example.cut(' ').0.lower_ascii()) == example
+    }
+  }
+}
+
+test "no two tolls share a title or a wording" {
+  expect Set.of(Toll.all.map(toll => toll.title)).size == Toll.all.size
+  expect Set.of(Toll.all.map(toll => toll.wording)).size == Toll.all.size
+}
+
+test "a toll points only at letters that are there, and at each one once" (
+  toll: Toll,
+  typed: Text,
+) {
+  places = toll.sightings(typed).flat_map(sighting => sighting.places)
+  expect places.all(at => 0 <= at < typed.size)
+  expect Set.of(places).size == places.size
+}
+
+test "every toll catches some words and spares others" {
+  for toll in Toll.all {
+    expect dictionary.words.any(word => toll.charge(word) > 0)
+    expect dictionary.words.any(word => toll.charge(word) == 0)
+  }
+}
