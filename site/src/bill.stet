@@ -1,0 +1,46 @@
+// What a word costs under the tolls on the signboard.
+import ./toll { Toll }
+
+pub data Charge { key toll: Toll, times: Int, coins: Int }
+
+pub spec fn owed(posted: [Toll], word: Str) -> Int {
+  posted.sum(toll => toll.rate * toll.sightings(word).size)
+}
+
+// Lists each posted toll that the word has to pay, in the signboard's order.
+pub fn itemize(posted: [Toll], word: Str) -> List<Charge> {
+  claim result.sum(charge => charge.coins) == owed(posted, word)
+  claim every charge in result {
+    posted.has(charge.toll)
+      and charge.times == charge.toll.sightings(word).size
+      and charge.coins == charge.toll.rate * charge.times
+      and charge.coins > 0
+  }
+
+  claim every toll in posted {
+    toll.charge(word) == 0 or any charge in result { charge.toll == toll }
+  }
+
+  var charges = List<Charge>()
+  for at, toll in posted {
+    invariant charges.sum(charge => charge.coins) == owed(posted[..at], word)
+
+    times = toll.sightings(word).size
+    if times > 0 {
+      charges.push(Charge { toll, times, coins: toll.rate * times })
+    }
+  }
+
+  charges
+}
+
+pub fn total(charges: [Charge]) -> Int { charges.sum(charge => charge.coins) }
+
+pub fn price(posted: [Toll], word: Str) -> Int {
+  claim result == owed(posted, word)
+
+  // The troll never pays the goat.
+  claim result >= 0
+
+  posted.sum(toll => toll.charge(word))
+}
