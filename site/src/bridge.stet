@@ -1,0 +1,42 @@
+// A bridge's number decides the letters that it demands, so friends can play the same one.
+import random
+import time
+
+pub const crossing_count = 20
+
+const highest_number = 99_999
+pub type Number = Int where 1 <= it <= highest_number, "Bridges are numbered from 1 to 99999."
+
+// The two letters that a crossing's word has to contain, in either order.
+pub data Demand { first: u8, second: u8 }
+
+pub fn Demand.letters(self) -> [u8; 2] { [@first, @second] }
+
+pub fn Demand.is_met_by(self, word: Str) -> Bool { word.has(@first) and word.has(@second) }
+
+// The letters get harder as the day goes on. Changing a list changes every numbered bridge.
+const gentle = "er es et ea in st ar de le ot an or al on it ls ur ap id ce"
+const awkward = "ng pe cr dr am mo th bl ou ga ch ey we fi ck up ow gh ay kn bu ve dg ly sw ft"
+const cruel = "ph dy wh mb dv cf ze ex qu wg uk by az fy hk ix ox ja ju kp mw vy iz pw"
+
+pub fn demands(number: Number) -> List<Demand> {
+  var rng = random.new(number)
+  var dealt = List<Demand>()
+  for (tier, count) in [(gentle, 7), (awkward, 8), (cruel, 5)] {
+    dealt.append(rng.sample(read_tier(tier), count))
+  }
+
+  dealt
+}
+
+fn read_tier(tier: Str) -> List<Demand> {
+  tier.words().list().map(pair => Demand { first: pair[0], second: pair[1] })
+}
+
+// Bridge 1 belongs to the first day of 2027, and each day after has the next.
+pub fn of_the_day(day: time.Date) -> Number {
+  opening = time.Date.parse("2027-01-01") else panic("the opening day is a date")
+  (Int(day.day_number()) - opening.day_number()).floor_mod(highest_number) + 1
+}
+
+pub fn at_random() -> Number { Random.below(highest_number) + 1 }
