@@ -4,11 +4,20 @@ import ./toll { Toll }
 // A toll that isn't posted yet, and what it would have earned from the words so far.
 pub data Prospect { key toll: Toll, coins: Int }
 
-pub fn earnings(toll: Toll, words: [Text]) -> Int { words.sum(word => toll.charge(word)) }
+pub spec fn would_have_earned(toll: Toll, words: [Text]) -> Int {
+  words.sum(word => toll.rate * toll.sightings(word).size)
+}
 
-pub fn is_best_unused(toll: Toll, posted: [Toll], words: [Text]) -> Bool {
-  not posted.has(toll)
-    and Toll.all.all(other => posted.has(other) or earnings(other, words) <= earnings(toll, words))
+pub spec fn is_best_unused(toll: Toll, posted: [Toll], words: [Text]) -> Bool {
+  not posted.has(toll) and every other in Toll.all {
+    posted.has(other) or would_have_earned(other, words) <= would_have_earned(toll, words)
+  }
+}
+
+pub fn earnings(toll: Toll, words: [Text]) -> Int {
+  claim result == would_have_earned(toll, words)
+
+  words.sum(word => toll.charge(word))
 }
 
 // Returns none only if every toll is posted. A tie goes to the toll that's listed first.
@@ -20,9 +29,9 @@ pub fn choose(posted: [Toll], words: [Text]) -> Toll? {
   for at, toll in Toll.all {
     invariant if best is some(leader) {
       not posted.has(leader.toll)
-        and leader.coins == earnings(leader.toll, words)
+        and leader.coins == would_have_earned(leader.toll, words)
         and every other in Toll.all[..at] {
-          posted.has(other) or earnings(other, words) <= leader.coins
+          posted.has(other) or would_have_earned(other, words) <= leader.coins
         }
     }
 

@@ -1,0 +1,103 @@
+// One goat's day at the bridge. Only `cross` changes the words, the tolls and the purse.
+import ./bill { Charge }
+import ./bridge { Demand, crossing_count }
+import ./dictionary
+import ./goat { Goat }
+import ./toll { Toll }
+import ./troll
+
+pub type Refusal = game_over | missing_letters | unknown_word | already_played | too_dear
+
+// Crossing i was made with words[i] and cost paid[i], and then the troll added posted[i].
+pub type Game {
+  pub readonly number: bridge.Number,
+  pub readonly goat: Goat,
+  pub readonly demands: List<Demand>,
+  pub readonly words: List<Text> = [],
+  pub readonly paid: List<Int> = [],
+  pub readonly posted: List<Toll> = [],
+  pub readonly purse: Int,
+}
+  claim @words.size == @paid.size == @posted.size
+  claim @words.size <= crossing_count and @demands.size == crossing_count
+
+  // Every word is a built-in one, has its crossing's two letters, and is played once.
+  claim every i in 0..@words.size {
+    dictionary.has(@words[i])
+      and @demands[i].is_met_by(@words[i])
+      and not @words[..i].has(@words[i])
+  }
+
+  // A crossing pays exactly the tolls that were posted before it.
+  claim every i in 0..@words.size { @paid[i] == bill.owed(@posted[..i], @words[i]) }
+
+  // Each toll was the unused one that would have earned the most from the words until then.
+  claim every i in 0..@words.size {
+    troll.is_best_unused(@posted[i], @posted[..i], @words[..i + 1])
+  }
+
+  // There's one purse, which loses only what was paid and is never overdrawn.
+  claim @purse == @goat.coins - @paid.sum() and @purse >= 0
+
+pub fn Game.new(number: bridge.Number, goat: Goat) -> Game {
+  demands = bridge.demands(number)
+  if demands.size != crossing_count { panic("a bridge has a demand for each crossing") }
+  Game { number, goat, demands, purse: goat.coins }
+}
+
+// Returns none once the last crossing is made.
+pub fn Game.demand(self) -> Demand? { @demands.get(@words.size) }
+
+// What the word would be charged at the next crossing.
+pub fn Game.quote(self, word: Str) -> List<Charge> { bill.itemize(@posted, word) }
+
+// What a past crossing was charged.
+pub fn Game.receipt(self, crossing: Int) -> List<Charge> {
+  require 0 <= crossing < @words.size
+  claim result.sum(charge => charge.coins) == @paid[crossing]
+
+  bill.itemize(@posted[..crossing], @words[crossing])
+}
+
+pub fn Game.refusal(self, word: Str) -> Refusal? {
+  demand = @demand() else return :game_over
+  if not demand.is_met_by(word) { return :missing_letters }
+  if not dictionary.has(word) { return :unknown_word }
+  if @words.has(word) { return :already_played }
+  if bill.price(@posted, word) > @purse { return :too_dear }
+  none
+}
+
+pub fn Game.cross(edit self, word: Str) {
+  spec was = old self
+  claim succeeds
+    == (was.words.size < crossing_count
+      and was.demands[was.words.size].is_met_by(word)
+      and dictionary.has(word)
+      and not was.words.has(word)
+      and bill.owed(was.posted, word) <= was.purse)
+  claim if fails { identical(self, was) }
+
+  // The goat pays what he was quoted, and the first crossing is free.
+  claim if succeeds {
+    was.purse - @purse == was.quote(word).sum(charge => charge.coins)
+  }
+
+  claim if was.words.is_empty() { @purse == @goat.coins }
+
+  // A new toll never reaches back, and no toll comes down.
+  claim if succeeds {
+    @words == was.words + [word]
+      and @paid[..was.paid.size] == was.paid
+      and @posted[..was.posted.size] == was.posted
+  }
+
+  claim @goat == was.goat and @number == was.number and @demands == was.demands
+
+  if @refusal(word) is some(reason) { fail reason }
+  coins = bill.price(@posted, word)
+  @purse -= coins
+  @paid.push(coins)
+  @words.push(word)
+  @posted.push(troll.choose(@posted, @words) else panic("there are more tolls than crossings"))
+}

@@ -1,0 +1,6 @@
+// The three Billy Goats Gruff. The bigger the goat, the less he thinks he needs to bring.
+pub table Goat | title: Str     | coins: Size | motto: Str {
+  little       | "Little Gruff" | 150         | "Mother packed the purse."
+  middle       | "Middle Gruff" | 90          | "Has to watch his words."
+  great        | "Great Gruff"  | 50          | "Too proud to carry change."
+}
