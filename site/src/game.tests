@@ -7,14 +7,14 @@ fn after(words: [Str], goat: Goat = :middle) -> Game {
 
 test "the first crossing is free, and then the troll posts a toll" {
   game = after(["terror"])
-  expect game.paid == [0] and game.purse == 90
+  expect game.paid == [0] and game.purse == 70
   expect game.posted == [:letter_r]
 }
 
 test "a crossing pays the tolls that are up, and not the one that it brings on" {
   game = after(["terror", "street", "grinning"])
   expect game.posted == [:letter_r, :doubles, :opening_pair]
-  expect game.paid == [0, 2, 6] and game.purse == 82
+  expect game.paid == [0, 2, 6] and game.purse == 62
   expect game.receipt(0).is_empty()
   expect game.receipt(1) == [Charge { toll: :letter_r, times: 1, coins: 2 }]
 }
