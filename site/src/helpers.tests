@@ -1,5 +1,7 @@
 // Games on bridge 9, which is the bridge of 9 January 2027. It demands ER, ST, IN, LS, ID, UR, EA,
 // FI, AM, WE, BU, FT, OU, VE, SW, IZ, WH, BY, PH and MW.
+import json
+import test_tabs { BrowserTab, css, open_blank_tab }
 import ./goat { Goat }
 import ./journey { Save }
 
@@ -12,3 +14,18 @@ pub const lavish_words = "terror street grinning spells divided murmur please st
 pub fn saved_game(words: Str, count: Int = 20, goat: Goat = :little) -> Save {
   Save { number: 9, goat, words: words.words().list().first_items(count).map(word => "{word}") }
 }
+
+pub fn open_game(words: Str = "", count: Int = 20, goat: Goat = :little) -> BrowserTab {
+  tab = open_blank_tab()
+  tab.store(:local, "journey", json.encode(saved_game(words, count: count, goat: goat)))
+  tab.visit("/")
+  tab
+}
+
+pub fn play_word(tab: BrowserTab, word: Str) {
+  tab.type("Your word", word)
+  tab.press_in("Your word", "enter")
+}
+
+// The text of each element that the selector matches, with bars between them.
+pub fn text_of(tab: BrowserTab, selector: Str) -> Text { tab.texts(css(selector)).join(" | ") }

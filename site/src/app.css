@@ -1,0 +1,49 @@
+.page {
+  max-width: 82rem;
+  margin: 0 auto;
+  padding: 0 1.25rem 2rem;
+  background: none;
+  color: var(--cream);
+}
+
+header {
+  display: flex;
+  flex-wrap: wrap;
+  align-items: center;
+  gap: 0.25rem 1.75rem;
+  padding: 0.6rem 0;
+}
+
+h1 {
+  margin: 0 auto 0 0;
+  font-size: 1.7rem;
+  font-style: italic;
+  letter-spacing: 0;
+}
+
+dl, dl div {
+  display: flex;
+  align-items: baseline;
+  gap: 0.45rem;
+  margin: 0;
+}
+
+dl { gap: 1.5rem }
+dt { color: #b9c9b4; font-size: 1rem }
+dd { margin: 0; font-size: 1.35rem; font-weight: 700 }
+.purse dd { color: var(--gold) }
+
+main {
+  display: grid;
+  grid-template-columns: minmax(0, 1fr) 20rem;
+  align-items: start;
+  gap: 1.25rem;
+}
+
+.desk {
+  display: grid;
+  grid-template-columns: minmax(0, 1fr) minmax(0, 22rem);
+  align-content: start;
+  gap: 0.75rem 1.75rem;
+  padding: 1.1rem 1.5rem 1.25rem;
+}

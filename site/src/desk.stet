@@ -1,0 +1,100 @@
+// Where the player writes a word and reads its bill.
+import ./bill { Charge }
+import ./bridge { Demand }
+import ./coin { Coins }
+import ./dictionary
+import ./draft
+import ./play
+
+pub view WordForm(demand: Demand) {
+  live is_ready = play.verdict == :ready
+
+  <form
+    class="word-form"
+    on.submit={
+      play.cross()
+      Window.focus("word")
+    }
+  >
+    <h2>"A word with " <Letter letter={demand.first}/> " and " <Letter letter={demand.second}/></h2>
+    <div class="entry" class.rebuffed={play.is_rebuffed}>
+      <input
+        id="word"
+        aria-label="Your word"
+        aria-describedby="verdict"
+        placeholder="Your word"
+        maxlength={dictionary.longest}
+        autofocus
+        autocomplete="off"
+        autocapitalize="none"
+        spellcheck="false"
+        enterkeyhint="go"
+        value={play.typed}
+        on.input={play.retype(value)}
+      />
+      <button class="pay" class.primary={@is_ready}>
+        if not @is_ready {
+          "Cross"
+        } else if play.price == 0 {
+          "Cross for free"
+        } else {
+          "Pay {play.price} and cross"
+        }
+      </button>
+    </div>
+    <p id="verdict" role="status" class.ready={@is_ready} class.rebuffed={play.is_rebuffed}>
+      {draft.explain(play.game, play.word)}
+    </p>
+  </form>
+}
+
+view Letter(letter: u8) {
+  <span class="letter" class.used={play.word.has(letter)}>{draft.capital(letter)}</span>
+}
+
+pub view Bill() {
+  live left = play.game.purse - play.price
+
+  <section class="bill" aria-label="The bill">
+    <h2 class="eyebrow">"The bill"</h2>
+    if play.charges.is_empty() {
+      <p class="nothing">
+        if play.game.posted.is_empty() {
+          "The first crossing is free."
+        } else if play.verdict is :blank | :not_letters {
+          "Each charge appears here as you type."
+        } else {
+          "No toll touches this one."
+        }
+      </p>
+    } else {
+      <ul>
+        for charge in play.charges { <BillLine charge={charge} word={play.word}/> }
+      </ul>
+    }
+    <dl>
+      <div class="total"><dt>"Total"</dt><dd><Coins count={play.price}/></dd></div>
+      <div class="left" class.short={@left < 0}>
+        <dt>
+          if @left < 0 { "Short by" } else { "Leaves you" }
+        </dt>
+        <dd><Coins count={@left.abs()}/></dd>
+      </div>
+    </dl>
+  </section>
+}
+
+view BillLine(charge: Charge, word: Str) {
+  live taxed = charge.toll.sightings(word).flat_map(sighting => sighting.places)
+
+  <li>
+    <span class="title">{charge.toll.title}</span>
+    <span class="evidence" aria-hidden="true">
+      for at, letter in word.bytes key at {
+        if @taxed.has(at) { <mark>{draft.capital(letter)}</mark> } else { {draft.capital(letter)} }
+      }
+    </span>
+    <span class="sum">"{charge.times} × {charge.toll.rate}"</span>
+    <Coins count={charge.coins}/>
+  </li>
+}
