@@ -36,9 +36,12 @@ dd { margin: 0; font-size: 1.35rem; font-weight: 700 }
 main {
   display: grid;
   grid-template-columns: minmax(0, 1fr) 20rem;
+  grid-template-rows: auto auto 1fr;
   align-items: start;
-  gap: 1.25rem;
+  gap: 0.75rem 1.25rem;
 }
+
+aside { grid-area: 1 / 2 / span 3 }
 
 .desk {
   display: grid;

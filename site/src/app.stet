@@ -2,19 +2,21 @@ import ./bridge { crossing_count }
 import ./coin { Coins }
 import ./desk { Bill, WordForm }
 import ./play
+import ./scene/scene { Scene }
 import ./signboard { Signboard }
 
 view Page() {
   <div class="page light">
     <Header/>
     <main>
+      <Scene/>
       <div class="desk parchment">
         if play.game.demand() is some(demand) {
           <WordForm demand={demand}/>
           <Bill/>
         }
       </div>
-      <Signboard/>
+      <aside><Signboard/></aside>
     </main>
   </div>
 }

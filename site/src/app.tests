@@ -104,3 +104,12 @@ test "the game goes on when the browser can't save it" {
   play_word(tab, "street")
   expect text_of(tab, "header dd") == "3 of 20 | 98"
 }
+
+test "the picture has a plank for each toll, a coin for each one paid, and the goat on his bank" {
+  tab = open_game(lavish_words, count: 3)
+  expect tab.count(css(".plank")) == 3 and tab.count(css(".hoarded")) == 8
+  expect tab.count(css(".traveler.east")) == 1 and tab.count(css(".traveler.crossing")) == 0
+  play_word(tab, "spells")
+  expect tab.count(css(".plank")) == 4 and tab.count(css(".hoarded")) == 15
+  expect tab.count(css(".traveler.east")) == 0 and tab.count(css(".traveler.crossing")) == 1
+}

@@ -22,6 +22,9 @@ pub live price = bill.total(@charges)
 // True from when the troll turns a word down until it's changed.
 pub var is_rebuffed = false
 
+// The goat trots over for a crossing that's made here, but not for one that's loaded.
+pub var has_just_crossed = false
+
 pub fn todays_bridge() -> bridge.Number {
   locale.local_date(Clock.now()).map(bridge.of_the_day) else 1
 }
@@ -40,6 +43,7 @@ pub fn cross() {
 
   keep(next)
   retype("")
+  @has_just_crossed = true
 }
 
 fn keep(next: Journey) { @saved.set(next.save()) }
