@@ -29,7 +29,7 @@ pub table Toll     | title: Str           | rate: Rate | wording: Str           
   six_letters      | "Half-Dozen Duty"    | 3          | "has exactly six letters"              | :length(6)
   long_load        | "Long Load Levy"     | 2          | "each letter after the seventh"        | :letters_after(7)
   lone_vowel       | "Hermit Tax"         | 2          | "has just one vowel"                   | :lone_vowel
-  seesaw           | "Seesaw Surcharge"   | 3          | "vowels and consonants take turns"     | :seesaw
+  seesaw           | "Seesaw Surcharge"   | 3          | "alternates vowels and consonants"     | :seesaw
   bookends         | "Round Trip Fare"    | 5          | "starts and ends with the same letter" | :bookends
   neighbors        | "ABC Assessment"     | 3          | "each alphabet step, like DE or ST"    | :alphabet_neighbors
   hush             | "Hush Money"         | 4          | "each CH, PH, SH, TH or WH"            | :anywhere("ch ph sh th wh")

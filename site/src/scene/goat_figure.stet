@@ -6,7 +6,7 @@ data Looks { size: F64, coat: Literal, shade: Literal, horn: F64, beard: F64 }
 table looks(goat: Goat) -> Looks {
   :little => Looks { size: 1.0, coat: "#fffaf0", shade: "#ddd2bd", horn: 0.5, beard: 0.5 }
   :middle => Looks { size: 1.15, coat: "#e0b27c", shade: "#b98750", horn: 0.9, beard: 1.0 }
-  :great  => Looks { size: 1.32, coat: "#8f8a8c", shade: "#666164", horn: 1.3, beard: 1.5 }
+  :great  => Looks { size: 1.32, coat: "#c4c2c8", shade: "#8f8c96", horn: 1.3, beard: 1.5 }
 }
 
 // `fullness` is the share of his coins that's still in the purse.

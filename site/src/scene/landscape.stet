@@ -3,7 +3,7 @@
 import math { pi }
 
 const stars = [
-  (60, 40), (140, 95), (215, 28), (330, 60), (400, 22), (590, 30), (660, 78), (720, 24), (790, 60),
+  (60, 40), (140, 95), (215, 28), (330, 60), (400, 22), (590, 30), (660, 78), (680, 24), (790, 60),
   (860, 18), (965, 52),
 ]
 
@@ -32,11 +32,11 @@ pub view Sky(hour: F64) {
     for at, (x, y) in stars key at {
       <circle cx={x} cy={y} r={1.0 + F64(at % 3) / 2.0} fill="#fff6d6"/>
     }
-    <path d="M668 26a22 22 0 1 0 20 32a19 19 0 0 1-20-32z" fill="#fff2c2"/>
+    <path d="M718 26a22 22 0 1 0 20 32a19 19 0 0 1-20-32z" fill="#fff2c2"/>
   </g>
   <g
     class="sun"
-    style.translate="{620.0 - 190.0 * @sun_angle.cos()}px {200.0 - 160.0 * @sun_angle.sin()}px"
+    style.translate="{740.0 - 150.0 * @sun_angle.cos()}px {200.0 - 160.0 * @sun_angle.sin()}px"
   >
     <circle r="38" fill="#fff3b8" opacity="0.35"/>
     <circle r="24" fill="#ffe27a"/>

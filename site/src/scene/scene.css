@@ -1,11 +1,16 @@
 .scene {
   position: relative;
-  overflow: hidden;
+  container-type: inline-size;
+}
+
+svg {
+  display: block;
+  width: 100%;
+  height: auto;
   border-radius: 14px;
   box-shadow: 0 6px 20px #0005;
 }
 
-svg { display: block; width: 100%; height: auto }
 .land { transition: filter 1.5s }
 
 /* The goat follows the road from one bank to the other, and then turns to face the bridge. */
@@ -29,5 +34,37 @@ svg { display: block; width: 100%; height: auto }
 .crossing { animation: cross 1.8s ease-in-out }
 .crossing .facing { animation: turn 2s }
 
+/* The speech sits in the sky, with its tail pointing at the troll. */
+.speech {
+  position: absolute;
+  top: 4%;
+  right: 63%;
+  width: 35%;
+  margin: 0;
+  padding: 0.6em 0.9em;
+  border-radius: 1em;
+  background: #fffaf0;
+  box-shadow: 0 2px 8px #0003;
+  color: var(--ink);
+  font-size: 1.75cqw;
+  line-height: 1.25;
+  transform-origin: right;
+  animation: speak 0.35s cubic-bezier(0.3, 1.4, 0.6, 1);
+}
+
+.speech::after {
+  content: "";
+  position: absolute;
+  right: -1.2em;
+  bottom: 0.5em;
+  width: 1.4em;
+  height: 1.4em;
+  background: inherit;
+  clip-path: polygon(0 0, 100% 100%, 0 70%);
+}
+
+.speech strong { display: block; margin-top: 0.2em }
+
+@keyframes speak { from { opacity: 0; scale: 0.8 } }
 @keyframes cross { from { offset-distance: var(--from) } }
 @keyframes turn { 0%, 90% { scale: var(--heading) 1 } }

@@ -1,12 +1,24 @@
 // The picture at the top of the page. The day passes as the goat goes back and forth.
 import ../bridge { crossing_count }
 import ../play
+import ../remarks
 import ./goat_figure { GoatFigure }
 import ./landscape { Banks, Bridge, Hills, Ripples, Sky }
 import ./takings { Hoard, Signpost }
+import ./troll_figure { Mood, TrollFigure }
+
+// He gloats over a word that will cost something, and sulks over one that won't.
+live mood: Mood = match play.ending {
+  some(:across) => :sulking
+  some(_) => :gloating
+  none if play.verdict is :refused(:too_dear) => :gloating
+  none if play.verdict is not :ready => :watching
+  none => if play.price > 0 { :gloating } else { :sulking }
+}
 
 pub view Scene() {
   live made = play.game.words.size
+  live is_east = @made % 2 == 1
   live hour = F64(@made) / F64(crossing_count)
 
   <div class="scene">
@@ -18,6 +30,13 @@ pub view Scene() {
       >
         <Hills/>
       </g>
+      <g transform="translate(490 -8)">
+        <TrollFigure
+          mood={@mood}
+          looks_east={@is_east}
+          swings={if play.has_just_crossed { @made } else { 0 }}
+        />
+      </g>
       <Hoard coins={play.game.goat.coins - play.game.purse}/>
       <g class="land" style.filter="brightness({1.0 - 0.25 * landscape.night(@hour)})">
         <Ripples/>
@@ -25,8 +44,9 @@ pub view Scene() {
         <Banks/>
       </g>
       <Signpost planks={play.game.posted.size}/>
-      <Traveler key={@made} is_east={@made % 2 == 1}/>
+      <Traveler key={@made} is_east={@is_east}/>
     </svg>
+    <Speech/>
   </div>
 }
 
@@ -38,4 +58,14 @@ view Traveler(is_east: Bool) {
       <GoatFigure goat={play.game.goat} fullness={@fullness} is_trotting={play.has_just_crossed}/>
     </g>
   </g>
+}
+
+view Speech() {
+  live remark = remarks.remark(play.game, play.ending)
+
+  <div aria-live="polite">
+    <p class="speech" key={@remark.aside}>
+      <em>{@remark.aside}</em> " " <strong>{@remark.point}</strong>
+    </p>
+  </div>
 }
