@@ -1,6 +1,7 @@
 import ./bridge { crossing_count }
 import ./coin { Coins }
 import ./desk { Bill, WordForm }
+import ./notebook { Notebook }
 import ./play
 import ./scene/scene { Scene }
 import ./signboard { Signboard }
@@ -14,6 +15,7 @@ view Page() {
         if play.game.demand() is some(demand) {
           <WordForm demand={demand}/>
           <Bill/>
+          <Notebook/>
         }
       </div>
       <aside><Signboard/></aside>
