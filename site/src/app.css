@@ -50,3 +50,11 @@ aside { grid-area: 1 / 2 / span 3 }
   gap: 0.75rem 1.75rem;
   padding: 1.1rem 1.5rem 1.25rem;
 }
+
+footer {
+  display: flex;
+  flex-wrap: wrap;
+  align-items: center;
+  justify-content: space-between;
+  gap: 0.5rem;
+}

@@ -1,6 +1,7 @@
 import ./bridge { crossing_count }
 import ./coin { Coins }
 import ./desk { Bill, WordForm }
+import ./magpie { Magpie }
 import ./notebook { Notebook }
 import ./play
 import ./scene/scene { Scene }
@@ -16,6 +17,7 @@ view Page() {
           <WordForm demand={demand}/>
           <Bill/>
           <Notebook/>
+          <footer><Magpie/></footer>
         }
       </div>
       <aside><Signboard/></aside>

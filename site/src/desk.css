@@ -61,7 +61,7 @@ input::placeholder { font-style: italic; font-weight: 400; letter-spacing: 0; te
 .bill {
   display: flex;
   flex-direction: column;
-  grid-row: span 2;
+  grid-row: span 3;
   gap: 0.4rem;
   padding: 0.8rem 1rem;
   border: 1px solid var(--rule);

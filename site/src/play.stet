@@ -46,4 +46,10 @@ pub fn cross() {
   @has_just_crossed = true
 }
 
+pub fn ask_magpie() {
+  var next = copy @current
+  next.ask_magpie()
+  keep(next)
+}
+
 fn keep(next: Journey) { @saved.set(next.save()) }
