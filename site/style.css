@@ -10,6 +10,7 @@
 
   --forest: #17281f;
   --cream: #f7ecd2;
+  --paper: #fffaf0;
   --ink: #33261a;
   --faded-ink: #6b573f;
   --rule: #cdb98f;
@@ -25,12 +26,19 @@ body {
   background: radial-gradient(90rem 45rem at 35% 0, #2a4534, transparent);
 }
 
-.parchment {
+dialog, .parchment {
   border-radius: 14px;
   background: var(--cream);
   box-shadow: inset 0 0 3rem #c9a86040, 0 6px 20px #0005;
   color: var(--ink);
 }
+
+button:where(:not(.primary, .danger, .link, .ghost)) {
+  border: 1px solid var(--rule);
+  background: var(--paper);
+}
+
+button:where([aria-pressed="true"]) { border-color: var(--green); background: #e2ecd3 }
 
 /* A small heading in capitals. */
 .eyebrow {

@@ -14,8 +14,17 @@ header {
   padding: 0.6rem 0;
 }
 
+hgroup {
+  display: flex;
+  align-items: baseline;
+  gap: 0.9rem;
+  margin-right: auto;
+}
+
+hgroup p { margin: 0; color: #b9c9b4; white-space: nowrap }
+
 h1 {
-  margin: 0 auto 0 0;
+  margin: 0;
   font-size: 1.7rem;
   font-style: italic;
   letter-spacing: 0;
@@ -32,6 +41,11 @@ dl { gap: 1.5rem }
 dt { color: #b9c9b4; font-size: 1rem }
 dd { margin: 0; font-size: 1.35rem; font-weight: 700 }
 .purse dd { color: var(--gold) }
+
+nav { display: flex; gap: 0.5rem }
+nav button { border: 1px solid #5f7a64; background: none; color: var(--cream) }
+nav button:hover { background: #ffffff1a }
+nav button:focus-visible { outline-color: var(--gold) }
 
 main {
   display: grid;

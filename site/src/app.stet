@@ -2,10 +2,13 @@ import ./bridge { crossing_count }
 import ./coin { Coins }
 import ./desk { Bill, WordForm }
 import ./magpie { Magpie }
+import ./new_game { NewGame }
 import ./notebook { Notebook }
 import ./play
 import ./scene/scene { Scene }
 import ./signboard { Signboard }
+
+var is_choosing_game = false
 
 view Page() {
   <div class="page light">
@@ -22,14 +25,27 @@ view Page() {
       </div>
       <aside><Signboard/></aside>
     </main>
+    if @is_choosing_game { <NewGame on.close={close_new_game()}/> }
   </div>
+}
+
+// A dialog hands the focus back to its button as it closes, so this has to wait until it has.
+action close_new_game() {
+  restart if running
+
+  @is_choosing_game = false
+  await next_draw()
+  Window.focus("word")
 }
 
 view Header() {
   live made = play.game.words.size
 
   <header>
-    <h1>"The Troll’s New Tolls"</h1>
+    <hgroup>
+      <h1>"The Troll’s New Tolls"</h1>
+      <p>"Bridge {play.game.number}"</p>
+    </hgroup>
     <dl>
       <div class="progress">
         <dt>
@@ -39,5 +55,8 @@ view Header() {
       </div>
       <div class="purse"><dt>"Purse"</dt><dd><Coins count={play.game.purse}/></dd></div>
     </dl>
+    <nav>
+      <button on.click={@is_choosing_game = true}>"New game"</button>
+    </nav>
   </header>
 }

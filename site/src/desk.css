@@ -19,7 +19,7 @@
   margin: 0 0.15rem;
   border: 2px solid var(--ink);
   border-radius: 8px;
-  background: #fffaf0;
+  background: var(--paper);
   box-shadow: 0 3px 0 var(--ink);
   font-size: 1.7rem;
   font-weight: 700;
@@ -42,7 +42,7 @@ input {
   min-width: 0;
   height: 3.1rem;
   border: 2px solid var(--ink);
-  background: #fffaf0;
+  background: var(--paper);
   font-size: 1.4rem;
   font-weight: 700;
   letter-spacing: 0.08em;
@@ -66,7 +66,7 @@ input::placeholder { font-style: italic; font-weight: 400; letter-spacing: 0; te
   padding: 0.8rem 1rem;
   border: 1px solid var(--rule);
   border-radius: 3px;
-  background: #fffaf0;
+  background: var(--paper);
   box-shadow: 0 2px 6px #5a3d1426;
 }
 

@@ -4,6 +4,7 @@ import storage
 import ./bill
 import ./bridge
 import ./draft
+import ./goat { Goat }
 import ./journey { Journey, Save }
 
 var first_bridge = todays_bridge()
@@ -27,6 +28,12 @@ pub var has_just_crossed = false
 
 pub fn todays_bridge() -> bridge.Number {
   locale.local_date(Clock.now()).map(bridge.of_the_day) else 1
+}
+
+pub fn start(number: bridge.Number, goat: Goat) {
+  @saved.set(Save { number, goat })
+  @has_just_crossed = false
+  retype("")
 }
 
 pub fn retype(text: Str) {

@@ -43,7 +43,7 @@ svg {
   margin: 0;
   padding: 0.6em 0.9em;
   border-radius: 1em;
-  background: #fffaf0;
+  background: var(--paper);
   box-shadow: 0 2px 8px #0003;
   color: var(--ink);
   font-size: 1.75cqw;

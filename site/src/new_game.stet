@@ -1,0 +1,71 @@
+// The dialog in which the player picks a goat and a bridge.
+import widgets/dialog
+import ./bridge
+import ./coin { Coins }
+import ./goat { Goat }
+import ./play
+import ./scene/goat_figure { GoatFigure }
+
+pub view NewGame(on.close) {
+  var goat = play.game.goat
+  var today = play.todays_bridge()
+  var number: bridge.Number? = suggested_bridge()
+
+  fn set_out() {
+    play.start(@number else return, @goat)
+    on.close()
+  }
+
+  <dialog.Dialog aria-label="New game" on.close={on.close()}>
+    <form on.submit={set_out()}>
+      <h2>"Who’s crossing?"</h2>
+      <div class="goats" role="radiogroup" aria-label="Goat">
+        for choice in Goat.all {
+          <GoatCard goat={choice} is_chosen={choice == @goat} on.choose={@goat = choice}/>
+        }
+      </div>
+      <div class="bridge">
+        <label>"Bridge number" <input inputmode="numeric" required value={edit @number}/></label>
+        <button type="button" aria-pressed={@number == @today} on.click={@number = @today}>
+          "Today’s"
+        </button>
+        <button type="button" on.click={@number = bridge.at_random()}>"Surprise me"</button>
+      </div>
+      <p class="muted">
+        "A bridge asks everyone for the same letters, so give a friend its number."
+      </p>
+      if play.ending is none and not play.game.words.is_empty() {
+        <p class="danger">"Setting out ends the game that you’re in the middle of."</p>
+      }
+      <footer>
+        <button type="button" on.click={on.close()}>"Cancel"</button>
+        <button class="primary">"Set out"</button>
+      </footer>
+    </form>
+  </dialog.Dialog>
+}
+
+// Someone who has just finished today's bridge is offered a fresh one.
+fn suggested_bridge() -> bridge.Number {
+  today = play.todays_bridge()
+  if play.game.number == today and play.ending is not none { bridge.at_random() } else { today }
+}
+
+view GoatCard(goat: Goat, is_chosen: Bool, on.choose) {
+  <label class="goat">
+    <input
+      type="radio"
+      name="goat"
+      aria-label={goat.title}
+      checked={is_chosen}
+      autofocus={is_chosen}
+      on.change={on.choose()}
+    />
+    <svg viewBox="-62 -126 140 132" aria-hidden="true">
+      <GoatFigure goat={goat} fullness={1.0}/>
+    </svg>
+    <strong>{goat.title}</strong>
+    <Coins count={goat.coins}/>
+    <small>{goat.motto}</small>
+  </label>
+}
