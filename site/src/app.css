@@ -56,19 +56,3 @@ main {
 }
 
 aside { grid-area: 1 / 2 / span 3 }
-
-.desk {
-  display: grid;
-  grid-template-columns: minmax(0, 1fr) minmax(0, 22rem);
-  align-content: start;
-  gap: 0.75rem 1.75rem;
-  padding: 1.1rem 1.5rem 1.25rem;
-}
-
-footer {
-  display: flex;
-  flex-wrap: wrap;
-  align-items: center;
-  justify-content: space-between;
-  gap: 0.5rem;
-}

@@ -1,9 +1,10 @@
+import widgets/dialog
+import widgets/toasts
 import ./bridge { crossing_count }
 import ./coin { Coins }
-import ./desk { Bill, WordForm }
-import ./magpie { Magpie }
+import ./desk { Desk }
+import ./finale { Finale }
 import ./new_game { NewGame }
-import ./notebook { Notebook }
 import ./play
 import ./scene/scene { Scene }
 import ./signboard { Signboard }
@@ -15,17 +16,16 @@ view Page() {
     <Header/>
     <main>
       <Scene/>
-      <div class="desk parchment">
-        if play.game.demand() is some(demand) {
-          <WordForm demand={demand}/>
-          <Bill/>
-          <Notebook/>
-          <footer><Magpie/></footer>
-        }
-      </div>
+      if play.ending is some(ending) {
+        <Finale ending={ending} on.play_again={@is_choosing_game = true}/>
+      } else if play.game.demand() is some(demand) {
+        <Desk demand={demand}/>
+      }
       <aside><Signboard/></aside>
     </main>
     if @is_choosing_game { <NewGame on.close={close_new_game()}/> }
+    <dialog.ConfirmDialog/>
+    <toasts.ToastList/>
   </div>
 }
 
@@ -35,7 +35,7 @@ action close_new_game() {
 
   @is_choosing_game = false
   await next_draw()
-  Window.focus("word")
+  play.focus_word()
 }
 
 view Header() {

@@ -200,3 +200,49 @@ test "a first visit is on today's bridge, and the dialog can go back to it" {
   tab.click("Today’s")
   expect tab.value("Bridge number") == today
 }
+
+test "a whole game, played to the far side" {
+  tab = open_game()
+  for word in thrifty_words.words() { play_word(tab, word) }
+  expect text_of(tab, "header dl div") == "Crossed 20 of 20 | Purse 84"
+  expect tab.is_focused(css("h2", text: "Little Gruff got the better of the troll!"))
+  expect tab.texts(css(".finale li")).join(" ") == "0 0 0 0 0 0 0 0 2 0 0 2 0 2 0 2 0 4 2 2"
+
+  // Three tolls took 4 coins each, and the Baa Tax was the first of them to go up.
+  expect text_of(tab, ".finale dd") == "84 | 16 | 13 | 4 each A"
+  expect text_of(tab, ".speech em") == "Twenty crossings, and only 16 coins for me?"
+  expect tab.count(css("#word, .way-out")) == 0
+  tab.click("Play again")
+  tab.click("Set out")
+  expect text_of(tab, "header dd") == "1 of 20 | 100" and tab.is_focused("Your word")
+}
+
+test "a goat who can afford no word is stranded, and can tell a friend" {
+  tab = open_game(lavish_words, count: 8, goat: :great)
+  play_word(tab, "clam")
+  expect text_of(tab, ".finale h2") == "Stranded at crossing 10"
+  expect text_of(tab, ".way-out") == "The cheapest word there was AWE, at 1 coin."
+
+  // GRINNING, SPELLS and STIFF paid the Echo Tax, but TERROR and STREET came before it.
+  expect text_of(tab, ".finale dd") == "0 | 45 | 1 | 12 each double letter"
+  tab.click("Copy result")
+  expect tab.copied() == """
+    The Troll’s New Tolls, bridge 9
+    Great Gruff made 9 of 20 crossings and kept 0 of 45 coins.
+    🟩🟨🟧🟧🟧🟧🟧🟥🟨⬛
+    ⬛⬛⬛⬛⬛⬛⬛⬛⬛⬛
+    """
+}
+
+test "turning back asks first, and then ends the game for good" {
+  tab = open_game("are")
+  tab.click("Turn back")
+  tab.click("Keep trying")
+  expect tab.is_visible("Your word")
+  tab.click("Turn back")
+  tab.click("End the game")
+  tab.reload()
+  expect text_of(tab, ".finale h2") == "Turned back at crossing 2"
+  expect text_of(tab, ".way-out") == "The cheapest word there was ACTS, at 0 coins."
+  expect text_of(tab, ".finale dt") == "Kept | Paid | Free crossings"
+}

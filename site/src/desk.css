@@ -1,3 +1,21 @@
+.desk {
+  display: grid;
+  grid-template-columns: minmax(0, 1fr) minmax(0, 22rem);
+  align-content: start;
+  gap: 0.75rem 1.75rem;
+  padding: 1.1rem 1.5rem 1.25rem;
+}
+
+footer {
+  display: flex;
+  flex-wrap: wrap;
+  align-items: center;
+  justify-content: space-between;
+  gap: 0.5rem;
+}
+
+footer button { color: var(--faded-ink); font-size: 0.95rem }
+
 .word-form {
   display: grid;
   align-content: start;

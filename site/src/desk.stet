@@ -1,19 +1,49 @@
 // Where the player writes a word and reads its bill.
+import widgets/dialog
 import ./bill { Charge }
 import ./bridge { Demand }
 import ./coin { Coins }
 import ./dictionary
 import ./draft
+import ./magpie { Magpie }
+import ./notebook { Notebook }
 import ./play
 
-pub view WordForm(demand: Demand) {
+pub view Desk(demand: Demand) {
+  <div class="desk parchment">
+    <WordForm demand={demand}/>
+    <Bill/>
+    <Notebook/>
+    <footer>
+      <Magpie/>
+      <button class="ghost small" on.click={offer_to_turn_back()}>"Turn back"</button>
+    </footer>
+  </div>
+}
+
+action offer_to_turn_back() {
+  skip if running
+
+  detail = "That ends the game, and shows you the cheapest word for this crossing."
+  if await dialog.confirm(
+    "Turn back?",
+    detail: detail,
+    accept: "End the game",
+    decline: "Keep trying",
+    is_destructive: true,
+  ) {
+    play.turn_back()
+  }
+}
+
+view WordForm(demand: Demand) {
   live is_ready = play.verdict == :ready
 
   <form
     class="word-form"
     on.submit={
       play.cross()
-      Window.focus("word")
+      play.focus_word()
     }
   >
     <h2>"A word with " <Letter letter={demand.first}/> " and " <Letter letter={demand.second}/></h2>
@@ -52,7 +82,7 @@ view Letter(letter: u8) {
   <span class="letter" class.used={play.word.has(letter)}>{draft.capital(letter)}</span>
 }
 
-pub view Bill() {
+view Bill() {
   live left = play.game.purse - play.price
 
   <section class="bill" aria-label="The bill">

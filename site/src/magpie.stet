@@ -13,7 +13,7 @@ pub view Magpie() {
 
   fn try_hint() {
     if @hint is some(best) { play.retype(best.word) }
-    Window.focus("word")
+    play.focus_word()
   }
 
   <p class="magpie">

@@ -41,6 +41,10 @@ pub fn retype(text: Str) {
   @is_rebuffed = false
 }
 
+pub fn focus_word() {
+  if @ending is none { Window.focus("word") }
+}
+
 pub fn cross() {
   var next = copy @current
   next.cross(@word) catch _ {
@@ -57,6 +61,13 @@ pub fn ask_magpie() {
   var next = copy @current
   next.ask_magpie()
   keep(next)
+}
+
+pub fn turn_back() {
+  var next = copy @current
+  next.turn_back()
+  keep(next)
+  retype("")
 }
 
 fn keep(next: Journey) { @saved.set(next.save()) }

@@ -1,0 +1,77 @@
+// What takes the desk's place when the game is over.
+import widgets/toasts
+import ./bargain
+import ./bridge { crossing_count }
+import ./coin { Coins }
+import ./journey { Ending }
+import ./play
+import ./summary
+
+pub view Finale(ending: Ending, on.play_again) {
+  live made = play.game.words.size
+
+  <section class="finale parchment" aria-label="The end">
+    // The heading takes the focus, so that one Enter too many doesn't press a button.
+    <h2 tabindex="-1" autofocus>
+      match ending {
+        :across => "{play.game.goat.title} got the better of the troll!"
+        :stranded => "Stranded at crossing {@made + 1}"
+        :turned_back => "Turned back at crossing {@made + 1}"
+      }
+    </h2>
+    if bargain.at_crossing(play.game, @made) is some(best) {
+      <p class="way-out">
+        "The cheapest word there was " <strong>{best.word.upper_ascii()}</strong>
+        ", at {best.coins.with_noun("coin", "coins")}."
+      </p>
+    }
+    <Strip/>
+    <Figures/>
+    <div class="row">
+      <button class="primary" on.click={on.play_again()}>"Play again"</button>
+      <button on.click={copy_result()}>"Copy result"</button>
+    </div>
+  </section>
+}
+
+view Strip() {
+  <ol aria-label="What each crossing cost">
+    for at in 0..crossing_count {
+      if play.game.paid.get(at) is some(coins) {
+        <li class="sting-{summary.sting(coins).name}">"{coins}"</li>
+      } else {
+        <li aria-hidden="true"></li>
+      }
+    }
+  </ol>
+}
+
+view Figures() {
+  <dl>
+    <div><dt class="eyebrow">"Kept"</dt><dd><Coins count={play.game.purse}/></dd></div>
+    <div>
+      <dt class="eyebrow">"Paid"</dt>
+      <dd><Coins count={play.game.paid.sum()}/></dd>
+    </div>
+    <div>
+      <dt class="eyebrow">"Free crossings"</dt>
+      <dd>"{play.game.paid.count(coins => coins == 0)}"</dd>
+    </div>
+    if summary.dearest_habit(play.game) is some(habit) {
+      <div>
+        <dt class="eyebrow">"Dearest habit"</dt>
+        <dd><Coins count={habit.coins}/> <small>" {habit.toll.wording}"</small></dd>
+      </div>
+    }
+  </dl>
+}
+
+action copy_result() {
+  skip if running
+
+  if await Clipboard.write(summary.boast(play.game)) {
+    toasts.show("Copied. Send it to a friend.", kind: :success)
+  } else {
+    toasts.show("This browser wouldn’t copy it.", kind: :error)
+  }
+}

@@ -1,0 +1,46 @@
+// The figures for the end of a game.
+import ./bridge { crossing_count }
+import ./game { Game }
+import ./toll { Toll }
+
+// How much a crossing hurt.
+pub table Sting | square: Str {
+  free          | "🟩"
+  cheap         | "🟨"
+  dear          | "🟧"
+  ruinous       | "🟥"
+}
+
+pub table sting(coins: Int) -> Sting {
+  0     => :free
+  1..=3 => :cheap
+  4..=7 => :dear
+  else  => :ruinous
+}
+
+pub data Takings { toll: Toll, coins: Int }
+
+// Returns the toll that took the most, or none if nothing was paid.
+pub fn dearest_habit(game: Game) -> Takings? {
+  var dearest: Takings? = none
+  for at, toll in game.posted {
+    // The toll went up after crossing `at`, so only the later words paid it.
+    coins = game.words[at + 1..].sum(word => toll.charge(word))
+    if coins > (dearest?.coins else 0) { dearest = Takings { toll, coins } }
+  }
+
+  dearest
+}
+
+// A result to send to a friend, which gives away none of the words.
+pub fn boast(game: Game) -> Text {
+  made = game.words.size
+  squares =
+    game.paid.map(coins => "{sting(coins).square}") + List.filled(crossing_count - made, "⬛")
+  [
+    "The Troll’s New Tolls, bridge {game.number}",
+    "{game.goat.title} made {made} of {crossing_count} crossings and kept {game.purse} of {game.goat.coins} coins.",
+    squares[..crossing_count / 2].join(""),
+    squares[crossing_count / 2..].join(""),
+  ].join("\n")
+}
