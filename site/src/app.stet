@@ -4,6 +4,7 @@ import ./bridge { crossing_count }
 import ./coin { Coins }
 import ./desk { Desk }
 import ./finale { Finale }
+import ./ledger { Ledger }
 import ./new_game { NewGame }
 import ./play
 import ./scene/scene { Scene }
@@ -22,6 +23,7 @@ view Page() {
         <Desk demand={demand}/>
       }
       <aside><Signboard/></aside>
+      if not play.game.words.is_empty() { <Ledger/> }
     </main>
     if @is_choosing_game { <NewGame on.close={close_new_game()}/> }
     <dialog.ConfirmDialog/>

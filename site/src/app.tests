@@ -1,4 +1,4 @@
-import test_tabs { css, open_tab }
+import test_tabs { BrowserTab, css, open_tab }
 import ./helpers { lavish_words, open_game, play_word, text_of, thrifty_words }
 
 with test_tabs
@@ -245,4 +245,23 @@ test "turning back asks first, and then ends the game for good" {
   expect text_of(tab, ".finale h2") == "Turned back at crossing 2"
   expect text_of(tab, ".way-out") == "The cheapest word there was ACTS, at 0 coins."
   expect text_of(tab, ".finale dt") == "Kept | Paid | Free crossings"
+}
+
+fn ledger_column(tab: BrowserTab, number: Int) -> Text {
+  text_of(tab, ".ledger tbody :is(td, th):nth-child({number})")
+}
+
+test "the ledger lists each crossing, newest first, and a new toll leaves the old ones alone" {
+  tab = open_game("terror street")
+  expect ledger_column(tab, 4) == "2 | 0"
+  play_word(tab, "grinning")
+  expect ledger_column(tab, 1) == "3 | 2 | 1"
+  expect ledger_column(tab, 2) == "GRINNING | STREET | TERROR"
+  expect ledger_column(tab, 3) == "Growl Rate 2, Echo Tax 4 | Growl Rate 2 | None"
+  expect ledger_column(tab, 4) == "6 | 2 | 0"
+  expect ledger_column(tab, 5) == "Clatter Charge | Echo Tax | Growl Rate"
+  expect ledger_column(tab, 6) == ""
+  tab.click("Turn back")
+  tab.click("End the game")
+  expect ledger_column(tab, 6) == "ANI for 0 | ITS for 0 | Yours"
 }

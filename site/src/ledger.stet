@@ -1,0 +1,61 @@
+// Every crossing so far, with what it was charged and the toll that it brought on.
+import fields
+import extra/data_table { column }
+import ./bargain
+import ./coin { Coins }
+import ./game { Game }
+import ./play
+
+data Entry { number: Int, word: Text, charges: Text, coins: Int, brought_on: Text, cheapest: Text }
+Entry is fields.Fields
+
+pub view Ledger() {
+  // Searching for the cheapest words is slow and hints at later ones, so it waits for the end.
+  live is_over = play.ending is not none
+  live entries = List.filled_by(play.game.words.size, at => entry(play.game, at, @is_over))
+  live columns = [
+    column("number", "No.", numeric: true),
+    column("word", "Word"),
+    column("charges", "Charges", sortable: false),
+    column("coins", "Paid", numeric: true),
+    column("brought_on", "Brought on", sortable: false),
+    column("cheapest", "Cheapest word", sortable: false),
+  ].filter(it => @is_over or it.field != "cheapest")
+  live table = data_table.table(@entries, it => "{it.number}", @columns, default_sort: "-number")
+
+  <section class="ledger parchment">
+    <h2 class="eyebrow">"The ledger"</h2>
+    <data_table.Table table={@table} label="The ledger" cards={false}>
+      view cell(row, field) {
+        match field {
+          "word" => <strong class="word">{row.word}</strong>
+          "coins" => <Coins count={row.coins}/>
+          "charges" => <span class="detail charges">{row.charges}</span>
+          else => <span class="detail">{@table.cell_text(row, field)}</span>
+        }
+      }
+    </data_table.Table>
+  </section>
+}
+
+fn entry(game: Game, at: Int, has_hindsight: Bool) -> Entry {
+  charges = game.receipt(at).map(charge => "{charge.toll.title} {charge.coins}")
+  Entry {
+    number: at + 1,
+    word: game.words[at].upper_ascii(),
+    charges: if charges.is_empty() { "None" } else { charges.join(", ") },
+    coins: game.paid[at],
+    brought_on: game.posted[at].title,
+    cheapest: if has_hindsight { hindsight(game, at) } else { "" },
+  }
+}
+
+fn hindsight(game: Game, at: Int) -> Text {
+  if game.paid[at] > 0
+      and bargain.at_crossing(game, at) is some(best)
+      and best.coins < game.paid[at] {
+    return "{best.word.upper_ascii()} for {best.coins}"
+  }
+
+  "Yours"
+}
