@@ -4,13 +4,16 @@ import ./bridge { crossing_count }
 import ./coin { Coins }
 import ./desk { Desk }
 import ./finale { Finale }
+import ./help { Help }
 import ./ledger { Ledger }
 import ./new_game { NewGame }
 import ./play
 import ./scene/scene { Scene }
 import ./signboard { Signboard }
 
-var is_choosing_game = false
+type Popup = help | new_game
+
+var popup: Popup? = none
 
 view Page() {
   <div class="page light">
@@ -18,24 +21,25 @@ view Page() {
     <main>
       <Scene/>
       if play.ending is some(ending) {
-        <Finale ending={ending} on.play_again={@is_choosing_game = true}/>
+        <Finale ending={ending} on.play_again={@popup = :new_game}/>
       } else if play.game.demand() is some(demand) {
         <Desk demand={demand}/>
       }
       <aside><Signboard/></aside>
       if not play.game.words.is_empty() { <Ledger/> }
     </main>
-    if @is_choosing_game { <NewGame on.close={close_new_game()}/> }
+    if @popup == :help { <Help on.close={close_popup()}/> }
+    if @popup == :new_game { <NewGame on.close={close_popup()}/> }
     <dialog.ConfirmDialog/>
     <toasts.ToastList/>
   </div>
 }
 
 // A dialog hands the focus back to its button as it closes, so this has to wait until it has.
-action close_new_game() {
+action close_popup() {
   restart if running
 
-  @is_choosing_game = false
+  @popup = none
   await next_draw()
   play.focus_word()
 }
@@ -58,7 +62,8 @@ view Header() {
       <div class="purse"><dt>"Purse"</dt><dd><Coins count={play.game.purse}/></dd></div>
     </dl>
     <nav>
-      <button on.click={@is_choosing_game = true}>"New game"</button>
+      <button on.click={@popup = :help}>"How to play"</button>
+      <button on.click={@popup = :new_game}>"New game"</button>
     </nav>
   </header>
 }

@@ -265,3 +265,12 @@ test "the ledger lists each crossing, newest first, and a new toll leaves the ol
   tab.click("End the game")
   expect ledger_column(tab, 6) == "ANI for 0 | ITS for 0 | Yours"
 }
+
+test "reading the rules keeps a half-typed word" {
+  tab = open_game()
+  tab.type("Your word", "riv")
+  tab.click("How to play")
+  expect tab.has_text(css("dialog"), "He knows 42 of them.")
+  tab.press("escape")
+  expect tab.value("Your word") == "riv" and tab.is_focused("Your word")
+}
