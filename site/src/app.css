@@ -56,3 +56,23 @@ main {
 }
 
 aside { grid-area: 1 / 2 / span 3 }
+
+/* In one column the signboard comes just above the field, so both show over a phone's keyboard. */
+@media (max-width: 62rem) {
+  main { grid-template-columns: minmax(0, 1fr); grid-template-rows: none }
+  aside { grid-area: 2 / 1 }
+  header { justify-content: space-between }
+  hgroup { flex: 1 0 100%; justify-content: space-between }
+}
+
+@media (max-width: 40rem) {
+  .page { padding-inline: 0.6rem }
+  header { gap: 0.1rem 0.5rem }
+  h1 { font-size: 1.45rem }
+  dl { gap: 0.9rem }
+  dl div { flex-direction: column; gap: 0; line-height: 1.1 }
+  dt { font-size: 0.8rem }
+  dd { font-size: 1.15rem }
+  nav { gap: 0.3rem }
+  nav button { padding-inline: 0.5rem; font-size: 0.95rem }
+}

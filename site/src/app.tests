@@ -274,3 +274,22 @@ test "reading the rules keeps a half-typed word" {
   tab.press("escape")
   expect tab.value("Your word") == "riv" and tab.is_focused("Your word")
 }
+
+test "the page fits a phone and a tablet, with a long word's bill and at the end" {
+  set_time_limit(120s)
+  tab = open_game(thrifty_words, count: 19)
+  tab.resize(each(340, 800), 800)
+  tab.type("Your word", "misunderstanding")
+  expect not tab.overflows_horizontally(css("html"))
+  expect not tab.overflows_horizontally(css(".bill"))
+  play_word(tab, "workmen")
+  expect not tab.overflows_horizontally(css("html"))
+}
+
+test "a finished game still fits when the window narrows" {
+  set_time_limit(120s)
+  tab = open_game(lavish_words, goat: :great)
+  expect not tab.overflows_horizontally(css("html"))
+  tab.resize(340, 800)
+  expect not tab.overflows_horizontally(css("html"))
+}

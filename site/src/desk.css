@@ -1,6 +1,6 @@
 .desk {
   display: grid;
-  grid-template-columns: minmax(0, 1fr) minmax(0, 22rem);
+  grid-template-columns: minmax(0, 4fr) minmax(0, 3fr);
   align-content: start;
   gap: 0.75rem 1.75rem;
   padding: 1.1rem 1.5rem 1.25rem;
@@ -109,4 +109,11 @@ dt, dd { margin: 0; color: inherit; font-size: inherit }
   25% { translate: -6px }
   50% { translate: 5px }
   75% { translate: -3px }
+}
+
+@media (max-width: 46rem) {
+  .desk { grid-template-columns: minmax(0, 1fr); padding: 0.9rem }
+  .bill { grid-row: auto }
+  .pay { width: 7.8rem; font-size: 0.98rem }
+  input { padding-inline: 0.6rem; font-size: 1.15rem; letter-spacing: 0.04em }
 }

@@ -11,7 +11,7 @@ p { margin: -0.4rem 0 0 }
 
 ol {
   display: grid;
-  grid-template-columns: repeat(20, 1fr);
+  grid-template-columns: repeat(20, minmax(0, 1fr));
   gap: 3px;
   width: 100%;
   margin: 0;
@@ -22,7 +22,7 @@ ol {
 li {
   display: grid;
   place-items: center;
-  aspect-ratio: 1;
+  height: 2.3rem;
   margin: 0;
   border-radius: 6px;
   background: #e4d6b3;
@@ -38,3 +38,10 @@ li {
 dl { display: flex; flex-wrap: wrap; justify-content: center; gap: 0.5rem 2.5rem; margin: 0 }
 dd { margin: 0; font-size: 1.6rem; font-weight: 700 }
 small { color: inherit; font-size: 1rem; font-style: italic; font-weight: 400 }
+
+@media (max-width: 46rem) {
+  .finale { padding-inline: 0.9rem }
+  h2 { font-size: 1.5rem }
+  ol { grid-template-columns: repeat(10, minmax(0, 1fr)) }
+  dl { column-gap: 1.5rem }
+}

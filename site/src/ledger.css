@@ -16,3 +16,11 @@
 .word { letter-spacing: 0.05em }
 .detail { font-size: 0.92rem; white-space: nowrap }
 .charges { white-space: normal }
+
+@media (max-width: 46rem) {
+  .ledger { padding: 0.9rem }
+  .ledger :global(:is(th, td)) { padding-inline: 0.3rem !important }
+
+  /* The charges and the toll that was brought on don't fit. */
+  .ledger :global(:is(th, td):is(:nth-child(3), :nth-child(5))) { display: none }
+}

@@ -30,4 +30,10 @@ h2, p { margin: 0 }
 }
 
 .bridge { display: flex; flex-wrap: wrap; align-items: end; gap: 0.5rem }
-.bridge label { flex: 1 1 7rem }
+.bridge label { flex: 1 1 0; min-width: 7rem }
+
+@media (max-width: 30rem) {
+  .goat { font-size: 0.9rem }
+  .goat small { font-size: 0.8rem }
+  .bridge label { flex-basis: 100% }
+}

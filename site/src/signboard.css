@@ -84,8 +84,18 @@ li.charged { background-color: var(--red); color: #fff6e3 }
 .notice p { margin: 0; line-height: 1.35 }
 .notice strong { font-size: 1.25rem }
 
-.small-print { margin: 0.6rem 2rem 0; padding: 0.15rem; font-size: 0.85rem; font-style: italic; rotate: -1deg; text-align: center }
+.small-print { width: fit-content; margin: 0.6rem auto 0; padding: 0.15rem 1.2rem; font-size: 0.85rem; font-style: italic; rotate: -1deg; text-align: center }
 
 @keyframes nail-up {
   from { opacity: 0; rotate: -7deg; scale: 1.25 }
+}
+
+@media (max-width: 62rem) {
+  .signboard { padding-block: 0.3rem 0.5rem }
+  h2 { padding: 0.2rem; font-size: 1.1rem }
+  ol, .crowded ol { grid-template-columns: repeat(auto-fill, minmax(10.5rem, 1fr)); gap: 4px }
+  li, .crowded li { gap: 0.2rem; padding: 0.2rem 0.45rem; background-image: var(--grain); font-size: 1rem; line-height: 1.05 }
+  .title { font-size: 0.62rem; letter-spacing: 0.03em }
+  .wording { font-size: 0.88rem }
+  .notice { gap: 0.3rem; margin: 0.5rem 0.4rem 0; padding: 0.7rem 0.9rem; rotate: 0.5deg; font-size: 0.95rem }
 }

@@ -36,7 +36,7 @@ pub view Sky(hour: F64) {
   </g>
   <g
     class="sun"
-    style.translate="{740.0 - 150.0 * @sun_angle.cos()}px {200.0 - 160.0 * @sun_angle.sin()}px"
+    style.translate="{790.0 - 130.0 * @sun_angle.cos()}px {200.0 - 160.0 * @sun_angle.sin()}px"
   >
     <circle r="38" fill="#fff3b8" opacity="0.35"/>
     <circle r="24" fill="#ffe27a"/>

@@ -68,3 +68,17 @@ svg {
 @keyframes speak { from { opacity: 0; scale: 0.8 } }
 @keyframes cross { from { offset-distance: var(--from) } }
 @keyframes turn { 0%, 90% { scale: var(--heading) 1 } }
+
+/* A small picture has no room for the speech, which goes under it. */
+@container (max-width: 44rem) {
+  .speech {
+    position: relative;
+    inset: auto;
+    width: auto;
+    margin-top: 0.5rem;
+    font-size: 0.98rem;
+    transform-origin: top;
+  }
+
+  .speech::after { inset: -0.8em auto auto 47%; height: 0.9em; clip-path: polygon(50% 0, 100% 100%, 0 100%) }
+}
