@@ -111,6 +111,7 @@ test "the picture has a plank for each toll, a coin for each one paid, and the g
   expect tab.count(css(".traveler.east")) == 1 and tab.count(css(".traveler.crossing")) == 0
   play_word(tab, "spells")
   expect tab.count(css(".plank")) == 4 and tab.count(css(".hoarded")) == 15
+  expect tab.count(css(".payment.from-east circle")) == 7
   expect tab.count(css(".traveler.east")) == 0 and tab.count(css(".traveler.crossing")) == 1
 }
 
@@ -164,7 +165,7 @@ test "the magpie flies off after three hints" {
   }
 
   expect text_of(tab, "header dd") == "4 of 20 | 100"
-  expect tab.is_disabled("The magpie has flown")
+  expect tab.is_disabled("The magpie has flown") and tab.count(css(".perch.flown")) == 1
 }
 
 test "a new game clears the signboard, the field and the magpie's hints" {
@@ -209,7 +210,7 @@ test "a whole game, played to the far side" {
   expect tab.texts(css(".finale li")).join(" ") == "0 0 0 0 0 0 0 0 2 0 0 2 0 2 0 2 0 4 2 2"
 
   // Three tolls took 4 coins each, and the Baa Tax was the first of them to go up.
-  expect text_of(tab, ".finale dd") == "84 | 16 | 13 | 4 each A"
+  expect text_of(tab, ".finale dd") == "84 | 16 | 13 | 4 Baa Tax"
   expect text_of(tab, ".speech em") == "Twenty crossings, and only 16 coins for me?"
   expect tab.count(css("#word, .way-out")) == 0
   tab.click("Play again")
@@ -224,7 +225,7 @@ test "a goat who can afford no word is stranded, and can tell a friend" {
   expect text_of(tab, ".way-out") == "The cheapest word there was AWE, at 1 coin."
 
   // GRINNING, SPELLS and STIFF paid the Echo Tax, but TERROR and STREET came before it.
-  expect text_of(tab, ".finale dd") == "0 | 45 | 1 | 12 each double letter"
+  expect text_of(tab, ".finale dd") == "0 | 45 | 1 | 12 Echo Tax"
   tab.click("Copy result")
   expect tab.copied() == """
     The Troll’s New Tolls, bridge 9

@@ -57,10 +57,10 @@ view Figures() {
       <dt class="eyebrow">"Free crossings"</dt>
       <dd>"{play.game.paid.count(coins => coins == 0)}"</dd>
     </div>
-    if summary.dearest_habit(play.game) is some(habit) {
+    if summary.dearest_toll(play.game) is some(dearest) {
       <div>
-        <dt class="eyebrow">"Dearest habit"</dt>
-        <dd><Coins count={habit.coins}/> <small>" {habit.toll.wording}"</small></dd>
+        <dt class="eyebrow">"Dearest toll"</dt>
+        <dd><Coins count={dearest.coins}/> <small>" {dearest.toll.title}"</small></dd>
       </div>
     }
   </dl>

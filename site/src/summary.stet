@@ -21,7 +21,7 @@ pub table sting(coins: Int) -> Sting {
 pub data Takings { toll: Toll, coins: Int }
 
 // Returns the toll that took the most, or none if nothing was paid.
-pub fn dearest_habit(game: Game) -> Takings? {
+pub fn dearest_toll(game: Game) -> Takings? {
   var dearest: Takings? = none
   for at, toll in game.posted {
     // The toll went up after crossing `at`, so only the later words paid it.

@@ -34,6 +34,8 @@ svg {
 .crossing { animation: cross 1.8s ease-in-out }
 .crossing .facing { animation: turn 2s }
 
+.victorious > :global(*) { animation: caper 0.45s ease-out 2s 12 alternate }
+
 /* The speech sits in the sky, with its tail pointing at the troll. */
 .speech {
   position: absolute;
@@ -65,6 +67,7 @@ svg {
 
 .speech strong { display: block; margin-top: 0.2em }
 
+@keyframes caper { to { rotate: -14deg; translate: 0 -24px } }
 @keyframes speak { from { opacity: 0; scale: 0.8 } }
 @keyframes cross { from { offset-distance: var(--from) } }
 @keyframes turn { 0%, 90% { scale: var(--heading) 1 } }

@@ -4,7 +4,7 @@ import ../play
 import ../remarks
 import ./goat_figure { GoatFigure }
 import ./landscape { Banks, Bridge, Hills, Ripples, Sky }
-import ./takings { Hoard, Signpost }
+import ./takings { Hoard, Payment, Signpost }
 import ./troll_figure { Mood, TrollFigure }
 
 // He gloats over a word that will cost something, and sulks over one that won't.
@@ -43,8 +43,11 @@ pub view Scene() {
         <Bridge/>
         <Banks/>
       </g>
-      <Signpost planks={play.game.posted.size}/>
+      <Signpost planks={play.game.posted.size} has_magpie={play.current.hints_left() > 0}/>
       <Traveler key={@made} is_east={@is_east}/>
+      if play.has_just_crossed and play.game.paid.last() is some(coins) {
+        <Payment key={@made} coins={coins} is_from_east={not @is_east}/>
+      }
     </svg>
     <Speech/>
   </div>
@@ -54,7 +57,7 @@ view Traveler(is_east: Bool) {
   live fullness = F64(play.game.purse) / F64(play.game.goat.coins)
 
   <g class="traveler" class.east={is_east} class.crossing={play.has_just_crossed}>
-    <g class="facing">
+    <g class="facing" class.victorious={play.ending == :across}>
       <GoatFigure goat={play.game.goat} fullness={@fullness} is_trotting={play.has_just_crossed}/>
     </g>
   </g>

@@ -4,9 +4,14 @@ const planks_in_a_column = 10
 const coins_in_a_stack = 10
 
 // The second column goes up once the first is full.
-pub view Signpost(planks: Int) {
+pub view Signpost(planks: Int, has_magpie: Bool) {
+  live height = 40 + 17 * min(planks, planks_in_a_column)
+
   <g transform="translate(905 262)">
-    <path d="M-3 0h6v-{40 + 17 * min(planks, planks_in_a_column)}h-6z" fill="#5b3b1f"/>
+    <path d="M-3 0h6v-{@height}h-6z" fill="#5b3b1f"/>
+    <g class="perch" class.flown={not has_magpie} style.translate="0 {-@height}px">
+      <MagpieFigure/>
+    </g>
     if planks > planks_in_a_column {
       <path d="M51 0h6v-{40 + 17 * (planks - planks_in_a_column)}h-6z" fill="#5b3b1f"/>
     }
@@ -33,6 +38,32 @@ pub view Signpost(planks: Int) {
           <circle cx="19" r="3" fill="#a8321f"/>
         </g>
       </g>
+    }
+  </g>
+}
+
+view MagpieFigure() {
+  <g class="bird">
+    <path d="M-2 0v-7m5 7v-7" stroke="#2b2118" stroke-width="1.5"/>
+    <path d="M6-14l28-6l-1 6l-25 7z" fill="#1f4a5e"/>
+    <path d="M-15-23a6 6 0 0 1 11-3q3 6 15 11q0 10-12 9q-12-2-14-17z" fill="#1b1f2b"/>
+    <path d="M-9-14q7 0 15 6q-10 5-15-6zM-4-20q6 1 9 5q-7 0-9-5z" fill="#fff"/>
+    <path d="M-14-25l-8 3l8 2z" fill="#3a3f4d"/>
+    <circle cx="-10" cy="-24" r="1.2" fill="#fff"/>
+  </g>
+}
+
+// The coins that were just paid, which arc from the goat to the troll's palm.
+pub view Payment(coins: Int, is_from_east: Bool) {
+  <g class="payment" class.from-east={is_from_east}>
+    for at in 0..coins {
+      <circle
+        r="6"
+        fill="#f2bd3c"
+        stroke="#a86f12"
+        stroke-width="1.5"
+        style.animation-delay="{at * 60}ms"
+      />
     }
   </g>
 }

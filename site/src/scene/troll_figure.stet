@@ -8,7 +8,7 @@ pub table Mood | mouth: Literal                            | brow_tilt: Int | li
 
 const skin: Literal = "#8aa06a"
 const dark_skin: Literal = "#6c8352"
-const coat: Literal = "#35446e"
+const coat: Literal = "#3f5c9e"
 
 // `swings` changes whenever he should swing his mallet, and is 0 until he first does.
 pub view TrollFigure(mood: Mood, looks_east: Bool, swings: Int) {
@@ -18,7 +18,7 @@ pub view TrollFigure(mood: Mood, looks_east: Bool, swings: Int) {
       <MalletArm key={swings} is_swinging={swings > 0}/>
       <BeggingArm/>
       <path d="M-98 292C-122 190-84 146 0 146S122 190 98 292z" fill={coat}/>
-      <path d="M0 180V292" stroke="#273355" stroke-width="3"/>
+      <path d="M0 180V292" stroke="#2e4478" stroke-width="3"/>
       <path d="M12 202h0m0 66h0" stroke="#f2bd3c" stroke-width="10"/>
       <path d="M-92 178l30-20M92 178l-30-20" stroke="#f2bd3c" stroke-width="7"/>
       <Head mood={mood} looks_east={looks_east}/>
