@@ -57,6 +57,11 @@ main {
 
 aside { grid-area: 1 / 2 / span 3 }
 
+/* A narrower page has a lower picture, which leaves a small laptop room for the bill. */
+@media (max-height: 46rem) {
+  .page { max-width: 71rem }
+}
+
 /* In one column the signboard comes just above the field, so both show over a phone's keyboard. */
 @media (max-width: 62rem) {
   main { grid-template-columns: minmax(0, 1fr); grid-template-rows: none }

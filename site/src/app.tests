@@ -27,6 +27,8 @@ test "every charge is itemized before the player commits, and that's what is tak
   tab = open_game(lavish_words, count: 3)
   tab.type("Your word", "scrollers")
   expect text_of(tab, ".bill .title") == "Growl Rate | Echo Tax | Clatter Charge"
+  expect text_of(tab, ".bill .wording")
+    == "each R | each double letter | starts with two consonants"
   expect text_of(tab, ".bill .sum") == "2 × 2 | 1 × 4 | 1 × 3"
   expect text_of(tab, ".bill mark") == "R | R | L | L | S | C"
   tab.type("Your word", "rollers")

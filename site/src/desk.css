@@ -88,12 +88,13 @@ input::placeholder { font-style: italic; font-weight: 400; letter-spacing: 0; te
   box-shadow: 0 2px 6px #5a3d1426;
 }
 
-.nothing { margin: auto; padding: 0.5rem 0; color: var(--faded-ink); font-style: italic }
+.nothing { margin: auto; padding: 0.5rem 0; color: var(--faded-ink); font-style: italic; text-align: center }
 
-ul { display: grid; grid-template-columns: 1fr auto auto auto; gap: 0.15rem 0.6rem; margin: 0 0 auto; padding: 0 }
-li { display: grid; grid-column: 1 / -1; grid-template-columns: subgrid; align-items: baseline; margin: 0 }
-li > :last-child, li :global(.coins) { justify-self: end }
-.title { font-size: 0.95rem; line-height: 1.2 }
+ul { display: grid; grid-template-columns: 1fr auto auto auto; gap: 0.2rem 0.6rem; margin: 0 0 auto; padding: 0 }
+li { display: grid; grid-column: 1 / -1; grid-template-columns: subgrid; align-items: baseline; row-gap: 0; margin: 0; line-height: 1.15 }
+li :global(.coins) { justify-self: end }
+.title { font-size: 0.95rem; font-weight: 700 }
+.wording { grid-column: 1 / -1; color: var(--faded-ink); font-size: 0.82rem; font-style: italic }
 .evidence { color: var(--faded-ink); font-size: 0.75rem; letter-spacing: 0.04em; white-space: nowrap }
 mark { padding: 0; border-radius: 0; background: #f8d9c4; color: var(--red); font-weight: 700 }
 .sum { color: var(--faded-ink); font-size: 0.85rem; white-space: nowrap }

@@ -126,5 +126,6 @@ view BillLine(charge: Charge, word: Str) {
     </span>
     <span class="sum">"{charge.times} × {charge.toll.rate}"</span>
     <Coins count={charge.coins}/>
+    <span class="wording">{charge.toll.wording}</span>
   </li>
 }

@@ -90,6 +90,12 @@ li.charged { background-color: var(--red); color: #fff6e3 }
   from { opacity: 0; rotate: -7deg; scale: 1.25 }
 }
 
+/* A full signboard only fits a low window if its planks lose their titles. */
+@media (min-width: 62rem) and (max-height: 48rem) {
+  .crowded li { padding-block: 0.2rem }
+  .crowded .title { display: none }
+}
+
 @media (max-width: 62rem) {
   .signboard { padding-block: 0.3rem 0.5rem }
   h2 { padding: 0.2rem; font-size: 1.1rem }

@@ -48,7 +48,7 @@ svg {
   background: var(--paper);
   box-shadow: 0 2px 8px #0003;
   color: var(--ink);
-  font-size: 1.75cqw;
+  font-size: max(1.75cqw, 0.85rem);
   line-height: 1.25;
   transform-origin: right;
   animation: speak 0.35s cubic-bezier(0.3, 1.4, 0.6, 1);
