@@ -1,621 +1,666 @@
-aardvark abacus abaya abbess abbey abbot abbreviation abdomen ability abode abrasion absence
-absentee absurdity abyss acacia academic academy acai accessory accident accolade accomplice
-accordion accountant accusation acetate achievement acid acolyte acorn acquaintance acquisition acre
-acrobat acronym acrostic acrylic action activation activist activity actor actress actuary adage
-adagio adaptation adder addiction addition additive adept adhesive adieu adjective adjunct
-adjustment admin administration administrator admiral admission adobe adolescent adoption adult
-advantage advent adventure adventurer adverb adversary advert advertisement advisor adze aeon aerial
-aerie aerosol affair affection affidavit affiliate affinity affliction afternoon agar agate agave
-agency agenda agent aggregation aggressor aglet agony agora agreement ague aide ailment aioli airbag
-airfield airline airliner airlock airplane airport airship airstrip airway aisle ait alb albatross
-albino album alcohol alcove alder ale alef alehouse algorithm alias alibi alien alignment alkali
-alkyl allegation allegory allergy alley alliance alligator allocation allotment allowance allusion
-almanac almond aloe alp alpaca alpha alphabet altar alteration alternative altitude alto alum amah
-amateur ambassador ambiguity ambition ambulance amendment amenity amethyst amide amigo amine amnesty
-amoeba amp ampere ampersand amphibian amulet amusement anaconda anagram analog analogy
-analysis/analyses analyst anarchist anatomy ancestor anchovy android anecdote anemone angel ani anil
-animal animation anion ankh ankle anklet annal anniversary annotation announcement annoyance annual
-annuity anode anole anomaly anorak ant antacid anteater antelope antenna anthem anther anthill
-anthology antibody antic anticipation antidote antique antler antonym anvil anxiety aorta apartment
-aperture apex aphid aphorism apiary apnea apogee apology apostle apostrophe app apparition
-appearance appendix appetite appetizer apple appliance applicant application appointment appraisal
-apprentice approval approximation apricot apron apse aptitude aqua aquarium aqueduct aquifer arbiter
-arbor arcade archbishop archduke architect archway area arena argot argument aria aril aristocrat
-ark armada armadillo armband armchair armful armhole armory armpit armrest army aroma arrangement
-arrival arrow arsenal art artery artichoke article artifact artisan artist artwork arum ascent ascot
-ash ashram ashtray aside asp aspect aspen aspic aspirin ass assassin assembly assertion assessment
-asset assignment assistant association assumption assurance aster asterisk asteroid astronaut
-astronomer asylum atheist athlete atlas atmosphere atoll atom atrium atrocity attachment attar
-attendant attention attic attitude attorney attraction attribution audience auditor auger auk aunt
-auntie aura aurora authority authorization auto autograph automobile autopsy autumn avalanche avatar
-avenue aversion aviary aviator avocado avocet awl awn awning axiom axis/axes axle axolotl axon aye
-azalea azimuth azole
+aardvark abacus abaya abbe abbess abbey abbot abbreviation abdomen abductor aberration ability abode
+abolition abomination abortion abrasion absence absentee abstraction absurdity abyss acacia academic
+academy acai accelerator accessory accident accolade accompaniment accomplice accomplishment
+accordion accountant accumulation accusation acetate achievement acid acolyte acorn acquaintance
+acquisition acre acrobat acronym acrostic acrylic action activation activist activity actor actress
+actuary adage adagio adaptation adder addiction addition additive adept adhesive adieu adjective
+adjunct adjustment admin administration administrator admiral admission adobe adolescent adoption
+adoration adult advancement advantage advent adventure adventurer adverb adversary advert
+advertisement advisor adze aeon aerial aerie aerosol affair affection affidavit affiliate affinity
+affirmation affliction afternoon agar agate agave agency agenda agent aggregation aggressor aglet
+agony agora agreement ague aide ailment aioli airbag airfield airhead airline airliner airlock
+airman/airmen airplane airport airship airstrip airway aisle ait alb albatross albino album alcohol
+alcoholic alcove alder ale alef alehouse algorithm alias alibi alien alignment alkali alkyl
+allegation allegory allergy alley alliance alligator allocation allotment allotrope allowance
+allusion almanac almond aloe alp alpaca alpha alphabet altar alteration alternative altitude alto
+alum amah amateur ambassador ambiguity ambition ambulance amendment amenity amethyst amide amigo
+amine amnesty amoeba amp ampere ampersand amphibian amplitude amulet amusement anaconda anagram
+analog analogue analogy analysis/analyses analyst anarchist anatomy ancestor anchovy android
+anecdote anemone anesthetic angel ani anil animal animation anion ankh ankle anklet annal annexe
+anniversary annotation announcement annoyance annual annuity anode anole anomaly anorak ant antacid
+anteater antelope antenna anthem anther anthill anthology antibiotic antibody antic anticipation
+antidote antique antler antonym anvil anxiety aorta apartment aperture apex aphid aphorism apiary
+apnea apogee apology apostle apostrophe app apparition appearance appendage appendix appetite
+appetizer apple appliance applicant application appointment appraisal appreciation apprentice
+approval approximation apricot apron apse aptitude aqua aqualung aquarium aqueduct aquifer arachnid
+arbiter arbor arcade archbishop archduke architect archway area arena argot argument aria aril
+aristocrat ark armada armadillo armband armchair armful armhole armload armory armpit armrest army
+aroma arrangement arrival arrow arrowhead arsenal arsonist art artery artichoke article artifact
+artisan artist artwork arum ascension ascent ascot ash ashram ashtray aside asp aspect aspen aspic
+aspiration aspirin ass assailant assassin assembly assertion assessment assessor asset assignment
+assistant association assumption assurance aster asterisk asteroid astronaut astronomer asylum
+atheist athlete atlas atmosphere atoll atom atrium atrocity attachment attar attendant attention
+attic attitude attorney attraction attribution auctioneer audience auditor auger auk aunt auntie
+aura aurora authority authorization auto autograph automobile autopsy autumn avalanche avatar avenue
+aversion aviary aviator avocado avocet awl awn awning axiom axis/axes axle axolotl axon aye azalea
+azimuth azole
 
-babe baboon bachelor backbone backdrop background backlog backpack backspace backup backyard badness
-bagel bagful bagpipe baguette bailiff bairn bakery balcony ball ballad ballerina ballet ballroom
-balm balsa balsam bamboo banana bandana bandit bandstand bane bangle banister banjo banknote banner
-banquet banshee bantam banyan baobab bap baptism barber bard baritone barmaid barman/barmen barn
-barnacle barnyard barometer baron baroness barony barrack barrage barrel barrier barrister barrow
-bartender baseball baseline basement basilisk basin basis/bases basket basketball bass bassoon
-bastion bathrobe bathroom bathtub batik baton battalion battery battlefield battleship bauble bawd
-bayonet bayou bazaar bazooka beacon beadle beagle beak beaker bean beanbag beanie beanstalk bearing
-beast beating beau beaut beauty beaver beck bedbug bedpan bedpost bedrock bedroom bedside bedtime
-bee beech beehive beeline beer beet beetle beetroot beggar beginning begonia behavior behaviour
-behemoth behest being belfry belief bell belle bellhop belonging beluga benchmark benefactor bequest
-beret berg berk berm berry beryl besom beta betel bevel beverage bevy bey bezel bib bible bicep
-biddy bidet bier bighorn bight bigot bigwig biker bikini bilby bilge billboard billion billionaire
-billy binding biography biologist biome biopsy biota biped biplane birch bird birdbath birdcage
+babe baboon bachelor backbone backdrop backflip background backhoe backlog backpack backseat
+backspace backspin backstop backstroke backup backwater backyard badland badness bagel bagful bagger
+bagpipe baguette bailiff bairn bakery balcony ball ballad ballerina ballet ballpark ballpoint
+ballroom balm balsa balsam bamboo banana bandana bandit bandstand bandwagon bane bangle banister
+banjo banknote banner banquet banquette banshee bantam banyan baobab bap baptism barbarian barbell
+barber bard barista baritone barkeep barmaid barman/barmen barn barnacle barnyard barometer baron
+baroness barony barrack barrage barrel barrier barrister barrow bartender baseball baseline basement
+basilisk basin basis/bases basket basketball bass bassist bassoon bastion bathhouse bathrobe
+bathroom bathtub batik baton batsman/batsmen battalion battery battlefield battleship batwing bauble
+bawd bayonet bayou bazaar bazooka beachhead beacon beadle beagle beak beaker bean beanbag beanie
+beanstalk bearing bearskin beast beating beatnik beau beaut beauty beaver beck bedbug bedpan bedpost
+bedrock bedroom bedsheet bedside bedspread bedtime bee beech beefsteak beehive beekeeper beeline
+beer beet beetle beetroot beggar beginning begonia behavior behaviour behemoth behest being belfry
+belief bell belle bellhop belonging beluga benchmark benefactor bequest beret berg berk berm berry
+beryl besom bestseller beta betel bevel beverage bevy bey bezel bib bible bicep biddy bidet bier
+biggie bighorn bight bigot bigwig biker bikini bilby bilge billboard billion billionaire billy
+binding biography biologist biome biopsy biota biped biplane birch bird birdbath birdcage birdhouse
 birdie birthday birthmark birthplace biscuit bishop bisque bistro bit bitmap bittern bivalve bivouac
-biz blackberry blackbird blackboard blackout blacksmith bladder blade blessing blimp blini blizzard
-blob bloc blockage blog blogger bloke blonde blood bloodhound blooper blouse blowout blowtorch blue
-bluebell blueberry bluebird blueprint blurb boa boar boardwalk boathouse bobbin bobby bobcat bobsled
-bod bodice bodkin body bodyguard boffin bogey bogie bole bolero boll bollard bolus bombshell bonanza
-bonbon bonfire bongo bonnet bonus booby bookcase bookend bookie booking booklet
-bookshelf/bookshelves bookshop bookstore bookworm boomerang boon boor bootee booth bootlace booty
-borough bort bosom boson bosun bot botanist bothy bough boulder boule boulevard boundary bounty
-bouquet bourbon bout boutique bowel bower boxcar boy boyfriend bozo bra bracelet bract brad brae
-braggart brainstorm bramble bran brandy brass brat brazier breadth breakage breakdown breakout
-breakup breath breech brewery briar brickbat bride bridegroom bridesmaid briefcase briefing brier
-brig brigade brigand brink brioche briquette bris brisket bro brocade broch/brochs brochure brogue
-bromide bronco brooch broom broomstick broth brother brouhaha brow brownie brume brunch brunette
-brunt brute bub buccaneer buckeye buddy budgie buffalo/buffaloes buffoon bugbear buggy building bulb
-bulkhead bull bulldog bullet bulletin bullfrog bullock bulrush bulwark bumblebee bummer bumpkin bun
-bungalow bungee bunion bunker bunny bunt bur bureau burg burger burgher burglar burglary burial
-burka burl burnoose burr burrito burro bursa bursar bush bushel business businessman/businessmen
-bustard busybody butler butte buttercup butterfly buttock buyout buzzard buzzword bye bylaw byline
-byre bystander byte byway byword
+biz blackberry blackbird blackboard blackjack blacklist blackout blacksmith bladder blade blankie
+blessing blimp blini blizzard blob bloc blockage blog blogger bloke blonde blood bloodhound blooper
+blouse blowgun blowhole blowout blowtorch blue bluebell blueberry bluebird bluejay blueprint blurb
+boa boar boardwalk boathouse bobbin bobby bobcat bobsled bod bodice bodkin body bodyguard bodysuit
+boffin bogey bogie bole bolero boll bollard bolus bombshell bonanza bonbon bonfire bongo bonnet
+bonus booby bookcase bookend bookie booking booklet bookmaker bookshelf/bookshelves bookshop
+bookstore bookworm boomerang boon boor bootee booth bootlace bootstrap booty borderline borough bort
+bosom boson bosun bot botanist bothy bottleneck bough boulder boule boulevard boundary bounty
+bouquet bourbon bout boutique bowel bower boxcar boxwood boy boyfriend bozo bra bracelet bract brad
+brae braggart brainstorm brainwave bramble bran brandy brass brat brazier breadbox breadcrumb
+breadstick breadth breakage breakdown breakout breakup breakwater breastplate breath breech brewery
+briar brickbat bricklayer bride bridegroom bridesmaid briefcase briefing brier brig brigade brigand
+brink brioche briquette bris brisket bro brocade broch/brochs brochure brogue bromide bronco brooch
+broom broomstick broth brother brouhaha brow brownie brume brunch brunette brunt brute bub buccaneer
+buckeye buckskin buddy budgie buffalo/buffaloes buffoon bugbear buggy building bulb bulkhead bull
+bulldog bullet bulletin bullfrog bullhorn bullock bullseye bulrush bulwark bumblebee bummer bumpkin
+bun bungalow bungee bunion bunker bunkhouse bunny bunt bur bureau burg burger burgher burglar
+burglary burial burka burl burnoose burr burrito burro bursa bursar busboy bush bushel business
+businessman/businessmen bustard busybody butler butte butterball buttercup butterfly buttock
+buttonhole buyout buzzard buzzword bye bylaw byline byre bystander byte byway byword
 
-cab cabal cabana cabaret cabbage cabbie cabin cabinet caboose cacao cachet cactus/cacti/cactuses cad
-cadaver caddie caddy cadence cadet cadre cafe cafeteria caftan caiman cairn calamity calculation
-calculator caldera calendar calf/calves caliber calico caliper calk calling callus calorie calypso
-calyx cam camel camellia cameo camera camisole campfire campsite campus canal canape canard canary
-cancer candidate candle candlestick canine canister canker cannery cannibal cannon cannonball canon
-canopy cant cantaloupe cantata canteen canto canton cantor canvas canyon capability capacity cape
-capital capitol capon caprice capstan capsule captive captor capybara car carafe caramel carapace
-carat caravan caraway carb carbine carbon carboy carbuncle carcass cardigan cardinal caretaker
-cargo/cargoes caribou caricature carload carnation carnival carnivore carob carom carousel carpenter
-carport carriage carrot cartel carton cartoon cartridge cartwheel carving casement cashew cashier
-casing casino cask casket casserole cassette cassock castanet castaway caste castle castor casualty
-cat catacomb catalyst catamaran cataract catastrophe catcall category caterpillar cathedral cathode
-catkin catnap catwalk caucus cauldron cauliflower causeway cavalier caveat caveman/cavemen cavern
-cavity cavy cay cedar ceiling celeb celebration celebrity cell cellar cellist cello cemetery censer
+cab cabal cabana cabaret cabbage cabbie cabby cabin cabinet caboose cacao cachet
+cactus/cacti/cactuses cad cadaver caddie caddy cadence cadet cadre cafe cafeteria caftan caiman
+cairn calamity calculation calculator caldera calendar calf/calves caliber calico caliper calk
+calling callus calorie calypso calyx cam camel camellia cameo camera camisole campfire campground
+campsite campus canal canape canard canary cancer candidate candle candlestick canine canister
+canker cannery cannibal cannon cannonball canon canopy cant cantaloupe cantata canteen canto canton
+cantor canvas canyon capability capacitor capacity cape capital capitol capon caprice capstan
+capsule captive captor capybara car carafe caramel carapace carat caravan caraway carb carbine
+carbon carboy carbuncle carcass cardigan cardinal caretaker cargo/cargoes caribou caricature carload
+carnation carnival carnivore carob carom carousel carpenter carpool carport carriage carrot cartel
+carton cartoon cartridge cartwheel carving casement cashbox cashew cashier casing casino cask casket
+casserole cassette cassock castanet castaway caste castle castor casualty cat catacomb catalyst
+catamaran cataract catastrophe catcall category caterpillar cathedral cathode catkin catnap catwalk
+caucus cauldron cauliflower causeway cavalcade cavalier caveat caveman/cavemen cavern cavity cavy
+cay cedar ceiling celeb celebrant celebration celebrity cell cellar cellist cello cemetery censer
 census cent centaur centimeter centipede century cep ceramic cereal ceremony certainty certificate
-cesspool chaat chad chairman/chairmen chaise chalet chalice chamber chameleon champagne chancel
-chancellor chandelier chandler chap chapel chaplain chapter character characteristic charade chard
-chariot charity charlatan chasm chateau chattel chauffeur chaw checklist checkout checkpoint checkup
-cheddar cheek cheekbone cheese cheesecake cheetah chef chemical chemist cheque cherry chert cherub
-chest chestnut chevron chick chickadee chicken chickpea chief chieftain chignon child/children
-childhood chili/chilies chimera chimney chimp chimpanzee chin chinchilla chine chino chipmunk chit
+cesspool chaat chad chainsaw chairman/chairmen chaise chalet chalice chalkboard chamber chambermaid
+chameleon champagne chancel chancellor chandelier chandler chap chapel chaperone chaplain chapter
+character characteristic charade chard chariot charity charlatan chasm chateau chattel chauffeur
+chaw checkerboard checklist checkout checkpoint checkup cheddar cheek cheekbone cheese cheeseburger
+cheesecake cheetah chef chemical chemist cheque cherry chert cherub chessboard chest chestnut
+chevron chick chickadee chicken chickpea chief chieftain chignon child/children childhood
+chili/chilies chimera chimney chimp chimpanzee chin chinchilla chine chino chipmunk chipset chit
 chive chloride chock chocolate choice choir chopstick chorale chord chore chough chow chowder chrome
 chromosome chrysalis chub chum chump chunk church churchyard churl chute chutney cicada cider cigar
 cigarette cinder cinema cipher circlet circuit circular circumstance circus cistern citadel citation
-citizen citron city civet civilian civilization clade claimant clan clank claret clarinet clarion
-classic classification classmate classroom clause clavicle clay claymore clearance clearing cleat
-clef cleft clergyman/clergymen cleric cliche client cliff climate clime clinic clipboard clipping
-clique cloakroom cloche clod cloister closet closure cloth cloudburst clove clover clubhouse coal
-coalition coastline coating cob cobblestone cobra cobweb coccyx cockatoo cockerel cockle cockney
-cockpit cockroach cocktail cocoa coconut cocoon cod coda codec codger codicil coed coefficient
-coffee coffer coffin cog cognac cogwheel coho cohort coif coinage coincidence coke cola colander
-cold colleague collection collective collector college collie collier collision cologne colon
-colonel colonist colonnade colony colt column combination combo comeback comedian comedy comet comic
-comma commandment commando commentary commitment committee commodity commodore common commoner
-commotion communication communist community companion company comparison compartment compass
-competition competitor compilation complaint completion complex complexion complexity complication
-component composite composition compulsion computation comrade conceit concept conception concert
-concerto concession conch concierge conclave conclusion concord concourse concussion condiment condo
-condor conductor conduit cone confection conference confession confidant confidence configuration
-confirmation conga congratulation congress conifer conjecture conjunction conker connection
-connector conqueror conquest conscience conscript consequence conservative consideration consolation
-consonant conspiracy constable constant constellation constitution constraint construction consul
-consulate consultant consultation contestant context continent contingent continuation contraction
-contractor contraption contribution contributor controversy conundrum convenience convent convention
-conversation conversion conveyor conviction convoy cookbook cookie cookout coolant cooper coot
-copilot copper coppice copse copter copycat copyright coracle coral cordial corgi corkscrew corm
-cormorant corn corncob cornea cornet cornfield cornice corona coronation coroner coronet corporal
-corporation corpse correction correlation corridor corsage corsair corset cortex cosh cosine
-cosmetic costume cot cote coterie cottage cotton cougar council counselor countdown countess country
+citizen citron city civet civilian civilization clade claimant clamshell clan clank claret clarinet
+clarion classic classification classmate classroom clause clavicle clay claymore clearance clearing
+cleat clef cleft clergyman/clergymen cleric cliche client cliff cliffhanger climate clime clinic
+clipboard clipping clique cloakroom cloche clod cloister closet closure cloth clothespin cloudburst
+clove clover clubhouse coachman/coachmen coal coalition coalmine coastline coating cob cobblestone
+cobra cobweb coccyx cockatoo cockerel cockle cockney cockpit cockroach cocktail cocoa coconut cocoon
+cod coda codec codger codicil coed coefficient coffee coffer coffin cog cognac cogwheel coho cohort
+coif coinage coincidence coke cola colander cold colleague collection collective collector college
+collie collier collision cologne colon colonel colonist colonnade colony colorant colt column
+combatant combination combo comeback comedian comedy comet comeuppance comic comma commandment
+commando commentary commitment committee commodity commodore common commoner commotion communication
+communist community companion company comparison compartment compass competency competition
+competitor compilation complaint completion complex complexion complexity complication component
+composite composition compulsion computation comrade conceit concept conception concert concerto
+concession conch concierge conclave conclusion concord concourse concussion condiment condo condor
+conductor conduit cone confection conference confession confidant confidence configuration
+confirmation conga congratulation congress congressman/congressmen conifer conjecture conjunction
+conker connection connector conqueror conquest conscience conscript consequence conservative
+consideration consignment consolation consonant conspiracy constable constant constellation
+constitution constraint construction consul consulate consultant consultation contestant context
+continent contingent continuation contraction contractor contraption contribution contributor
+controversy conundrum convenience convent convention conversation conversion conveyor conviction
+convoy cookbook cookhouse cookie cookout coolant cooper coot copilot copper coppice copse copter
+copycat copyright coracle coral cordial corgi corkscrew corm cormorant corn corncob cornea cornet
+cornfield cornflake cornice corona coronation coroner coronet corporal corporation corpse correction
+correlation corridor corsage corsair corset cortex cosh cosine cosmetic costume cot cote coterie
+cottage cotton cougar council counselor countdown counterpart countess country countryman/countrymen
 county coup coupe couplet coupon courgette courier courtesy courthouse courtier courtroom courtship
 courtyard cousin cove coven covenant covering coverlet covey coward cowbell cowboy cowgirl cowhand
-cowherd cowl coworker cowrie cowshed cowslip cox coxswain coyote coypu crackdown crackpot
-craftsman/craftsmen crag cranberry cranium cranny crater cravat craving crayon creamery creation
-creator creature creche credential creditor credo creed creek creel crepe crescendo crescent cress
-crevasse crevice cricket cricketer crime criminal crisis/crises criterion/criteria critic criticism
-critter croc crock crocodile crocus croft crofter croissant crone crony croquette crossbar crossbow
-crossing crossroad crosswalk crossword crotch crotchet croupier crouton crowbar cru crucible
-crucifix cruelty cruet cruller crumb crumpet crustacean crutch crux crypt crystal cub cubby cubicle
-cubit cuboid cuckoo cucumber cud cuisine culprit cult culture culvert cupboard cupcake cupful cupid
-cupola cur curator curd curfew curio curiosity curlew curlicue currant currency current cursor cusp
-cuss custard custodian custom customer cutback cuticle cutie cutlass cutlet cutoff cutout cutting
-cutup cwm cyborg cycad cyclist cyclone cygnet cylinder cymbal cyme cynic cypher cypress cyst czar
+cowherd cowl coworker cowpoke cowrie cowshed cowslip cox coxswain coyote coypu crabapple crackdown
+crackpot craftsman/craftsmen crag cranberry cranium cranny crater cravat craving crawdad crayon
+creamery creation creator creature creche credential creditor credo creed creek creel crepe
+crescendo crescent cress crevasse crevice crewman/crewmen cricket cricketer crime criminal
+crisis/crises criterion/criteria critic criticism critter croc crock crocodile crocus croft crofter
+croissant crone crony croquette crossbar crossbow crossing crossroad crosswalk crossword crotch
+crotchet croupier crouton crowbar cru crucible crucifix cruelty cruet cruller crumb crumpet
+crustacean crutch crux crybaby crypt crystal cub cubby cubicle cubit cuboid cuckoo cucumber cud
+cuddler cufflink cuisine culprit cult culture culvert cupbearer cupboard cupcake cupful cupid cupola
+cur curator curd curfew curio curiosity curlew curlicue currant currency current cursor curveball
+cusp cuss custard custodian custom customer cutback cuticle cutie cutlass cutlet cutoff cutout
+cutting cutup cwm cyborg cycad cyclist cyclone cygnet cylinder cymbal cyme cynic cypher cypress cyst
+czar
 
 dacha dachshund dad daddy dado daemon daffodil dagger dahlia daily daiquiri dairy dais daisy dal
 dale damask dame damsel damson dandelion dandy danger daredevil darkroom darling dartboard dashboard
-database daughter davit day deacon deadline deadlock dealing dean dear dearth death deb debacle debt
-debtor decade decal deceit decency deception decibel decimal decision deckchair deckhand declaration
-decor decoration decorator deduction deed deejay deep defence defendant defense deficiency deficit
-definition degree deity delegation deletion deli delicacy delivery dell delta delusion demerit
-demigod demise demo democracy democrat demon demonstration den denial denim denizen denominator
-density dentist denture deodorant department departure dependency dependent depot depression depth
-deputy derby derelict derivative derrick dervish descant descendant descent description desk desktop
-desperado despot dessert destination destiny detachment detective detector detention detergent
+database daughter davit day daybed deacon deadline deadlock dealing dean dear dearth death deathbed
+deb debacle debt debtor debutante decade decal deceit decency deception decibel decimal decision
+deckchair deckhand declaration decor decoration decorator deduction deed deejay deep defector
+defence defendant defense deficiency deficit definition deformity degree deity delegation deletion
+deli delicacy deliverer delivery dell delta delusion demerit demigod demise demo democracy democrat
+demon demonstration den denial denim denizen denominator density dentist denture deodorant
+department departure dependant dependency dependent depot depression depth deputy derby derelict
+derivative derrick dervish descant descendant descent description desk desktop desperado despot
+dessert dessertspoon destination destiny detachment detective detector detention detergent
 determinant deterrent dev development deviation device devil devotee devotion dewdrop dewlap dhal
 dhow diabetic diadem diagnosis/diagnoses diagonal diagram dialect dialog dialogue diameter diamond
 diaper diaphragm diarist diary diatom diatribe dictator dictionary dictum diesel difference
 difficulty digit dignitary dignity digraph dike dilemma dill dime dimension dimple dimwit dinar
 dinghy dingo/dingoes dinner dinosaur dint diocese diode diorama dioxide diploma diplomat dipstick
-direction directive director directory dirge dirk dis disability disadvantage disaster disc disciple
-disco discomfort discord discourse discovery discus discussion disease dishcloth dishwasher disk
-dismissal disorder disposal disposition disruption distaff distinction distortion distraction
-distribution district disturbance ditto ditty div diva divan diversion dividend divinity division
-divisor divorcee divot doc docket dockyard doctrine documentary dodo doe doer doge doggie doggy
-doghouse dogie dogma dogwood doily doing dojo doll dollar dollop dolly dolmen dolphin dolt domain
-dome domicile dominion domino/dominoes donation dongle donkey donor donut doodad door doorbell
-doorknob doorman/doormen doormat doorstep doorstop doorway dork dorm dormer dormitory
-dormouse/dormice dory dosage dossier doublet doubloon dough doughnut dove dovecote dowager dowel
-downfall downpour downside downturn dowry doyen dozen drachma dragnet dragon dragonfly dragoon
-drainpipe drake dram drama dramatist drapery draught drawback drawbridge drawing dray dreg dressing
-dressmaker driveway droid dromedary droplet dropout drought drove drover drugstore druid drumbeat
-drumstick drunk drunkard drupe dryad dryer ducat duchess duchy duckling duct dud dude due duet duff
-duffel duffer dugong dugout duke dukedom dulcimer dumbbell dummy dumpling dunce dune dungeon duo
-duplex duration dustbin dustpan duty duvet dweeb dwelling dyad dynamic dynamo dynasty dyne
+direction directive director directory dirge dirk dis disability disadvantage disagreement
+disappointment disaster disc disciple disco discomfort discord discourse discovery discus discussion
+disease dishcloth dishrag dishwasher disk diskette dismissal disorder disposal disposition
+disruption distaff distinction distortion distraction distribution district disturbance ditto ditty
+div diva divan diversion dividend divinity division divisor divorcee divot doc docket dockhand
+dockyard doctrine documentary dodo doe doer doge doggie doggy doghouse dogie dogma dogwood doily
+doing dojo doll dollar dollop dolly dolmen dolphin dolt domain dome domicile dominion
+domino/dominoes donation dongle donkey donor donut doodad door doorbell doorframe doorknob
+doorman/doormen doormat doorstep doorstop doorway dork dorm dormer dormitory dormouse/dormice dory
+dosage dossier doublet doubloon dough doughnut dove dovecote dowager dowel downbeat downfall
+downpour downside downturn dowry doyen dozen drachma dragnet dragon dragonfly dragoon dragster
+drainpipe drake dram drama dramatist drapery draught drawback drawbridge drawing dray dreamland dreg
+dressing dressmaker driveway droid dromedary droplet dropout drought drove drover drugstore druid
+drumbeat drumstick drunk drunkard drupe dryad dryer ducat duchess duchy duckling duct dud dude due
+duet duff duffel duffer dugong dugout duke dukedom dulcimer dumbbell dummy dumpling dumpster dunce
+dune dungeon duo duplex duration dustbin dustpan duty duvet dweeb dwelling dyad dynamic dynamo
+dynasty dyne
 
-eagle eaglet ear earache eardrum earful earl earldom earlobe earmuff earning earphone earplug
-earring earthquake earthworm earwig easel eatery eave eccentric echelon echidna eclair ecologist
-economist economy ecosystem ecstasy edema edict edifice edition editor editorial educator eel effigy
-effort eft eggcup egghead eggplant eggshell ego egret eider eight eighth eighty eland elastic elder
-elderberry election elector electrician electrode electron elegy element elephant elevation elevator
-eleven elf/elves elite elixir elk ell ellipse elm elver embankment embargo/embargoes embarrassment
-embassy ember emblem embryo emcee emerald emergency emigrant emir emirate emissary emission emo
-emoji emotion emperor emphasis/emphases empire employee emporium empress emu emulsion enclave
-enclosure encore encouragement encryption encyclopedia ending endive endorsement enemy energy
-engagement engine engraving enigma enmity enquiry ensemble ensign enterprise enthusiast entity
-entourage entrant entree entry envelope environment envoy enzyme eon epaulet epee epic epicure
-epidemic epigram epilogue epiphany episode epistle epitaph epithet epitome epoch/epochs epode epoxy
-equation equator equinox equity equivalent era erasure erg ermine erne errand error eruption
-escalator escapade escapee espresso essayist essence essential establishment estate ester estuary
-eta etching eternity ether ethic etude etui eulogy euphemism euro evacuee evaluation evasion eve
-evening event evergreen evil ewe ewer exam examination example excavation exception excess
-exclamation exclusion excursion execution executive executor exemption exertion exhibition existence
-exodus expanse expansion expat expectation expedition expense expert explanation expletive explorer
+eagle eaglet ear earache earbud eardrum earful earl earldom earlobe earmuff earning earphone
+earpiece earplug earring earthquake earthworm earwig easel eatery eave eccentric echelon echidna
+eclair ecologist economist economy ecosystem ecstasy edema edict edifice edition editor editorial
+educator eel effigy effort eft eggbeater eggcup egghead eggplant eggshell ego egret eider eight
+eighth eighty ejection eland elastic elder elderberry election elector electrician electrode
+electron elegy element elephant elevation elevator eleven elf/elves elite elixir elk ell ellipse elm
+elver embankment embargo/embargoes embarrassment embassy ember emblem embryo emcee emerald emergency
+emigrant emir emirate emissary emission emo emoji emotion emperor emphasis/emphases empire employee
+emporium empress emu emulsion enactment encampment enclave enclosure encore encouragement encryption
+encyclopedia endgame ending endive endorsement enemy energy engagement engine engraving enigma
+enlargement enmity enquiry ensemble ensign enterprise enthusiast entity entourage entrant entree
+entrepreneur entry envelope environment envoy enzyme eon epaulet epee epic epicure epidemic epigram
+epilogue epiphany episode epistle epitaph epithet epitome epoch/epochs epode epoxy equation equator
+equinox equity equivalent era erasure erg ermine erne errand error eruption escalator escapade
+escapee escarpment espresso essayist essence essential establishment estate ester estuary eta
+etching eternity ether ethic etude etui eulogy euphemism euro evacuee evaluation evasion eve evening
+event evergreen evil ewe ewer exam examination example excavation exception excess exclamation
+exclusion excursion execution executive executor exemption exertion exhibition existence exodus
+expanse expansion expat expectation expedition expense expert explanation expletive explorer
 explosion explosive expo exponent exposure expression expulsion extension extent exterior extinction
-extra extreme extremity extrovert eyeball eyebrow eyeful eyeglass eyelash eyelet eyelid eyesore
-eyewitness eyrie
+extra extreme extremity extrovert eyeball eyebrow eyeful eyeglass eyelash eyelet eyelid eyepatch
+eyepiece eyesore eyewitness eyrie
 
-fable fabric facade facelift facet facial facility facsimile fact faction factory faculty fad
-failing failure fair fairground fairway fairy faith fajita fakir falafel falcon falconer fallacy
-falsehood falsetto family famine fanatic fandango fane fanfare fang fantasy farce farewell farmhand
-farmhouse farmyard faro farrier farthing fascination fat fatality fate faucet faun fauna favela
-favorite favourite fay feat federation fedora fee feeling feline fellow fellowship felon felony felt
-female feminist fen fennel fern ferrule ferryman/ferrymen festival festivity fetlock fetus fever
-fiance fiancee fiasco fiat fiber fibre fibula fiche fichu fiction fief fiefdom fiend fiesta fife
-fifteen fifth fifty fig figment figurine filament filbert filet filing filling fillip filly fin
-final finale finalist financier finch finding fingernail fingerprint fingertip finial fink fiord fir
-firearm fireball firebrand firefighter firefly fireman/firemen fireplace fireside firewall firework
-firkin first firth fisherman/fishermen fishery fishhook fishnet fissure fist fistful fitting five
-fiver fixture fjord flagon flagpole flagship flagstone flair flamenco flamingo flan flange flannel
-flapjack flashback flashlight flask flat flautist flea fledgling fleet flier flight flint floc floe
-floodgate floodlight floorboard flora floret florin florist flotilla flowerbed flowerpot flue fluid
-fluke flume flunky fluoride flutist flux flyby/flybys flyleaf/flyleaves flyover flywheel foe foghorn
-fogy foible folio folk follicle following folly fondant fondue font food foodie football footbridge
-footfall foothill foothold footing footman/footmen footnote footpath footprint footrest footstep
-footstool fop forearm forebear forefather forefinger forehead foreigner foreleg forelock
-foreman/foremen forest forester foreword forgery forklift formality formation formula fort forte
-fortnight fortress fortune forty forum fossil foundation foundling foundry fount fountain four
-foursome fourteen fourth fowl foxglove foxhole foxhound foxtrot foyer fracas fractal fraction
-fragrance frailty framework franc franchise frat fraternity fraud freebie freedom freeway freighter
-frenzy frequency fresco/frescoes freshman/freshmen friar friary friction fridge friend friendship
-frieze frigate fright frizz frock frog frogman/frogmen frond frontage frontier fruitcake frump
-frustration fuchsia fugitive fugue fulcrum fulmar funeral fungus/fungi funk fur furlong furlough
-furnace furor furrier fury fuselage fusion futon future
+fable fabric facade facelift facemask facet facial facility facsimile fact faction factory faculty
+fad failing failure fair fairground fairway fairy fairyland faith fajita fakir falafel falcon
+falconer fallacy falsehood falsetto family famine fanatic fanboy fandango fane fanfare fang fantasy
+farce farewell farmhand farmhouse farmyard faro farrier farthing fascination fastball fat fatality
+fate faucet faun fauna favela favorite favourite fay feat featherbed federation fedora fee feeling
+feline fellow fellowship felon felony felt female feminist fen fennel fern ferrule ferryman/ferrymen
+festival festivity fetlock fetus fever fiance fiancee fiasco fiat fiber fibre fibula fiche fichu
+fiction fief fiefdom fieldmouse/fieldmice fiend fiesta fife fifteen fifth fifty fig figment
+figurehead figurine filament filbert filet filing filling fillip filly fin final finale finalist
+financier finch finding fingernail fingerprint fingertip finial fink fiord fir firearm fireball
+firebird firebrand firecracker firefighter firefly firehouse fireman/firemen fireplace fireside
+firewall firework firkin first firth fishbowl fisherman/fishermen fishery fishhook fishnet fishtail
+fissure fist fistful fitting five fiver fixture fjord flagon flagpole flagship flagstaff flagstone
+flair flamenco flamingo flan flange flannel flapjack flashback flashlight flask flat flatbed
+flatbread flautist flavoring flea fledgling fleet flier flight flint flipflop floc floe floodgate
+floodlight floorboard flora floret florin florist flotilla flowerbed flowerpot flue fluid fluke
+flume flunky fluoride flutist flux flyby/flybys flycatcher flyer flyleaf/flyleaves flyover flytrap
+flywheel foe foghorn fogy foible folio folk follicle following folly fondant fondue font food foodie
+foodstuff football footballer footbridge footfall foothill foothold footing footman/footmen footnote
+footpath footprint footrest footstep footstool fop forearm forebear forefather forefinger forefront
+forehead foreigner foreleg forelock foreman/foremen forest forester foreword forgery forklift
+formality formation formula fort forte fortnight fortress fortune forty forum fossil foundation
+foundling foundry fount fountain four foursome fourteen fourth fowl foxglove foxhole foxhound
+foxtail foxtrot foyer fracas fractal fraction fragrance frailty framework franc franchise frat
+fraternity fraud freebie freedom freeloader freeway freighter frenzy frequency fresco/frescoes
+freshman/freshmen friar friary friction fridge friend friendship frieze frigate fright frizz frock
+frog frogman/frogmen frond frontage frontier fruitcake frump frustration fuchsia fugitive fugue
+fulcrum fulmar funeral fungus/fungi funk fur furlong furlough furnace furor furrier fury fuselage
+fusion futon future fuzzball
 
 gable gadfly gadget gaffe gaffer gaggle gait gaiter gal gala galaxy gale gallant galleon gallery
-galley gallon galosh gambit gamer gamete gamma gamut gander gangplank gangster gangway gannet gantry
-gaol gaper gar garage gardenia gargoyle garment garnet garret garter gasket gatehouse gatepost
-gateway gathering gator gaucho gaud gauntlet gauze gavel gavotte gazebo gazelle gazette gearbox
-gecko geek geezer geisha gelatin gelding gem gemstone gender gene general generation generator genet
-genie genius genome genre gent gentian gentleman/gentlemen genus/genera geode geologist geranium
-gerbil germ gerund getaway getup geum gewgaw geyser gherkin ghetto ghoul giant giantess gib gibbet
-gibbon giblet gig gigabyte gigue gill gimlet gimmick gin ginger ginkgo giraffe girl girlfriend girth
-gist gite gizmo gizzard glacier glade gladiator gland glass glazier glebe glen glob globe globule
-glossary glowworm glutton glyph gnat gnome gnu goal goalie goalkeeper goalpost goat goatee goatherd
-goatskin gob gobbet goblet goblin goby god godchild/godchildren goddess godfather godmother
-godparent godsend godson godwit goer gofer going goji gold goldfinch goldsmith golem gondola
-gondolier goner gong goober good goodbye goody goofball googly goon goose/geese gooseberry gopher
-gorgon gorilla goshawk gosling gospel goulash gourd gourmand gourmet governess government governor
-gown grackle grad gradient graduation grail grain gram grammar gramme gramophone gran granary
-grandchild/grandchildren granddad granddaughter grandee grandfather grandma grandmother grandpa
-grandparent grandson grange granny granola granule grape grapefruit grapevine graphic grapnel grass
-grasshopper grassland grating gratuity grave gravel gravestone graveyard gravy great grebe
-greenhouse greeting gremlin grenade grey greyhound grid griddle gridiron grief grievance griffin
-grille grit grizzly groat grocer grocery groin grommet grotto/grottoes groundhog groupie grouping
-grove growth groyne grump gryphon guardian guava guerrilla guest guidebook guideline guild guilder
-guillemot guillotine guinea guise guitar guitarist gulag gulch gulf gullet gully gumball gumbo
-gumboot gumdrop gumshoe gunboat gunman/gunmen gunshot gunwale guppy gurney guru gusset guy gym
-gymkhana gymnasium gymnast gyoza gyre gyro gyroscope
+galley gallon galosh gambit gamekeeper gamer gamete gamma gamut gander gangplank gangster gangway
+gannet gantry gaol gaper gar garage gardenia gargoyle garment garnet garret garter gasket gatehouse
+gatekeeper gatepost gateway gathering gator gaucho gaud gauntlet gauze gavel gavotte gazebo gazelle
+gazette gearbox gecko geek geezer geisha gelatin gelding gem gemstone gender gene general generation
+generator genet genie genius genome genre gent gentian gentleman/gentlemen genus/genera geode
+geologist geranium gerbil germ gerund getaway getup geum gewgaw geyser gherkin ghetto ghoul giant
+giantess gib gibbet gibbon giblet gig gigabyte gigue gill gimlet gimmick gin ginger gingersnap
+ginkgo giraffe girl girlfriend girth gist gite gizmo gizzard glacier glade gladiator gland glass
+glassful glazier glebe glen glob globe globule glossary glowworm glutton glyph gnat gnome gnu goal
+goalie goalkeeper goalmouth goalpost goat goatee goatherd goatskin gob gobbet goblet goblin goby god
+godchild/godchildren goddess godfather godmother godparent godsend godson godwit goer gofer going
+goji gold goldfinch goldmine goldsmith golem gondola gondolier goner gong goober good goodbye goody
+goofball googly goon goose/geese gooseberry goosebump gopher gorgon gorilla goshawk gosling gospel
+goth goulash gourd gourmand gourmet governess government governor gown grackle grad gradient
+graduation grail grain gram grammar gramme gramophone gran granary grandchild/grandchildren granddad
+granddaughter grandee grandfather grandma grandmother grandpa grandparent grandson grandstand grange
+granny granola granule grape grapefruit grapevine graphic grapnel grass grasshopper grassland
+grating gratuity grave gravedigger gravel gravestone graveyard gravy great grebe greenhouse greeting
+gremlin grenade grey greyhound grid griddle gridiron gridline grief grievance griffin grille grit
+grizzly groat grocer grocery groin grommet grotto/grottoes groundhog groupie grouping grove growth
+groyne grump gryphon guardian guardrail guava guerrilla guest guesthouse guidebook guideline guild
+guilder guillemot guillotine guinea guise guitar guitarist gulag gulch gulf gullet gully gumball
+gumbo gumboot gumdrop gumshoe gumtree gunboat gunman/gunmen gunship gunshot gunsmith gunwale guppy
+gurney guru gusset guy gym gymkhana gymnasium gymnast gyoza gyre gyro gyroscope
 
 habit habitat hacienda hack hackle hackney hacksaw haddock haft hag haggis haiku hailstone hair
-hairbrush haircut hairdo hairdresser hairline hairnet hairpin hairstyle hake halberd half/halves
-halibut hall hallmark hallucination hallway halo halogen halter halva halyard ham hamburger hamlet
-hammock hamster hamstring handbag handball handbook handcart handful handgun handicraft handkerchief
-handout handrail handset handshake handstand handyman/handymen hangar hangman/hangmen hangnail
-hangout hangover hank hankie hanky hansom happening harbinger hardback hardship hardwood hare
+hairball hairbrush haircut hairdo hairdresser hairline hairnet hairpin hairspray hairstyle hake
+halberd half/halves halfwit halibut hall hallmark hallucination hallway halo halogen halter halva
+halyard ham hamburger hamlet hammerhead hammock hamster hamstring handbag handball handbook
+handbrake handcart handful handgrip handgun handicraft handkerchief handout handprint handrail
+handsaw handset handshake handstand handyman/handymen hangar hangman/hangmen hangnail hangout
+hangover hank hankie hanky hansom happening harbinger hardback hardhat hardship hardwood hare
 harebell harem harlequin harmonic harmonica harmony harpist harpsichord harpy hart hashtag hasp
-hassock hat hatband hatbox hatchback hatchery hatchet hatchling hatpin hatred hatter haunch haven
-haversack haw hawser hawthorn haycock hayloft hayrick hayride haystack hazel hazelnut headache
-headband headboard heading headlamp headland headlight headmaster headphone headrest headset
-headstone headwind hearing hearse heart heartache heartbeat hearth heath heathen heather heaven
-hectare hedgehog hedgerow heft heifer height heir heiress heirloom heist helicopter helipad helix
-hell hellion hello helm helmet helot helping hemisphere hemline hemlock hen henchman/henchmen henge
-henhouse henna heptagon herb herbalist herbivore herdsman/herdsmen heresy heretic heritage hermit
-hermitage hernia hero/heroes heroine heron herring hesitation hexagon heyday hiatus hibiscus hick
-hickory hideaway hideout hierarchy high highland highway hill hillock hillside hilltop hilt hind
-hindrance hinny hip hippie hippo hippy hipster hireling historian history hoagie hob hobbit hobby
-hobbyist hobgoblin hobnail hobo hod hoedown hogan hogshead holdall holding holdup holly hollyhock
-hologram holster holt homage homeland homer homestead homicide homily homonym honcho honey honeybee
-honeycomb honeydew honeymoon hoodie hoodlum hookah hookup hooligan hoopoe hopeful horde horizon
-hormone hornbill hornet hornpipe horoscope horror horse horsefly horseman/horsemen horseshoe hosanna
-hospice hospital hostage hostel hostess hostility hotbed hotcake hotdog hotel hotelier hothead
-hothouse hotline hotpot hotshot hour hourglass houseboat housefly household housekeeper
+hassock hat hatband hatbox hatchback hatchery hatchet hatchling hatpin hatred hatstand hatter haunch
+haven haversack haw hawser hawthorn haycock hayloft hayrick hayride haystack hazel hazelnut headache
+headband headboard headcount headdress heading headlamp headland headlight headlock headmaster
+headphone headrest headscarf/headscarves headset headstone headwind hearing hearse heart heartache
+heartbeat heartbreak hearth heath heathen heather heatwave heaven hectare hedgehog hedgerow heft
+heifer height heir heiress heirloom heist helicopter helipad helix hell hellion hello helm helmet
+helot helping hemisphere hemline hemlock hen henchman/henchmen henge henhouse henna heptagon herb
+herbalist herbivore herdsman/herdsmen heresy heretic heritage hermit hermitage hernia hero/heroes
+heroine heron herring hesitation hexagon heyday hiatus hibiscus hick hickory hideaway hideout
+hierarchy high highchair highland highway hill hillock hillside hilltop hilt hind hindrance hinny
+hinterland hip hippie hippo hippy hipster hireling historian history hitman/hitmen hoagie hob hobbit
+hobby hobbyist hobgoblin hobnail hobo hod hoedown hogan hogshead holdall holding holdup holidaymaker
+holly hollyhock hologram holster holt homage homeland homeowner homer homeroom homestead hometown
+homicide homily homonym honcho honey honeybee honeycomb honeydew honeymoon hoodie hoodlum hoofbeat
+hookah hookup hooligan hoopoe hopeful horde horizon hormone hornbill hornet hornpipe horoscope
+horror horse horsefly horseman/horsemen horseshoe horsewhip hosanna hospice hospital hostage hostel
+hostess hostility hotbed hotcake hotdog hotel hotelier hothead hothouse hotline hotpot hotshot
+hotspot hour hourglass houseboat houseboy housefly household housekeeper houseplant
 housewife/housewives housing hovel howdah howitzer hoya hub hubbub hubby hubcap huckleberry huckster
-hue hula human humbug humerus/humeri hummingbird hummock humorist humpback hundred hundredth hunk
-huntress huntsman/huntsmen hurrah hurricane husband husky hussar hut hutch hyacinth hybrid hydra
-hydrangea hydrant hydrofoil hyena hymn hymnal hyphen hypnotist hypocrite hypothesis/hypotheses hyrax
+hue hula human humbug humerus/humeri humidifier hummingbird hummock humorist humpback hundred
+hundredth hunk huntress huntsman/huntsmen hurrah hurricane husband husky hussar hut hutch hyacinth
+hybrid hydra hydrangea hydrant hydrofoil hyena hymn hymnal hyperlink hyphen hypnotist hypocrite
+hypothesis/hypotheses hyrax
 
-iamb ibex ibis iceberg icebox icecap icicle icing icon idea ideal identification identity ideology
-idiom idiot idler idol idyll igloo ignition iguana ikon ilk ill illness illumination illusion
-illustration imagination imam imbalance imitation imitator immigrant immigration immortal imp impala
-impasse imperative implementation implication impostor impression improvement impulse impurity inbox
-incantation incentive incident incision incisor inclination inclusion income inconsistency incubator
-incumbent incursion indentation indication indicator indie indignity individual industry inequality
-infant infection inference inferior inferno infidel infield infinity infirmary influx informant
-infringement infusion ingenue ingot ingrate ingredient inhabitant inheritance initiative injection
-injunction injury injustice inkblot inkling inkpot inkwell inlet inmate inn inning innkeeper
-innocent innovation innuendo input inquest inquiry inroad inscription insect insertion inset inside
-insider insight insole inspection inspector inspiration installation instance instant instep
-instinct institution instruction instructor instrument insulator intake integer integration
-intellect intensity intent intention interaction intercom interface interior interlude internal
-interpretation interruption intersection interval intestine intro introduction introvert intrusion
-intuition invalid invasion invention inventor inventory inverse inversion investigation investment
-investor invitation invocation ion iota iris irony irregularity irrigation irritant island islander
-isle islet isobar isomer isotope isthmus italic item iteration itinerary ivory ivy
+iamb ibex ibis iceberg icebox icecap iceman/icemen icicle icing icon idea ideal idealist
+identification identity ideology idiom idiot idler idol idyll igloo ignition iguana ikon ilk ill
+illness illumination illusion illustration imagination imam imbalance imitation imitator immigrant
+immigration immortal imp impala impasse imperative implementation implication imposter impostor
+impression improvement impulse impurity inbox incantation incentive inchworm incident incision
+incisor inclination inclusion income inconsistency incubator incumbent incursion indentation
+indication indicator indie indignity individual industry inequality infant infection inference
+inferior inferno infidel infield infinity infirmary influx informant infringement infusion ingenue
+ingot ingrate ingredient inhabitant inheritance initiative injection injunction injury injustice
+inkblot inkjet inkling inkpot inkwell inlet inmate inn inning innkeeper innocent innovation innuendo
+input inquest inquiry inroad inscription insect insertion inset inside insider insight insole
+inspection inspector inspiration installation instance instant instep instinct institution
+instruction instructor instrument insulator intake integer integration intellect intensity intent
+intention interaction intercom interface interior interlude internal interpretation interruption
+intersection interval intestine intro introduction introvert intrusion intuition invalid invasion
+invention inventor inventory inverse inversion investigation investment investor invitation
+invocation ion iota iris irony irregularity irrigation irritant island islander isle islet isobar
+isomer isotope isthmus italic item iteration itinerary ivory ivy
 
-jabot jacaranda jackal jackass jackboot jackdaw jacket jackknife/jackknives jackpot jackrabbit jag
-jaguar jailbird jalapeno jalopy jamb jamboree janitor jape jarful jargon jasmine jasper java javelin
-jawbone jay jaybird jaywalker jean jeep jelly jellybean jenny jerboa jerkin jersey jetliner jetty
-jewel jeweler jeweller jiffy jigger jigsaw jimmy jinn jinx jitney jive job jobber jock joey jogtrot
-joist jokester jonquil joss jotting joule journal journalist jowl joy joyride joystick jubilee
-judgement judgment judiciary jug jugful juggernaut jugular jujube jukebox julep jumbo jumpsuit junco
-junction juncture jungle junior juniper junket junkie junkyard junta jurist juror jury justice
-juvenile
+jabot jacaranda jackal jackass jackboot jackdaw jacket jackhammer jackknife/jackknives jackpot
+jackrabbit jag jaguar jailbird jailbreak jalapeno jalopy jamb jamboree janitor jape jarful jargon
+jasmine jasper java javelin jawbone jawbreaker jawline jay jaybird jaywalk jaywalker jean jeep jelly
+jellybean jenny jerboa jerkin jersey jetliner jetpack jetty jewel jeweler jeweller jiffy jigger
+jigsaw jimmy jinn jinx jitney jive job jobber jock joey jogtrot joist jokester jonquil joss jotting
+joule journal journalist jowl joy joyride joystick jubilee judgement judgment judiciary jug jugful
+juggernaut jugular jujube jukebox julep jumbo jumpshot jumpsuit junco junction juncture jungle
+junior juniper junket junkie junkyard junta jurist juror jury justice juvenile
 
 kabob kaftan kaiser kale kaleidoscope kame kangaroo kanji karat kart kazoo kea kebab keel keepsake
 keg kelp kelpie kelt kelvin kennel kepi kerb kerchief kerfuffle kernel kestrel ketch ketchup kettle
-kettledrum keyboard keyhole keynote keypad keystone keystroke keyword khaki khan kibble kickback
-kickoff kickstand kiddie kiddo kidney killing killjoy kiln kilo kilobyte kilogram kilometer
-kilometre kiloton kilowatt kilt kimono kind kindergarten kindness king kingdom kingfisher kingpin
-kinship kinsman/kinsmen kiosk kip kipper kirk kitbag kitchen kitchenette kitten kittiwake kitty kiva
-kiwi klaxon klutz knack knap knapsack knave kneecap knickknack knighthood knish knob knockout knoll
-knothole knur koala koan kob kohlrabi kola kook kookaburra kopek kraal krait kraken kudu kukri kulak
-kumquat
+kettledrum keyboard keychain keyhole keynote keypad keystone keystroke keyword khaki khan kibble
+kickback kickboxer kickoff kickstand kiddie kiddo kidney kidskin killing killjoy kiln kilo kilobyte
+kilogram kilometer kilometre kiloton kilowatt kilt kimono kind kindergarten kindness king kingdom
+kingfisher kingmaker kingpin kinship kinsman/kinsmen kiosk kip kipper kirk kitbag kitchen
+kitchenette kitten kittiwake kitty kiva kiwi klaxon klutz knack knap knapsack knave kneecap
+knickknack knighthood knish knob knockout knoll knothole knucklehead knur koala koan kob kohlrabi
+kola kook kookaburra kopek kraal krait kraken kudu kukri kulak kumquat
 
 lab laboratory laburnum labyrinth lac lackey lacuna lad ladder laddie lady ladybird ladybug lager
-laggard lagoon lair laird lake lakeside lam lama lambkin lamp lamppost lamprey lampshade lancet
-landfall landfill landing landlady landlord landmark landmass landowner landslide lane language
-lantern lanyard lapdog lapel lapful laptop lapwing larceny larch larder lariat larkspur
-larva/larvae/larvas larynx lasagna laser lass lassie lat latchkey latex lath lathe latitude latke
-latrine latte lattice laundry laureate laurel lav lava lavatory lavender law lawmaker lawman/lawmen
-lawn lawnmower lawsuit lawyer laxative layabout layman/laymen layoff layout layover lea leaflet
-leakage leaning leather lectern ledge ledger lee leek left leftover lefty leg legacy legate legend
-legging legion legislator legume lei lek lemma lemming lemon lemonade lemur length lens lentil
-leopard leotard leper leprechaun lesbian lesion lessee lesson letdown lettuce levee leviathan
-lexicon ley liability liaison liana liar libation liberal liberty librarian library libretto licence
-lichen lid lido liege lien lieutenant life/lives lifeboat lifeguard lifeline lifespan lifestyle
-lifetime liftoff ligament ligature lighter lighthouse likeness liking lilac lily limb limbo limeade
-limerick limitation limo limousine limpet linchpin linden lineage lineman/linemen linen lineup lingo
-linguist liniment lining linkage linnet lintel lion lioness lip lipid lipstick liqueur liquid liquor
-lira listing litany liter literal literature litre liturgy livelihood liver livery living lizard
-llama loach loam lob lobbyist lobe lobo lobster local locale locality location loch/lochs locket
+laggard lagoon lair laird lake lakeshore lakeside lam lama lambkin lamp lamppost lamprey lampshade
+lancet landfall landfill landing landlady landline landlord landmark landmass landmine landowner
+landslide lane language lantern lanyard lapdog lapel lapful laptop lapwing larceny larch larder
+lariat larkspur larva/larvae/larvas larynx lasagna laser lass lassie lat latchkey latex lath lathe
+latitude latke latrine latte lattice laundromat laundry laureate laurel lav lava lavatory lavender
+law lawmaker lawman/lawmen lawn lawnmower lawsuit lawyer laxative layabout layman/laymen layoff
+layout layover lea leaflet leakage leaning leather lectern ledge ledger lee leek left leftover lefty
+leg legacy legate legend legging legion legionnaire legislator legume lei lek lemma lemming lemon
+lemonade lemur length lens lentil leopard leotard leper leprechaun lesbian lesion lessee lesson
+letdown lettuce levee leviathan lexicon ley liability liaison liana liar libation liberal liberty
+librarian library libretto licence lichen lid lido liege lien lieutenant life/lives lifeboat
+lifeguard lifejacket lifeline lifesaver lifespan lifestyle lifetime liftoff ligament ligature
+lightbulb lighter lighthouse likeness liking lilac lily limb limbo limeade limerick limitation limo
+limousine limpet linchpin linden lineage linebacker lineman/linemen linen lineup lingo linguist
+liniment lining linkage linnet lintel lion lioness lip lipid lipstick liqueur liquid liquor lira
+listing litany liter literal literature litre liturgy livelihood liver livery living lizard llama
+loach loam lob lobbyist lobe lobo lobster local locale locality location loch/lochs lockbox locket
 lockout locksmith lockup locomotive locum locus/loci locust lode lodestar lodging loganberry
 logarithm logbook loge logic logician login logjam logo loin loincloth lollipop lolly loner longboat
-longbow longhorn longing longitude loo loofah lookout lookup loon loophole loot loquat lordship
-loris lorry loss lot lotion lottery lotus loudmouth loudspeaker lough/loughs loupe lour louse/lice
-lout louver louvre lovebird lowland loyalist loyalty lozenge luau lubber lubricant luge lugger
-lullaby lumberjack lumen luminary lummox lunatic luncheon lunchtime lung lupin lupine luster lustre
-lute luxury lyceum lychee lynx lyre lyrebird lyric lyricist
+longbow longhorn longing longitude longship loo loofah lookout lookup loon loophole loot loquat
+lordship loris lorry loss lot lotion lottery lotus loudmouth loudspeaker lough/loughs loupe lour
+louse/lice lout louver louvre lovebird lowland loyalist loyalty lozenge luau lubber lubricant luge
+lugger lullaby lumberjack lumen luminary lummox lunatic lunchbox luncheon lunchtime lung lupin
+lupine luster lustre lute luxury lyceum lychee lynchpin lynx lyre lyrebird lyric lyricist
 
 macaque macaroon macaw mace machete machinist mackerel mackintosh macro madam madcap madhouse
 madman/madmen madrigal maelstrom maestro mafia magazine mage magenta maggot magician magistrate
 magma magnate magnet magnitude magnolia magnum magpie maharaja mahogany mahout maid maiden mailbag
-mailbox mailman/mailmen main mainframe mainland mainsail mainstay majesty majority makeover makeup
-mako malady male mall mallard mallet mallow mama mamba mambo mamma mammal mammoth management manatee
-mandarin mandible mandolin mandrake mandrill mane manger mango/mangoes/mangos mangrove manhole
-manhunt mania maniac manifesto manifold mannequin manner mannerism manor manse mansion manta mantel
-mantis mantle mantra manual manure manuscript maple mapping maraca marathon mare margarine margin
-marigold marimba marina marinade marine mariner marionette marking marksman/marksmen markup marlin
-marmalade marmoset marmot marque marquee marquis marriage marrow marsh marshmallow marsupial mart
-marten martin martinet martini mascara mascot mason masque masseur mast masterpiece masthead mastiff
-mastodon matador matchbox matchstick material math matinee matriarch/matriarchs matrix/matrices
-matron matte mattock mattress matzo mausoleum maven maverick maw maxim maximum mayfly mayor maypole
-maze mazurka mead meadow meal mealtime meanie meaning measurement meat meatball mechanic mechanism
-medal medalist medallion median mediator medic medication medicine medium medlar medley meerkat
-meeting megabyte megalith megaphone megaton megawatt melange melee melodrama melody melon meltdown
-member membership membrane meme memento memo memoir memorial memory menagerie menhir menorah menu
-mercenary merchant mercy meridian meringue merino merl merlin mermaid merman/mermen mesa meson
-mesquite messenger messiah metal metaphor mete meteor meteorite method metre metric metro metronome
-metropolis mezzanine mezzo miasma mic mica microbe microchip micron microphone microscope midden
-middle middleman/middlemen midge midpoint midriff midwife/midwives mien migraine migrant migration
-mike mil mile mileage milepost milestone milieu militant militia milkmaid milkman/milkmen milkshake
+mailbox mailman/mailmen mailroom main mainframe mainland mainsail mainstay majesty majority makeover
+makeup mako malady male mall mallard mallet mallow mama mamba mambo mamma mammal mammoth management
+manatee mandarin mandible mandolin mandrake mandrill mane manger mango/mangoes/mangos mangrove
+manhole manhunt mania maniac manifesto manifold mannequin manner mannerism manor manse mansion manta
+mantel mantis mantle mantra manual manure manuscript maple mapmaker mapping maraca marathon mare
+margarine margin marigold marimba marina marinade marine mariner marionette marketplace marking
+marksman/marksmen markup marlin marmalade marmoset marmot marque marquee marquis marriage marrow
+marsh marshmallow marsupial mart marten martin martinet martini mascara mascot mason masque masseur
+mast masterpiece masterwork masthead mastiff mastodon matador matchbook matchbox matchmaker
+matchstick material math matinee matriarch/matriarchs matrix/matrices matron matte mattock mattress
+matzo mausoleum maven maverick maw maxim maximum mayfly mayor maypole maze mazurka mead meadow
+meadowlark meal mealtime meanie meaning measurement meat meatball mechanic mechanism medal medalist
+medallion median mediator medic medication medicine medium medlar medley meerkat meeting megabyte
+megalith megaphone megaton megawatt melange melee melodrama melody melon meltdown member membership
+membrane meme memento memo memoir memorial memory menagerie menhir menorah menu mercenary merchant
+mercy meridian meringue merino merl merlin mermaid merman/mermen mesa meson mesquite messenger
+messiah metal metaphor mete meteor meteorite method metre metric metro metronome metropolis
+mezzanine mezzo miasma mic mica microbe microchip micron microphone microscope midden middle
+middleman/middlemen midge midpoint midriff midwife/midwives mien migraine migrant migration mike mil
+mile mileage milepost milestone milieu militant militia milkmaid milkman/milkmen milkshake
 millennium/millennia millet milligram millimeter milliner million millionaire millipede millisecond
-millpond millstone mimosa minaret mindset minefield mineral mini miniature minibus minim minimum
-minion miniskirt ministry minivan mink minnow minor minority minster minstrel minuet minus minute
-minx miracle mirage miscreant miscue misdeed miser misery misfit misfortune misgiving mishap
-mishmash misnomer missal missile mission missionary missive misstep mister mistral mistress mite
-miter mitre mitt mitten mixture mixup mizzen mnemonic moa moat mobile mobster moccasin mocha mockery
-mockingbird mockup mod mode modem modicum modification module modulus/moduli moggy mogul molar
-molding mole molecule molehill moll mollusc mollusk mom moment momma mommy monad monarch/monarchs
-monarchy monastery money monger mongoose mongrel moniker monk monocle monogram monolith monologue
-monopoly monorail monotone monsoon monster montage month monthly monument mood moonbeam moonstone
-moorhen mooring moorland mope moped moppet moraine moral morality morass moray morel morgue morning
-moron morrow morsel mortal mortar mortise mortuary mosaic mosque mosquito/mosquitoes moss mote motel
-motet moth mothball motif motivation motive motorbike motorboat motorcade motorcycle motorist
-motorway motto/mottoes mountain mountaineer mouse/mice mouser mousetrap mousse moustache mouthful
-mouthpiece movement movie mudflat mudguard mudslide muffin mugful mulberry mulch mule mullet mullion
-multiple multitude mum mummer mummy municipality munition muon mural murre museum musical musician
-musk musket musketeer muskrat muslin mussel must mustache mustang mustard mutant mutation mutineer
-mutt mutton myna mynah myriad myrtle mystery mystic mystique myth mythology
+millpond millstone mimosa minaret mindset minefield mineral mineshaft mini miniature minibar minibus
+minim minimum minion miniskirt ministry minivan mink minnow minor minority minster minstrel minuet
+minus minute minx miracle mirage miscreant miscue misdeed miser misery misfit misfortune misgiving
+mishap mishmash misnomer missal missile mission missionary missive misstep mister mistral mistress
+mite miter mitre mitt mitten mixtape mixture mixup mizzen mnemonic moa moat mobile mobster moccasin
+mocha mockery mockingbird mockup mod mode modem modicum modification module modulus/moduli moggy
+mogul molar molding mole molecule molehill moll mollusc mollusk mom moment momma mommy monad
+monarch/monarchs monarchy monastery money monger mongoose mongrel moniker monk monocle monogram
+monolith monologue monopoly monorail monotone monsoon monster montage month monthly monument mood
+moonbeam moonstone moonwalk moorhen mooring moorland mope moped moppet moraine moral morality morass
+moray morel morgue morning moron morrow morsel mortal mortar mortise mortuary mosaic mosque
+mosquito/mosquitoes moss mote motel motet moth mothball motif motivation motive motorbike motorboat
+motorcade motorcycle motorhome motorist motorway motto/mottoes mountain mountaineer mouse/mice
+mousehole mouser mousetrap mousse moustache mouthful mouthpiece movement movie mudflat mudguard
+mudroom mudslide muffin mugful mugshot mulberry mulch mule mullet mullion multiple multitude mum
+mummer mummy municipality munition muon mural murre museum musical musician musk musket musketeer
+muskrat muslin mussel must mustache mustang mustard mutant mutation mutineer mutt mutton myna mynah
+myriad myrtle mystery mystic mystique myth mythology
 
 naan nabob nacho nadir naiad naif namesake nan nana nanny nape napkin nappy narc narcotic nard
 narration narrative narrator narwhal nasturtium nation national nationality native nativity natural
 naturalist nature naught nautilus nave navel navigator navvy navy nay naysayer neap
-nebula/nebulae/nebulas necessity necklace neckline necktie nectar nectarine neep negation negative
-negligee negotiation negotiator neighborhood neighbour nemesis/nemeses nene neologism neon neophyte
-nephew nerd nestling neuron neurosis/neuroses neutral neutrino neutron newbie newborn newcomer newel
-newlywed newscast newsletter newspaper newsreel newsroom newt newton nexus nib nicety niche nickel
-niece night nightcap nightclub nightgown nightie nightingale nightjar nightmare nimbus nincompoop
-nine ninepin nineteen ninety ninja ninny ninth nipple niqab nirvana nit nitrate nitre nitwit nob
-noble nobleman/noblemen nobody nock nocturne node nodule noel noggin noise nomad nomination nominee
-nonagon noodle nook noon noose noria norm northerner nosebag nosebleed nosedive nosegay nostril
-nostrum notable notary notation notebook notepad nothing notification notion nougat nought noun nova
-novel novelist novella novelty novice nozzle nuance nub nubbin nucleus/nuclei nude nudist nugget
-nuisance null numbat numbskull numeral numerator nun nunnery nuptial nursemaid nursery nut nutcase
-nutcracker nuthatch nutmeg nutrient nutshell nylon nymph
+nebula/nebulae/nebulas necessity neckband necklace neckline necktie nectar nectarine neep negation
+negative negligee negotiation negotiator neighborhood neighbour nemesis/nemeses nene neologism neon
+neophyte nephew nerd nestling neuron neurosis/neuroses neutral neutrino neutron newbie newborn
+newcomer newel newlywed newsboy newscast newsletter newsman/newsmen newspaper newsreel newsroom
+newsstand newt newton nexus nib nicety niche nickel niece night nightcap nightclub nightgown nightie
+nightingale nightjar nightlight nightmare nightstand nimbus nincompoop nine ninepin nineteen ninety
+ninja ninny ninth nipple niqab nirvana nit nitrate nitre nitwit nob noble nobleman/noblemen nobody
+nock nocturne node nodule noel noggin noise noisemaker nomad nomination nominee nonagon noodle nook
+noon noose noria norm northerner nosebag nosebleed nosedive nosegay nostril nostrum notable notary
+notation notebook notecard notepad nothing notification notion nougat nought noun nova novel
+novelist novella novelty novice nozzle nuance nub nubbin nucleus/nuclei nude nudist nugget nuisance
+null numbat numbskull numeral numerator nun nunnery nuptial nursemaid nursery nut nutcase nutcracker
+nuthatch nutmeg nutria nutrient nutshell nylon nymph
 
 oaf oak oar oarlock oarsman/oarsmen oasis/oases oast oat oatcake oath obelisk obi obit obituary
 objection objective obligation oblong oboe oboist obol obscenity observance observation observatory
 obsession obstacle obstetrician obstruction ocarina occupant occupation occurrence ocean ocelot
 ocher ochre octagon octane octave octet octopus oculist oddball oddity oddment ode odometer odor
 odour odyssey offcut offence offense offering office officer official offshoot ogee ogre ogress ohm
-oilcan oilcloth oilfield oilskin ointment okapi okra oldie oleander oleo oligarch/oligarchs olio
-olive omega omelet omelette omen omission omnibus omnivore one onion onlooker onrush onset onslaught
-onus onyx opah opal opening opera operand operation operator operetta opiate opinion opossum
-opponent opportunity opposite oppressor opsin optic optician optimist option opus oracle oral orange
-orangutan oration orator oratorio orb orc orca orchard orchestra orchid ordeal orderly ordinal
-ordinance ore organ organism organist organization oriel orifice origin original originator oriole
-orphanage orrery oryx osier osprey ostler ostrich other otter ottoman ounce outage outboard outbreak
-outburst outcast outcome outcrop outcry outfall outfield outflow outhouse outing outlay outlet
-outlier outlook outpost output outrider outrigger outset outside outsider outskirt outtake ouzo oval
-ovary ovation oven overall overcoat overdraft overhead overlord overpass oversight overtone overture
-overview ovoid ovule owl owlet ownership oxbow oxcart oxeye oxide oxlip oxtail oxymoron oyster
+oilcan oilcloth oilfield oilman/oilmen oilskin ointment okapi okra oldie oleander oleo
+oligarch/oligarchs olio olive omega omelet omelette omen omission omnibus omnivore one onion
+onlooker onrush onset onslaught onus onyx opah opal opening opera operand operation operator
+operetta opiate opinion opossum opponent opportunity opposite oppressor opsin optic optician
+optimist option opus oracle oral orange orangutan oration orator oratorio orb orc orca orchard
+orchestra orchid ordeal orderly ordinal ordinance ore organ organism organist organization oriel
+orifice origin original originator oriole orphanage orrery oryx osier osprey ostler ostrich other
+otter ottoman ounce outage outboard outbreak outburst outcast outcome outcrop outcry outfall
+outfield outfielder outflow outhouse outing outlay outlet outlier outlook outpost output outrider
+outrigger outset outside outsider outskirt outtake ouzo oval ovary ovation oven overall overbite
+overcoat overdraft overhead overlord overpass oversight overtone overture overview ovoid ovule owl
+owlet ownership oxbow oxcart oxeye oxford oxide oxlip oxtail oxymoron oyster
 
 pacemaker pachyderm pacifist packet pact paddock paddy padre paean paella pagan pageant pagoda pail
-painkiller paintbrush painting paisley pajama pal palace paladin palate palaver palette palfrey
-palindrome paling palisade pall pallet palomino pampa pamphlet panacea pancake pancreas panda
-pandemic pane panelist pang pangolin pannier panorama panpipe pansy pantheon panther pantomime
-pantry pap papa papaw papaya paper paperback paperclip paperweight papoose paprika par parable
-parabola paradigm paradise paradox paragon paragraph parakeet paramedic parameter paramour parapet
-parasite parasol parchment parenthesis/parentheses parfait pariah parish parity parka parkway
-parliament parlor parlour parquet parsec parsnip parson parsonage participant participle particle
-particular parting partisan partnership partridge pasha passage passageway passenger passion passkey
-passport password past pasta pastel pastiche pastille pastime pastor pastry pasty pate patella path
-pathogen pathway patient patina patio patriarch/patriarchs patriot patron patsy patty paunch pauper
-pavement paver pavilion pavlova pawl pawnbroker pawnshop pawpaw paycheck payday payee payload
-payment payoff payout payroll pea peacemaker peach peacock peahen peanut pear pearl peasant peat
-pebble pec pecan peccary pectin pedant pedestal pedestrian pedicure pedigree pediment pedlar
-peephole peerage peewit peke pekoe pelican pellet pelmet pelvis penalty penance penchant pendant
-pendulum penguin peninsula penitent penknife/penknives pennant pennon penny pensioner pentagon
-pentagram penthouse peon peony peppercorn peppermint peptide percent percentage perception peregrine
-perennial performance pergola peri peril perimeter period periodical periscope periwinkle permission
-peroxide persimmon person persona personality perspective persuasion peseta peso pessimist pest
-pesticide pestle petal petard petrel petticoat petunia pew phaeton phage phalanx phantasm phantom
-pharaoh pharmacist pharmacy pharynx pheasant phenomenon/phenomena phi phial philosopher philosophy
-phlox phobia phoenix phoneme phonograph phosphate photo photon phylum/phyla physic physician
-physicist physique pianist piano piazza pic pica piccolo pickaxe pickpocket pickup pictogram pidgin
-pie pier piety pigeon piggy piglet pigment pigpen pigskin pigsty pigtail pika pike piker pilaf
-pilchard pileup pilgrim pilgrimage pill pillar pillbox pillion pillowcase pimento pimpernel pimple
-pinafore pinata pinball pincer pincushion pineapple pinecone pinhead pinhole pink pinkie pinnacle
-pinprick pinstripe pint pinto pinup pinwheel pion pipeline pipette pipit pippin pipsqueak piranha
-pistachio piste pistil pistol piston pita pitchfork pitfall pith piton pittance pixel pixie pizza
-pizzeria placard placebo placement placenta plaid plain plaint plaintiff plait planet plantain
-plantation plaque plasma plastic plateau plateful platelet platen platform platitude platoon platter
-platypus plaudit playbill playboy playground playhouse playlist playmate playoff playpen playroom
-plaything playwright plaza plea pleasantry pleasure pleb plebe plectrum plexus plight plimsoll
-plinth plover plowman/plowmen ploy plughole plugin plum plumage plural plus pocketbook pocketful
-pockmark podcast podium poem poet poetess poinsettia pol polecat polemic policeman/policemen policy
-politician polity polka pollen pollock pollster pollutant poltergeist polyester polyglot polygon
-polymath polymer polyp pom pomade pome pomegranate pomelo pommel pompom poncho pond pone poniard
-pontiff pontoon pony ponytail pooch poodle pope popgun popinjay poplar popover poppy populace
-population porch porcupine porker porpoise porridge portable portage portal portcullis portent
-porter portfolio porthole portico portrait portrayal poser poseur positive positron posse possession
+painkiller paintball paintbrush painting paisley pajama pal palace paladin palate palaver palette
+palfrey palindrome paling palisade pall pallet palomino pampa pamphlet panacea pancake pancreas
+panda pandemic pane panelist pang pangolin pannier panorama panpipe pansy pantheon panther pantomime
+pantry pap papa papaw papaya paper paperback paperboy paperclip paperweight papoose paprika par
+parable parabola paradigm paradise paradox paragon paragraph parakeet paramedic parameter paramour
+parapet parasite parasol parchment parenthesis/parentheses parfait pariah parish parity parka
+parkway parliament parlor parlour parquet parsec parsnip parson parsonage participant participle
+particle particular parting partisan partnership partridge pasha passage passageway passbook
+passenger passion passkey passport password past pasta pastel pastiche pastille pastime pastor
+pastry pasty pate patella path pathogen pathway patient patina patio patriarch/patriarchs patriot
+patrolman/patrolmen patron patsy patty paunch pauper pavement paver pavilion pavlova pawl pawnbroker
+pawnshop pawpaw pawprint paycheck payday payee payload payment payoff payout payphone payroll pea
+peacemaker peach peacock peahen peanut peapod pear pearl peasant peat pebble pec pecan peccary
+pectin pedant pedestal pedestrian pedicure pedigree pediment pedlar peephole peerage peewit peke
+pekoe pelican pellet pelmet pelvis penalty penance penchant pendant pendulum penguin peninsula
+penitent penknife/penknives pennant pennon penny pensioner pentagon pentagram penthouse peon peony
+peppercorn peppermint peptide percent percentage perception peregrine perennial performance pergola
+peri peril perimeter period periodical periscope periwinkle permission peroxide persimmon person
+persona personality perspective persuasion peseta peso pessimist pest pesticide pestle petal petard
+petrel petticoat petunia pew phaeton phage phalanx phantasm phantom pharaoh pharmacist pharmacy
+pharynx pheasant phenomenon/phenomena phi phial philosopher philosophy phlox phobia phoenix phoneme
+phonograph phosphate photo photon phylum/phyla physic physician physicist physique pianist piano
+piazza pic pica piccolo pickaxe pickler pickpocket pickup pictogram pidgin pie pier piety pigeon
+piggy piglet pigment pigpen pigskin pigsty pigtail pika pike piker pilaf pilchard pileup pilgrim
+pilgrimage pill pillar pillbox pillion pillowcase pimento pimpernel pimple pinafore pinata pinball
+pincer pincushion pineapple pinecone pinhead pinhole pink pinkie pinnacle pinprick pinstripe pint
+pinto pinup pinwheel pion pipeline pipette pipit pippin pipsqueak piranha pistachio piste pistil
+pistol piston pita pitchfork pitchman/pitchmen pitfall pith piton pittance pixel pixie pizza
+pizzeria placard placebo placemat placement placenta plaid plain plaint plaintiff plait planet
+plantain plantation plaque plasma plastic plateau plateful platelet platen platform platitude
+platoon platter platypus plaudit playbill playbook playboy playground playhouse playlist playmate
+playoff playpen playroom playtest plaything playwright plaza plea pleasantry pleasure pleb plebe
+plectrum plexus plight plimsoll plinth plover plowman/plowmen plowshare ploy plughole plugin plum
+plumage plural plus pock pocketbook pocketful pockmark podcast podium poem poet poetess poinsettia
+pol polecat polemic policeman/policemen policewoman/policewomen policy politician polity polka
+pollen pollock pollster pollutant polo poltergeist polyester polyglot polygon polymath polymer polyp
+pom pomade pome pomegranate pomelo pommel pompom poncho pond pone poniard pontiff pontoon pony
+ponytail pooch poodle pope popgun popinjay poplar popover poppy popsicle populace population porch
+porcupine porkchop porker porpoise porridge portable portage portal portcullis portent porter
+portfolio porthole portico portrait portrayal poser poseur positive positron posse possession
 possibility possum postbox postcard postcode posterior postern posting postman/postmen postmark
-postscript posy potato/potatoes potentate potential potful pothole potion potluck potpie potshot
-pottery potty pouf poultice powerhouse powwow pox practitioner prairie praline pram prankster prat
-prawn preamble precaution precedent precept precinct precipice precursor predator predecessor
-predicament predicate prediction prefab prefect preference pregnancy prelate prelude premier premise
-premium premonition prep preparation preposition prequel prescription presence presentation preset
-presidency president pretence pretense pretext pretzel priest priestess prig primary primate
-primitive primrose prince princess principal principle printout prion prior priority priory prism
-prison prisoner private privateer privet privy pro probability problem proboscis procedure
-proceeding procession processor proctor prodigy product production prof profession professional
-professor programme progression projectile projection projector prologue prom promontory promotion
-prong pronoun pronunciation propagation property prophecy prophet proponent proportion proposal
-proprietor prosecutor protection protector protege protein protocol proton prototype protractor
-proverb province proviso provost prow proxy prude psalm pseudonym psi psyche psychic psychologist
-ptarmigan pub public publican publication puck pudding pueblo puffball puffin pug pugilist pullet
-pulley pullover pulpit pulsar puma pumice pumpkin pundit punishment punk punnet punster pup
-pupa/pupae pupil puppet puppeteer puppy purist puritan purple purpose purser pursuit purveyor
-purview pushcart pushover pushup puss pussycat pustule putsch putty pygmy pyjama pylon pyramid pyre
-python pyx
+postscript posy potato/potatoes potentate potential potful potholder pothole potion potluck potpie
+potshot pottery potty pouf poultice powerhouse powwow pox practitioner prairie praline pram
+prankster prat prawn preamble precaution precedent precept precinct precipice precursor predator
+predecessor predicament predicate prediction prefab prefect preference pregnancy prelate prelude
+premier premise premium premonition prep preparation preposition prequel prescription presence
+presentation preset presidency president pretence pretense pretext pretzel priest priestess prig
+primary primate primitive primrose prince princess principal principle printout prion prior priority
+priory prism prison prisoner private privateer privet privy prizefight pro probability problem
+proboscis procedure proceeding procession processor proctor prodigy product production prof
+profession professional professor programme progression projectile projection projector prologue
+prom promontory promotion prong pronoun pronunciation propagation property prophecy prophet
+proponent proportion proposal proprietor prosecutor protection protector protege protein protocol
+proton prototype protractor proverb province proviso provost prow proxy prude psalm pseudonym psi
+psyche psychic psychologist ptarmigan pub public publican publication puck pudding pueblo puffball
+puffin pug pugilist pullet pulley pullover pulpit pulsar puma pumice pumpkin punchline pundit
+punishment punk punnet punster pup pupa/pupae pupil puppet puppeteer puppy purist puritan purple
+purpose purser pursuit purveyor purview pushcart pushover pushpin pushup puss pussycat pustule
+putsch putty pygmy pyjama pylon pyramid pyre python pyx
 
 qat quad quadrangle quadrant quadrille quadruped quagga quagmire quahog qualification quality qualm
-quandary quant quantity quantum/quanta quark quart quarterback quartet quarto quartz quasar quatrain
-quay quayside queen quern quesadilla questionnaire quetzal quiche quickie quicksand quickstep quid
-quiff quill quin quince quintet quintuplet quire quirk quirt quisling quiz/quizzes quod quoin quoit
-quokka quorum quota quotation quotient
+quandary quant quantity quantum/quanta quark quart quarterback quarterfinal quartet quarto quartz
+quasar quatrain quay quayside queen quern quesadilla questionnaire quetzal quiche quickie quicksand
+quickstep quid quiff quill quin quince quintet quintuplet quire quirk quirt quisling quiz/quizzes
+quod quoin quoit quokka quorum quota quotation quotient
 
-rabbi rabbit rabble raccoon racecourse racehorse racetrack raceway racket racketeer raconteur racoon
-racquet radar radial radian radiator radical radish radius/radii rafter raga ragamuffin ragbag
-ragout railing railway rainbow raincoat raindrop rainfall rainforest rainstorm raisin raja rajah
-rale ramekin ramie rampart ramrod rand ranking rapid rapier rapport raptor rapture rarebit rarity
-rascal rash rasher raspberry raster ratel rating ratio rationale rattan rattlesnake raven ravine ray
-rayon razor reaction reactor reading readout reagent realist reality realm realtor rearrangement
-rebar rebellion rebirth rebus rebuttal receipt receptacle reception receptor recess recession recipe
-recipient recital recluse recollection recommendation reconciliation recording recourse recovery
-recreation rectangle rector rectory recursion red redan redcoat redhead redoubt reduction redwing
-redwood reed reefer reeve refectory referendum referral refinement refinery reflection reflector
-reflex refraction refreshment refrigerator refuge refugee refusal regatta regency regent regime
-regimen regiment region registrar registration registry regular regulation regulator rehearsal
-rejection rejoinder relation relationship relative relic relief religion remainder rematch
-remembrance reminder remnant removal renaissance rendition renegade renewal rental rep repast
-repayment repellent repertoire repetition replacement replica repository representation
-representative reprisal repro reprobate reproduction reproof reptile republic republican reputation
-requiem requirement requisite resale resemblance resentment reservation reservoir residence resident
-residue resignation resin resistor resolution resource respite response responsibility restaurant
-restoration restraint restriction restroom retina retinue retiree retirement retrial retrieval
-reunion revelation revelry revenue reverend reverie reversal revision revival revolution revue
-rhapsody rhea rheostat rhino rhinoceros rhizome rho rhombus rhubarb rhythm ria rial ribbon ribcage
-rice rick rickshaw rift rigor rigour rill rime rind ringleader ringlet ringmaster ringside ringtone
-rink ripcord riposte riptide risotto rissole rite ritual rivalry river riverbank riverbed riverboat
-riverside riviera rivulet roach road roadblock roadside roadster roadway roan robbery robin robot
-roc rockery rod rodent rodeo roe roebuck rogue role romantic rondo rood rooftop rookery rookie
-roomful roommate rosary rose rosebud rosebush rosette rosin roster rostrum rota rotary rotation
-rotor rotter rotunda rouble roundabout roundel rounder roundup routine rowan rowboat rowdy rowlock
-royal royalist royalty rube ruble rubric ruby rucksack ruckus rudd rudder rudiment ruff ruffian rug
-ruling rum rumba ruminant rumour rump rumpus runaway rundown rune rung runnel runoff runt runway
-rupee ruse rusk rustic rutabaga rye
+rabbi rabbit rabble raccoon racecar racecourse racehorse racetrack raceway racket racketeer
+raconteur racoon racquet radar radial radian radiator radical radish radius/radii rafter raga
+ragamuffin ragbag ragdoll ragout railing railway rainbow raincoat raindrop rainfall rainforest
+rainmaker rainstorm raisin raja rajah rale ramekin ramie rampart ramrod rand ranking rapid rapier
+rapport raptor rapture rarebit rarity rascal rash rasher raspberry raster ratel rating ratio
+rationale rattan rattlesnake raven ravine ray rayon razor razorback reaction reactor reading readout
+reagent realist reality realm realtor rearrangement rebar rebellion rebirth rebus rebuttal receipt
+receptacle reception receptor recess recession recipe recipient recital recluse recollection
+recommendation reconciliation recording recourse recovery recreation rectangle rector rectory
+recursion red redan redbird redcoat redhead redoubt reduction redwing redwood reed reefer reeve
+refectory referendum referral refinement refinery reflection reflector reflex refraction refreshment
+refrigerator refuge refugee refusal regatta regency regent regime regimen regiment region registrar
+registration registry regular regulation regulator rehearsal rejection rejoinder relation
+relationship relative relic relief religion remainder rematch remembrance reminder remnant removal
+renaissance rendition renegade renewal rental rep repast repayment repellent repertoire repetition
+replacement replica repository representation representative reprisal repro reprobate reproduction
+reproof reptile republic republican reputation requiem requirement requisite resale resemblance
+resentment reservation reservoir residence resident residue resignation resin resistor resolution
+resource respite response responsibility restaurant restoration restraint restriction restroom
+retina retinue retiree retirement retrial retrieval reunion revelation revelry revenue reverend
+reverie reversal revision revival revolution revue rhapsody rhea rheostat rhino rhinoceros rhizome
+rho rhombus rhubarb rhythm ria rial ribbon ribcage rice rick rickshaw rift rigor rigour rill rime
+rind ringleader ringlet ringmaster ringside ringtone rink ripcord riposte riptide risotto rissole
+rite ritual rivalry river riverbank riverbed riverboat riverside riviera rivulet roach road
+roadblock roadhouse roadmap roadside roadster roadway roan robbery robin robot roc rockery rockfall
+rockslide rod rodent rodeo roe roebuck rogue role rollover romantic rondo rood rooftop rookery
+rookie roomful roommate rosary rose rosebud rosebush rosehip rosette rosin roster rostrum rota
+rotary rotation rotor rotter rotunda rouble roundabout roundel rounder roundup roundworm routine
+rowan rowboat rowdy rowlock royal royalist royalty rubberneck rube ruble rubric ruby rucksack ruckus
+rudd rudder rudiment ruff ruffian rug ruling rum rumba ruminant rumour rump rumpus runabout runaway
+rundown rune rung runnel runoff runt runway rupee ruse rusk rustic rutabaga rye
 
-sabbath saber sable sabot saboteur sabre sac sachet sack sackful sacrament saddlebag sadist safari
-safe safety saga sage sago sahib sailboat sailing sailor saint sake salaam salad salamander salami
-salary sale salesman/salesmen salmon salon saloon salsa salutation salve salvo samba samosa samovar
-sampan sanctuary sanctum sandal sandbag sandbank sandbar sandbox sandcastle sandpiper sandpit
-sandstorm sapling sapphire sard sardine sari sarong sash satchel satellite satin satire satirist
-satrap satsuma satyr saucepan saucer sauna sausage savanna savannah savant saving savior saviour
-sawhorse sawmill sawyer sax saxophone saying scabbard scad scaffold scalar scallion scalpel scamp
-scandal scapegoat scapula scarab scarcity scarecrow scarp scaup scenario scene scepter sceptic
-sceptre schema scherzo schism scholar scholarship schoolboy schoolgirl schooner schwa science
-scientist scimitar scion scissor sconce scone scoreboard scorecard scorpion scoundrel scow scrapbook
-scrapyard scree screed screenplay screwball screwdriver scribe scrim scrimmage scrip scripture scrod
-scruff scrum scud scullery scullion sculptor scum scut sea seabed seabird seaboard seafarer seafood
-seagull seahorse sealant seam seaman/seamen seamstress seance seaplane seaport searchlight seascape
-seashell seashore seaside seasoning seaway seaweed sec secant secret secretary secretion sect sector
-security sedan sedative sedge sediment sedum seedbed seedling seer seine seismograph seizure
-selection selector self/selves selfie sellout semaphore semblance semester semi semicircle semicolon
-semifinal seminar seminary semitone senate senator senior sensation sensibility sensor sentiment
-sentinel sentry sepal separation separator sepia septet sepulchre sequel sequin sequoia seraph serf
-serge sergeant serial serif serin sermon serpent serum servant serviette serving servo sesame
-session setback sett settee setting settlement setup seven seventeen seventh seventy sex sextant
-sextet sexton shad shag shah shale shallot shallow shaman shamrock shandy shank shanty shard
-shareholder shark sharp shaving shawl sheaf/sheaves sheath sheen sheepdog sheepfold sheepskin sheet
-sheik sheikh shekel shelf/shelves shellac shenanigan sherbet sheriff sherry shill shilling shim
-shinbone shindig shipmate shipment shipyard shire shirt shiv shoal shoat shoebox shoehorn shoelace
-shoemaker shoestring shogun shopkeeper shoreline shortage shortcake shortcut shortfall shortlist
-shot shotgun showdown showing showman/showmen showpiece showroom shrew shrike shrimp shrine shrub
-shrubbery shtick shutdown shuttlecock shyster sib sibling sibyl sickbed sickle sickness sideboard
-sideburn sidecar sidekick sideline sideshow sidewalk siding siege sienna sierra siesta sighting
-sigil sigma signatory signature signboard signet signpost silicate silk silkworm sill silo
-silversmith sim simian similarity simile simpleton simulation simulator sine sinecure sinew singlet
-singleton singular sinkhole sinus sir siren sirloin sirocco sis siskin sissy sister sitar sitcom
-sitting situation six sixpence sixteen sixth sixty skateboard skeg skein skeleton skeptic sketchbook
-skiff skill skillet skinflint skink skit skittle skua skull skullcap sky skylark skylight skyline
-skyrocket skyscraper slab slag slalom slat sledgehammer sleepover sleepwalker sleeve sleigh sleight
-sleuth slicker slingshot slipknot slipway sliver slob sloe slogan sloop sloth slowdown slowpoke slub
-sludge sluggard slurry slush smew smidgen smiley smith smithy smock smog smokestack smoothie smut
-snafu snakebite snapdragon snapshot snifter snippet snob snood snook snoot snout snowdrift snowdrop
-snowfall snowflake snowman/snowmen snowplow snowshoe snowstorm snuffbox soapbox sobriquet social
-socialist socialite society socket soda sofa softball softie softy soiree solarium solenoid
+sabbath saber sabertooth sable sabot saboteur sabre sac sachet sack sackful sacrament saddlebag
+sadist safari safe safety saga sage sago sahib sailboat sailing sailor saint sake salaam salad
+salamander salami salary sale salesman/salesmen salmon salon saloon salsa saltbox salutation salve
+salvo samba samosa samovar sampan sanctuary sanctum sandal sandbag sandbank sandbar sandbox
+sandcastle sandlot sandpiper sandpit sandstorm sandworm sapling sapphire sard sardine sari sarong
+sash satchel satellite satin satire satirist satrap satsuma satyr saucepan saucer sauna sausage
+savanna savannah savant saving savior saviour sawbuck sawhorse sawmill sawyer sax saxophone saying
+scabbard scad scaffold scaffolding scalar scallion scalpel scamp scandal scapegoat scapula scarab
+scarcity scarecrow scarp scaup scenario scene scepter sceptic sceptre schema scherzo schism scholar
+scholarship schoolbag schoolbook schoolboy schoolgirl schoolhouse schoolroom schoolyard schooner
+schwa science scientist scimitar scion scissor sconce scone scoreboard scorecard scorpion scoundrel
+scow scrapbook scrapyard scree screed screenplay screwball screwdriver scribe scrim scrimmage scrip
+scripture scrod scruff scrum scuba scud scullery scullion sculptor scum scut sea seabed seabird
+seaboard seafarer seafood seagull seahorse sealant seam seaman/seamen seamstress seance seaplane
+seaport searchlight seascape seashell seashore seaside seasoning seatbelt seaway seaweed sec secant
+secret secretary secretion sect sector security sedan sedative sedge sediment sedum seedbed seedling
+seer seine seismograph seizure selection selector self/selves selfie sellout semaphore semblance
+semester semi semicircle semicolon semifinal seminar seminary semitone senate senator senior
+sensation sensibility sensor sentiment sentinel sentry sepal separation separator sepia septet
+sepulchre sequel sequin sequoia seraph serf serge sergeant serial serif serin sermon serpent serum
+servant serviette serving servo sesame session setback sett settee setting settlement setup seven
+seventeen seventh seventy sex sextant sextet sexton shad shag shah shale shallot shallow shaman
+shamrock shandy shank shanty shard shareholder shark sharp shaving shawl sheaf/sheaves sheath sheen
+sheepdog sheepfold sheepskin sheet sheik sheikh shekel shelf/shelves shellac shenanigan sherbet
+sheriff sherry shill shilling shim shinbone shindig shipmate shipment shipwright shipyard shire
+shirt shiv shoal shoat shoebox shoehorn shoelace shoemaker shoeshine shoestring shogun shopfront
+shopkeeper shoreline shortage shortcake shortcut shortfall shortlist shot shotgun showdown showing
+showman/showmen showpiece showroom shrew shrike shrimp shrine shrub shrubbery shtick shutdown
+shutout shuttlecock shyster sib sibling sibyl sickbed sickle sickness sidebar sideboard sideburn
+sidecar sidekick sideline sideshow sidewalk siding siege sienna sierra siesta sighting sigil sigma
+signatory signature signboard signet signpost silicate silk silkworm sill silo silversmith sim
+simian similarity simile simpleton simulation simulator sine sinecure sinew singlet singleton
+singular sinkhole sinus sir siren sirloin sirocco sis siskin sissy sister sitar sitcom sitting
+situation six sixpence sixteen sixth sixty skateboard skeg skein skeleton skeptic sketchbook skiff
+skill skillet skinflint skink skit skittle skua skull skullcap sky skylark skylight skyline
+skyrocket skyscraper skyway slab slag slalom slat sledgehammer sleepover sleepwalker sleepyhead
+sleeve sleigh sleight sleuth slicker slingshot slipcover slipknot slipway sliver slob sloe slogan
+sloop sloth slowdown slowpoke slub sludge sluggard slumlord slurry slush smartphone smew smidgen
+smiley smith smithy smock smog smokehouse smokestack smoothie smut snafu snakebite snapdragon
+snapshot snifter snippet snob snood snook snoot snout snowbank snowbird snowboard snowdrift snowdrop
+snowfall snowflake snowman/snowmen snowmobile snowplow snowshoe snowstorm snuffbox soapbox sobriquet
+social socialist socialite society socket soda sofa softball softie softy soiree solarium solenoid
 solicitor solid soliloquy solitaire soloist solstice solute solution solvent sombrero somersault son
-sonar sonata song songbird songbook songwriter sonnet soothsayer sophist sophistication sophomore
-soprano sorbet sorcerer sorceress sore sorority sorrel sortie sot sou souffle souk soul soundtrack
-soup sourpuss southerner southpaw souvenir sovereign soviet soybean spa spacecraft spaceman/spacemen
-spaceship spacesuit spaniel spanner sparrow spasm spat spate spatula spec special specialist
-specialization specialty specific specification specimen speck spectacle spectator specter spectre
-spectrum/spectra speech speedboat speedway spelling spendthrift sphere sphinx spider spiel spigot
-spillage spindle spine spinet spinnaker spinney spinster spire spitfire spittoon spiv spleen spoke
+sonar sonata song songbird songbook songsmith songwriter sonnet soothsayer sophist sophistication
+sophomore soprano sorbet sorcerer sorceress sore sorority sorrel sortie sot sou souffle souk soul
+soundboard soundtrack soup sourpuss southerner southpaw souvenir sovereign soviet soybean spa
+spacebar spacecraft spaceman/spacemen spaceship spacesuit spacewalk spaniel spanner sparkplug
+sparrow spasm spat spate spatula speakeasy spec special specialist specialization specialty specific
+specification specimen speck spectacle spectator specter spectre spectrum/spectra speech speedboat
+speedometer speedway spelling spendthrift sphere sphinx spider spiderweb spiel spigot spillage
+spindle spine spinet spinnaker spinney spinster spire spitfire spittoon spiv spleen spoke
 spokesman/spokesmen spoonbill spoonful spoor spore sporran sportsman/sportsmen spouse sprag sprat
 spreadsheet spree sprig springboard springbok sprit sprite sprocket spud spume spyglass squab squad
-squadron squeegee squib squid squirrel stadium stag stagecoach stair staircase stairway stairwell
-stakeout stalactite stalagmite stalemate stallion stalwart stamen stance stanchion standard
-standby/standbys standoff standpoint standstill stanza stargazer starlet starling starship startup
-statement statesman/statesmen statistic statue statuette stature status statute steak steamboat
-steamroller steamship steed steeple stein stench stepchild/stepchildren stepfather stepladder
-stepmother steppe stepson stereo stern sternum steroid stethoscope stevedore steward stewardess
-stickleback stickler stigma stile stiletto stilt stimulant stimulus/stimuli stingray stipend stirrup
-stoa stoat stockade stockbroker stocking stockroom stoic stole stomach/stomachs stool stopgap
-stopover stoppage stopwatch storehouse storeroom storey stork story storybook storyteller stoup
-stout stove stovepipe stowaway straight strait stranger stratagem strategy stratum/strata straw
-strawberry street streetcar streetlight strength striation stricture stripling strobe stronghold
-strop strudel stubble stucco student studio stuffing stupa stupor sturgeon sty stye stylist stylus
-sub subclass subgroup submarine submission subordinate subplot subpoena subscript subscription
-subsection subset subsidy substance substitution substrate subtext subtitle subtlety subtotal suburb
-subway success succession successor succulent suede suet suggestion suitcase suite suitor sulfate
-sulfide sultan sultana sumac summary summer summit sump sunbeam sunbed sunburn sunburst sundae
-sundial sundown sundress sunflower sunhat sunlamp sunrise sunroof sunscreen sunset sunshade sunspot
-suntan superhero/superheroes superior superman/supermen supermarket supernova superpower superstar
-superstition supervisor supper surcharge surd surety surfboard surfeit surgeon surgery surname
-surplice surplus surrogate surrounding surtax surveyor survival survivor suspension suspicion sutra
-swag swain swale swami sward swatch swath sweatband sweatshirt swede sweepstake sweet sweetheart
-sweetie swelling swift swimsuit swineherd switchback switchboard sword swordsman/swordsmen swot
-sycamore sycophant syllable syllabus syllogism sylph symbol symmetry sympathy symphony symptom
-synagogue synapse syndicate syndrome synergy synod synonym synopsis/synopses synth
-synthesis/syntheses syringe syrup system
+squadron squeegee squib squid squirrel stadium stag stagecoach stagehand stair staircase stairway
+stairwell stakeout stalactite stalagmite stalemate stallion stalwart stamen stance stanchion
+standard standby/standbys standoff standpoint standstill stanza starburst stargazer starlet starling
+starship startup statement statesman/statesmen statistic statue statuette stature status statute
+steak steakhouse steamboat steamroller steamship steed steeple stein stench stepchild/stepchildren
+stepfather stepladder stepmother steppe stepson stereo stern sternum steroid stethoscope stevedore
+steward stewardess stickleback stickler stigma stile stiletto stilt stimulant stimulus/stimuli
+stingray stinkbug stipend stirrup stoa stoat stockade stockbroker stocking stockroom stoic stole
+stomach/stomachs stonemason stool stopgap stoplight stopover stoppage stopwatch storefront
+storehouse storeroom storey stork story storybook storyteller stoup stout stove stovepipe stovetop
+stowaway straight strait stranger stratagem strategy stratum/strata straw strawberry street
+streetcar streetlight strength striation stricture stripling strobe strongbox stronghold
+strongman/strongmen strop strudel stubble stucco student studio stuffing stupa stupor sturgeon sty
+stye stylist stylus sub subclass subfloor subgroup submarine submission subordinate subplot subpoena
+subscript subscription subsection subset subsidy substance substitution substrate subtext subtitle
+subtlety subtotal suburb subway success succession successor succulent suede suet sugarplum
+suggestion suitcase suite suitor sulfate sulfide sultan sultana sumac summary summer summit sump
+sunbeam sunbed sunburn sunburst sundae sundial sundown sundress sunflower sunhat sunlamp sunrise
+sunroof sunroom sunscreen sunset sunshade sunspot suntan supercar superhero/superheroes superior
+superman/supermen supermarket supernova superpower superstar superstition supervisor supper
+surcharge surd surety surfboard surfeit surgeon surgery surname surplice surplus surrogate
+surrounding surtax surveyor survival survivor suspension suspicion sutra swag swain swale
+swallowtail swami sward swatch swath sweatband sweatshirt sweatshop swede sweepstake sweet
+sweetbread sweetheart sweetie swelling swift swimsuit swineherd switchback switchboard sword
+swordsman/swordsmen swordtail swot sycamore sycophant syllable syllabus syllogism sylph symbol
+symmetry sympathy symphony symptom synagogue synapse syndicate syndrome synergy synod synonym
+synopsis/synopses synth synthesis/syntheses syringe syrup system
 
 tabard tabby tabla tableau tablecloth tablespoon tablet tabletop tabloid taboo tabor taco tactic tad
-tadpole tael taffy tailgate tailpipe tailspin tailwind taj taka takeaway takeoff takeout takeover
-talc tale talent talisman talkie talon tam tamale tamarind tambourine tanager tandem tang tangent
-tangerine tangram tankard tankful tannery tannin tantrum tapestry tapeworm tapir taproom taproot
-tarantula tare tariff tarmac tarn taro tarot tarp tarpaulin tarpon tart tartan tartar tassel tater
-tau tavern taxicab taxpayer tea teabag teacake teaching teacup teahouse teak teakettle teal teammate
-teamster teapot teardrop tearoom teasel teaspoon teat techie technician technique technology teddy
-teen teenager teepee teff telegram telethon television telex telltale telly temperament temperature
-tempest template temple tempo temptation ten tenancy tenant tench tendency tendon tendril tenement
-tenet tenner tenon tenor tenpin tension tentacle tenth tenure tepee tequila terminal terminus
-termite tern terrain terrapin terrarium terrier terrine territory terror terrorist testament
-testimony tetra textbook textile thane theater theatre theft theist theme theologian theorem
-theorist theory therapist therapy thermal thermometer thermos thermostat thesaurus thesis/theses
-theta thew thicket thickness thief/thieves thigh thimble thing thingy third thirteen thirty thistle
-thole thong thorax thorn thoroughfare thought thousand thousandth thrall threat three threesome
-threshold thrift throat throe throne throwback thrum thrush thruway thug thumbnail thumbtack
-thunderbolt thunderstorm thymus thyroid tiara tibia tic tidbit tiddler tiebreak tiepin tier tiff
-tiger tightrope tightwad tigress tiki tilde timber timbre timeline timeout timepiece timetable
-timing tincture tinderbox tine ting tinge tinsmith tint tipster tiptop tirade tissue titan titbit
+tadpole tael taffy tagline tailbone tailgate taillight tailpipe tailspin tailwind taj taka takeaway
+takeoff takeout takeover talc tale talent talisman talkie talon tam tamale tamarind tambourine
+tanager tandem tang tangent tangerine tangram tankard tankful tannery tannin tantrum tapestry
+tapeworm tapir tapper taproom taproot tarantula tare tariff tarmac tarn taro tarot tarp tarpaulin
+tarpon tart tartan tartar taskmaster tassel tater tau tavern taxicab taxpayer tea teabag teacake
+teaching teacup teahouse teak teakettle teal teammate teamster teapot teardown teardrop tearoom
+teasel teaspoon teat techie technician technique technology teddy teen teenager teepee teff telegram
+telethon television telex telltale telly temperament temperature tempest template temple tempo
+temptation ten tenancy tenant tench tendency tendon tendril tenement tenet tenner tenon tenor tenpin
+tension tentacle tenth tenure tepee tequila terminal terminus termite tern terrain terrapin
+terrarium terrier terrine territory terror terrorist testament testimony tetra textbook textile
+thane theater theatre theft theist theme theologian theorem theorist theory therapist therapy
+thermal thermometer thermos thermostat thesaurus thesis/theses theta thew thicket thickness
+thief/thieves thigh thimble thing thingy third thirteen thirty thistle thole thong thorax thorn
+thoroughfare thought thousand thousandth thrall threat three threesome threshold thrift throat throe
+throne throwback thrum thrush thruway thug thumbnail thumbprint thumbtack thunderbolt thunderclap
+thunderstorm thymus thyroid tiara tibia tic tidbit tiddler tiebreak tiepin tier tiff tiger tightrope
+tightwad tigress tike tiki tilde timber timbre timeline timeout timepiece timeshare timetable timing
+tincture tinderbox tine ting tinge tinkerer tinsmith tint tipster tiptop tirade tissue titan titbit
 tithe titmouse/titmice tizzy toad toadstool tobacco toccata toddy toecap toehold toenail toff toffee
 tog toga toilet token tolerance tollbooth tollgate tom tomahawk tomato/tomatoes tomb tombola tomboy
 tombstone tomcat tome tomorrow tomtit ton tong tonga tongue tonic tonnage tonne tonsil tonsure
-toolbar toolbox toolkit tooth/teeth toothache toothbrush toothpick topaz topcoat tope topee topiary
-topic topknot topping topsail toque tor toreador tormentor tornado/tornadoes torpedo/torpedoes
-torque torrent torso tort torte tortilla tortoise torus tote totem toucan touchdown touchstone
-toupee tourist tournament tourney tourniquet towboat towhead towline town township towpath towrope
-toxin toyshop tracing tracksuit tract tractor trademark tradesman/tradesmen tradition tragedy
-trainee trait traitor trajectory tramcar trampoline tramway trance transaction transcript transept
-transformation transistor transit transition translation translator transmission transom
-transparency transportation trapdoor trapeze trapezoid trauma travail traveller travesty tray
-treachery treadle treadmill treasury treatise treatment treaty trebuchet tree treetop trefoil
-trellis tremolo tremor trencher tress trestle triad trial triangle triathlon tribe
-tribesman/tribesmen tribunal tribune tributary tribute trice trickster tricycle trident trike
-trillion trilobite trilogy trimaran trimester trimming trinity trinket trio triplet tripod
-triptych/triptychs tripwire trireme trivet troika trolley trombone trope trophy tropic troubadour
-trough troupe trouper trouser trousseau trove trowel truant truce truckle truckload truffle truism
-truncheon trunk trustee truth tryout tryst tsar tsunami tub tuba tube tuber tuff tuffet tugboat
-tulip tumbleweed tumbrel tummy tumor tumour tump tumult tun tuna tundra tunic tuning tuple tuque
-turban turbine turbo turbot tureen turkey turncoat turning turnip turnkey turnout turnover turnpike
-turnstile turntable turret turtle turtleneck tush tusk tusker tussock tutorial tutu tux tuxedo tweed
-twelfth twelve twentieth twenty twerp twilight twill twine twit two twosome tycoon tyke typeface
-typewriter typhoon typist typo tyranny tyrant tyre tyro tzar
+toolbar toolbox toolkit toolshed tooth/teeth toothache toothbrush toothpick topaz topcoat tope topee
+topiary topic topknot topping topsail toque tor torc toreador tormentor tornado/tornadoes
+torpedo/torpedoes torque torrent torso tort torte tortilla tortoise torus tote totem toucan
+touchdown touchscreen touchstone toupee tourist tournament tourney tourniquet towboat towhead
+towline town township towpath towrope toxin toyshop tracing tracksuit tract tractor trademark
+tradesman/tradesmen tradition tragedy trailblazer trainee trait traitor trajectory tramcar
+trampoline tramway trance transaction transcript transept transformation transistor transit
+transition translation translator transmission transom transparency transportation trapdoor trapeze
+trapezoid trauma travail traveller travesty tray treachery treadle treadmill treasury treatise
+treatment treaty trebuchet tree treehouse treetop trefoil trellis tremolo tremor trencher
+trendsetter tress trestle triad trial triangle triathlon tribe tribesman/tribesmen tribunal tribune
+tributary tribute trice trickster tricycle trident trike trillion trilobite trilogy trimaran
+trimester trimming trinity trinket trio triplet tripod triptych/triptychs tripwire trireme trivet
+troika trolley trombone trope trophy tropic troubadour troublemaker trough troupe trouper trouser
+trousseau trove trowel truant truce truckle truckload truffle truism truncheon trunk trustee truth
+tryout tryst tsar tsunami tub tuba tube tuber tuff tuffet tugboat tulip tumbleweed tumbrel tummy
+tumor tumour tump tumult tun tuna tundra tunic tuning tuple tuque turban turbine turbo turbot tureen
+turkey turncoat turning turnip turnkey turnout turnover turnpike turnstile turntable turret turtle
+turtledove turtleneck tush tusk tusker tussock tutorial tutu tux tuxedo tweed twelfth twelve
+twentieth twenty twerp twilight twill twine twit two twosome tycoon tyke typeface typewriter typhoon
+typist typo tyranny tyrant tyre tyro tzar
 
 udder ukulele ulcer ulna ultimatum umbel umber umbra umbrella umlaut ump uncertainty uncle underarm
-underdog undergraduate underling underpass underside understudy undertone undertow underworld
-unicorn unicycle uniform union unit unity universe university unknown upbeat updraft upheaval upkeep
-upland upper upright uprising uproar upshot upside upstart upsurge upswing uptake uptick urchin urn
-usage username usher usurer utensil uterus utility utopia utterance uvula
+underbelly undercoat underdog undergraduate underling underpass undershirt underside understudy
+undertone undertow underworld unicorn unicycle uniform union unit unity universe university unknown
+upbeat updraft upheaval upkeep upland upper upright uprising uproar upshot upside upstart upstroke
+upsurge upswing uptake uptick urchin urn usage username usher usurer utensil uterus utility utopia
+utterance uvula
 
 vac vacancy vaccination vaccine vagabond vagary vagrant vale valentine valet valise valley valuable
 valuation valve vamp vampire van vandal vane vanguard vanilla vanity vantage vapor vapour variable
@@ -624,41 +669,43 @@ vegetable vegetarian veggie vehicle veld velocity velour velvet vendetta vendor 
 venue veranda verandah verb verbena verdict verger verity verruca verse version vertebra/vertebrae
 vertebrate vertex/vertices vertical vesper vessel vestibule vestige vestment vestry vetch veteran
 vexation viaduct vial viand vibe vibration vibrato vicar vicarage vice viceroy vicinity victim
-victor victory victual vicuna vid videotape viewpoint vigil vigilante vignette viking villa village
-villager villain villainy vine vinegar vineyard vintage vintner vinyl viol viola violation violet
-violin violinist viper virago vireo virgin virtue virtuoso virus visa visage viscount vise vision
-visionary visitation visitor visor vista visual vital vitamin vixen vizier vlog vocabulary vocal
-vocalist vocation vodka vogue voicemail volcano/volcanoes vole volleyball volt voltage volume
-vortex/vortices/vortexes votary vowel vroom vulture
+victor victory victual vicuna vid videogame videotape viewpoint vigil vigilante vignette viking
+villa village villager villain villainy vine vinegar vineyard vintage vintner vinyl viol viola
+violation violet violin violinist viper virago vireo virgin virtue virtuoso virus visa visage
+viscount vise vision visionary visitation visitor visor vista visual vital vitamin vixen vizier vlog
+vocabulary vocal vocalist vocation vodka vogue voicemail volcano/volcanoes vole volleyball volt
+voltage volume vortex/vortices/vortexes votary vowel vroom vulture
 
 wader wadi wafer wagon wagoner wagtail waif wain wainscot waist waistband waistcoat waistline
-waitress wale walkabout walkout walkover walkway wallaby wallet walleye wallflower walnut walrus
-wand wanderlust wannabe wapiti warden wardrobe ware warehouse warhead warhorse warlock warlord
-warmonger warning warpath warranty warren warrior warship wart warthog washbasin washboard washcloth
-washout washroom washtub wasp wassail wasteland wastrel watchdog watchman/watchmen watchtower
-watchword waterbed watercolor waterfall waterfront waterhole waterline watermark watermelon
-watershed waterspout waterway watt wattle waveform wavelength wavelet waxwing waxwork way wayfarer
-wayside weakling weakness weal weapon webcam webpage website wedding wee week weekday weekend weekly
-weeknight weevil weft weir weirdo wellington welly wen wench werewolf/werewolves western wetland
-wetsuit whalebone whammy wharf/wharves whatnot wheat wheelbarrow wheelchair wheelie whelk wherry
-whim whimsy whin whiplash whippet whirligig whirlpool whirlwind whiskey whisky whist whit white
-whiteboard whitecap whiteout whiting whodunit whole wholesaler whorl wicker wicket widgeon widget
-widow widower width wiener wife/wives wigwam wiki wild wildcard wildcat wildebeest wilderness
-wildfire wildflower wile willow wimp wimple windbag windbreak windfall windlass windmill window
-windowpane windowsill windpipe windscreen windshield windsock windstorm windup wineglass winery
-wingspan wingtip winning wino wiretap wisdom wisecrack wishbone wisp wisteria wit witch withdrawal
-withy witticism wiz wizard woe wok wold wolfhound wolverine woman/women womb wombat wonderland wonk
-wont wonton wood woodbine woodchuck woodcock woodcut woodcutter woodland woodlouse/woodlice
-woodpecker woodpile woodshed woodsman/woodsmen woodwind wool woolen wording wordsmith workaround
-workbench workbook workday workforce workhorse workhouse working workload workman/workmen workout
-workplace workroom worksheet workshop worktop world wormhole wort wrack wraith wrapping wrasse
-wreath wren wretch wright wrist wristband wristwatch writ writing wrongdoer wuss wyvern
+waitress wale walkabout walkout walkover walkthrough walkway wallaby wallet walleye wallflower
+walnut walrus wand wanderlust wannabe wapiti warden wardrobe ware warehouse warhead warhorse warlock
+warlord warmonger warning warpath warranty warren warrior warship wart warthog washbasin washboard
+washcloth washout washroom washtub wasp wassail wastebasket wasteland wastrel watchband watchdog
+watchman/watchmen watchtower watchword waterbed watercolor waterfall waterfront waterhole waterline
+watermark watermelon watershed waterspout waterway watt wattle waveform wavefront wavelength wavelet
+waxwing waxwork way wayfarer wayside weakling weakness weal weapon weatherman/weathermen webcam
+webcomic webpage website wedding wee week weekday weekend weekly weeknight weevil weft weir weirdo
+wellington welly wen wench werewolf/werewolves western wetland wetsuit whalebone whammy
+wharf/wharves whatnot wheat wheelbarrow wheelchair wheelhouse wheelie whelk wherry whim whimsy whin
+whiplash whippet whirligig whirlpool whirlwind whirlybird whiskey whisky whist whit white whiteboard
+whitecap whiteout whiting whodunit whole wholesaler whorl wicker wicket widgeon widget widow widower
+width wiener wife/wives wigwam wiki wild wildcard wildcat wildebeest wilderness wildfire wildflower
+wile willow wimp wimple windbag windbreak windfall windlass windmill window windowpane windowsill
+windpipe windscreen windshield windsock windstorm windup wineglass winery wingman/wingmen wingspan
+wingtip winning wino wiretap wisdom wisecrack wishbone wisp wisteria wit witch withdrawal withy
+witticism wiz wizard woe wok wold wolfhound wolfpack wolverine woman/women womb wombat wonderland
+wonk wont wonton wood woodbine woodchuck woodcock woodcut woodcutter woodland woodlot
+woodlouse/woodlice woodpecker woodpile woodshed woodsman/woodsmen woodwind woodworker wool woolen
+wording wordsmith workaround workbench workbook workbox workday workforce workhorse workhouse
+working workload workman/workmen workout workplace workroom worksheet workshop workspace worktop
+world wormhole wort wrack wraith wrapping wrasse wreath wren wretch wright wrist wristband wristlet
+wristwatch writ writing wrongdoer wuss wyvern
 
 xebec xenophobe xylophone
 
-yachtsman/yachtsmen yahoo yam yard yardarm yardstick yarmulke yarn yarrow yaw yawl yea year yearbook
-yearling yearning yeast yen yenta yeoman/yeomen yes yesterday yeti yew yob yoga yoghurt yogi yogurt
-yokel yolk youngster youth yoyo yucca yuppie yurt yuzu
+yachtsman/yachtsmen yahoo yam yard yardarm yardbird yardstick yarmulke yarn yarrow yaw yawl yea year
+yearbook yearling yearning yeast yen yenta yeoman/yeomen yes yesterday yeti yew yob yoga yoghurt
+yogi yogurt yokel yolk youngster youth yoyo yucca yuppie yurt yuzu
 
 zarf zax zealot zebra zebu zed zee zenith zephyr zeppelin zeta ziggurat zillion zinc zine zinnia
-zircon zit zither zloty zodiac zoea zombie zoo zookeeper zoologist zucchini zygote
+zipline zircon zit zither zloty zodiac zoea zombie zoo zookeeper zoologist zucchini zygote
