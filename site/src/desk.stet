@@ -24,16 +24,17 @@ pub view Desk(demand: Demand) {
 action offer_to_turn_back() {
   skip if running
 
-  detail = "That ends the game, and shows you the cheapest word for this crossing."
-  if await dialog.confirm(
+  asked_about = play.current.save()
+  is_sure = await dialog.confirm(
     "Turn back?",
-    detail: detail,
+    detail: "That ends the game, and shows you the cheapest word for this crossing.",
     accept: "End the game",
     decline: "Keep trying",
     is_destructive: true,
-  ) {
-    play.turn_back()
-  }
+  )
+
+  // Another tab may have gone on, or begun a new game, while the question was open.
+  if is_sure and play.current.save() == asked_about { play.turn_back() }
 }
 
 view WordForm(demand: Demand) {

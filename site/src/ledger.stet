@@ -10,7 +10,7 @@ data Entry { number: Int, word: Text, charges: Text, coins: Int, brought_on: Tex
 Entry is fields.Fields
 
 pub view Ledger() {
-  // Searching for the cheapest words is slow and hints at later ones, so it waits for the end.
+  // The cheapest words could serve as hints for later crossings, so they wait for the end.
   live is_over = play.ending is not none
   live entries = List.filled_by(play.game.words.size, at => entry(play.game, at, @is_over))
   live columns = [

@@ -1,0 +1,86 @@
+import test_tabs { open_tab }
+import ./helpers { lavish_words, open_game, play_word, text_of }
+
+with test_tabs
+
+test "every charge is itemized before the player commits, and that's what is taken" {
+  tab = open_game(lavish_words, count: 3)
+  tab.type("Your word", "scrollers")
+  expect text_of(tab, ".bill .title") == "Growl Rate | Echo Tax | Clatter Charge"
+  expect text_of(tab, ".bill .wording")
+    == "each R | each double letter | starts with two consonants"
+  expect text_of(tab, ".bill .sum") == "2 × 2 | 1 × 4 | 1 × 3"
+  expect text_of(tab, ".bill mark") == "R | R | L | L | S | C"
+  tab.type("Your word", "rollers")
+  expect text_of(tab, ".bill li .coins") == "4 | 4"
+  expect text_of(tab, ".bill dd") == "8 | 84"
+  expect text_of(tab, ".signboard .charged .title") == "Growl Rate | Echo Tax"
+  expect text_of(tab, ".purse dd") == "92"
+  tab.click("Pay 8 and cross")
+  expect text_of(tab, ".purse dd") == "84"
+}
+
+test "a demanded letter lights up once the word has it" {
+  tab = open_game()
+  tab.type("Your word", "rob")
+  expect text_of(tab, ".letter.used") == "R"
+}
+
+test "a word that's refused stays in the field with a reason, and costs nothing" {
+  tab = open_game("rest")
+  (word, reason) = each(
+    ("", "Type a word. You’ll see the bill before you pay."),
+    ("café", "One word, please, in the letters A to Z."),
+    ("st op", "One word, please, in the letters A to Z."),
+    ("ram", "It still needs S and T."),
+    ("goat", "It still needs S."),
+    ("st", "It needs three letters or more."),
+    ("stoatz", "That isn’t in the troll’s dictionary."),
+    ("REST", "You’ve played that one already."),
+  )
+  play_word(tab, word)
+  expect text_of(tab, "#verdict.rebuffed") == reason
+  expect tab.value("Your word") == word
+  expect text_of(tab, "header dd") == "2 of 20 | 100"
+  tab.type("Your word", "stoat")
+  expect text_of(tab, "#verdict:not(.rebuffed)") == "The troll will take that."
+}
+
+test "a word that costs more than the purse holds is refused" {
+  tab = open_game(lavish_words, count: 8, goat: :great)
+  play_word(tab, "blame")
+  expect text_of(tab, "#verdict") == "You’re 1 coin short for that one."
+  expect text_of(tab, ".bill dt") == "Total | Short by"
+  expect text_of(tab, ".bill dd") == "4 | 1"
+  expect text_of(tab, "header dd") == "9 of 20 | 3"
+}
+
+test "pressing Enter twice makes one crossing" {
+  tab = open_game()
+  play_word(tab, "rest")
+  tab.press("enter")
+  expect text_of(tab, ".progress dd") == "2 of 20"
+}
+
+test "turning back asks first, and then ends the game for good" {
+  tab = open_game("are")
+  tab.click("Turn back")
+  tab.click("Keep trying")
+  expect tab.is_visible("Your word")
+  tab.click("Turn back")
+  tab.click("End the game")
+  tab.reload()
+  expect text_of(tab, ".finale h2") == "Turned back at crossing 2"
+  expect text_of(tab, ".way-out") == "The cheapest word there was ACTS, at 0 coins."
+  expect text_of(tab, ".finale dt") == "Kept | Paid | Free crossings"
+}
+
+test "an answer to an old question doesn't end a game that another tab has begun" {
+  first = open_game("are")
+  first.click("Turn back")
+  second = open_tab("/")
+  second.click("New game")
+  second.click("Set out")
+  first.click("End the game")
+  expect first.is_visible("Your word") and second.is_visible("Your word")
+}

@@ -1,0 +1,37 @@
+import test_tabs { css }
+import ./helpers { lavish_words, open_game, play_word, text_of, thrifty_words }
+
+with test_tabs
+
+test "a whole game, played to the far side" {
+  tab = open_game()
+  for word in thrifty_words.words() { play_word(tab, word) }
+  expect text_of(tab, "header dl div") == "Crossed 20 of 20 | Purse 84"
+  expect tab.is_focused(css("h2", text: "Little Gruff got the better of the troll!"))
+  expect tab.texts(css(".finale li")).join(" ") == "0 0 0 0 0 0 0 0 2 0 0 2 0 2 0 2 0 4 2 2"
+
+  // Three tolls took 4 coins each, and the Baa Tax was the first of them to go up.
+  expect text_of(tab, ".finale dd") == "84 | 16 | 13 | 4 Baa Tax"
+  expect text_of(tab, ".speech em") == "Twenty crossings, and only 16 coins for me?"
+  expect tab.count(css("#word, .way-out")) == 0
+  tab.click("Play again")
+  tab.click("Set out")
+  expect text_of(tab, "header dd") == "1 of 20 | 100" and tab.is_focused("Your word")
+}
+
+test "a goat who can afford no word is stranded, and can tell a friend" {
+  tab = open_game(lavish_words, count: 8, goat: :great)
+  play_word(tab, "clam")
+  expect text_of(tab, ".finale h2") == "Stranded at crossing 10"
+  expect text_of(tab, ".way-out") == "The cheapest word there was AWE, at 1 coin."
+
+  // GRINNING, SPELLS and STIFF paid the Echo Tax, but TERROR and STREET came before it.
+  expect text_of(tab, ".finale dd") == "0 | 45 | 1 | 12 Echo Tax"
+  tab.click("Copy result")
+  expect tab.copied() == """
+    The Troll’s New Tolls, bridge 9
+    Great Gruff made 9 of 20 crossings and kept 0 of 45 coins.
+    🟩🟨🟧🟧🟧🟧🟧🟥🟨⬛
+    ⬛⬛⬛⬛⬛⬛⬛⬛⬛⬛
+    """
+}

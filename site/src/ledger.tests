@@ -1,0 +1,30 @@
+import test_tabs { BrowserTab }
+import ./helpers { open_game, play_word, text_of }
+
+with test_tabs
+
+fn ledger_column(tab: BrowserTab, number: Int) -> Text {
+  text_of(tab, ".ledger tbody :is(td, th):nth-child({number})")
+}
+
+test "the ledger lists each crossing, newest first, and a new toll leaves the old ones alone" {
+  tab = open_game("terror street")
+  expect ledger_column(tab, 4) == "2 | 0"
+  play_word(tab, "grinning")
+  expect ledger_column(tab, 1) == "3 | 2 | 1"
+  expect ledger_column(tab, 2) == "GRINNING | STREET | TERROR"
+  expect ledger_column(tab, 3) == "Growl Rate 2, Echo Tax 4 | Growl Rate 2 | None"
+  expect ledger_column(tab, 4) == "6 | 2 | 0"
+  expect ledger_column(tab, 5) == "Clatter Charge | Echo Tax | Growl Rate"
+  expect ledger_column(tab, 6) == ""
+  tab.click("Turn back")
+  tab.click("End the game")
+  expect ledger_column(tab, 6) == "ANI for 0 | ITS for 0 | Yours"
+}
+
+test "the ledger sorts by number and by price as numbers" {
+  tab = open_game("river stone pin seals idea four tea fish camel web bun often you")
+  expect ledger_column(tab, 1).starts_with("13 | 12 | 11 | 10 | 9 |")
+  tab.click("Paid")
+  expect ledger_column(tab, 4).ends_with("| 7 | 7 | 8 | 11")
+}

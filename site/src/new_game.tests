@@ -1,0 +1,38 @@
+import test_tabs { css, open_tab }
+import ./helpers { lavish_words, open_game, text_of }
+
+with test_tabs
+
+test "a new game clears the signboard, the field and the magpie's hints" {
+  tab = open_game(lavish_words, count: 3)
+  tab.click("Ask the magpie (3 left)")
+  tab.click("New game")
+  expect tab.is_visible("Setting out ends the game that you’re in the middle of.")
+  tab.click("Great Gruff")
+  tab.type("Bridge number", "1")
+  tab.click("Set out")
+  expect text_of(tab, "header p, header dd") == "Bridge 1 | 1 of 20 | 45"
+  expect tab.count(css(".signboard li")) == 0 and tab.is_visible("Ask the magpie (3 left)")
+  expect tab.value("Your word") == "" and tab.is_focused("Your word")
+}
+
+test "backing out of a new game, or giving it a bad number, leaves the old one alone" {
+  tab = open_game(lavish_words, count: 3)
+  tab.click("New game")
+  tab.click("Great Gruff")
+  tab.type("Bridge number", each("", "0", "100000", "troll"))
+  tab.click("Set out")
+  tab.click("Cancel")
+  expect text_of(tab, "header p, header dd") == "Bridge 9 | 4 of 20 | 92"
+}
+
+test "a first visit is on today's bridge, and the dialog can go back to it" {
+  tab = open_tab("/")
+  tab.click("New game")
+  today = tab.value("Bridge number")
+  expect text_of(tab, "header p") == "Bridge {today}"
+  tab.click("Surprise me")
+  expect tab.value("Bridge number") != today
+  tab.click("Today’s")
+  expect tab.value("Bridge number") == today
+}

@@ -1,0 +1,28 @@
+import test_tabs { css }
+import ../helpers { lavish_words, open_game, play_word, text_of }
+
+with test_tabs
+
+test "the picture has a plank for each toll, a coin for each one paid, and the goat on his bank" {
+  tab = open_game(lavish_words, count: 3)
+  expect tab.count(css(".plank")) == 3 and tab.count(css(".hoarded")) == 8
+  expect tab.count(css(".traveler.east")) == 1 and tab.count(css(".traveler.crossing")) == 0
+  play_word(tab, "spells")
+  expect tab.count(css(".plank")) == 4 and tab.count(css(".hoarded")) == 15
+  expect tab.count(css(".payment.from-east circle")) == 7
+  expect tab.count(css(".traveler.east")) == 0 and tab.count(css(".traveler.crossing")) == 1
+}
+
+test "the troll announces each toll with the words that gave him the idea" {
+  tab = open_game("terror")
+  play_word(tab, "street")
+  expect text_of(tab, ".speech em") == "TERROR, STREET… Must you say every letter twice?"
+  expect text_of(tab, ".speech strong") == "New toll: 4 coins for each double letter."
+}
+
+test "the troll gloats over a taxed word and sulks over a free one" {
+  tab = open_game("terror")
+  (word, expected) = each(("str", "watching"), ("street", "gloating"), ("stop", "sulking"))
+  tab.type("Your word", word)
+  expect tab.count(css(".troll.{expected}")) == 1
+}
