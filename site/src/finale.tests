@@ -27,6 +27,7 @@ test "a goat who can afford no word is stranded, and can tell a friend" {
 
   // GRINNING, SPELLS and STIFF paid the Echo Tax, but TERROR and STREET came before it.
   expect text_of(tab, ".finale dd") == "0 | 45 | 1 | 12 Echo Tax"
+  expect text_of(tab, ".sting-cheap") == "2 | 3" and text_of(tab, ".sting-ruinous") == "9"
   tab.click("Copy result")
   expect tab.copied() == """
     The Troll’s New Tolls, bridge 9

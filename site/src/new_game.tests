@@ -36,3 +36,11 @@ test "a first visit is on today's bridge, and the dialog can go back to it" {
   tab.click("Today’s")
   expect tab.value("Bridge number") == today
 }
+
+test "someone who has finished today's bridge is offered another" {
+  tab = open_tab("/")
+  tab.click("Turn back")
+  tab.click("End the game")
+  tab.click("Play again")
+  expect text_of(tab, "header p") != "Bridge {tab.value("Bridge number")}"
+}

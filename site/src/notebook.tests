@@ -1,4 +1,4 @@
-import test_tabs
+import test_tabs { css }
 import ./helpers { open_game, text_of }
 
 with test_tabs
@@ -8,6 +8,7 @@ test "the notebook ranks the unused tolls by what they would have earned" {
   expect text_of(tab, ".notebook h2") == "The troll is eyeing"
   expect text_of(tab, ".notebook strong") == "Echo Tax | Latecomer’s Fine | Half-Dozen Duty"
   expect text_of(tab, ".notebook .coins") == "4 | 3 | 3"
+  expect tab.attribute(css(".notebook li:last-child"), "style")?.contains("75% 100%") == true
 }
 
 test "the notebook foretells the toll that a word will bring on" {

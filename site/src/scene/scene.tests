@@ -26,3 +26,10 @@ test "the troll gloats over a taxed word and sulks over a free one" {
   tab.type("Your word", word)
   expect tab.count(css(".troll.{expected}")) == 1
 }
+
+test "the goat's pouch shrinks as he spends" {
+  full = open_game(goat: :great)
+  expect full.attribute(css(".pouch"), "transform")?.contains("scale(1.1)") == true
+  empty = open_game(lavish_words, goat: :great)
+  expect empty.attribute(css(".pouch"), "transform")?.contains("scale(0.45)") == true
+}
