@@ -1,5 +1,6 @@
 test "the words are sorted, distinct and spelled in lower case letters" {
-  expect words.size > 40_000
+  // A saved game stops at a word that has been taken out, so the dictionary should only grow.
+  expect words.size >= 47_235
   for at, word in words {
     expect shortest <= word.size <= longest
     expect word.bytes.all(letter => letter is 'a'..='z')
@@ -15,4 +16,83 @@ test "all four lists are there, with their forms" {
 
 test "other text isn't a word" {
   expect not has(each("", "up", "goa", "goatz", "GOAT", "zzzz", "bake*"))
+}
+
+fn missing(listed: Str) -> List<Str> { listed.words().list().filter(word => not has(word)) }
+
+// These lists were written from memory of English, and not from the lists in words/.
+test "everyday irregular plurals count" {
+  expect missing("""
+    calves dwarves elves halves hooves knives leaves lives loaves meatloaves scarves selves sheaves
+    shelves thieves wharves wives wolves
+    brethren children dice feet forefeet geese lice men mice oxen passersby pence people teeth women
+    buffaloes buffalos cargoes cargos dominoes echoes flamingoes haloes heroes mosquitoes mosquitos
+    potatoes tomatoes tornadoes tornados torpedoes vetoes volcanoes volcanos zeroes
+    algae alumni antennae cacti formulae fungi hippopotami larvae nuclei octopi radii stimuli
+    syllabi vertebrae addenda automata bacteria criteria curricula data media memoranda millennia
+    phenomena referenda strata
+    analyses appendices axes bases crises diagnoses ellipses hypotheses indices matrices oases
+    parentheses prognoses theses vertices
+    beaux bureaux chateaux cherubim plateaux tableaux
+    aircraft deer moose series sheep species buses busses epochs monarchs quizzes stomachs techs
+    """)
+    == []
+}
+
+test "everyday irregular verbs count" {
+  expect missing("""
+    are been being did does doing done goes going gone had has having was went were
+    arisen arose ate awoke awoken bade beaten became began begun bent besought bit bitten bled blew
+    blown bore borne bought bound bred broke broken brought built burnt came caught chose chosen
+    clung crept daydreamt dealt dove drank drawn dreamt drew driven drove drunk dug dwelled dwelt
+    eaten fallen fed fell felt fled flew flown flung forbade forbidden forgave forgiven forgot
+    forgotten fought found froze frozen gave given got gotten grew ground grown handwritten heard
+    held hid hidden hung kept knelt knew known laid lain lay leant leapt learnt led left lent lit
+    lost made meant met misspelt outdid overdid overdoes overdoing paid pled proven ran rang redid
+    ridden risen rode rose rung said sang sank sat saw seen sent sewn shaken shod shone shook shorn
+    shot shown shrank shrunk slain slept slew slid slung smelt snuck sold sought sown spat sped
+    spelt spent spilt spoilt spoke spoken sprang sprung spun stank stole stolen stood strived strode
+    strove struck strung stuck stung stunk sung sunk swam swept swollen swore sworn swum swung taken
+    taught thought threw thrown told took tore torn trod trodden understood underwent underwrote
+    undid undone wept withdrew woke woken won wore worn wound wove woven written wrote wrung
+    """)
+    == []
+}
+
+test "endings that change the spelling count, in British and American" {
+  expect missing("""
+    ageing aging bingeing binging bused busing canoeing dyeing dying eyeing inputting lying
+    mimicking panicked picnicking queueing queuing quizzed singeing skiing torpedoed trafficked
+    canceled cancelled dialed dialled fueled fuelled labeled labelled modeling modelling quarreled
+    quarrelled signaled signalled traveled traveling travelled travelling
+    best better drier elder eldest farther fewer further least less more most shyer slyest worse
+    worst basically daily drastically duly frantically fully gaily publicly shrilly truly wholly
+    """)
+    == []
+}
+
+test "a noun that ends in an irregular one has its plural too" {
+  lookalikes = ["blouse", "caiman", "human", "ottoman", "shaman", "sis", "talisman"]
+  (singular, plural) = each(
+    ("man", "men"),
+    ("child", "children"),
+    ("mouse", "mice"),
+    ("louse", "lice"),
+    ("knife", "knives"),
+    ("wife", "wives"),
+    ("loaf", "loaves"),
+    ("shelf", "shelves"),
+    ("wolf", "wolves"),
+    ("sis", "ses"),
+  )
+  for entry in nouns.words() {
+    noun = entry.cut('/').0
+    start = noun.strip_suffix(singular) else continue
+    expect lookalikes.has(noun) or has("{start}{plural}")
+  }
+}
+
+test "an irregular word doesn't take the regular ending as well" {
+  wrong = "childs gooses oxes sheeps tooths wifes womans bringed catched eated goed runned baddest"
+  expect wrong.words().list().filter(word => has(word)) == []
 }

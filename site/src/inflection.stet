@@ -5,6 +5,9 @@
 //     admit+           The last letter doubles, though the stem has more than one syllable.
 //     bake*            A verb also has a doer (baker, bakers), and another word has an -ly form.
 //     sing*/sang/sung  These take the place of a verb's -ed form, or of a noun's plural.
+//     shy/shyer/shyest An adjective has these beside its regular forms.
+//
+// A stem that's spelled two ways, as in traveled and travelled, can have an entry for each.
 
 pub type Kind = noun | verb | adjective | other
 

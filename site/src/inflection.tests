@@ -32,6 +32,7 @@ test "adjectives compare, and starred words make adverbs" {
   expect spelled("greedy*", :adjective) == "greedy greedier greediest greedily"
   expect spelled("noble*", :adjective) == "noble nobler noblest nobly"
   expect spelled("wry*", :adjective) == "wry wrier wriest wryly"
+  expect spelled("shy/shyer/shyest", :adjective) == "shy shyer shyest shier shiest"
   expect spelled("careful*", :other) == "careful carefully"
   expect spelled("across", :other) == "across"
 }

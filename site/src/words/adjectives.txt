@@ -14,7 +14,7 @@ cross* crude* cruel* crumbly crummy crunchy crusty cuddly curly curt* curvy cush
 
 daffy daft dainty* damp* dandy dank dark* dead deadly deaf dear* deep* deft* dense* dewy dim* dingy
 dinky dippy dire* dirty ditzy dizzy* dodgy dorky dotty doughy dour* dowdy downy drab* drafty dreamy*
-dreary* dressy drippy droll droopy drowsy* drunk dry* ducky dull dumb* dumpy dusky dusty
+dreary* dressy drippy droll/drolly droopy drowsy* drunk dry* ducky dull dumb* dumpy dusky dusty
 
 early earthy easy* edgy* eerie empty*
 
@@ -64,8 +64,10 @@ ritzy rocky roomy ropy rosy* rough* round* rowdy* ruddy rude* runny runty rusty
 sad* safe* sage* saggy saintly salty sandy sane* sappy sassy saucy* savvy scabby scaly scant scanty*
 scarce* scary* scrappy scratchy scrawny scrubby scruffy scummy seamy secure* seedy seemly severe*
 sexy shabby* shady shaggy shaky* shallow* shapely sharp* sheer shifty* shiny shoddy* short* showy*
-shrewd* shrill shy* sick sickly silky* silly silty simple* sincere* sketchy* skimpy skinny slack*
-slangy sleazy sleek* sleepy* slick* slight* slim slimy slinky sloppy* slow* sludgy slushy sly* small
+shrewd* shrill/shrilly shy*/shyer/shyest sick sickly silky*
+silly silty simple* sincere* sketchy* skimpy skinny slack*
+slangy sleazy sleek* sleepy* slick* slight* slim slimy
+slinky sloppy* slow* sludgy slushy sly*/slyer/slyest small
 smarmy smart* smelly smoggy smoky smooth* smudgy smug* snaky snappy* snarky snazzy sneaky* snide*
 snippy snobby snooty snotty snowy snug* soapy soft* soggy soon sooty soppy sore* sorry sound* soupy
 sour* spare sparkly sparse* speedy* spicy spiffy spiky spindly spiny splashy spongy spooky* sporty

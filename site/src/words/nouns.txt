@@ -3,7 +3,8 @@ abolition abomination abortion abrasion absence absentee abstraction absurdity a
 academy acai accelerator accessory accident accolade accompaniment accomplice accomplishment
 accordion accountant accumulation accusation acetate achievement acid acolyte acorn acquaintance
 acquisition acre acrobat acronym acrostic acrylic action activation activist activity actor actress
-actuary adage adagio adaptation adder addiction addition additive adept adhesive adieu adjective
+actuary adage adagio adaptation addendum/addenda adder addiction
+addition additive adept adhesive adieu/adieux/adieus adjective
 adjunct adjustment admin administration administrator admiral admission adobe adolescent adoption
 adoration adult advancement advantage advent adventure adventurer adverb adversary advert
 advertisement advisor adze aeon aerial aerie aerosol affair affection affidavit affiliate affinity
@@ -13,30 +14,40 @@ airman/airmen airplane airport airship airstrip airway aisle ait alb albatross a
 alcoholic alcove alder ale alef alehouse algorithm alias alibi alien alignment alkali alkyl
 allegation allegory allergy alley alliance alligator allocation allotment allotrope allowance
 allusion almanac almond aloe alp alpaca alpha alphabet altar alteration alternative altitude alto
-alum amah amateur ambassador ambiguity ambition ambulance amendment amenity amethyst amide amigo
-amine amnesty amoeba amp ampere ampersand amphibian amplitude amulet amusement anaconda anagram
+alum alumna/alumnae alumnus/alumni amah amateur ambassador
+ambiguity ambition ambulance amendment amenity amethyst amide amigo
+amine amnesty amoeba/amoebae/amoebas amp ampere ampersand
+amphibian amplitude amulet amusement anaconda anagram
 analog analogue analogy analysis/analyses analyst anarchist anatomy ancestor anchovy android
 anecdote anemone anesthetic angel ani anil animal animation anion ankh ankle anklet annal annexe
 anniversary annotation announcement annoyance annual annuity anode anole anomaly anorak ant antacid
-anteater antelope antenna anthem anther anthill anthology antibiotic antibody antic anticipation
-antidote antique antler antonym anvil anxiety aorta apartment aperture apex aphid aphorism apiary
-apnea apogee apology apostle apostrophe app apparition appearance appendage appendix appetite
+anteater antelope antenna/antennae/antennas anthem anther
+anthill anthology antibiotic antibody antic anticipation
+antidote antique antler antonym anvil anxiety aorta
+apartment aperture apex/apices/apexes aphid aphorism apiary
+apnea apogee apology apostle apostrophe app apparition
+appearance appendage appendix/appendices/appendixes appetite
 appetizer apple appliance applicant application appointment appraisal appreciation apprentice
-approval approximation apricot apron apse aptitude aqua aqualung aquarium aqueduct aquifer arachnid
+approval approximation apricot apron apse aptitude aqua
+aqualung aquarium/aquaria/aquariums aqueduct aquifer arachnid
 arbiter arbor arcade archbishop archduke architect archway area arena argot argument aria aril
 aristocrat ark armada armadillo armband armchair armful armhole armload armory armpit armrest army
 aroma arrangement arrival arrow arrowhead arsenal arsonist art artery artichoke article artifact
 artisan artist artwork arum ascension ascent ascot ash ashram ashtray aside asp aspect aspen aspic
 aspiration aspirin ass assailant assassin assembly assertion assessment assessor asset assignment
 assistant association assumption assurance aster asterisk asteroid astronaut astronomer asylum
-atheist athlete atlas atmosphere atoll atom atrium atrocity attachment attar attendant attention
+atheist athlete atlas atmosphere atoll atom atrium/atria/atriums
+atrocity attachment attar attendant attention
 attic attitude attorney attraction attribution auctioneer audience auditor auger auk aunt auntie
-aura aurora authority authorization auto autograph automobile autopsy autumn avalanche avatar avenue
+aura aurora authority authorization auto autograph
+automaton/automata/automatons automobile autopsy autumn avalanche avatar avenue
 aversion aviary aviator avocado avocet awl awn awning axiom axis/axes axle axolotl axon aye azalea
 azimuth azole
 
-babe baboon bachelor backbone backdrop backflip background backhoe backlog backpack backseat
-backspace backspin backstop backstroke backup backwater backyard badland badness bagel bagful bagger
+babe baboon bachelor backbone backdrop backflip
+background backhoe backlash backlog backpack backseat
+backspace backspin backstop backstroke backup backwater
+backyard bacterium/bacteria badland badness bagel bagful bagger
 bagpipe baguette bailiff bairn bakery balcony ball ballad ballerina ballet ballpark ballpoint
 ballroom balm balsa balsam bamboo banana bandana bandit bandstand bandwagon bane bangle banister
 banjo banknote banner banquet banquette banshee bantam banyan baobab bap baptism barbarian barbell
@@ -45,7 +56,8 @@ baroness barony barrack barrage barrel barrier barrister barrow bartender baseba
 basilisk basin basis/bases basket basketball bass bassist bassoon bastion bathhouse bathrobe
 bathroom bathtub batik baton batsman/batsmen battalion battery battlefield battleship batwing bauble
 bawd bayonet bayou bazaar bazooka beachhead beacon beadle beagle beak beaker bean beanbag beanie
-beanstalk bearing bearskin beast beating beatnik beau beaut beauty beaver beck bedbug bedpan bedpost
+beanstalk bearing bearskin beast beating beatnik
+beau/beaux/beaus beaut beauty beaver beck bedbug bedpan bedpost
 bedrock bedroom bedsheet bedside bedspread bedtime bee beech beefsteak beehive beekeeper beeline
 beer beet beetle beetroot beggar beginning begonia behavior behaviour behemoth behest being belfry
 belief bell belle bellhop belonging beluga benchmark benefactor bequest beret berg berk berm berry
@@ -67,10 +79,13 @@ breadstick breadth breakage breakdown breakout breakup breakwater breastplate br
 briar brickbat bricklayer bride bridegroom bridesmaid briefcase briefing brier brig brigade brigand
 brink brioche briquette bris brisket bro brocade broch/brochs brochure brogue bromide bronco brooch
 broom broomstick broth brother brouhaha brow brownie brume brunch brunette brunt brute bub buccaneer
-buckeye buckskin buddy budgie buffalo/buffaloes buffoon bugbear buggy building bulb bulkhead bull
+buckeye buckskin buddy budgie buffalo/buffaloes/buffalos
+buffoon bugbear buggy building bulb bulkhead bull
 bulldog bullet bulletin bullfrog bullhorn bullock bullseye bulrush bulwark bumblebee bummer bumpkin
-bun bungalow bungee bunion bunker bunkhouse bunny bunt bur bureau burg burger burgher burglar
-burglary burial burka burl burnoose burr burrito burro bursa bursar busboy bush bushel business
+bun bungalow bungee bunion bunker bunkhouse bunny bunt
+bur bureau/bureaux/bureaus burg burger burgher burglar
+burglary burial burka burl burnoose burnout burr burrito burro
+bursa bursar bus/buses/busses busboy bush bushel business
 businessman/businessmen bustard busybody butler butte butterball buttercup butterfly buttock
 buttonhole buyout buzzard buzzword bye bylaw byline byre bystander byte byway byword
 
@@ -82,7 +97,8 @@ campsite campus canal canape canard canary cancer candidate candle candlestick c
 canker cannery cannibal cannon cannonball canon canopy cant cantaloupe cantata canteen canto canton
 cantor canvas canyon capability capacitor capacity cape capital capitol capon caprice capstan
 capsule captive captor capybara car carafe caramel carapace carat caravan caraway carb carbine
-carbon carboy carbuncle carcass cardigan cardinal caretaker cargo/cargoes caribou caricature carload
+carbon carboy carbuncle carcass cardigan cardinal
+caretaker cargo/cargoes/cargos caribou caricature carload
 carnation carnival carnivore carob carom carousel carpenter carpool carport carriage carrot cartel
 carton cartoon cartridge cartwheel carving casement cashbox cashew cashier casing casino cask casket
 casserole cassette cassock castanet castaway caste castle castor casualty cat catacomb catalyst
@@ -92,29 +108,35 @@ cay cedar ceiling celeb celebrant celebration celebrity cell cellar cellist cell
 census cent centaur centimeter centipede century cep ceramic cereal ceremony certainty certificate
 cesspool chaat chad chainsaw chairman/chairmen chaise chalet chalice chalkboard chamber chambermaid
 chameleon champagne chancel chancellor chandelier chandler chap chapel chaperone chaplain chapter
-character characteristic charade chard chariot charity charlatan chasm chateau chattel chauffeur
+character characteristic charade chard chariot charity
+charlatan chasm chateau/chateaux/chateaus chattel chauffeur
 chaw checkerboard checklist checkout checkpoint checkup cheddar cheek cheekbone cheese cheeseburger
-cheesecake cheetah chef chemical chemist cheque cherry chert cherub chessboard chest chestnut
+cheesecake cheetah chef chemical chemist cheque cherry
+chert cherub/cherubim/cherubs chessboard chest chestnut
 chevron chick chickadee chicken chickpea chief chieftain chignon child/children childhood
 chili/chilies chimera chimney chimp chimpanzee chin chinchilla chine chino chipmunk chipset chit
 chive chloride chock chocolate choice choir chopstick chorale chord chore chough chow chowder chrome
 chromosome chrysalis chub chum chump chunk church churchyard churl chute chutney cicada cider cigar
 cigarette cinder cinema cipher circlet circuit circular circumstance circus cistern citadel citation
 citizen citron city civet civilian civilization clade claimant clamshell clan clank claret clarinet
-clarion classic classification classmate classroom clause clavicle clay claymore clearance clearing
+clarion classic classification classmate classroom
+clause clavicle clay claymore cleanup clearance clearing
 cleat clef cleft clergyman/clergymen cleric cliche client cliff cliffhanger climate clime clinic
 clipboard clipping clique cloakroom cloche clod cloister closet closure cloth clothespin cloudburst
 clove clover clubhouse coachman/coachmen coal coalition coalmine coastline coating cob cobblestone
 cobra cobweb coccyx cockatoo cockerel cockle cockney cockpit cockroach cocktail cocoa coconut cocoon
-cod coda codec codger codicil coed coefficient coffee coffer coffin cog cognac cogwheel coho cohort
-coif coinage coincidence coke cola colander cold colleague collection collective collector college
-collie collier collision cologne colon colonel colonist colonnade colony colorant colt column
+cod coda codec codex/codices codger codicil coed coefficient
+coffee coffer coffin cog cognac cogwheel coho cohort
+coif coinage coincidence coke cola colander cold collage
+colleague collection collective collector college
+collie collier collision cologne colon colonel colonist colonnade colony colorant colt column coma
 combatant combination combo comeback comedian comedy comet comeuppance comic comma commandment
 commando commentary commitment committee commodity commodore common commoner commotion communication
 communist community companion company comparison compartment compass competency competition
 competitor compilation complaint completion complex complexion complexity complication component
 composite composition compulsion computation comrade conceit concept conception concert concerto
-concession conch concierge conclave conclusion concord concourse concussion condiment condo condor
+concession conch/conches/conchs concierge conclave conclusion
+concord concourse concussion condiment condo condor
 conductor conduit cone confection conference confession confidant confidence configuration
 confirmation conga congratulation congress congressman/congressmen conifer conjecture conjunction
 conker connection connector conqueror conquest conscience conscript consequence conservative
@@ -124,8 +146,10 @@ continent contingent continuation contraction contractor contraption contributio
 controversy conundrum convenience convent convention conversation conversion conveyor conviction
 convoy cookbook cookhouse cookie cookout coolant cooper coot copilot copper coppice copse copter
 copycat copyright coracle coral cordial corgi corkscrew corm cormorant corn corncob cornea cornet
-cornfield cornflake cornice corona coronation coroner coronet corporal corporation corpse correction
-correlation corridor corsage corsair corset cortex cosh cosine cosmetic costume cot cote coterie
+cornfield cornflake cornice corona coronation coroner coronet
+corporal corporation corpse corpus/corpora correction
+correlation corridor corsage corsair corset cortex/cortices/cortexes
+cosh cosine cosmetic costume cot cote coterie
 cottage cotton cougar council counselor countdown counterpart countess country countryman/countrymen
 county coup coupe couplet coupon courgette courier courtesy courthouse courtier courtroom courtship
 courtyard cousin cove coven covenant covering coverlet covey coward cowbell cowboy cowgirl cowhand
@@ -138,23 +162,28 @@ croissant crone crony croquette crossbar crossbow crossing crossroad crosswalk c
 crotchet croupier crouton crowbar cru crucible crucifix cruelty cruet cruller crumb crumpet
 crustacean crutch crux crybaby crypt crystal cub cubby cubicle cubit cuboid cuckoo cucumber cud
 cuddler cufflink cuisine culprit cult culture culvert cupbearer cupboard cupcake cupful cupid cupola
-cur curator curd curfew curio curiosity curlew curlicue currant currency current cursor curveball
-cusp cuss custard custodian custom customer cutback cuticle cutie cutlass cutlet cutoff cutout
+cur curator curd curfew curio curiosity curlew curlicue currant
+currency current curriculum/curricula/curriculums cursor curveball
+cusp cuss custard custodian custom customer cutback
+cuticle cutie cutlass cutlet cutoff cutout cutthroat
 cutting cutup cwm cyborg cycad cyclist cyclone cygnet cylinder cymbal cyme cynic cypher cypress cyst
 czar
 
 dacha dachshund dad daddy dado daemon daffodil dagger dahlia daily daiquiri dairy dais daisy dal
 dale damask dame damsel damson dandelion dandy danger daredevil darkroom darling dartboard dashboard
-database daughter davit day daybed deacon deadline deadlock dealing dean dear dearth death deathbed
+database daughter davit day daybed deacon deadbeat
+deadline deadlock dealing dean dear dearth death deathbed
 deb debacle debt debtor debutante decade decal deceit decency deception decibel decimal decision
 deckchair deckhand declaration decor decoration decorator deduction deed deejay deep defector
 defence defendant defense deficiency deficit definition deformity degree deity delegation deletion
 deli delicacy deliverer delivery dell delta delusion demerit demigod demise demo democracy democrat
 demon demonstration den denial denim denizen denominator density dentist denture deodorant
 department departure dependant dependency dependent depot depression depth deputy derby derelict
-derivative derrick dervish descant descendant descent description desk desktop desperado despot
+derivative derrick dervish descant descendant descent
+description desk desktop desperado/desperadoes/desperados despot
 dessert dessertspoon destination destiny detachment detective detector detention detergent
-determinant deterrent dev development deviation device devil devotee devotion dewdrop dewlap dhal
+determinant deterrent deuce dev development deviation
+device devil devotee devotion dewdrop dewlap dhal
 dhow diabetic diadem diagnosis/diagnoses diagonal diagram dialect dialog dialogue diameter diamond
 diaper diaphragm diarist diary diatom diatribe dictator dictionary dictum diesel difference
 difficulty digit dignitary dignity digraph dike dilemma dill dime dimension dimple dimwit dinar
@@ -182,7 +211,8 @@ earpiece earplug earring earthquake earthworm earwig easel eatery eave eccentric
 eclair ecologist economist economy ecosystem ecstasy edema edict edifice edition editor editorial
 educator eel effigy effort eft eggbeater eggcup egghead eggplant eggshell ego egret eider eight
 eighth eighty ejection eland elastic elder elderberry election elector electrician electrode
-electron elegy element elephant elevation elevator eleven elf/elves elite elixir elk ell ellipse elm
+electron elegy element elephant elevation elevator eleven
+elf/elves elite elixir elk ell ellipse ellipsis/ellipses elm
 elver embankment embargo/embargoes embarrassment embassy ember emblem embryo emcee emerald emergency
 emigrant emir emirate emissary emission emo emoji emotion emperor emphasis/emphases empire employee
 emporium empress emu emulsion enactment encampment enclave enclosure encore encouragement encryption
@@ -190,15 +220,17 @@ encyclopedia endgame ending endive endorsement enemy energy engagement engine en
 enlargement enmity enquiry ensemble ensign enterprise enthusiast entity entourage entrant entree
 entrepreneur entry envelope environment envoy enzyme eon epaulet epee epic epicure epidemic epigram
 epilogue epiphany episode epistle epitaph epithet epitome epoch/epochs epode epoxy equation equator
-equinox equity equivalent era erasure erg ermine erne errand error eruption escalator escapade
+equinox equity equivalent era erasure erg ermine erne
+errand erratum/errata error eruption escalator escapade
 escapee escarpment espresso essayist essence essential establishment estate ester estuary eta
-etching eternity ether ethic etude etui eulogy euphemism euro evacuee evaluation evasion eve evening
+etching eternity ether ethic etude etui eulogy eunuch/eunuchs
+euphemism euro evacuee evaluation evasion eve evening
 event evergreen evil ewe ewer exam examination example excavation exception excess exclamation
 exclusion excursion execution executive executor exemption exertion exhibition existence exodus
 expanse expansion expat expectation expedition expense expert explanation expletive explorer
 explosion explosive expo exponent exposure expression expulsion extension extent exterior extinction
 extra extreme extremity extrovert eyeball eyebrow eyeful eyeglass eyelash eyelet eyelid eyepatch
-eyepiece eyesore eyewitness eyrie
+eyepiece eyesore eyetooth/eyeteeth eyewitness eyrie
 
 fable fabric facade facelift facemask facet facial facility facsimile fact faction factory faculty
 fad failing failure fair fairground fairway fairy fairyland faith fajita fakir falafel falcon
@@ -213,30 +245,37 @@ financier finch finding fingernail fingerprint fingertip finial fink fiord fir f
 firebird firebrand firecracker firefighter firefly firehouse fireman/firemen fireplace fireside
 firewall firework firkin first firth fishbowl fisherman/fishermen fishery fishhook fishnet fishtail
 fissure fist fistful fitting five fiver fixture fjord flagon flagpole flagship flagstaff flagstone
-flair flamenco flamingo flan flange flannel flapjack flashback flashlight flask flat flatbed
+flair flamenco flamingo/flamingoes/flamingos flan flange
+flannel flapjack flashback flashlight flask flat flatbed
 flatbread flautist flavoring flea fledgling fleet flier flight flint flipflop floc floe floodgate
 floodlight floorboard flora floret florin florist flotilla flowerbed flowerpot flue fluid fluke
 flume flunky fluoride flutist flux flyby/flybys flycatcher flyer flyleaf/flyleaves flyover flytrap
 flywheel foe foghorn fogy foible folio folk follicle following folly fondant fondue font food foodie
 foodstuff football footballer footbridge footfall foothill foothold footing footman/footmen footnote
-footpath footprint footrest footstep footstool fop forearm forebear forefather forefinger forefront
+footpath footprint footrest footstep footstool fop forearm
+forebear forefather forefinger forefoot/forefeet forefront
 forehead foreigner foreleg forelock foreman/foremen forest forester foreword forgery forklift
-formality formation formula fort forte fortnight fortress fortune forty forum fossil foundation
+formality formation formula/formulae/formulas fort forte
+fortnight fortress fortune forty forum fossil foundation
 foundling foundry fount fountain four foursome fourteen fourth fowl foxglove foxhole foxhound
 foxtail foxtrot foyer fracas fractal fraction fragrance frailty framework franc franchise frat
 fraternity fraud freebie freedom freeloader freeway freighter frenzy frequency fresco/frescoes
 freshman/freshmen friar friary friction fridge friend friendship frieze frigate fright frizz frock
-frog frogman/frogmen frond frontage frontier fruitcake frump frustration fuchsia fugitive fugue
+frog frogman/frogmen frond frontage frontier fruitcake
+frump frustration fryer fuchsia fugitive fugue
 fulcrum fulmar funeral fungus/fungi funk fur furlong furlough furnace furor furrier fury fuselage
 fusion futon future fuzzball
 
 gable gadfly gadget gaffe gaffer gaggle gait gaiter gal gala galaxy gale gallant galleon gallery
-galley gallon galosh gambit gamekeeper gamer gamete gamma gamut gander gangplank gangster gangway
-gannet gantry gaol gaper gar garage gardenia gargoyle garment garnet garret garter gasket gatehouse
+galley gallon galosh gambit gamekeeper gamer gamete gamma
+gamut gander ganglion/ganglia gangplank gangster gangway
+gannet gantry gaol gaper gar garage gardenia gargoyle garment garnet
+garret garter gas/gases/gasses gasket gateau/gateaux gatehouse
 gatekeeper gatepost gateway gathering gator gaucho gaud gauntlet gauze gavel gavotte gazebo gazelle
 gazette gearbox gecko geek geezer geisha gelatin gelding gem gemstone gender gene general generation
 generator genet genie genius genome genre gent gentian gentleman/gentlemen genus/genera geode
-geologist geranium gerbil germ gerund getaway getup geum gewgaw geyser gherkin ghetto ghoul giant
+geologist geranium gerbil germ gerund getaway getup geum
+gewgaw geyser gherkin ghetto/ghettoes/ghettos ghoul giant
 giantess gib gibbet gibbon giblet gig gigabyte gigue gill gimlet gimmick gin ginger gingersnap
 ginkgo giraffe girl girlfriend girth gist gite gizmo gizzard glacier glade gladiator gland glass
 glassful glazier glebe glen glob globe globule glossary glowworm glutton glyph gnat gnome gnu goal
@@ -250,7 +289,8 @@ granddaughter grandee grandfather grandma grandmother grandpa grandparent grands
 granny granola granule grape grapefruit grapevine graphic grapnel grass grasshopper grassland
 grating gratuity grave gravedigger gravel gravestone graveyard gravy great grebe greenhouse greeting
 gremlin grenade grey greyhound grid griddle gridiron gridline grief grievance griffin grille grit
-grizzly groat grocer grocery groin grommet grotto/grottoes groundhog groupie grouping grove growth
+grizzly groat grocer grocery groin grommet grotto/grottoes
+groundhog groupie grouping grove grownup growth
 groyne grump gryphon guardian guardrail guava guerrilla guest guesthouse guidebook guideline guild
 guilder guillemot guillotine guinea guise guitar guitarist gulag gulch gulf gullet gully gumball
 gumbo gumboot gumdrop gumshoe gumtree gunboat gunman/gunmen gunship gunshot gunsmith gunwale guppy
@@ -258,7 +298,8 @@ gurney guru gusset guy gym gymkhana gymnasium gymnast gyoza gyre gyro gyroscope
 
 habit habitat hacienda hack hackle hackney hacksaw haddock haft hag haggis haiku hailstone hair
 hairball hairbrush haircut hairdo hairdresser hairline hairnet hairpin hairspray hairstyle hake
-halberd half/halves halfwit halibut hall hallmark hallucination hallway halo halogen halter halva
+halberd half/halves halfwit halibut hall hallmark
+hallucination hallway halo/haloes/halos halogen halter halva
 halyard ham hamburger hamlet hammerhead hammock hamster hamstring handbag handball handbook
 handbrake handcart handful handgrip handgun handicraft handkerchief handout handprint handrail
 handsaw handset handshake handstand handyman/handymen hangar hangman/hangmen hangnail hangout
@@ -269,14 +310,18 @@ haven haversack haw hawser hawthorn haycock hayloft hayrick hayride haystack haz
 headband headboard headcount headdress heading headlamp headland headlight headlock headmaster
 headphone headrest headscarf/headscarves headset headstone headwind hearing hearse heart heartache
 heartbeat heartbreak hearth heath heathen heather heatwave heaven hectare hedgehog hedgerow heft
-heifer height heir heiress heirloom heist helicopter helipad helix hell hellion hello helm helmet
+heifer height heir heiress heirloom heist helicopter helipad
+helix/helices/helixes hell hellion hello helm helmet
 helot helping hemisphere hemline hemlock hen henchman/henchmen henge henhouse henna heptagon herb
 herbalist herbivore herdsman/herdsmen heresy heretic heritage hermit hermitage hernia hero/heroes
 heroine heron herring hesitation hexagon heyday hiatus hibiscus hick hickory hideaway hideout
 hierarchy high highchair highland highway hill hillock hillside hilltop hilt hind hindrance hinny
-hinterland hip hippie hippo hippy hipster hireling historian history hitman/hitmen hoagie hob hobbit
-hobby hobbyist hobgoblin hobnail hobo hod hoedown hogan hogshead holdall holding holdup holidaymaker
-holly hollyhock hologram holster holt homage homeland homeowner homer homeroom homestead hometown
+hinterland hip hippie hippo hippopotamus/hippopotami/hippopotamuses
+hippy hipster hireling historian history hitman/hitmen hoagie hob hobbit
+hobby hobbyist hobgoblin hobnail hobo/hoboes/hobos hod
+hoedown hogan hogshead holdall holding holdup holidaymaker
+holly hollyhock hologram holster holt homage homebody
+homeland homeowner homer homeroom homestead hometown
 homicide homily homonym honcho honey honeybee honeycomb honeydew honeymoon hoodie hoodlum hoofbeat
 hookah hookup hooligan hoopoe hopeful horde horizon hormone hornbill hornet hornpipe horoscope
 horror horse horsefly horseman/horsemen horseshoe horsewhip hosanna hospice hospital hostage hostel
@@ -297,7 +342,8 @@ incisor inclination inclusion income inconsistency incubator incumbent incursion
 indication indicator indie indignity individual industry inequality infant infection inference
 inferior inferno infidel infield infinity infirmary influx informant infringement infusion ingenue
 ingot ingrate ingredient inhabitant inheritance initiative injection injunction injury injustice
-inkblot inkjet inkling inkpot inkwell inlet inmate inn inning innkeeper innocent innovation innuendo
+inkblot inkjet inkling inkpot inkwell inlet inmate inn inning
+innkeeper innocent innovation innuendo/innuendoes/innuendos
 input inquest inquiry inroad inscription insect insertion inset inside insider insight insole
 inspection inspector inspiration installation instance instant instep instinct institution
 instruction instructor instrument insulator intake integer integration intellect intensity intent
@@ -323,14 +369,16 @@ kickback kickboxer kickoff kickstand kiddie kiddo kidney kidskin killing killjoy
 kilogram kilometer kilometre kiloton kilowatt kilt kimono kind kindergarten kindness king kingdom
 kingfisher kingmaker kingpin kinship kinsman/kinsmen kiosk kip kipper kirk kitbag kitchen
 kitchenette kitten kittiwake kitty kiva kiwi klaxon klutz knack knap knapsack knave kneecap
-knickknack knighthood knish knob knockout knoll knothole knucklehead knur koala koan kob kohlrabi
+knickknack knife/knives knighthood knish knob knockout
+knoll knothole knucklehead knur koala koan kob kohlrabi
 kola kook kookaburra kopek kraal krait kraken kudu kukri kulak kumquat
 
 lab laboratory laburnum labyrinth lac lackey lacuna lad ladder laddie lady ladybird ladybug lager
 laggard lagoon lair laird lake lakeshore lakeside lam lama lambkin lamp lamppost lamprey lampshade
 lancet landfall landfill landing landlady landline landlord landmark landmass landmine landowner
 landslide lane language lantern lanyard lapdog lapel lapful laptop lapwing larceny larch larder
-lariat larkspur larva/larvae/larvas larynx lasagna laser lass lassie lat latchkey latex lath lathe
+lariat larkspur larva/larvae/larvas larynx lasagna laser lass
+lassie lasso/lassoes/lassos lat latchkey latex lath lathe
 latitude latke latrine latte lattice laundromat laundry laureate laurel lav lava lavatory lavender
 law lawmaker lawman/lawmen lawn lawnmower lawsuit lawyer laxative layabout layman/laymen layoff
 layout layover lea leaflet leakage leaning leather lectern ledge ledger lee leek left leftover lefty
@@ -343,7 +391,8 @@ lightbulb lighter lighthouse likeness liking lilac lily limb limbo limeade limer
 limousine limpet linchpin linden lineage linebacker lineman/linemen linen lineup lingo linguist
 liniment lining linkage linnet lintel lion lioness lip lipid lipstick liqueur liquid liquor lira
 listing litany liter literal literature litre liturgy livelihood liver livery living lizard llama
-loach loam lob lobbyist lobe lobo lobster local locale locality location loch/lochs lockbox locket
+loach loaf/loaves loam lob lobbyist lobe lobo lobster
+local locale locality location loch/lochs lockbox locket
 lockout locksmith lockup locomotive locum locus/loci locust lode lodestar lodging loganberry
 logarithm logbook loge logic logician login logjam logo loin loincloth lollipop lolly loner longboat
 longbow longhorn longing longitude longship loo loofah lookout lookup loon loophole loot loquat
@@ -358,7 +407,8 @@ magma magnate magnet magnitude magnolia magnum magpie maharaja mahogany mahout m
 mailbox mailman/mailmen mailroom main mainframe mainland mainsail mainstay majesty majority makeover
 makeup mako malady male mall mallard mallet mallow mama mamba mambo mamma mammal mammoth management
 manatee mandarin mandible mandolin mandrake mandrill mane manger mango/mangoes/mangos mangrove
-manhole manhunt mania maniac manifesto manifold mannequin manner mannerism manor manse mansion manta
+manhole manhunt mania maniac manifesto/manifestoes/manifestos
+manifold mannequin manner mannerism manor manse mansion manta
 mantel mantis mantle mantra manual manure manuscript maple mapmaker mapping maraca marathon mare
 margarine margin marigold marimba marina marinade marine mariner marionette marketplace marking
 marksman/marksmen markup marlin marmalade marmoset marmot marque marquee marquis marriage marrow
@@ -366,14 +416,18 @@ marsh marshmallow marsupial mart marten martin martinet martini mascara mascot m
 mast masterpiece masterwork masthead mastiff mastodon matador matchbook matchbox matchmaker
 matchstick material math matinee matriarch/matriarchs matrix/matrices matron matte mattock mattress
 matzo mausoleum maven maverick maw maxim maximum mayfly mayor maypole maze mazurka mead meadow
-meadowlark meal mealtime meanie meaning measurement meat meatball mechanic mechanism medal medalist
+meadowlark meal mealtime meanie meaning measurement meat
+meatball meatloaf/meatloaves mechanic mechanism medal medalist
 medallion median mediator medic medication medicine medium medlar medley meerkat meeting megabyte
 megalith megaphone megaton megawatt melange melee melodrama melody melon meltdown member membership
-membrane meme memento memo memoir memorial memory menagerie menhir menorah menu mercenary merchant
+membrane meme memento/mementoes/mementos memo memoir memorandum/memoranda/memorandums
+memorial memory menagerie menhir menorah menu mercenary merchant
 mercy meridian meringue merino merl merlin mermaid merman/mermen mesa meson mesquite messenger
-messiah metal metaphor mete meteor meteorite method metre metric metro metronome metropolis
+messiah metal metamorphosis/metamorphoses metaphor mete meteor
+meteorite method metre metric metro metronome metropolis
 mezzanine mezzo miasma mic mica microbe microchip micron microphone microscope midden middle
-middleman/middlemen midge midpoint midriff midwife/midwives mien migraine migrant migration mike mil
+middleman/middlemen midge midpoint midriff midterm
+midwife/midwives mien migraine migrant migration mike mil
 mile mileage milepost milestone milieu militant militia milkmaid milkman/milkmen milkshake
 millennium/millennia millet milligram millimeter milliner million millionaire millipede millisecond
 millpond millstone mimosa minaret mindset minefield mineral mineshaft mini miniature minibar minibus
@@ -387,7 +441,8 @@ monarch/monarchs monarchy monastery money monger mongoose mongrel moniker monk m
 monolith monologue monopoly monorail monotone monsoon monster montage month monthly monument mood
 moonbeam moonstone moonwalk moorhen mooring moorland mope moped moppet moraine moral morality morass
 moray morel morgue morning moron morrow morsel mortal mortar mortise mortuary mosaic mosque
-mosquito/mosquitoes moss mote motel motet moth mothball motif motivation motive motorbike motorboat
+mosquito/mosquitoes/mosquitos moss mote motel motet moth
+mothball motif motivation motive motorbike motorboat
 motorcade motorcycle motorhome motorist motorway motto/mottoes mountain mountaineer mouse/mice
 mousehole mouser mousetrap mousse moustache mouthful mouthpiece movement movie mudflat mudguard
 mudroom mudslide muffin mugful mugshot mulberry mulch mule mullet mullion multiple multitude mum
@@ -415,7 +470,8 @@ nuthatch nutmeg nutria nutrient nutshell nylon nymph
 oaf oak oar oarlock oarsman/oarsmen oasis/oases oast oat oatcake oath obelisk obi obit obituary
 objection objective obligation oblong oboe oboist obol obscenity observance observation observatory
 obsession obstacle obstetrician obstruction ocarina occupant occupation occurrence ocean ocelot
-ocher ochre octagon octane octave octet octopus oculist oddball oddity oddment ode odometer odor
+ocher ochre octagon octane octave octet octopus/octopi/octopuses
+oculist oddball oddity oddment ode odometer odor
 odour odyssey offcut offence offense offering office officer official offshoot ogee ogre ogress ohm
 oilcan oilcloth oilfield oilman/oilmen oilskin ointment okapi okra oldie oleander oleo
 oligarch/oligarchs olio olive omega omelet omelette omen omission omnibus omnivore one onion
@@ -439,7 +495,8 @@ parable parabola paradigm paradise paradox paragon paragraph parakeet paramedic 
 parapet parasite parasol parchment parenthesis/parentheses parfait pariah parish parity parka
 parkway parliament parlor parlour parquet parsec parsnip parson parsonage participant participle
 particle particular parting partisan partnership partridge pasha passage passageway passbook
-passenger passion passkey passport password past pasta pastel pastiche pastille pastime pastor
+passenger passerby/passersby passion passkey passport
+password past pasta pastel pastiche pastille pastime pastor
 pastry pasty pate patella path pathogen pathway patient patina patio patriarch/patriarchs patriot
 patrolman/patrolmen patron patsy patty paunch pauper pavement paver pavilion pavlova pawl pawnbroker
 pawnshop pawpaw pawprint paycheck payday payee payload payment payoff payout payphone payroll pea
@@ -456,11 +513,13 @@ phonograph phosphate photo photon phylum/phyla physic physician physicist physiq
 piazza pic pica piccolo pickaxe pickler pickpocket pickup pictogram pidgin pie pier piety pigeon
 piggy piglet pigment pigpen pigskin pigsty pigtail pika pike piker pilaf pilchard pileup pilgrim
 pilgrimage pill pillar pillbox pillion pillowcase pimento pimpernel pimple pinafore pinata pinball
-pincer pincushion pineapple pinecone pinhead pinhole pink pinkie pinnacle pinprick pinstripe pint
+pincer pincushion pineapple pinecone pinhead pinhole
+pink pinkie pinky pinnacle pinprick pinstripe pint
 pinto pinup pinwheel pion pipeline pipette pipit pippin pipsqueak piranha pistachio piste pistil
 pistol piston pita pitchfork pitchman/pitchmen pitfall pith piton pittance pixel pixie pizza
 pizzeria placard placebo placemat placement placenta plaid plain plaint plaintiff plait planet
-plantain plantation plaque plasma plastic plateau plateful platelet platen platform platitude
+plantain plantation plaque plasma plastic plateau/plateaux/plateaus
+plateful platelet platen platform platitude
 platoon platter platypus plaudit playbill playbook playboy playground playhouse playlist playmate
 playoff playpen playroom playtest plaything playwright plaza plea pleasantry pleasure pleb plebe
 plectrum plexus plight plimsoll plinth plover plowman/plowmen plowshare ploy plughole plugin plum
@@ -470,22 +529,27 @@ pollen pollock pollster pollutant polo poltergeist polyester polyglot polygon po
 pom pomade pome pomegranate pomelo pommel pompom poncho pond pone poniard pontiff pontoon pony
 ponytail pooch poodle pope popgun popinjay poplar popover poppy popsicle populace population porch
 porcupine porkchop porker porpoise porridge portable portage portal portcullis portent porter
-portfolio porthole portico portrait portrayal poser poseur positive positron posse possession
+portfolio porthole portico/porticoes/porticos portrait
+portrayal poser poseur positive positron posse possession
 possibility possum postbox postcard postcode posterior postern posting postman/postmen postmark
 postscript posy potato/potatoes potentate potential potful potholder pothole potion potluck potpie
 potshot pottery potty pouf poultice powerhouse powwow pox practitioner prairie praline pram
 prankster prat prawn preamble precaution precedent precept precinct precipice precursor predator
 predecessor predicament predicate prediction prefab prefect preference pregnancy prelate prelude
 premier premise premium premonition prep preparation preposition prequel prescription presence
-presentation preset presidency president pretence pretense pretext pretzel priest priestess prig
+presentation preset presidency president preteen
+pretence pretense pretext pretzel priest priestess prig
 primary primate primitive primrose prince princess principal principle printout prion prior priority
 priory prism prison prisoner private privateer privet privy prizefight pro probability problem
 proboscis procedure proceeding procession processor proctor prodigy product production prof
-profession professional professor programme progression projectile projection projector prologue
-prom promontory promotion prong pronoun pronunciation propagation property prophecy prophet
-proponent proportion proposal proprietor prosecutor protection protector protege protein protocol
+profession professional professor prognosis/prognoses
+programme progression projectile projection projector prologue
+prom promo promontory promotion prong pronoun pronunciation propagation property prophecy prophet
+proponent proportion proposal proprietor prosecutor
+prosthesis/prostheses protection protector protege protein protocol
 proton prototype protractor proverb province proviso provost prow proxy prude psalm pseudonym psi
-psyche psychic psychologist ptarmigan pub public publican publication puck pudding pueblo puffball
+psyche psychic psychologist psychosis/psychoses ptarmigan
+pub public publican publication puck pudding pueblo puffball
 puffin pug pugilist pullet pulley pullover pulpit pulsar puma pumice pumpkin punchline pundit
 punishment punk punnet punster pup pupa/pupae pupil puppet puppeteer puppy purist puritan purple
 purpose purser pursuit purveyor purview pushcart pushover pushpin pushup puss pussycat pustule
@@ -507,7 +571,8 @@ reagent realist reality realm realtor rearrangement rebar rebellion rebirth rebu
 receptacle reception receptor recess recession recipe recipient recital recluse recollection
 recommendation reconciliation recording recourse recovery recreation rectangle rector rectory
 recursion red redan redbird redcoat redhead redoubt reduction redwing redwood reed reefer reeve
-refectory referendum referral refinement refinery reflection reflector reflex refraction refreshment
+refectory referendum/referenda/referendums referral refinement
+refinery reflection reflector reflex refraction refreshment
 refrigerator refuge refugee refusal regatta regency regent regime regimen regiment region registrar
 registration registry regular regulation regulator rehearsal rejection rejoinder relation
 relationship relative relic relief religion remainder rematch remembrance reminder remnant removal
@@ -532,7 +597,8 @@ rundown rune rung runnel runoff runt runway rupee ruse rusk rustic rutabaga rye
 sabbath saber sabertooth sable sabot saboteur sabre sac sachet sack sackful sacrament saddlebag
 sadist safari safe safety saga sage sago sahib sailboat sailing sailor saint sake salaam salad
 salamander salami salary sale salesman/salesmen salmon salon saloon salsa saltbox salutation salve
-salvo samba samosa samovar sampan sanctuary sanctum sandal sandbag sandbank sandbar sandbox
+salvo/salvoes/salvos samba samosa samovar sampan
+sanctuary sanctum sandal sandbag sandbank sandbar sandbox
 sandcastle sandlot sandpiper sandpit sandstorm sandworm sapling sapphire sard sardine sari sarong
 sash satchel satellite satin satire satirist satrap satsuma satyr saucepan saucer sauna sausage
 savanna savannah savant saving savior saviour sawbuck sawhorse sawmill sawyer sax saxophone saying
@@ -548,14 +614,16 @@ secret secretary secretion sect sector security sedan sedative sedge sediment se
 seer seine seismograph seizure selection selector self/selves selfie sellout semaphore semblance
 semester semi semicircle semicolon semifinal seminar seminary semitone senate senator senior
 sensation sensibility sensor sentiment sentinel sentry sepal separation separator sepia septet
-sepulchre sequel sequin sequoia seraph serf serge sergeant serial serif serin sermon serpent serum
+sepulchre sequel sequin sequoia seraph/seraphim/seraphs
+serf serge sergeant serial serif serin sermon serpent serum
 servant serviette serving servo sesame session setback sett settee setting settlement setup seven
 seventeen seventh seventy sex sextant sextet sexton shad shag shah shale shallot shallow shaman
 shamrock shandy shank shanty shard shareholder shark sharp shaving shawl sheaf/sheaves sheath sheen
 sheepdog sheepfold sheepskin sheet sheik sheikh shekel shelf/shelves shellac shenanigan sherbet
 sheriff sherry shill shilling shim shinbone shindig shipmate shipment shipwright shipyard shire
 shirt shiv shoal shoat shoebox shoehorn shoelace shoemaker shoeshine shoestring shogun shopfront
-shopkeeper shoreline shortage shortcake shortcut shortfall shortlist shot shotgun showdown showing
+shopkeeper shoreline shortage shortcake shortcut shortfall
+shortlist shortstop shot shotgun showdown showing
 showman/showmen showpiece showroom shrew shrike shrimp shrine shrub shrubbery shtick shutdown
 shutout shuttlecock shyster sib sibling sibyl sickbed sickle sickness sidebar sideboard sideburn
 sidecar sidekick sideline sideshow sidewalk siding siege sienna sierra siesta sighting sigil sigma
@@ -582,7 +650,8 @@ speedometer speedway spelling spendthrift sphere sphinx spider spiderweb spiel s
 spindle spine spinet spinnaker spinney spinster spire spitfire spittoon spiv spleen spoke
 spokesman/spokesmen spoonbill spoonful spoor spore sporran sportsman/sportsmen spouse sprag sprat
 spreadsheet spree sprig springboard springbok sprit sprite sprocket spud spume spyglass squab squad
-squadron squeegee squib squid squirrel stadium stag stagecoach stagehand stair staircase stairway
+squadron squeegee squib squid squirrel stadium/stadia/stadiums
+stag stagecoach stagehand stair staircase stairway
 stairwell stakeout stalactite stalagmite stalemate stallion stalwart stamen stance stanchion
 standard standby/standbys standoff standpoint standstill stanza starburst stargazer starlet starling
 starship startup statement statesman/statesmen statistic statue statuette stature status statute
@@ -607,23 +676,28 @@ surrounding surtax surveyor survival survivor suspension suspicion sutra swag sw
 swallowtail swami sward swatch swath sweatband sweatshirt sweatshop swede sweepstake sweet
 sweetbread sweetheart sweetie swelling swift swimsuit swineherd switchback switchboard sword
 swordsman/swordsmen swordtail swot sycamore sycophant syllable syllabus syllogism sylph symbol
-symmetry sympathy symphony symptom synagogue synapse syndicate syndrome synergy synod synonym
+symmetry sympathy symphony symposium/symposia/symposiums symptom
+synagogue synapse syndicate syndrome synergy synod synonym
 synopsis/synopses synth synthesis/syntheses syringe syrup system
 
-tabard tabby tabla tableau tablecloth tablespoon tablet tabletop tabloid taboo tabor taco tactic tad
+tabard tabby tabla tableau/tableaux/tableaus tablecloth
+tablespoon tablet tabletop tabloid taboo tabor taco tactic tad
 tadpole tael taffy tagline tailbone tailgate taillight tailpipe tailspin tailwind taj taka takeaway
 takeoff takeout takeover talc tale talent talisman talkie talon tam tamale tamarind tambourine
 tanager tandem tang tangent tangerine tangram tankard tankful tannery tannin tantrum tapestry
 tapeworm tapir tapper taproom taproot tarantula tare tariff tarmac tarn taro tarot tarp tarpaulin
 tarpon tart tartan tartar taskmaster tassel tater tau tavern taxicab taxpayer tea teabag teacake
 teaching teacup teahouse teak teakettle teal teammate teamster teapot teardown teardrop tearoom
-teasel teaspoon teat techie technician technique technology teddy teen teenager teepee teff telegram
+teasel teaspoon teat tech/techs techie technician technique
+technology teddy teen teenager teepee teff telegram
 telethon television telex telltale telly temperament temperature tempest template temple tempo
 temptation ten tenancy tenant tench tendency tendon tendril tenement tenet tenner tenon tenor tenpin
-tension tentacle tenth tenure tepee tequila terminal terminus termite tern terrain terrapin
+tension tentacle tenth tenure tepee tequila terminal
+terminus/termini/terminuses termite tern terrain terrapin
 terrarium terrier terrine territory terror terrorist testament testimony tetra textbook textile
 thane theater theatre theft theist theme theologian theorem theorist theory therapist therapy
-thermal thermometer thermos thermostat thesaurus thesis/theses theta thew thicket thickness
+thermal thermometer thermos thermostat thesaurus/thesauri/thesauruses
+thesis/theses theta thew thicket thickness
 thief/thieves thigh thimble thing thingy third thirteen thirty thistle thole thong thorax thorn
 thoroughfare thought thousand thousandth thrall threat three threesome threshold thrift throat throe
 throne throwback thrum thrush thruway thug thumbnail thumbprint thumbtack thunderbolt thunderclap
@@ -631,10 +705,11 @@ thunderstorm thymus thyroid tiara tibia tic tidbit tiddler tiebreak tiepin tier 
 tightwad tigress tike tiki tilde timber timbre timeline timeout timepiece timeshare timetable timing
 tincture tinderbox tine ting tinge tinkerer tinsmith tint tipster tiptop tirade tissue titan titbit
 tithe titmouse/titmice tizzy toad toadstool tobacco toccata toddy toecap toehold toenail toff toffee
-tog toga toilet token tolerance tollbooth tollgate tom tomahawk tomato/tomatoes tomb tombola tomboy
+tog toga toilet toiletry token tolerance tollbooth
+tollgate tom tomahawk tomato/tomatoes tomb tombola tomboy
 tombstone tomcat tome tomorrow tomtit ton tong tonga tongue tonic tonnage tonne tonsil tonsure
 toolbar toolbox toolkit toolshed tooth/teeth toothache toothbrush toothpick topaz topcoat tope topee
-topiary topic topknot topping topsail toque tor torc toreador tormentor tornado/tornadoes
+topiary topic topknot topping topsail toque tor torc toreador tormentor tornado/tornadoes/tornados
 torpedo/torpedoes torque torrent torso tort torte tortilla tortoise torus tote totem toucan
 touchdown touchscreen touchstone toupee tourist tournament tourney tourniquet towboat towhead
 towline town township towpath towrope toxin toyshop tracing tracksuit tract tractor trademark
@@ -658,7 +733,8 @@ typist typo tyranny tyrant tyre tyro tzar
 udder ukulele ulcer ulna ultimatum umbel umber umbra umbrella umlaut ump uncertainty uncle underarm
 underbelly undercoat underdog undergraduate underling underpass undershirt underside understudy
 undertone undertow underworld unicorn unicycle uniform union unit unity universe university unknown
-upbeat updraft upheaval upkeep upland upper upright uprising uproar upshot upside upstart upstroke
+upbeat updraft upheaval upkeep upland upper uppercut
+upright uprising uproar upshot upside upstart upstroke
 upsurge upswing uptake uptick urchin urn usage username usher usurer utensil uterus utility utopia
 utterance uvula
 
@@ -673,7 +749,8 @@ victor victory victual vicuna vid videogame videotape viewpoint vigil vigilante 
 villa village villager villain villainy vine vinegar vineyard vintage vintner vinyl viol viola
 violation violet violin violinist viper virago vireo virgin virtue virtuoso virus visa visage
 viscount vise vision visionary visitation visitor visor vista visual vital vitamin vixen vizier vlog
-vocabulary vocal vocalist vocation vodka vogue voicemail volcano/volcanoes vole volleyball volt
+vocabulary vocal vocalist vocation vodka vogue voicemail
+volcano/volcanoes/volcanos vole volleyball volt
 voltage volume vortex/vortices/vortexes votary vowel vroom vulture
 
 wader wadi wafer wagon wagoner wagtail waif wain wainscot waist waistband waistcoat waistline

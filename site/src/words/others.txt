@@ -19,7 +19,7 @@ amnesia amok among amongst amoral amorous amorphous amusingly analytic anarchy a
 ancient and anemia anemic anew angelic angelically angst anguish anguished angular anime animosity
 anise aniseed annoyingly annually anon anonymous* another antarctic ante anterior anti antiquity
 antisocial anxious* any anybody anyhow anymore anyone anyplace anything anytime anyway anywhere
-apace apart apathetic apathy apiece apish aplenty aplomb apocalypse apologetic appall appalled
+apace apart apathetic apathy apiece apish aplenty aplomb apocalypse apologetic appalled
 appalling apparatus apparel apparent* appealingly applause applicable approachable appropriate*
 approximately apropos aptness aquatic aquiline arable arbitrary* arboreal arcane archaic archery
 architecture arctic ardent* ardor ardour arduous* are arf argon arguable* argumentative argyle arid
@@ -34,7 +34,7 @@ autonomy autumnal auxiliary availability available avarice avast avian aviation 
 avoidance aware awareness awash away aweigh awesome* awestruck awful* awfulness awhile awkward*
 awkwardness awry axial azure
 
-babyish backbreaking backhand backlash backless backstage backward backwards bacon bacteria
+babyish backbreaking backhand backless backstage backward backwards bacon bacteria
 bacterial bad* badminton baggage bah baize baldness baleful* ballast ballistic ballyhoo baloney bam
 banal bandwidth baneful bankruptcy barbaric barbarous barefoot barium barley barmy baroque barren
 basal basalt bashful* basic basically basics basil bathos bauxite bearable beardless bearish beastly
@@ -55,7 +55,7 @@ bribery brickwork bridal brie brightness brilliance brilliant* brimful brimstone
 briskness britches broadband broadminded broadside broccoli brokenly bromine bronchial brotherly
 brownish brrr brusque* brut brutal* brutality brutish bucolic budgetary buildable bulbous bulgur
 bulkiness bulletproof bullion bullish bumpiness bunkum buoyancy buoyant* burgundy burlap burlesque
-burnable burnout burnt bushed busyness but butane butch buttermilk buttery buxom buyable bygone
+burnable burnt bushed busyness but butane butch buttermilk buttery buxom buyable bygone
 
 cacophony cadmium caffeine cahoots calcium calculus callous* callow calmingly calmness calumny
 camphor candid* candlelit candor candour cannot capable* capacious capitalism capricious captivity
@@ -70,11 +70,11 @@ chiffon childish* childishness childless childlike chilli chillingly china chinl
 chitin chivalry chlorine choleric choral chromatic chromium chronic chuffed churlish chutzpah ciao
 cilantro cilia cinnamon circa cirrus citric citrus civic civically civics civil* civility clad
 clairvoyant clamour clandestine clannish claptrap clarity classical* classless cleanable cleanliness
-cleanup clemency clement clergy clerical cleverness clickable climactic climatic climbable clinical*
+clemency clement clergy clerical cleverness clickable climactic climatic climbable clinical*
 clockwise clockwork closeness cloudless cloven clownish clueless clumsiness coarseness coastal
-cobalt cockiness codeine codex codfish coercion coeval cogent* cognitive coherence coherent*
-cohesion cohesive coir coldness coleslaw colic collage collateral collectible collegiate colloquial
-colonial colorful colorless colossal colourful coltish coma comatose combative comfortable* comfrey
+cobalt cockiness codeine codfish coercion coeval cogent* cognitive coherence coherent*
+cohesion cohesive coir coldness coleslaw colic collateral collectible collegiate colloquial
+colonial colorful colorless colossal colourful coltish comatose combative comfortable* comfrey
 comical* commendable commerce commercial* commonly commonplace communal communion communism
 comparable* compassion compatible competence competent* competitive competitively complacent
 completely compliance compliant complicit composure compote comprehensive compression compulsory
@@ -84,18 +84,18 @@ consecutive consensus consequently conservation considerable* considerate consis
 conspicuous constantly consumption contactless contagion contagious contempt contentedly contentment
 contiguous continual* continuity continuous* contraband contrary contrite convenient* conventional
 conversely convex convivial cookery cookware coolness cooperation copious* coppery copra cordless
-corduroy coriander cornbread cornmeal corporate corps corpulent corpus correctly correctness
-corrosion corrosive corruption cos cosmic cosmology cosmos could countable counterfeit countless
+corduroy coriander cornbread cornmeal corporate corps corpulent correctly correctness
+corrosion corrosive corruption cos cosmic cosmology cosmos could countable countless
 countryside courage courageous* courteous* courtly couscous couth couture coverage covert* covetous
 cowardice cowardly cowhide cowpox coyness coziness craftiness craven crawfish crayfish craziness
 creaminess creative* creativity credence credible* credulous creole creosote crestfallen cribbage
-crikey crispness crisscross critical* crockery crookedly croquet crossable crosswise croup crucial*
+crikey crispness critical* crockery crookedly croquet crossable crosswise croup crucial*
 crud crudeness crwth crwths cryptic cubic cubism culinary culpable cultural* cumbersome cumin
 cumulative cumulus cunning* curable curative curious* currently cursive cursory curvature custody
-customary cuteness cutesy cutlery cutthroat cyan cyanide cyclic cyclical cyclops cynical* cynicism
+customary cuteness cutesy cutlery cyan cyanide cyclic cyclical cyclops cynical* cynicism
 
 dace daintiness dampness dander dandruff dang dangerous* dapper daringly darkness dastardly data
-datum dauntingly dauntless daybreak daylight daytime dazzlingly deadbeat deadliness deadpan deafness
+datum dauntingly dauntless daybreak daylight daytime dazzlingly deadliness deadpan deafness
 deathless deathly debatable debonair debris decadence decadent decaf deceased deceitful deceivingly
 decent* deceptive* decidedly deciduous decisive* deco decorative decorous decorum decrepit
 dedication deepness deer defective defenseless defensive* deference defiance defiant* deficient
@@ -103,7 +103,7 @@ definite* definitive deftness defunct dejection delectable deliberately delicate
 delightful* delinquent delirious* delirium deluxe demeanor demented dementia democratic demolition
 demonic demure* dental dependable dependably dependence derision derisive dermal descriptive
 deservedly desirable desirous desolate desperate* despicable* despite despondent despotic destitute
-destruction destructive desultory detection determination detox detriment detritus deuce deviant
+destruction destructive desultory detection determination detox detriment detritus deviant
 devilish devilry devious* devoid devotedly devout* dew dexterity dexterous dextrose diabetes
 diabolic dibs dicey diction did didactic different* difficult diffident diffusion digestion
 digestive digital* diligence diligent* dilution diminutive dimness diplomacy diplomatic directly
@@ -115,7 +115,8 @@ divinely divisible divisive divvy dizziness dizzyingly djinn doable docile docum
 dogfish doggedly doggerel doglike dogmatic doldrums doleful* doltish domed domestic dominance
 dominant done doomsday dopey dormant dorsal dos dotage doth doubly doubtful* doubtless doughty
 downbeat downcast downhill downright downstairs downstream downtime downtown downward downwards
-downwind dozy drainage dramatic dramatically drastic dreadful* dreaminess dreamless dreamlike dreamt
+downwind dozy drainage dramatic dramatically drastic
+drastically dreadful* dreaminess dreamless dreamlike dreamt
 dreck driftwood drily drinkable drivel drizzly dross drowsiness drudgery drunken* dryness dual
 duality dubious* ducal ductile duh dulcet dullness dully duly dumbness dun dung duplicity durable*
 duress during dusk dutiful* dwarfish dwarves dynamically dynamism dynamite dyslexia dyslexic
@@ -127,10 +128,12 @@ educational eek eerily effective* effete efficacy efficiency efficient* effortfu
 effusive egad eggnog eggy egoism egoist egotism egotist egress eighteen eighteenth either elation
 elderly eldest eldritch electoral electric electrical electricity electronic elegance elegant*
 elegiac elemental elementary elevenses eleventh elfin elfish eligible elliptic eloquence eloquent*
-else elsewhere elusive elvish emaciated embarrassingly embroidery emergence emery emetic eminence
+else elsewhere elusive elvish emaciated embargoed embargoing
+embarrassingly embroidery emergence emery emetic eminence
 eminent* emotional* emotionless emotive empathy emphatic empirical employment emptiness enamored
 endearingly endemic endless* endurance energetic enjoyable enjoyment ennui enormity enormous* enough
-entertainment enthusiasm entire* entirety entrails entropy enviable envious* environmental ephemeral
+entertainment enthusiasm enthusiastically entire* entirety
+entrails entropy enviable envious* environmental ephemeral
 epilepsy episodic equable equality equally equine equipment equitable equivocal ere ergo ergot
 erosion erotic errant errata erratic erroneous ersatz erstwhile erudite esoteric especial* espionage
 esquire essentially eternal* ethanol ethereal ethical* ethnic ethos ethyl etiquette etymology
@@ -162,8 +165,9 @@ footloose footsore footwear footwork foppish for fora forceful* forceps forcible
 foregone foreground forehand foreign foremost forensic foresight forestry forever forgetful
 forgetfulness forgettable forgivable forgiveness forgo forgoes forgoing forgone forlorn* formal*
 former* formic formidable* formless forsooth forth forthright forthwith fortieth fortitude
-fortunate* forwent fourfold fourthly foxlike fractious fragile fragrant* frankness frantic fraternal
-fraught freakish freckly freehand freelance freezable frenetic frenzied frequently freshness
+fortunate* forwent fourfold fourthly foxlike fractious
+fragile fragrant* frankness frantic frantically fraternal
+fraught freakish freckly freehand freezable frenetic frenzied frequently freshness
 freshwater fretful* friable friendless friendliness frighteningly frightful* frigid frippery
 frivolity frivolous* fro frolic frolicked frolicking frolics from frontal frostbite frowzy fructose
 frugal* fruitful* fruitiness fruition fruitless* fug fulfil fullness fully fulsome fun functional
@@ -179,17 +183,19 @@ gimmicky gingerbread gingerly gingham ginseng girlhood girlish girly glacial gla
 glamorous glamour glaringly glassware glee gleeful* glittery glitz gloaming global* globular gloom
 gloominess gloop glop glorious* glowingly glucose gluey gluten gluttony glycerin glycol gnarly
 gnocchi gnomic gnomish goatish goatlike godless godlike goes golden goldfish golly gone gonna goo
-goodly goodness goodnight goodwill gooey goop gorgeous* gormless gorse gosh gossamer gossipy gotcha
+goodly goodness goodnight goodwill gooey gooier gooiest
+goop gorgeous* gormless gorse gosh gossamer gossipy gotcha
 gothic gouache gout gouty graceful* gracefulness graceless gracious* gradual* graffiti grammatical
 grandeur grandiose granite granular graphical graphite grateful* gratis gratitude gravelly gravitas
 gravity grayish grayness greatness greed greediness greenery greenish greenness gregarious greyish
-gridlock grievous* grime grimness grist gristle gristly grizzled grog grotesque* groundless grownup
+gridlock grievous* grime grimness grist gristle gristly grizzled grog grotesque* groundless
 grr grudgingly gruel grueling gruesome grumpiness grunge guacamole guano guardedly guesswork guff
 guidance guile guileless guilt guiltless gullible gumption gunfire gunge gunk gunmetal gunnery
 gunpowder gusto gutless guttural gymnastic gymnastics gypsum
 
 habitable habitual* had haggard hah hairiness hairless hajj halal halcyon halfhearted halftime
-halfway hallelujah handheld handiwork handmade handwriting haphazard* hapless happenstance happiness
+halfway hallelujah handheld handiwork handmade handwriting
+handwritten haphazard* hapless happenstance happiness
 hardness hardware harebrained harmful* harmless* harmlessness harmonious harshness has haste
 hateful* hath hatless haulage hauntingly have having havoc hay haywire hazardous headfirst headgear
 headless headlong headroom headstrong headway health healthful hearsay heartbroken heartburn
@@ -199,7 +205,7 @@ henceforth hep hepatic her heraldic heraldry herbal herculean here hereafter her
 heredity herein hereof hereto herewith hermetic heroic heroics heroism hers herself hertz hesitant*
 hexadecimal hexagonal hey hideous* highbrow highness hilarious* hilarity him himself hindmost
 hindsight hirsute his historic historical* hither hitherto hmm hoar hockey hoggish hogwash hokey
-hokum holiness holistic hollowly homebody homeless homemade homesick homespun homeward homework
+hokum holiness holistic hollowly homeless homemade homesick homespun homeward homework
 homey hominy honest* honesty honeyed honorable* honorary hooey hooky hoopla hooray hooves hopefully
 hopefulness hopeless* hopelessness hopscotch horizontal* hornless hornlike horrendous horrible*
 horrid* horrific horseback horsehair horseplay horsey hosiery hospitable hospitality hostile hotness
@@ -278,12 +284,12 @@ marjoram markedly marl martial marvellous marvelous* marzipan mas masculine maso
 masterful* masterly mastery mastic matchless maternal maternity matey mathematical mathematics
 matins matrimony matronly maturity maudlin mauve mawkish max maxi maxima maximal may maybe mayday
 mayhem mayo mayonnaise mayoral mazy meager meagre meaningful* meaningless meaninglessly meanness
-meantime meanwhile measles measurable meatless meatloaf mechanical* media medial medical* medicinal
+meantime meanwhile measles measurable meatless mechanical* media medial medical* medicinal
 medieval mediocre meditation meekness meg mega meh melancholy melanin melodic melodious memorable*
 men menfolk menial mental* mentality menthol mercantile merchandise merciful* merciless* mercurial
 mercury mere* merest merlot merriment messiness metabolic metallic meteoric methane methodical*
 methyl meticulous* mettle mho miaow micro mid midair midday middling midfield midi midland midlife
-midmost midnight midst midstream midsummer midterm midtown midway midweek midwinter might mildew
+midmost midnight midst midstream midsummer midtown midway midweek midwinter might mildew
 mildness military milkweed millionth mimic mimicked mimicking mimicry mimics min mincemeat mindful*
 mindfulness mindless* minima minimal* minuscule minutely minutiae miraculous* mirth mirthful
 mirthless mischief mischievous* misconduct miserable* miserly miso misshapen missus mistakable
@@ -325,15 +331,17 @@ originality originally ormolu ornamental ornate* ornery ort orthodox orzo osmium
 otherwise otiose ouch oud ought our ours ourselves outback outbound outdated outdid outdo outdoes
 outdoing outdone outdoor outdoors outdoorsy outer outermost outgoing outlandish outlying outmoded
 outrageous* outreach outright outsize outspoken outspread outstanding outward* outwards outworn ova
-ovate over overboard overcast overconfident overdid overdo overdone overdue overfed overjoyed
+ovate over overboard overcast overconfident overdid overdo
+overdoes overdoing overdone overdue overfed overjoyed
 overkill overland overlong overly overmuch overnight overprotective overripe overseas oversize
-overt* overtime overweight ovine ovum owlish oxen oxygen oyez ozone
+overt* overtime overweight overwrought ovine ovum owlish oxen oxygen oyez ozone
 
 pacific pah painful* painless* painstaking* palatable palatial paleness palladium pallid pallor
 palmy palpable* palsy panache panic panicked panicking panicky panics panoply panoramic pantaloons
-papacy papal paperless paperwork papery papyri papyrus paraffin paralysis paramount paranoia
+papacy papal paparazzi paperless paperwork papery
+papyri papyrus paraffin paralysis paramount paranoia
 paranoid parasitic parental parkland parlance parlous parmesan parochial parsley partial*
-particularly partly partway pas paschal passable* passe passerby passionate* passive* pastoral
+particularly partly partway pas paschal passable* passe passionate* passive* pastoral
 pastrami patchwork patently paternal pathetic pathless pathology pathos patience patiently patois
 patriotic patronage paucity paunchy payable payback peace peaceable* peaceful* peacefulness
 peacetime peafowl pebbly peckish pectoral peculiar* pedantic pedantry peekaboo peerless peevish*
@@ -344,7 +352,7 @@ pernicious perpendicular perpetual* perplexity persistent* personal* personnel p
 perusal pervasive perverse* pessimism pestilence pesto petite petrol petroleum pettiness pettish
 petulant* pewter phat phew philosophical phlegm phobic phonetic phoney phonic phonics phooey
 phosphor photography phrasal physical* piccalilli picnic picnicked picnicking picnics pictorial
-picturesque piebald piecemeal pied piffle piggish piggyback pigheaded pimpled pinkish pinkness pinky
+picturesque piebald piecemeal pied piffle piggish piggyback pigheaded pimpled pinkish pinkness
 pinochle pious* piquancy piquant piracy pis piscine pish piteous* pitiable pitiful* pitiless*
 pivotal pix pizazz pizzazz placid* plagiarism plainness plaintive* planar planetary plangent
 plankton platinum platonic plausible* playable playful* playfulness playtime pleasingly plebeian
@@ -358,11 +366,11 @@ potassium potbelly potency potent* potentially potpourri poultry poverty pow pow
 powerless powerlessly practical* pragmatic praxis precarious* precedence precious* precise*
 precision precocious predatory predictable* preferable* pregnant prehistoric preliminary premature*
 preposterous preppy preschool prescient presentable presently preservation prestige presto
-presumable* preteen prettiness prevalent prevention previous* prewar priceless pricey priestly
+presumable* prettiness prevalent prevention previous* prewar priceless pricey priestly
 priggish primacy primal primarily primeval princely principally printable pristine prithee privacy
 privately probable* probate probation probity prodigal prodigious productive profanity
 professionally proficient profitable* profound* profuse* profusion progeny progressive prolific
-prolix prominent* promo promptly prone pronto propaganda propane proper* prophetic proportional
+prolix prominent* promptly prone pronto propaganda propane proper* prophetic proportional
 propriety propulsion prosaic prose prosody prosperity prosperous prostrate prosy protean protective*
 provable provender proverbial providence provincial provocative prowess proximity prudence prudent*
 prudish pseudo pshaw psst pst psychology puberty publicity publicly puce puckish puerile pugnacious
@@ -418,7 +426,7 @@ series serious* seriousness serpentine serrated serried servile servitude sesqui
 several severity sewage sexism sexist sexual* shadowless shadowy shakiness shall shalom shalt
 shameful* shameless* shapeless shapelessly shareable sharpness she shebang sheep sheepish* sheesh
 shellfish sheqel sheqels shh shiftless shimmery shininess shipshape shirtless shivery shockingly
-shoeless shortbread shorthand shortish shortness shortstop shortwave shorty should showbiz shrapnel
+shoeless shortbread shorthand shortish shortness shortwave shorty should showbiz shrapnel
 shrewdness shrewish shrift shrinkage shrubby shrunken shuteye shyness sibilant sic sickbay
 sickeningly sidelong sidereal sideways sightless sightly sightseeing significance significant*
 silage silent* silica silicon silicone silken silliness silverware silvery similar* simplex
@@ -463,7 +471,7 @@ symphonic synaptic synonymous syntactic syntax synthetic syrupy systematic syste
 tabular tacit* taciturn tact tactful* tactical* tactile tactless* taffeta tahini taiga tailless
 talcum talented talkative talky tallish tallness tallow tameness tandoori tangible* tansy tantamount
 tapas tapioca taramasalata tarragon tarsal tartness tasteful* tasteless tastiness taupe tautology
-taxable taxation taxidermy taxonomy teachable teamwork tearful* teasingly teatime tech technical*
+taxable taxation taxidermy taxonomy teachable teamwork tearful* teasingly teatime technical*
 techno tectonic tedious* tedium teenage teensy teetotal telepathy tellingly temerity temperance
 temperate temporal temporary* tempura tenable tenacious* tenacity tenderness tenfold tennis
 tenseness tensile tentative* tenuous* tepid* teriyaki terminally terrestrial terrible* terrific
@@ -476,11 +484,13 @@ thriftless thrillingly through throughout throve throwaway thru thuggish thunder
 thus thy thyme thyself ticklish tidal tiddly tidings tigerish tightfisted tightness timeless
 timelessly timely timid* timidity timorous timpani tinder tinfoil tingly tininess tinkly tinnitus
 tinsel tiramisu tiredly tiredness tireless* tiresome tis titanic titanium titchy titular today
-toeless tofu together toiletry toilsome tolerable* tolerant* tomfoolery tonal* toneless tonight too
+toeless tofu together toilsome tolerable* tolerant* tomfoolery tonal* toneless tonight too
 toothed toothless toothpaste toothsome topical topless topmost topography topology topside topsoil
-torchlight torpid torpor torrential torrid torsion tortuous torturous totality totally touchable
+torchlight torpedoed torpedoing torpid torpor torrential
+torrid torsion tortuous torturous totality totally touchable
 touche touchingly toughness tourism touristy toward towards toxic toxicity traceable tracery
-trackable trackless tractable traction traditional* traffic tragic tragically trainable traitorous
+trackable trackless tractable traction traditional* traffic trafficked
+trafficking traffics tragic tragically trainable traitorous
 tranq tranqs tranquil* tranquility transient translucent transparent* traumatic treacherous* treacle
 treacly treason treatable treeless tremendous* tremulous trenchant trepidation triage triangular
 tribal trickery trickiness tricksy tricolor trig tripe triply triumphal triumphant* trivia trivial*
@@ -488,7 +498,7 @@ tropical troth troublesome trout truancy truculent truly trumpery trustful trust
 truthful* truthfulness tsetse tsk tsktsk tubercular tubing tubular tui tuition tulle tumultuous
 tunable tuneful* tuneless tungsten tuppence turbid turbulence turbulent turgid turmeric turmoil
 turpentine turquoise tusked tutelage twaddle twain twas twee tween twice twiddly twilit twinkly
-twirly twittery twixt twofold typeset typhoid typhus typical* typography tyrannical
+twirly twittery twixt twofold typhoid typhus typical* typography tyrannical
 
 ubiquitous ubiquity ugh ugliness uke ulterior ultimate* ultra ultrasonic ultraviolet umami umbrage
 umm umpteen umpteenth unabashed unabated unable unacceptable unafraid unaided unanimous* unarmed
@@ -525,7 +535,7 @@ untethered unthinkable unthinking until untimed untimely untiring untitled unto 
 untoward untraced untrained untreated untried untrimmed untrue untrusted untruth untuned unturned
 unusable unused unusual* unvisited unvoiced unwanted unwary unwashed unwatched unwavering unwed
 unwelcome unwell unwieldy unwilling* unwise* unwitting* unworn unworthily unworthy unwritten
-unyielding upbringing upcoming upfront uphill upholstery upmarket upmost upon uppercase uppercut
+unyielding upbringing upcoming upfront uphill upholstery upmarket upmost upon uppercase
 uppermost uppity upraised uprightly upriver uproarious upscale upstairs upstanding upstate upstream
 uptight uptown upward* upwards upwind uranium urban urbane* urea urgency urgent* urine ursine usable
 useful* usefulness useless* uselessness usual* usury ute utmost utopian utterly uttermost uxorious

@@ -3,11 +3,13 @@ abridge abscond absolve absorb* abstain abstract abuse* abut+ accede accelerate 
 acclaim accommodate accompany accomplish accord accost account accrue accumulate accuse* accustom
 ace ache achieve* acknowledge acquaint acquire acquit+ act activate adapt* add* addict addle address
 adhere adjoin adjourn adjust* administer admire* admit+ admonish adopt adore adorn advance
-advertise* advise* advocate aerate affect affirm affix afflict afford affront age aggravate
+advertise* advise* advocate aerate affect affirm affix
+afflict afford affront age/aged/ageing aggravate
 aggregate agitate agonize agree aid ail aim air alarm alert alienate alight align allay allege
 alleviate allocate allot+ allow alloy allude allure ally alter alternate amass amaze amble ambush
 amend amount amp amplify* amputate amuse analyse analyze* anchor anger angle* animate annex annotate
-announce* annoy annul+ anoint answer anticipate ape apologise apologize appeal appear appease append
+announce* annoy annul+ anoint answer anticipate ape
+apologise apologize appall appeal appear appease append
 applaud apply appoint appraise* appreciate apprehend approach approve approximate arc arch* archive
 argue arise/arose/arisen arm armor arouse arraign arrange* array arrest arrive articulate ascend
 ascertain ascribe ask aspire assail assault assay assemble* assent assert assess assign assist
@@ -15,16 +17,19 @@ associate assort assuage assume assure astonish astound atone attach attack* att
 attest attire attract attribute attune auction audit audition augment augur author authorize
 automate avail avenge* aver+ average avert avoid avow await awake/awoke/awoken awaken award awe axe
 
-baa babble* baby babysit+*/babysat back* backfire backpack* backtrack badge badger baffle bag bail
+baa babble* baby babysit+*/babysat back* backfire backpack*
+backslide/backslid backtrack badge badger baffle bag bail
 bait bake* balance bale* balk balloon ballot bamboozle ban band bandage bandy bang* banish bank*
 bankrupt banter baptize bar barb barbecue bare bargain barge bark* barricade barter base bash bask
 baste bat batch bate bath bathe* batten batter battle bawl bay beach bead beam bear*/bore/borne/born
 beard beat*/beaten beautify beckon become/became bed bedeck beef beep* befall/befell/befallen befit+
 befriend befuddle beg beget+/begot/begotten begin+*/began/begun begrudge beguile behave behead
 behold*/beheld belay belch belie believe* belittle bellow belly belong belt bemoan bemuse bench
-bend*/bent benefit bequeath berate bereave berth beseech beset+/beset besiege best bestow bet/bet
+bend*/bent benefit bequeath berate bereave berth
+beseech/beseeched/besought beset+/beset besiege best bestow bet/bet
 betray* better bewail bewilder bewitch bias bicker bicycle bid*/bade/bidden bide biff bike* bilk
-bill billet billow bin bind*/bound binge birth bisect bite*/bit/bitten blab blabber black blacken
+bill billet billow bin bind*/bound binge/binged/bingeing
+birth bisect bite*/bit/bitten blab blabber black blacken
 blacklist blackmail* blame blanch blank blanket blare blaspheme blast* blather blaze* blazon bleach*
 bleat bleed/bled bleep blemish blend* bless blight blind* blindfold blink* blip blister blitz bloat
 block* blockade blog bloody bloom* blossom blot* blotch blow*/blew/blown blubber bludgeon bluff*
@@ -37,15 +42,17 @@ brew* bribe brick bridge bridle brief brighten brim brine bring*/brought bristle
 broadcast*/broadcast broaden broil* broker bronze brood brook browbeat/browbeaten brown browse*
 bruise* brush bubble buck bucket buckle bud budge budget buff* buffer buffet bug bugle* build*/built
 bulge bulk bulldoze* bully bum bumble bump* bunch bundle bung bungle* bunk bunt buoy burble burden
-burgeon burgle burn* burnish burp burrow burst/burst bury bus bushwhack busk* bust* bustle busy
+burgeon burgle burn* burnish burp burrow burst/burst bury
+bus/bused/bussed/busing bushwhack busk* bust* bustle busy
 butcher butt butter button buttress buy*/bought buzz* bypass
 
 cable cache cackle cadge cage cajole cake calculate calibrate call* calm calve camouflage camp*
-campaign* can cancel candy cane canoe canter canvass cap caper capitalize capsize captain caption
+campaign* can cancel cancel+ candy cane canoe canter
+canvass cap caper capitalize capsize captain caption
 captivate capture card care careen career caress carjack* carol* carouse carp carpet carry* cart*
 carve* cascade case cash cast*/cast catalog catalogue catapult catcall catch*/caught categorize
 cater* caulk cause caution cave cavort caw cease cede celebrate cement censor censure center centre
-certify chafe chain chair chalk challenge* champ champion chance change* channel chant char
+certify chafe chain chair chalk challenge* champ champion chance change* channel channel+ chant char
 characterize charge* charm* chart charter chase* chasten chastise chat chatter cheapen cheat* check*
 checkmate cheep cheer cherish chew* chide chill* chime chink chip chirp chirrup chisel choke* chomp
 choose*/chose/chosen chop* chortle chorus christen chronicle* chuck chuckle chug churn cinch circle
@@ -67,16 +74,19 @@ construe consult consume* contact contain* contaminate contemplate contend* cont
 contort contour contract contradict contrast contribute contrive control+* convene converge converse
 convert* convey convict convince convulse coo cook* cool* coop cooperate coordinate cop cope copy*
 cord cordon core* cork* corner corral+ correct correlate correspond corrode corrupt cosplay cosset
-cost/cost couch cough counsel count* counter counteract couple course court cover covet cow cower
+cost/cost couch cough counsel counsel+ count* counter counteract
+counterfeit couple course court cover covet cow cower
 cozen crab crack* crackle cradle craft cram cramp crane crank crash crate crave crawl* craze creak
 cream* crease create credit creep*/crept cremate crest crew crib crick crimp crimson cringe crinkle
-cripple crisp criticize critique croak crochet crook croon* crop* cross crossbreed/crossbred crouch
+cripple crisp crisscross criticize critique croak crochet
+crook croon* crop* cross crossbreed/crossbred crouch
 crow crowd crown crucify cruise* crumble crumple crunch crusade* crush* crust cry* cube cuddle
 cudgel cue cuff cull culminate cultivate cup curate curb curdle cure curl* curry curse curtail
 curtain curtsy curve cushion cuss customize cut*/cut cycle
 
 dab dabble* dally dam damage damn damp dampen dance* dandle dangle dapple dare darken darn dart dash
-date daub daunt dawdle* dawn daydream* daze dazzle deaden deafen deal*/dealt debase debate* debit
+date daub daunt dawdle* dawn daydream*/daydreamed/daydreamt
+daze dazzle deaden deafen deal*/dealt debase debate* debit
 debug+* debunk debut decant* decay deceive* decide* decipher deck declaim declare decline decode*
 decompose decompress decorate decoy decrease decree decry dedicate deduce deduct deem deepen deface
 defame defang default defeat defect defend* defer+ defile define deflate deflect deform defraud
@@ -86,7 +96,8 @@ denote denounce dent denude deny depart depend depict deplane deplete deplore de
 deposit deprave deprecate depress deprive derail derange deride derive descend describe descry
 desert* deserve design* designate desire desist despair despise despoil destine destroy* detach
 detail detain detect deter+ deteriorate determine detest dethrone detonate detour detox detract
-devalue devastate develop* deviate devise devolve devote devour diagnose dial dice dicker dictate
+devalue devastate develop* deviate devise devolve
+devote devour diagnose dial dial+ dice dicker dictate
 diddle die diet* differ diffuse dig*/dug digest dignify digress dilate dilute dim diminish dimple
 din dine* ding dint dip* direct dirty disable disagree disallow disappear disappoint disapprove
 disarm disassemble disband disbar+ disbelieve discard discern discharge discipline disclaim*
@@ -101,8 +112,8 @@ dodder dodge* doff dog dole domesticate dominate don donate doodle* doom dope do
 double doubt* douse dovetail down downgrade download downplay downsize dowse* doze draft drag drain*
 dramatize drape* draw*/drew/drawn drawl dread dream* dredge* drench dress* dribble* drift* drill
 drink*/drank/drunk drip drive*/drove/driven drizzle drone drool droop drop* dropkick drown drowse
-drub drudge drug drum* dry dub duck duel dull dumbfound dump* dunk dupe duplicate dust* dwarf
-dwell*/dwelt dwindle dye*
+drub drudge drug drum* dry dub duck duel duel+ dull dumbfound dump* dunk dupe duplicate dust* dwarf
+dwell*/dwelled/dwelt dwindle dye*
 
 earmark earn* earth ease eat*/ate/eaten eavesdrop+* ebb eclipse economize eddy edge edify edit
 educate efface effect egg eject eke elaborate elapse elate elbow elect electrify elevate elicit
@@ -114,7 +125,8 @@ encrust encrypt encumber end endanger endear endeavor endorse endow endure energ
 engage engender engineer engorge engrave* engross engulf enhance enjoin enjoy enlarge enlighten
 enlist enliven enmesh ennoble enquire enrage enrich enrol+ enroll enshrine enslave ensnare ensue
 ensure entail entangle enter entertain* enthrall enthrone enthuse entice entitle entomb entrance
-entrap+ entreat entrench entrust entwine enumerate envelop envisage envision envy equal equalize*
+entrap+ entreat entrench entrust entwine enumerate
+envelop envisage envision envy equal equal+ equalize*
 equate equip+ eradicate erase* erect erode err erupt escalate escape eschew escort espouse espy
 essay establish esteem estimate estrange etch* evacuate evade evaluate evangelize evaporate even
 evict evince evoke evolve exact exaggerate exalt examine* exasperate excavate exceed excel+ except
@@ -133,14 +145,19 @@ finesse finger finish* fire firm fish* fit fix* fixate fizz fizzle flag flail fl
 flap* flare flash* flatline flatten flatter* flaunt flavor flavour flaw flay fleck fledge flee/fled
 fleece flesh flex flick flicker flinch fling/flung flip* flirt flit float* flock flog flood floor
 flop floss flounce flounder flour flourish flout flow flower flub fluctuate fluff flummox flunk
-flurry flush fluster flute flutter fly*/flew/flown foal foam fob focus fog foil foist fold* follow*
-foment fondle fool foot* forage* foray forbid+/forbade/forbidden force ford forecast*/forecast
+flurry flush fluster flute flutter fly*/flew/flown foal foam fob
+focus/focused/focussed/focussing fog foil foist fold* follow*
+foment fondle fool foot* forage* foray forbear/forbore/forborne
+forbid+/forbade/forbidden force ford forecast*/forecast
 foreclose foresee/foresaw/foreseen foreshadow forestall foretell/foretold forewarn forfeit forge*
 forget+/forgot/forgotten forgive/forgave/forgiven fork form format+ formulate
-forsake/forsook/forsaken fortify forward fossilize foster foul found* founder fox fracture fragment
-frame* frank fray frazzle freak freckle free freeload freeze*/froze/frozen freight frequent freshen*
+forsake/forsook/forsaken forswear/forswore/forsworn fortify
+forward fossilize foster foul found* founder fox fracture fragment
+frame* frank fray frazzle freak freckle free freelance
+freeload freeze*/froze/frozen freight frequent freshen*
 fret frighten frill fringe frisk fritter frizz frizzle front frost froth frown fruit frustrate fry*
-fuddle fudge fuel fulfill fumble fume fumigate function fund funnel furl furnish furrow further fuse
+fuddle fudge fuel fuel+ fulfill fumble fume fumigate
+function fund funnel furl furnish furrow further fuse
 fuss
 
 gab gabble gad gaff gag gain gall gallop galvanize gamble* gambol game* gang gap gape garb garble
@@ -175,10 +192,12 @@ incapacitate incense inch incinerate incise incite incline include incorporate i
 incriminate incubate incur+ indent index indicate indict induce induct indulge infect infer+ infest
 infiltrate inflame inflate inflect inflict influence inform* infringe infuriate infuse ingest
 inhabit inhale* inherit inhibit initial initialize initiate inject injure ink inlay/inlaid innovate
-inoculate inquire* inscribe insert insinuate insist inspect inspire install* instigate instill
+inoculate input+/input inquire* inscribe insert insinuate
+insist inspect inspire install* instigate instill
 institute instruct insulate insult insure* integrate intend intensify inter+ interact intercede
 intercept interest interfere interject interlace interlock intern interpolate interpret* interrogate
-interrupt intersect intertwine intervene interview* intimate intimidate intone intoxicate intrigue
+interrupt intersect intertwine intervene interview*
+interweave/interwove/interwoven intimate intimidate intone intoxicate intrigue
 introduce intrude* intuit inundate inure invade* invalidate invent invert invest investigate
 invigorate invite invoice invoke involve ionize irk iron irrigate irritate isolate issue italicize
 itch itemize iterate
@@ -191,11 +210,14 @@ junk justify jut juxtapose
 kayak* keel keep*/kept ken kern key kick* kickstart kid kidnap+* kill* kindle kink kiss* kit kite
 knead knee kneel/knelt/kneeled knell knife knight knit* knock* knot know/knew/known knuckle kowtow
 
-label labor* labour* lace lacerate lack lacquer ladle lag lam lamb lambaste lame lament laminate
+label label+ labor* labour* lace lacerate lack lacquer
+ladle lag lam lamb lambaste lame lament laminate
 lampoon lance* land* landscape* languish lap lapse lard lark lase lash lasso last latch lather laud
-laugh launch* launder lave lavish lay/laid layer laze leach lead*/led leaf league leak lean
+laugh launch* launder lave lavish lay/laid layer laze
+leach lead*/led leaf league leak lean/leaned/leant
 leap*/leapt/leaped learn*/learned/learnt lease leash leave/left leaven lecture* leech leer legalize
-legislate lend*/lent lengthen lessen let/let letter level lever leverage levitate levy liaise libel
+legislate lend*/lent lengthen lessen let/let letter
+level level+ lever leverage levitate levy liaise libel
 liberate license lick lie/lied/lain lift* light/lit/lighted lighten like liken lilt limber lime
 limit limn limp line* linger link* lionize liquefy liquidate lisp list listen* litigate litter live
 liven load* loaf* loan loathe lob lobby localize locate lock* lodge* loft log* loiter* loll lollop
@@ -204,7 +226,8 @@ lube lubricate luck luff lug luge lull lumber lump lunch lunge lurch lure lurk* 
 
 machine madden magnetize magnify* mail* maim maintain major make*/made malfunction malign malinger
 malt man manacle manage* mandate maneuver mangle manhandle manicure manifest manipulate manufacture*
-map mar maraud* marble march* marginalize marinate mark* market* maroon marry marshal martyr marvel
+map mar maraud* marble march* marginalize marinate mark*
+market* maroon marry marshal martyr marvel marvel+
 mash* mask masquerade mass massacre massage master mastermind mat match mate materialize matter
 mature maul maximize mean/meant meander measure mechanize meddle* mediate medicate meditate meet/met
 meld mellow melt memorize menace mend* mention mentor meow merge* merit mesh mesmerize mess message
@@ -212,9 +235,10 @@ mete meter mew mewl micromanage microwave miff migrate mike milk mill* mime minc
 mingle minimize minister mint mire mirror misalign misbehave miscalculate miscast/miscast miscount
 misdirect misfile misfire misguide mishandle mishear/misheard misinform misinterpret misjudge
 mislabel mislay/mislaid mislead/misled mismanage mismatch misname misplace misprint misquote
-misread/misread misrule miss misspeak/misspoke misspell misspend/misspent mist
+misread/misread misrule miss misspeak/misspoke/misspoken
+misspell/misspelled/misspelt misspend/misspent mist
 mistake/mistook/mistaken mistime mistreat mistrust mistype misunderstand/misunderstood misuse
-mitigate mix* moan* mob mobilize mock* model moderate modernize modify* modulate moil moisten
+mitigate mix* moan* mob mobilize mock* model model+ moderate modernize modify* modulate moil moisten
 moisturize* mold molder mollify molt monitor monkey monopolize moo mooch* moon moonlight moor moot
 mop mope moralize morph mortgage mortify mosey mosh mother motion motivate motor mottle mould moult
 mound mount mourn* mouth move* mow*/mowed/mown muck muddle muddy muff muffle* mug* mulch mull
@@ -232,10 +256,12 @@ omit+ ooh ooze open* operate opine oppose oppress opt optimize orate orbit* orch
 organise* organize* orient originate ornament orphan oscillate ossify ostracize oust out
 outbid+/outbid outclass outdistance outdraw/outdrew outfight/outfought outfit+* outflank outfox
 outgrow/outgrew/outgrown outguess outjump outlast outlaw outline outlive outmatch outnumber outpace
-outperform outplay outrage outrank outrun+/outran outscore outsell/outsold outshine/outshone
+outperform outplay output+/output outrage outrank
+outrun+/outran outscore outsell/outsold outshine/outshone
 outsmart outsource outspend/outspent outstay outstrip+ outswim+/outswam outthink/outthought outvote
 outweigh outwit+ outwork overact overawe overbook overbuy/overbought overcharge overcome/overcame
-overcook overcrowd overdose overdraw/overdrew/overdrawn overeat/overate/overeaten overfill overfish
+overcook overcrowd overdose overdraw/overdrew/overdrawn
+overeat/overate/overeaten overfeed/overfed overfill overfish
 overflow overgrow/overgrew/overgrown overhang/overhung overhaul overhear/overheard overheat overjoy
 overlap+ overlay/overlaid overload overlook overpay/overpaid overpower overprice overrate overreach
 overreact override/overrode/overridden overrule overrun+/overran oversee*/oversaw/overseen
@@ -248,7 +274,8 @@ pace* pacify* pack* package pad paddle* padlock page* pain paint* pair pale pall
 pamper pan pander panel pant paper parachute parade parallel paralyze paraphrase parboil parcel
 parch pardon pare parent park parley parody parole parrot parry parse* part partake/partook/partaken
 participate partition partner party pass paste pasture pat patch patent patrol+ patronize patter
-pattern pause pave* paw pawn pay*/paid peak peal peck pedal peddle* pee peek peel* peep* peer peeve
+pattern pause pave* paw pawn pay*/paid peak peal peck
+pedal pedal+ peddle* pee peek peel* peep* peer peeve
 peg pelt pen penalize pencil penetrate pension people pep pepper perceive perch percolate perfect
 perforate perform* perfume perish perjure perk perm permeate permit+ perpetrate perplex persecute
 persevere persist personalize personify perspire persuade pertain perturb peruse pervade pervert
@@ -274,8 +301,10 @@ puddle puff* puke pull pulp pulsate pulse pulverize pummel pump pun punch* punct
 punt* purchase* puree purge purify* purl purloin purport purr purse pursue* purvey push* put/put
 putrefy putt* putter puzzle*
 
-quack quadruple quaff quail quake qualify* quantify quarantine quarrel quarry quarter quash quaver
-quell quench query quest question* queue quibble quicken quiet quieten quilt* quip quit*/quit quiver
+quack quadruple quaff quail quake qualify* quantify
+quarantine quarrel quarrel+ quarry quarter quash quaver
+quell quench query quest question* queue/queued/queueing
+quibble quicken quiet quieten quilt* quip quit*/quit quiver
 quote
 
 race* rack radiate radicalize radio raffle raft rag rage raid* rail railroad rain raise rake rally
@@ -292,7 +321,8 @@ redefine redeliver redeploy redesign redevelop redial redirect rediscover redoub
 redraw/redrew/redrawn redress reduce* reedit reef reek reel reelect reemerge reenact reenter
 reequip+ reexamine refer+ referee reference refile refill refine* refinish refit+ reflect refocus
 refold reforge reform* reformat+ refract refrain reframe refreeze/refroze/refrozen refresh*
-refrigerate refry refuel refund refurbish refuse refute regain regale regard regenerate regift
+refrigerate refry refuel refuel+ refund refurbish
+refuse refute regain regale regard regenerate regift
 register regress regret+ regroup regrow/regrew/regrown regulate rehang/rehung rehash rehearse reheat
 rehire rehome rehouse reign reignite reimagine reimburse rein reinforce reinsert reinstall reinstate
 reinvent reinvest reissue reiterate reject rejoice rejoin rejuvenate rekindle relabel relapse relate
@@ -316,7 +346,8 @@ revalue revamp reveal revel* revenge reverberate revere reverse revert review* r
 revive revoke revolt revolve* revote reward rewash reweigh rewind/rewound rewire reword rework
 rewrap+ rewrite/rewrote/rewritten rezone rhyme rib ricochet rid/rid riddle ride*/rode/ridden ridge
 ridicule riff riffle rifle rig* right rile rim ring*/rang/rung/ringed rinse riot* rip* ripen ripple
-rise*/rose/risen risk rival rive rivet* roam* roar roast* rob* robe rock* rocket roil roll* romance
+rise*/rose/risen risk rival rival+ rive rivet* roam*
+roar roast* rob* robe rock* rocket roil roll* romance
 romanticize romp* roof* rook room roost* root rope rot rotate rouge rough roughen round rouse roust
 rout route* rove* row* rub* rubberneck ruck rue ruffle ruin rule* rumble ruminate rummage rumor
 rumple run*/ran rupture rush rust rustle* rut
@@ -336,9 +367,10 @@ sew*/sewed/sewn shack shackle shade shadow shaft shake*/shook/shaken sham shambl
 shape* share* sharpen* shatter shave*/shaved/shaven shear*/sheared/shorn sheathe shed/shed sheer
 shell shelter shelve shepherd shield shift* shimmer shimmy shin shine*/shone/shined shingle ship*
 shipwreck shirk* shiver shock* shoe/shod shoo shoot*/shot shop* shoplift* shore short shortchange
-shorten shoulder shout* shove shovel show/showed/shown showcase shower shred* shriek shrill
+shorten shoulder shout* shove shovel shovel+ show/showed/shown showcase shower shred* shriek shrill
 shrink/shrank/shrunk shrivel shroud shrug shuck shudder shuffle* shun shunt shush shut/shut shutter
-shuttle shy sicken side sidestep+ sideswipe sidetrack sidle sieve sift* sigh sight sign* signal
+shuttle shy sicken side sidestep+ sideswipe sidetrack
+sidle sieve sift* sigh sight sign* signal signal+
 signify silence* silhouette silt silver simmer simper simplify simulate sin* sing*/sang/sung single
 sink*/sank/sunk sip siphon sire sit*/sat site situate size sizzle* skate* skateboard* skedaddle
 sketch* skew skewer ski* skid skim* skimp skin* skip* skirl skirmish skirt skitter skive skulk skunk
@@ -356,7 +388,8 @@ sparkle* spatter spawn spay speak*/spoke/spoken spear spearhead specialize speci
 speed*/sped/speeded spell*/spelled/spelt spellcheck spend*/spent spew spice spiff spike
 spill/spilled/spilt spin*/spun spiral spirit spit/spat spite splash splat splatter splay splice
 splint splinter split*/split splotch splurge splutter spoil*/spoiled/spoilt sponge* sponsor spoof
-spook spool spoon sport spot* spotlight spout sprain sprawl spray* spread*/spread
+spook spool spoon sport spot* spotlight/spotlighted/spotlit
+spout sprain sprawl spray* spread*/spread
 spring/sprang/sprung sprinkle* sprint* spritz sprout spruce spur spurn spurt sputter spy squabble
 squall squander square squash squat* squawk squeak* squeal* squeeze* squelch squiggle squint squire
 squirm squirt squish stab stabilize* stable stack staff stage stagger stagnate stain stake stalk*
@@ -366,8 +399,10 @@ steel steep steepen steer stem stencil step stereotype sterilize stet stew stick
 stifle still stimulate sting*/stung stink*/stank/stunk stint stipple stipulate stir* stitch stock
 stockpile stoke* stomp stone stonewall stooge stoop stop* store storm stow straddle strafe straggle*
 straighten strain* strand strangle* strap strategize stray streak* stream* streamline strengthen
-stress stretch* strew/strewed/strewn stride/strode strike*/struck/stricken string*/strung strip
-stripe strive/strove/striven stroke stroll* strop structure struggle strum strut stub stud study
+stress stretch* strew/strewed/strewn stride/strode/stridden
+strike*/struck/stricken string*/strung strip
+stripe strive/strived/strove/striven stroke stroll*
+strop structure struggle strum strut stub stud study
 stuff stumble stump stun* stunt stupefy stutter style stymie subdivide subdue subject subjugate
 sublet+/sublet submerge submit+ subscribe* subside subsidize subsist substitute subsume subtitle
 subtract subvert succeed succor succumb suck* suckle sue suffer* suffice suffix suffocate suffuse
@@ -389,24 +424,29 @@ threaten thresh* thrill* thrive throb throng throttle throw*/threw/thrown thrum 
 thumb thump thunder thwack thwart tick* ticket tickle* tide tidy tie tighten tile* till* tilt time*
 timetable tin tingle tinker tinkle tint tip* tipple* tiptoe tire tithe title titter toady toast*
 toboggan toddle* toe tog toggle toil* tolerate toll tone* tool toot tootle top* tope topple torch
-torment torture* toss tot total tote totter touch toughen tour tousle tout tow towel tower toy
+torment torture* toss tot total total+ tote totter
+touch toughen tour tousle tout tow towel tower toy
 trace* track* trade* trail* train* traipse tram tramp trample transact transcend transcribe
 transfer+ transfix transform* transgress translate transmit+* transmute transpire transplant
-transport* transpose trap* trash travel* traverse trawl* tread/trod/trodden treasure* treat treble
+transport* transpose trap* trash travel* travel+*
+traverse trawl* tread/trod/trodden treasure* treat treble
 trek* tremble trench trend trespass* trick trickle trifle trigger trill trim* trip* triple trisect
 triumph trivialize troll tromp troop* trot* trouble troubleshoot/troubleshot trounce truck* trudge
-trump trumpet* truncate trundle truss trust try tuck tuft tug tumble* tune* tunnel turf turn* tussle
+trump trumpet* truncate trundle truss trust try tuck
+tuft tug tumble* tune* tunnel tunnel+ turf turn* tussle
 tut tutor twang tweak tweet* tweeze twiddle twig twin twine twinge twinkle twirl* twist* twit twitch
-twitter type typecast/typecast typify tyrannize
+twitter type typecast/typecast typeset+/typeset typify tyrannize
 
 ululate umpire unbar+ unbend/unbent unbind/unbound unblock unbolt unbox unbuckle unburden unbutton
 uncap+ unchain unclasp unclench unclip+ unclog+ uncoil uncork uncouple uncover uncurl undercook
 undercut+/undercut underestimate underlie/underlay/underlain underline undermine underpay/underpaid
 underpin+ underrate underscore undersell/undersold understand/understood understate
-undertake*/undertook/undertaken undervalue undress undulate unearth unfasten unfold unfollow
+undertake*/undertook/undertaken undervalue underwrite*/underwrote/underwritten
+undress undulate unearth unfasten unfold unfollow
 unfreeze/unfroze/unfrozen unfriend unfurl unglue unhand unhinge unhitch unhook unify uninstall unite
 unlace unlatch unlearn unleash unload unlock unmake/unmade unmask unmute unnerve unpack unpause
-unpeg+ unpick unpin+ unplug+ unravel unroll unscramble unscrew unseal unseat unsettle unsheathe
+unpeg+ unpick unpin+ unplug+ unravel unravel+ unroll
+unscramble unscrew unseal unseat unsettle unsheathe
 unsnap+ unstick/unstuck unstop+ unsubscribe untangle untie untuck untwist unveil unwind/unwound
 unwrap+ unzip+ up upbraid upcycle update upend upgrade uphold/upheld upholster uplift upload uproot
 upsell/upsold upset+/upset upsize upstage upturn upvote urge use* usher usurp* utilize utter
