@@ -86,3 +86,81 @@ test "every toll catches some words and spares others" {
     expect dictionary.words.any(word => toll.charge(word) == 0)
   }
 }
+
+// A slow model that goes by the wording on the signboard alone. It never looks at a toll's habit,
+// and shares no code with habit.stet. `named` holds the letters that the wording has in capitals.
+fn times_by_wording(wording: Str, named: [Text], word: Str) -> Int {
+  last = word.size - 1
+  if wording.starts_with("each") { return count_each(wording, named, word) }
+  is_so = match wording {
+    "starts with a vowel" => is_vowel(word[0])
+    "starts with two consonants" => not is_vowel(word[0]) and not is_vowel(word[1])
+    "ends in two consonants" => not is_vowel(word[last - 1]) and not is_vowel(word[last])
+    "starts and ends with the same letter" => word[0] == word[last]
+    "has exactly three letters" => word.size == 3
+    "has exactly four letters" => word.size == 4
+    "has exactly five letters" => word.size == 5
+    "has exactly six letters" => word.size == 6
+    "has just one vowel" => word.bytes.count(is_vowel) == 1
+    "alternates vowels and consonants" =>
+      runs(word, (a, b) => is_vowel(a) == is_vowel(b)).size == word.size
+    _ if wording.starts_with("starts with") => named.any(part => word.starts_with(part))
+    _ if wording.starts_with("ends in") => named.any(part => word.ends_with(part))
+    else => panic("the model can't read this wording")
+  }
+
+  if is_so { 1 } else { 0 }
+}
+
+// No letter counts twice, so a run of five letters holds two pairs.
+fn count_each(wording: Str, named: [Text], word: Str) -> Int {
+  match wording {
+    "each double letter" => runs(word, (a, b) => a == b).sum(size => size / 2)
+    "each pair of vowels in a row" =>
+      runs(word, (a, b) => is_vowel(a) and is_vowel(b)).sum(size => size / 2)
+    "each three consonants in a row" =>
+      runs(word, (a, b) => not is_vowel(a) and not is_vowel(b)).sum(size => size / 3)
+    "each alphabet step, like DE or ST" => runs(word, (a, b) => b == a + 1).sum(size => size / 2)
+    "each letter after the seventh" => max(0, word.size - 7)
+    else => named.sum(part => (word.size - word.replace(part, "").size) / part.size)
+  }
+}
+
+fn is_vowel(letter: u8) -> Bool { "aeiou".has(letter) }
+
+// Cuts the word between each two letters that don't go together, and gives the pieces' sizes.
+fn runs(word: Str, go_together: fn(u8, u8) -> Bool) -> List<Int> {
+  var sizes: List<Int> = [1]
+  for at in 1..word.size {
+    if go_together(word[at - 1], word[at]) { sizes[sizes.size - 1] += 1 } else { sizes.push(1) }
+  }
+
+  sizes
+}
+
+// "each CH, PH or WH" names ch, ph and wh.
+fn named_in(wording: Str) -> List<Text> {
+  parts = wording.replace(",", "").words().list().map(part => "{part}")
+  parts.filter(part => part == part.upper_ascii()).map(part => part.lower_ascii())
+}
+
+// Only a built-in word can be paid for, so this covers every charge that a goat can ever pay.
+test "each toll charges every word in the dictionary just as its wording says" {
+  toll = each(Toll.all)
+  named = named_in(toll.wording)
+  misread = dictionary.words.first_where(word => {
+    toll.charge(word) != toll.rate * times_by_wording(toll.wording, named, word)
+  })
+
+  expect misread is none
+}
+
+test "no toll counts a letter twice in any word of the dictionary" {
+  toll = each(Toll.all)
+  overcounted = dictionary.words.first_where(word => {
+    places = toll.sightings(word).flat_map(sighting => sighting.places)
+    places.any(at => places.count(other => other == at) > 1)
+  })
+
+  expect overcounted is none
+}
