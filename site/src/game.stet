@@ -4,7 +4,7 @@ import ./bridge { Demand, crossing_count }
 import ./dictionary
 import ./goat { Goat }
 import ./toll { Toll }
-import ./troll
+import ./troll { Prospect }
 
 pub type Refusal = game_over | missing_letters | unknown_word | already_played | too_dear
 
@@ -31,7 +31,8 @@ pub type Game {
   // A crossing pays exactly the tolls that were posted before it.
   claim every i in 0..@words.size { @paid[i] == bill.owed(@posted[..i], @words[i]) }
 
-  // Each toll was the unused one that would have earned the most from the words until then.
+  // Each toll was the unused one that would have earned the most from the words until then,
+  // and the first listed of any that tied.
   claim every i in 0..@words.size {
     troll.is_best_unused(@posted[i], @posted[..i], @words[..i + 1])
   }
@@ -50,6 +51,14 @@ pub fn Game.demand(self) -> Demand? { @demands.get(@words.size) }
 
 // What the word would be charged at the next crossing.
 pub fn Game.quote(self, word: Str) -> List<Charge> { bill.itemize(@posted, word) }
+
+// How the troll would rank his unused tolls if this word were played next.
+pub fn Game.forecast(self, word: Str) -> List<Prospect> {
+  claim result.is_empty() == Toll.all.all(toll => @posted.has(toll))
+  claim if result.first() is some(top) { troll.is_best_unused(top.toll, @posted, @words + [word]) }
+
+  troll.prospects(@posted, @words + [word])
+}
 
 // What a past crossing was charged.
 pub fn Game.receipt(self, crossing: Int) -> List<Charge> {
@@ -85,6 +94,9 @@ pub fn Game.cross(edit self, word: Str) {
 
   claim if was.words.is_empty() { @purse == @goat.coins }
 
+  // The toll that goes up is the one that the notebook foretold.
+  claim if succeeds { @posted.last() == was.forecast(word).first()?.toll }
+
   // A new toll never reaches back, and no toll comes down.
   claim if succeeds {
     @words == was.words + [word]
@@ -100,4 +112,5 @@ pub fn Game.cross(edit self, word: Str) {
   @paid.push(coins)
   @words.push(word)
   @posted.push(troll.choose(@posted, @words) else panic("there are more tolls than crossings"))
+  proof troll.only_one_is_best(was.posted, @words)
 }

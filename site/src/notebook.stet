@@ -8,17 +8,21 @@ const lines_shown = 3
 pub view Notebook() {
   // A word that's ready to play is counted, so the top line is just what it would bring on.
   live is_forecast = play.verdict == :ready
-  live words = if @is_forecast { play.game.words + [play.word] } else { play.game.words }
-  live prospects = troll.prospects(play.game.posted, @words)
+  live has_words = @is_forecast or not play.game.words.is_empty()
+  live prospects = if @is_forecast {
+    play.game.forecast(play.word)
+  } else {
+    troll.prospects(play.game.posted, play.game.words)
+  }
 
   <section class="notebook" aria-label="The troll’s notebook">
     <header>
       <h2 class="eyebrow">
         if @is_forecast { "After {play.word}, he’ll post" } else { "The troll is eyeing" }
       </h2>
-      if not @words.is_empty() { <span>"would have earned"</span> }
+      if @has_words { <span>"would have earned"</span> }
     </header>
-    if @words.is_empty() {
+    if not @has_words {
       <p>"Nothing yet. He’s waiting to see how you spell."</p>
     } else {
       most = max(1, @prospects[0].coins)

@@ -71,6 +71,18 @@ test "no two tolls share a title or a wording" {
   expect Set.of(Toll.all.map(toll => toll.wording)).size == Toll.all.size
 }
 
+// A saved game is played again when it's loaded, so moving a row could change what it has paid.
+test "the tolls keep their order, which breaks the troll's ties" {
+  listed = """
+    doubles final_e opening_pair closing_pair opening_vowel vowel_pair three_consonants final_s
+    final_ed final_ing final_er final_y final_t final_vowel opening_s opening_late opening_early
+    three_letters four_letters five_letters six_letters long_load lone_vowel seesaw bookends
+    neighbors hush oddities letter_a letter_i letter_o letter_u letter_e letter_r letter_l letter_n
+    letter_t letter_g b_and_p c_and_k f_and_v m_and_w
+    """
+  expect Toll.all.map(toll => toll.name).join(" ") == listed.replace("\n", " ")
+}
+
 test "a toll points only at letters that are there, and at each one once" (
   toll: Toll,
   typed: Text,

@@ -8,9 +8,27 @@ pub spec fn would_have_earned(toll: Toll, words: [Text]) -> Int {
   words.sum(word => toll.rate * toll.sightings(word).size)
 }
 
+// He prefers the toll that would have earned more, and in a tie the one that's listed first.
+pub spec fn outranks(toll: Toll, other: Toll, words: [Text]) -> Bool {
+  would_have_earned(toll, words) > would_have_earned(other, words)
+    or (would_have_earned(toll, words) == would_have_earned(other, words)
+      and Int(toll) < Int(other))
+}
+
 pub spec fn is_best_unused(toll: Toll, posted: [Toll], words: [Text]) -> Bool {
   not posted.has(toll) and every other in Toll.all {
-    posted.has(other) or would_have_earned(other, words) <= would_have_earned(toll, words)
+    other == toll or posted.has(other) or outranks(toll, other, words)
+  }
+}
+
+// The rule leaves him no choice.
+pub proof fn only_one_is_best(posted: [Toll], words: [Text]) {
+  claim every toll: Toll {
+    every other: Toll {
+      if is_best_unused(toll, posted, words) and is_best_unused(other, posted, words) {
+        toll == other
+      }
+    }
   }
 }
 
@@ -30,8 +48,9 @@ pub fn choose(posted: [Toll], words: [Text]) -> Toll? {
     invariant if best is some(leader) {
       not posted.has(leader.toll)
         and leader.coins == would_have_earned(leader.toll, words)
+        and Int(leader.toll) < at
         and every other in Toll.all[..at] {
-          posted.has(other) or would_have_earned(other, words) <= leader.coins
+          other == leader.toll or posted.has(other) or outranks(leader.toll, other, words)
         }
     }
 
@@ -46,6 +65,24 @@ pub fn choose(posted: [Toll], words: [Text]) -> Toll? {
 
 // Ranks the unused tolls as `choose` does, with its choice first.
 pub fn prospects(posted: [Toll], words: [Text]) -> List<Prospect> {
+  claim every prospect in result {
+    not posted.has(prospect.toll) and prospect.coins == would_have_earned(prospect.toll, words)
+  }
+
+  claim every toll in Toll.all {
+    posted.has(toll) or any prospect in result { prospect.toll == toll }
+  }
+
+  claim every later in 0..result.size {
+    every earlier in 0..later { outranks(result[earlier].toll, result[later].toll, words) }
+  }
+
+  claim if result.first() is some(top) { is_best_unused(top.toll, posted, words) }
+
   unused = Toll.all.filter(toll => not posted.has(toll))
+  prove every later in 0..unused.size {
+    every earlier in 0..later { Int(unused[earlier]) < Int(unused[later]) }
+  }
+
   unused.map(toll => Prospect { toll, coins: earnings(toll, words) }).sorted_by(it => -it.coins)
 }
