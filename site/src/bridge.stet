@@ -12,20 +12,29 @@ pub data Demand { first: u8, second: u8 }
 
 pub fn Demand.letters(self) -> [u8; 2] { [@first, @second] }
 
-pub fn Demand.is_met_by(self, word: Str) -> Bool { word.has(@first) and word.has(@second) }
-
-// The letters get harder as the day goes on. Changing a list changes every numbered bridge.
-const gentle = "er es et ea in st ar de le ot an or al on it ls ur ap id ce"
-const awkward = "ng pe cr dr am mo th bl ou ga ch ey we fi ck up ow gh ay kn bu ve dg ly sw ft"
-const cruel = "ph dy wh mb dv cf ze ex qu wg uk by az fy hk ix ox ja ju kp mw vy iz pw"
-
-pub fn demands(number: Number) -> List<Demand> {
-  var rng = random.new(number)
-  var dealt = List<Demand>()
-  for (tier, count) in [(gentle, 7), (awkward, 8), (cruel, 5)] {
-    dealt.append(rng.sample(read_tier(tier), count))
+pub fn Demand.is_met_by(self, word: Str) -> Bool {
+  claim result == every wanted in [@first, @second] {
+    any letter in word.bytes { letter == wanted }
   }
 
+  word.has(@first) and word.has(@second)
+}
+
+// The letters get harder as the day goes on. Changing a list changes every numbered bridge.
+const gentle = read_tier("er es et ea in st ar de le ot an or al on it ls ur ap id ce")
+
+const awkward =
+  read_tier("ng pe cr dr am mo th bl ou ga ch ey we fi ck up ow gh ay kn bu ve dg ly sw ft")
+
+const cruel = read_tier("ph dy wh mb dv cf ze ex qu wg uk by az fy hk ix ox ja ju kp mw vy iz pw")
+
+pub fn demands(number: Number) -> List<Demand> {
+  claim result.size == crossing_count
+
+  var rng = random.new(number)
+  var dealt = rng.sample(gentle, 7)
+  dealt.append(rng.sample(awkward, 8))
+  dealt.append(rng.sample(cruel, 5))
   dealt
 }
 

@@ -15,8 +15,18 @@ test "a bridge keeps its letters, which saved games and friends rely on" {
   expect demands(10) != demands(9)
 }
 
+// One bridge uses only some of the pairs, so a change to any other would get past the test above.
+test "the first thousand bridges keep their letters too" {
+  var digest = 0
+  for number in 1..=1000 {
+    for letter in spelled(demands(number)).bytes { digest = (digest * 31 + letter) % 1_000_000_007 }
+  }
+
+  expect digest == 359_213_330
+}
+
 test "every demand is for two different letters, which hundreds of words have" {
-  for demand in read_tier(gentle) + read_tier(awkward) + read_tier(cruel) {
+  for demand in gentle + awkward + cruel {
     expect demand.first != demand.second
     expect dictionary.words.count(word => demand.is_met_by(word)) >= 200
   }

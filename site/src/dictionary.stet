@@ -12,9 +12,22 @@ const others: Str = embed "words/others.txt"
 // Every word appears once, in lower case and in alphabetical order.
 pub const words: List<Text> = gather()
 
+// The build works this out, since a proof can't go through so long a list.
+const is_in_order: Bool = words.is_sorted()
+
 pub fn has(word: Str) -> Bool {
-  at = words.partition_point(other => other < word)
-  at < words.size and words[at] == word
+  claim result == words.has(word)
+
+  prove is_in_order
+  is_among(words, word)
+}
+
+fn is_among(sorted: [Text], word: Str) -> Bool {
+  proved require sorted.is_sorted()
+  claim result == sorted.has(word)
+
+  at = sorted.partition_point(other => other < word)
+  at < sorted.size and sorted[at] == word
 }
 
 fn gather() -> List<Text> {

@@ -21,6 +21,9 @@ pub type Game {
   claim @words.size == @paid.size == @posted.size
   claim @words.size <= crossing_count and @demands.size == crossing_count
 
+  // Everyone on a bridge gets the same letters.
+  claim @demands == bridge.demands(@number)
+
   // Every word is a built-in one, has its crossing's two letters, and is played once.
   claim every i in 0..@words.size {
     dictionary.has(@words[i])
@@ -37,13 +40,16 @@ pub type Game {
     troll.is_best_unused(@posted[i], @posted[..i], @words[..i + 1])
   }
 
+  // The troll never runs out of tolls.
+  claim any toll in Toll.all { not @posted.has(toll) }
+
   // There's one purse, which loses only what was paid and is never overdrawn.
   claim @purse == @goat.coins - @paid.sum() and @purse >= 0
 
 pub fn Game.new(number: bridge.Number, goat: Goat) -> Game {
-  demands = bridge.demands(number)
-  if demands.size != crossing_count { panic("a bridge has a demand for each crossing") }
-  Game { number, goat, demands, purse: goat.coins }
+  claim result.number == number and result.goat == goat and result.words.is_empty()
+
+  Game { number, goat, demands: bridge.demands(number), purse: goat.coins }
 }
 
 // Returns none once the last crossing is made.
@@ -111,6 +117,7 @@ pub fn Game.cross(edit self, word: Str) {
   @purse -= coins
   @paid.push(coins)
   @words.push(word)
-  @posted.push(troll.choose(@posted, @words) else panic("there are more tolls than crossings"))
+  @posted.push(troll.choose(@posted, @words) else never)
+  proof troll.some_toll_is_unused(@posted)
   proof troll.only_one_is_best(was.posted, @words)
 }

@@ -32,6 +32,12 @@ pub proof fn only_one_is_best(posted: [Toll], words: [Text]) {
   }
 }
 
+pub proof fn some_toll_is_unused(posted: [Toll]) {
+  claim if posted.size < Toll.all.size { not Toll.all.all(toll => posted.has(toll)) }
+
+  if Toll.all.all(toll => posted.has(toll)) { pigeonhole(Toll.all, toll => toll, posted) }
+}
+
 pub fn earnings(toll: Toll, words: [Text]) -> Int {
   claim result == would_have_earned(toll, words)
 
