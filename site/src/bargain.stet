@@ -1,15 +1,44 @@
 // Finds the cheapest word for a crossing, for the magpie's hints and the ledger's hindsight.
 import ./bill
-import ./bridge { Demand }
+import ./bridge { Demand, crossing_count }
 import ./dictionary
 import ./game { Game }
 import ./toll { Toll }
 
 pub data Bargain { word: Text, coins: Int }
 
+// Whether the crossing would have taken the word, from a goat who could pay for it.
+pub spec fn was_playable(game: Game, crossing: Int, word: Str) -> Bool {
+  0 <= crossing <= game.words.size
+    and crossing < crossing_count
+    and dictionary.words.has(word)
+    and game.demands[crossing].is_met_by(word)
+    and not game.words[..crossing].has(word)
+}
+
 // The crossing may be a past one or the next, and is judged by the signboard as it stood then.
 pub fn at_crossing(game: Game, crossing: Int) -> Bargain? {
   require 0 <= crossing <= game.words.size
+  spec posted = game.posted[..crossing]
+  claim if result is some(best) {
+    was_playable(game, crossing, best.word) and best.coins == bill.owed(posted, best.word)
+  }
+
+  claim every word in dictionary.words {
+    if was_playable(game, crossing, word) {
+      result is some(best) and best.coins <= bill.owed(posted, word)
+    }
+  }
+
+  // Hindsight never names a word that's dearer than the one that was played.
+  claim if crossing < game.words.size { result is some(best) and best.coins <= game.paid[crossing] }
+
+  // A hint is never wasted on a word that the troll turns down, if he would take any.
+  claim every word in dictionary.words {
+    if crossing == game.words.size and game.allows(word) {
+      result is some(best) and game.allows(best.word)
+    }
+  }
 
   demand = try game.demands.get(crossing)
   cheapest(dictionary.words, demand, game.posted[..crossing], game.words[..crossing])

@@ -26,7 +26,7 @@ pub type Game {
 
   // Every word is a built-in one, has its crossing's two letters, and is played once.
   claim every i in 0..@words.size {
-    dictionary.has(@words[i])
+    dictionary.words.has(@words[i])
       and @demands[i].is_met_by(@words[i])
       and not @words[..i].has(@words[i])
   }
@@ -74,7 +74,18 @@ pub fn Game.receipt(self, crossing: Int) -> List<Charge> {
   bill.itemize(@posted[..crossing], @words[crossing])
 }
 
+// Whether the word can be played at the next crossing.
+pub spec fn Game.allows(self, word: Str) -> Bool {
+  @words.size < crossing_count
+    and @demands[@words.size].is_met_by(word)
+    and dictionary.words.has(word)
+    and not @words.has(word)
+    and bill.owed(@posted, word) <= @purse
+}
+
 pub fn Game.refusal(self, word: Str) -> Refusal? {
+  claim (result is none) == @allows(word)
+
   demand = @demand() else return :game_over
   if not demand.is_met_by(word) { return :missing_letters }
   if not dictionary.has(word) { return :unknown_word }
@@ -85,12 +96,7 @@ pub fn Game.refusal(self, word: Str) -> Refusal? {
 
 pub fn Game.cross(edit self, word: Str) {
   spec was = old self
-  claim succeeds
-    == (was.words.size < crossing_count
-      and was.demands[was.words.size].is_met_by(word)
-      and dictionary.has(word)
-      and not was.words.has(word)
-      and bill.owed(was.posted, word) <= was.purse)
+  claim succeeds == was.allows(word)
   claim if fails { identical(self, was) }
 
   // The goat pays what he was quoted, and the first crossing is free.
