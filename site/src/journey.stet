@@ -1,6 +1,6 @@
 // A game as a person plays it, with the magpie's hints, the ways that it ends, and its saved form.
 import json { Json }
-import ./bridge
+import ./bridge { crossing_count }
 import ./dictionary
 import ./game { Game, Refusal }
 import ./goat { Goat }
@@ -54,17 +54,36 @@ pub fn Journey.save(self) -> Save {
 
 // Returns none while there's a crossing to make.
 pub fn Journey.ending(self) -> Ending? {
+  spec is_across = @game.words.size == crossing_count
+  spec has_a_word = any word in dictionary.words { @game.allows(word) }
+  claim (result == :across) == is_across
+  claim (result == :turned_back) == (not is_across and @has_turned_back)
+  claim (result == :stranded) == (not is_across and not @has_turned_back and not has_a_word)
+
   if @game.demand() is none { return :across }
   if @has_turned_back { return :turned_back }
   if dictionary.words.any(word => @game.refusal(word) is none) { none } else { :stranded }
 }
 
 pub fn Journey.cross(edit self, word: Str) {
+  spec was = old self
+  claim succeeds == (not was.has_turned_back and was.game.allows(word))
+  claim if fails { identical(self, was) } else { @game.words == was.game.words + [word] }
+  claim @game.number == was.game.number and @game.goat == was.game.goat
+  claim @hinted_crossings == was.hinted_crossings and @has_turned_back == was.has_turned_back
+
+  // No game is called over while a word would still get the goat across.
+  claim if succeeds { was.ending() is none }
+
   if @has_turned_back { fail Refusal.game_over }
   @game.cross(word)
 }
 
-pub fn Journey.turn_back(edit self) { @has_turned_back = true }
+pub fn Journey.turn_back(edit self) {
+  claim identical(self, Journey { ..old self, has_turned_back: true })
+
+  @has_turned_back = true
+}
 
 pub fn Journey.hints_left(self) -> Int { hints_allowed - @hinted_crossings.size }
 
@@ -72,5 +91,12 @@ pub fn Journey.has_hint(self) -> Bool { @hinted_crossings.has(@game.words.size) 
 
 // Asking again at the same crossing costs nothing.
 pub fn Journey.ask_magpie(edit self) {
+  spec hinted = old @hinted_crossings
+  spec crossing = (old @game).words.size
+  spec uses_a_hint = hinted.size < hints_allowed and not hinted.has(crossing)
+  claim @hinted_crossings == if uses_a_hint { hinted + [crossing] } else { hinted }
+  claim @has_hint() == (uses_a_hint or hinted.has(crossing))
+  claim identical(self, Journey { ..old self, hinted_crossings: @hinted_crossings })
+
   if @hints_left() > 0 and not @has_hint() { @hinted_crossings.push(@game.words.size) }
 }

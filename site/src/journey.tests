@@ -21,6 +21,16 @@ test "an empty purse isn't the end while there's a free word" {
   expect journey.game.refusal("ace") is none
 }
 
+test "a goat isn't stranded while just one long word is left to him" {
+  words = """
+    rare shut spiny lies wired run ague lift macho owned daubs often gusto verso works howitzer
+    hacksaws dependably
+    """
+  journey = saved_game(words, goat: :great).restore()
+  expect dictionary.words.filter(word => journey.game.refusal(word) is none) == ["helplessly"]
+  expect journey.ending() is none
+}
+
 test "a goat who has turned back can't cross" {
   var journey = saved_game("").restore()
   journey.turn_back()
