@@ -127,3 +127,35 @@ pub fn Game.cross(edit self, word: Str) {
   proof troll.some_toll_is_unused(@posted)
   proof troll.only_one_is_best(was.posted, @words)
 }
+
+// A replay of a game is allowed each word in turn, and ends up as the same game.
+pub proof fn replay_keeps_up(replay: Game, played: Game) {
+  require replay.number == played.number, replay.goat == played.goat
+  require replay.words.is_prefix_of(played.words)
+  claim if played.words.get(replay.words.size) is some(next) {
+    replay.allows(next)
+  } else {
+    replay == played
+  }
+
+  made = replay.words.size
+  replays_alike(replay, played, made)
+  prove replay.posted == played.posted[..made] and replay.paid == played.paid[..made]
+  if made < played.words.size {
+    prove every coins in played.paid { coins >= 0 }
+    prove played.paid[..made + 1].sum() <= played.paid.sum()
+    prove played.paid[made] <= replay.purse
+  }
+}
+
+// The same words bring on the same tolls and cost the same, however each game goes on from there.
+proof fn replays_alike(one: Game, other: Game, count: Int) {
+  require 0 <= count <= one.words.size, count <= other.words.size
+  require one.words[..count] == other.words[..count]
+  claim one.posted[..count] == other.posted[..count] and one.paid[..count] == other.paid[..count]
+
+  if count > 0 {
+    replays_alike(one, other, count - 1)
+    troll.only_one_is_best(one.posted[..count - 1], one.words[..count])
+  }
+}

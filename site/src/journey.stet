@@ -30,8 +30,16 @@ pub Save is Json
 
 // If a saved word is refused, the game goes on from the crossing before it.
 pub fn Save.restore(self) -> Journey {
+  claim result.game.number == @number and result.game.goat == @goat
+  claim result.game.words.is_prefix_of(@words)
+  claim if @words.get(result.game.words.size) is some(next) { not result.game.allows(next) }
+  claim result.hinted_crossings == @hinted_crossings.first_items(hints_allowed)
+  claim result.has_turned_back == @has_turned_back
+
   var game = Game(@number, @goat)
-  for word in @words {
+  for at, word in @words {
+    invariant game.words == @words[..at] and game.number == @number and game.goat == @goat
+
     game.cross(word) catch _ { break }
   }
 
@@ -50,6 +58,13 @@ pub fn Journey.save(self) -> Save {
     hinted_crossings: @hinted_crossings,
     has_turned_back: @has_turned_back,
   }
+}
+
+// The page keeps only the save, so this is what it sees after each move and each reload.
+pub proof fn comes_back_as_saved(journey: Journey) {
+  claim if journey.save().restore() returns restored { restored == journey }
+
+  if journey.save().restore() returns restored { game.replay_keeps_up(restored.game, journey.game) }
 }
 
 // Returns none while there's a crossing to make.

@@ -64,3 +64,9 @@ test "a save that was tampered with keeps only the crossings before its first ba
   journey = Save { ..saved_game("are xyzzy bind"), hinted_crossings: [0, 1, 2, 3] }.restore()
   expect journey.game.words == ["are"] and journey.hints_left() == 0
 }
+
+test "the words after a refused one aren't played, even those that would fit" {
+  expect saved_game("are acts bind").restore().game.words.size == 3
+  refused = each("xyzzy", "stxx", "rest", "STOP")
+  expect saved_game("rest {refused} acts bind").restore().game.words == ["rest"]
+}
