@@ -7,9 +7,18 @@ pub spec fn owed(posted: [Toll], word: Str) -> Int {
   posted.sum(toll => toll.rate * toll.sightings(word).size)
 }
 
-// Lists each posted toll that the word has to pay, in the signboard's order.
+// A bill has a line for each posted toll that the word has to pay, in the signboard's order.
+pub spec fn is_whole(charges: [Charge], posted: [Toll], word: Str) -> Bool {
+  charges.map(charge => charge.toll) == posted.filter(toll => toll.sightings(word).size > 0)
+    and charges.sum(charge => charge.coins) == owed(posted, word)
+    and every charge in charges {
+      charge.times == charge.toll.sightings(word).size
+        and charge.coins == charge.toll.rate * charge.times
+    }
+}
+
 pub fn itemize(posted: [Toll], word: Str) -> List<Charge> {
-  claim result.sum(charge => charge.coins) == owed(posted, word)
+  claim is_whole(result, posted, word)
   claim every charge in result {
     posted.has(charge.toll)
       and charge.times == charge.toll.sightings(word).size
@@ -24,6 +33,8 @@ pub fn itemize(posted: [Toll], word: Str) -> List<Charge> {
   var charges = List<Charge>()
   for at, toll in posted {
     invariant charges.sum(charge => charge.coins) == owed(posted[..at], word)
+    invariant charges.map(charge => charge.toll)
+      == posted[..at].filter(it => it.sightings(word).size > 0)
 
     times = toll.sightings(word).size
     if times > 0 {

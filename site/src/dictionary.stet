@@ -12,8 +12,20 @@ const others: Str = embed "words/others.txt"
 // Every word appears once, in lower case and in alphabetical order.
 pub const words: List<Text> = gather()
 
-// The build works this out, since a proof can't go through so long a list.
+// The build works these out, since a proof can't go through so long a list.
 const is_in_order: Bool = words.is_sorted()
+const is_all_letters: Bool = words.all(word => is_letters(word))
+
+pub fn is_letters(text: Str) -> Bool {
+  text.size > 0 and text.bytes.all(letter => letter is 'a'..='z')
+}
+
+pub proof fn holds_only_letters(text: Str) {
+  claim if words.has(text) { is_letters(text) }
+
+  prove is_all_letters
+  prove every word in words { is_letters(word) }
+}
 
 pub fn has(word: Str) -> Bool {
   claim result == words.has(word)

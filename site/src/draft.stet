@@ -1,5 +1,5 @@
 // What to tell the player about the word that they're typing.
-import ./bill
+import ./bill { Charge }
 import ./dictionary
 import ./game { Game, Refusal }
 
@@ -8,9 +8,21 @@ pub type Verdict = blank | not_letters | refused(Refusal) | ready
 pub fn tidy(typed: Str) -> Text { typed.trim().lower_ascii() }
 
 pub fn judge(game: Game, word: Str) -> Verdict {
+  claim (result == :ready) == game.allows(word)
+
+  proof dictionary.holds_only_letters(word)
   if word.is_empty() { return :blank }
-  if not word.bytes.all(letter => letter is 'a'..='z') { return :not_letters }
+  if not dictionary.is_letters(word) { return :not_letters }
   if game.refusal(word) is some(reason) { :refused(reason) } else { :ready }
+}
+
+// The bill for a word that's being typed, which appears even before it's a word that would do.
+pub fn charges(game: Game, word: Str) -> List<Charge> {
+  // No word can be paid for until its whole bill is there.
+  claim if game.allows(word) { bill.is_whole(result, game.posted, word) }
+  claim if game.allows(word) { bill.total(result) == bill.owed(game.posted, word) }
+
+  if judge(game, word) is :blank | :not_letters { [] } else { game.quote(word) }
 }
 
 pub fn explain(game: Game, word: Str) -> Text {

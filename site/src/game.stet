@@ -56,7 +56,11 @@ pub fn Game.new(number: bridge.Number, goat: Goat) -> Game {
 pub fn Game.demand(self) -> Demand? { @demands.get(@words.size) }
 
 // What the word would be charged at the next crossing.
-pub fn Game.quote(self, word: Str) -> List<Charge> { bill.itemize(@posted, word) }
+pub fn Game.quote(self, word: Str) -> List<Charge> {
+  claim bill.is_whole(result, @posted, word)
+
+  bill.itemize(@posted, word)
+}
 
 // How the troll would rank his unused tolls if this word were played next.
 pub fn Game.forecast(self, word: Str) -> List<Prospect> {
@@ -69,6 +73,7 @@ pub fn Game.forecast(self, word: Str) -> List<Prospect> {
 // What a past crossing was charged.
 pub fn Game.receipt(self, crossing: Int) -> List<Charge> {
   require 0 <= crossing < @words.size
+  claim bill.is_whole(result, @posted[..crossing], @words[crossing])
   claim result.sum(charge => charge.coins) == @paid[crossing]
 
   bill.itemize(@posted[..crossing], @words[crossing])

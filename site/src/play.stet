@@ -17,7 +17,7 @@ pub live ending = @current.ending()
 pub var typed = ""
 pub live word = draft.tidy(@typed)
 pub live verdict = draft.judge(@game, @word)
-pub live charges = if @verdict is :blank | :not_letters { [] } else { @game.quote(@word) }
+pub live charges = draft.charges(@game, @word)
 pub live price = bill.total(@charges)
 
 // True from when the troll turns a word down until it's changed.
