@@ -1,5 +1,11 @@
-import test_tabs { css, open_tab }
-import ./helpers { lavish_words, open_game, play_word, text_of, thrifty_words }
+import random
+import test_tabs { BrowserTab, css, open_tab }
+import ./bill
+import ./dictionary
+import ./game { Game }
+import ./goat { Goat }
+import ./helpers { lavish_words, open_game, open_save, play_word, text_of, thrifty_words }
+import ./journey { Save }
 
 with test_tabs
 
@@ -21,6 +27,55 @@ test "a crossing brings new letters and a new toll" {
   expect text_of(tab, ".signboard li span:not(.coins)") == "Growl Rate | each R"
   expect text_of(tab, ".signboard .coins") == "2"
   expect tab.value("Your word") == "" and tab.is_focused("Your word")
+}
+
+// The rules are proved, but no claim says what a view draws. So this plays a Game beside the page,
+// and reads back every list and figure at every crossing.
+test "the page shows what the rules say, all through a game" {
+  set_time_limit(120s)
+
+  // The player takes the cheapest of the few words that he thinks of.
+  (number, goat, ideas) = each((1, Goat.little, 4), (500, Goat.middle, 30), (99_999, Goat.great, 2))
+  var game = Game(number, goat), rng = random.new(number)
+  tab = open_save(Save { number, goat })
+  while game.demand() is some(demand) {
+    allowed = dictionary.words.filter(word => game.refusal(word) is none)
+    word = rng.sample(allowed, ideas).min_by(it => bill.price(game.posted, it)) else break
+    expect text_of(tab, ".letter") == "{Char(demand.first)} | {Char(demand.second)}".upper_ascii()
+    tab.type("Your word", word)
+    expect_bill(tab, game, word)
+    foretold = text_of(tab, ".notebook .chosen strong")
+    tab.press("enter")
+    game.cross(word)
+    expect foretold == game.posted.last()?.title
+    expect_history(tab, game)
+  }
+
+  expect text_of(tab, ".finale h2").starts_with("Stranded") == (game.words.size < 20)
+  expect text_of(tab, ".progress") == "Crossed {game.words.size} of 20"
+}
+
+fn expect_bill(tab: BrowserTab, game: Game, word: Str) {
+  due = game.posted.filter(toll => toll.charge(word) > 0)
+  total = due.sum(toll => toll.charge(word))
+  expect tab.texts(css(".bill .title")) == due.map(toll => "{toll.title}")
+  expect tab.texts(css(".bill li .coins")) == due.map(toll => "{toll.charge(word)}")
+  expect tab.texts(css(".signboard .charged .title")) == due.map(toll => "{toll.title}")
+  expect text_of(tab, ".bill dd") == "{total} | {game.purse - total}"
+  expect text_of(tab, ".pay") == if total == 0 { "Cross for free" } else { "Pay {total} and cross" }
+}
+
+fn expect_history(tab: BrowserTab, game: Game) {
+  expect text_of(tab, ".purse dd") == "{game.purse}"
+  expect tab.texts(css(".signboard li"))
+    == game.posted.map(toll => "{toll.title} {toll.wording} {toll.rate}")
+  rows = List.filled_by(game.words.size, at => {
+    lines = game.receipt(at).map(charge => "{charge.toll.title} {charge.coins}")
+    charges = if lines.is_empty() { "None" } else { lines.join(", ") }
+    "{at + 1} | {game.words[at].upper_ascii()} | {charges} | {game.paid[at]} | {game.posted[at].title}"
+  })
+
+  expect text_of(tab, ".ledger tbody :is(td, th):nth-child(-n + 5)") == rows.reversed().join(" | ")
 }
 
 test "a game outlasts a reload" {

@@ -95,7 +95,7 @@ li { display: grid; grid-column: 1 / -1; grid-template-columns: subgrid; align-i
 li :global(.coins) { justify-self: end }
 .title { font-size: 0.95rem; font-weight: 700 }
 .wording { grid-column: 1 / -1; color: var(--faded-ink); font-size: 0.82rem; font-style: italic }
-.evidence { color: var(--faded-ink); font-size: 0.75rem; letter-spacing: 0.04em; white-space: nowrap }
+.evidence { color: var(--faded-ink); font-size: 0.75rem; letter-spacing: 0.04em; overflow-wrap: anywhere }
 mark { padding: 0; border-radius: 0; background: #f8d9c4; color: var(--red); font-weight: 700 }
 .sum { color: var(--faded-ink); font-size: 0.85rem; white-space: nowrap }
 

@@ -1,5 +1,5 @@
-import test_tabs { open_tab }
-import ./helpers { lavish_words, open_game, play_word, text_of }
+import test_tabs { css, open_tab }
+import ./helpers { ill_judged_words, lavish_words, open_game, play_word, text_of }
 
 with test_tabs
 
@@ -18,6 +18,45 @@ test "every charge is itemized before the player commits, and that's what is tak
   expect text_of(tab, ".purse dd") == "92"
   tab.click("Pay 8 and cross")
   expect text_of(tab, ".purse dd") == "84"
+}
+
+test "a long bill shows every line, and the lines add up to what is taken" {
+  tab = open_game(ill_judged_words)
+  tab.type("Your word", "overwhelming")
+  expect tab.texts(css(".bill li :is(.title, .sum, .coins)")).chunks(3).map(it => it.join(": "))
+    == [
+      "Open Mouth Levy: 1 × 3: 3",
+      "Thud Duty: 1 × 2: 2",
+      "ABC Assessment: 1 × 3: 3",
+      "Lullaby Levy: 1 × 2: 2",
+      "Gravel Tax: 1 × 3: 3",
+      "Hush Money: 1 × 4: 4",
+      "Growl Rate: 1 × 2: 2",
+      "Ego Tax: 1 × 2: 2",
+      "Nanny Goat Fee: 1 × 2: 2",
+      "Long Load Levy: 5 × 2: 10",
+      "E-Toll: 2 × 1: 2",
+      "Hole Toll: 1 × 2: 2",
+      "Zigzag Tariff: 2 × 2: 4",
+      "Gargle Charge: 1 × 2: 2",
+      "Running Costs: 1 × 5: 5",
+    ]
+  expect text_of(tab, ".bill dd") == "48 | 3"
+  tab.click("Pay 48 and cross")
+  expect text_of(tab, ".purse dd") == "3"
+}
+
+test "no line of a long bill is cut off, on a phone or a laptop" {
+  set_time_limit(120s)
+  tab = open_game(ill_judged_words)
+  tab.resize(each(340, 1280), 700)
+  tab.type("Your word", each("overwhelming", "wwwwmmmmwwwwmmmm"))
+  last_line = tab.bounding_box(css(".bill li:last-child"))
+  for frame in [".bill ul", ".bill", ".desk"] {
+    box = tab.bounding_box(css(frame))
+    expect last_line.y + last_line.height <= box.y + box.height + 1.0
+    expect not tab.overflows_horizontally(css(frame))
+  }
 }
 
 test "a demanded letter lights up once the word has it" {

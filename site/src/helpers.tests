@@ -11,13 +11,20 @@ pub const thrifty_words = "are acts bind gals fetid flour fable fabric famine gl
 // These cost 45, which is all that Great Gruff has. The next crossing needs an E, and E is taxed.
 pub const lavish_words = "terror street grinning spells divided murmur please stiff clam"
 
+// These leave 51 coins, and put up fifteen tolls that OVERWHELMING has to pay at the last crossing.
+pub const ill_judged_words = "earl pst cabin belles cinched ruche rare misfit cinnamon powerhouses rebuses forgot momentum veg swag zinging howling bye heap"
+
 pub fn saved_game(words: Str, count: Int = 20, goat: Goat = :little) -> Save {
   Save { number: 9, goat, words: words.words().list().first_items(count).map(word => "{word}") }
 }
 
 pub fn open_game(words: Str = "", count: Int = 20, goat: Goat = :little) -> BrowserTab {
+  open_save(saved_game(words, count: count, goat: goat))
+}
+
+pub fn open_save(save: Save) -> BrowserTab {
   tab = open_blank_tab()
-  tab.store(:local, "journey", json.encode(saved_game(words, count: count, goat: goat)))
+  tab.store(:local, "journey", json.encode(save))
   tab.visit("/")
   tab
 }
