@@ -5,11 +5,16 @@ import ./coin { Coins }
 import ./desk { Desk }
 import ./finale { Finale }
 import ./help { Help }
+import ./journey { Journey }
 import ./ledger { Ledger }
 import ./new_game { NewGame }
 import ./play
 import ./scene/scene { Scene }
 import ./signboard { Signboard }
+
+// Turning back can't be undone, so no control does it without asking first.
+claim before play.turn_back() { dialog.confirm returned true }
+claim never uses Journey.turn_back except [play.turn_back]
 
 type Popup = help | new_game
 

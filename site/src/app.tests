@@ -95,6 +95,22 @@ test "two tabs take turns at one game, and each bill keeps up" {
   expect text_of(first, "header dd") == "3 of 20 | 98"
 }
 
+test "two tabs that answer the same crossing at once make it only once, and share the hints" {
+  first = open_game()
+  second = open_tab("/")
+  first.click("Ask the magpie (3 left)")
+  expect second.is_visible("ARE")
+  first.type("Your word", "rest")
+  second.type("Your word", "rest")
+  first.press_in("Your word", "enter")
+  second.press_in("Your word", "enter")
+  expect text_of(second, "#verdict") == "You’ve played that one already."
+  for tab in [first, second] {
+    expect text_of(tab, "header dd") == "2 of 20 | 100"
+    expect tab.is_visible("Ask the magpie (2 left)")
+  }
+}
+
 test "the game goes on when the browser can't save it" {
   tab = open_game()
   tab.set_storage_full(true)

@@ -1,4 +1,5 @@
 // The figures for the end of a game.
+import ./bill
 import ./bridge { crossing_count }
 import ./game { Game }
 import ./toll { Toll }
@@ -20,8 +21,20 @@ pub table sting(coins: Int) -> Sting {
 
 pub data Takings { toll: Toll, coins: Int }
 
+// What the toll at this place on the signboard took from the crossings that came after it.
+pub spec fn taken_by(game: Game, place: Int) -> Int {
+  game.words[place + 1..].sum(word => bill.owed([game.posted[place]], word))
+}
+
 // Returns the toll that took the most, or none if nothing was paid.
 pub fn dearest_toll(game: Game) -> Takings? {
+  claim every place in 0..game.posted.size { taken_by(game, place) <= (result?.coins else 0) }
+  claim if result is some(dearest) {
+    dearest.coins > 0 and any place in 0..game.posted.size {
+      game.posted[place] == dearest.toll and taken_by(game, place) == dearest.coins
+    }
+  }
+
   var dearest: Takings? = none
   for at, toll in game.posted {
     // The toll went up after crossing `at`, so only the later words paid it.
