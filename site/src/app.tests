@@ -1,11 +1,13 @@
 import random
 import test_tabs { BrowserTab, css, open_tab }
+import ./bargain
 import ./bill
 import ./dictionary
 import ./game { Game }
 import ./goat { Goat }
 import ./helpers { lavish_words, open_game, open_save, play_word, text_of, thrifty_words }
 import ./journey { Save }
+import ./troll
 
 with test_tabs
 
@@ -42,6 +44,8 @@ test "the page shows what the rules say, all through a game" {
     allowed = dictionary.words.filter(word => game.refusal(word) is none)
     word = rng.sample(allowed, ideas).min_by(it => bill.price(game.posted, it)) else break
     expect text_of(tab, ".letter") == "{Char(demand.first)} | {Char(demand.second)}".upper_ascii()
+    expect_notebook(tab, game)
+    expect_magpie(tab, game)
     tab.type("Your word", word)
     expect_bill(tab, game, word)
     foretold = text_of(tab, ".notebook .chosen strong")
@@ -53,6 +57,35 @@ test "the page shows what the rules say, all through a game" {
 
   expect text_of(tab, ".finale h2").starts_with("Stranded") == (game.words.size < 20)
   expect text_of(tab, ".progress") == "Crossed {game.words.size} of 20"
+  expect tab.count(css(".troll.gloating")) == if game.words.size < 20 { 1 } else { 0 }
+  expect tab.texts(css(".ledger tbody td:nth-child(6)")).reversed() == hindsight(game)
+}
+
+fn expect_notebook(tab: BrowserTab, game: Game) {
+  newest = game.posted.last() else return
+  expect text_of(tab, ".speech strong").ends_with(" {newest.wording}.")
+  expect tab.texts(css(".notebook li"))
+    == troll.prospects(game.posted, game.words)
+      .first_items(3)
+      .map(it => { "{it.toll.title} {it.toll.wording} {it.coins}" })
+}
+
+// The magpie says nothing until it's asked, which is at every seventh crossing.
+fn expect_magpie(tab: BrowserTab, game: Game) {
+  made = game.words.size
+  offer = "Ask the magpie ({3 - made / 7} left)"
+  expect text_of(tab, ".magpie") == offer
+  if made % 7 == 6 {
+    tab.click(offer)
+    expect tab.value("Your word") == bargain.at_crossing(game, made)?.word
+  }
+}
+
+fn hindsight(game: Game) -> List<Text> {
+  List.filled_by(game.words.size, at => {
+    best = bargain.at_crossing(game, at) else panic("the word that was played would do")
+    if best.coins == game.paid[at] { "Yours" } else { "{best.word.upper_ascii()} for {best.coins}" }
+  })
 }
 
 fn expect_bill(tab: BrowserTab, game: Game, word: Str) {

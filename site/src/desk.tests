@@ -92,6 +92,19 @@ test "a word that costs more than the purse holds is refused" {
   expect text_of(tab, ".bill dt") == "Total | Short by"
   expect text_of(tab, ".bill dd") == "4 | 1"
   expect text_of(tab, "header dd") == "9 of 20 | 3"
+
+  // Two Rs, a double letter and two opening consonants come to 11 coins.
+  play_word(tab, "grammar")
+  expect text_of(tab, "#verdict") == "You’re 8 coins short for that one."
+  tab.type("Your word", "clam")
+  expect text_of(tab, ".bill dl div") == "Total 3 | Leaves you 0"
+}
+
+test "the longest words fit in the field" {
+  tab = open_game()
+  expect tab.attribute("Your word", "maxlength") == "16"
+  play_word(tab, "misunderstanding")
+  expect text_of(tab, ".ledger .word") == "MISUNDERSTANDING"
 }
 
 test "pressing Enter twice makes one crossing" {

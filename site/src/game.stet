@@ -91,6 +91,17 @@ pub spec fn Game.allows(self, word: Str) -> Bool {
 pub fn Game.refusal(self, word: Str) -> Refusal? {
   claim (result is none) == @allows(word)
 
+  // The reason that's given is a true one.
+  claim match result {
+    some(:game_over) => @words.size == crossing_count
+    some(:missing_letters) =>
+      @words.size < crossing_count and not @demands[@words.size].is_met_by(word)
+    some(:unknown_word) => not dictionary.words.has(word)
+    some(:already_played) => @words.has(word)
+    some(:too_dear) => dictionary.words.has(word) and bill.owed(@posted, word) > @purse
+    none => true
+  }
+
   demand = @demand() else return :game_over
   if not demand.is_met_by(word) { return :missing_letters }
   if not dictionary.has(word) { return :unknown_word }

@@ -1,5 +1,5 @@
 import test_tabs { BrowserTab }
-import ./helpers { open_game, play_word, text_of }
+import ./helpers { open_game, play_word, text_of, thrifty_words }
 
 with test_tabs
 
@@ -27,4 +27,10 @@ test "the ledger sorts by number and by price as numbers" {
   expect ledger_column(tab, 1).starts_with("13 | 12 | 11 | 10 | 9 |")
   tab.click("Paid")
   expect ledger_column(tab, 4).ends_with("| 7 | 7 | 8 | 11")
+}
+
+test "hindsight credits a word that cost something, if nothing was cheaper" {
+  tab = open_game(thrifty_words)
+  expect ledger_column(tab, 4).starts_with("2 | 2 | 4 |")
+  expect ledger_column(tab, 6).starts_with("NEWSMEN for 0 | Yours | Yours |")
 }

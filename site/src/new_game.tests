@@ -1,4 +1,4 @@
-import test_tabs { css, open_tab }
+import test_tabs { css, open_blank_tab, open_tab }
 import ./helpers { lavish_words, open_game, text_of }
 
 with test_tabs
@@ -43,4 +43,22 @@ test "someone who has finished today's bridge is offered another" {
   tab.click("End the game")
   tab.click("Play again")
   expect text_of(tab, "header p") != "Bridge {tab.value("Bridge number")}"
+}
+
+test "each goat sets out with his own purse" {
+  (goat, coins) = each(("Little Gruff", 100), ("Middle Gruff", 70), ("Great Gruff", 45))
+  tab = open_game("are", goat: :middle)
+  tab.click("New game")
+  tab.click(goat)
+  tab.click("Set out")
+  expect text_of(tab, "header dd") == "1 of 20 | {coins}"
+}
+
+// A test's clock starts on 1 March 2027 at 09:00 UTC, when it's still February in Honolulu.
+test "today's bridge goes by the player's own date" {
+  (zone, number) = each(("Europe/London", 60), ("Pacific/Honolulu", 59))
+  tab = open_blank_tab()
+  tab.set_time_zone(zone)
+  tab.visit("/")
+  expect text_of(tab, "header p") == "Bridge {number}"
 }
