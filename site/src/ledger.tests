@@ -1,5 +1,5 @@
 import test_tabs { BrowserTab }
-import ./helpers { open_game, play_word, text_of, thrifty_words }
+import ./helpers { ill_judged_words, open_game, play_word, text_of, thrifty_words }
 
 with test_tabs
 
@@ -33,4 +33,13 @@ test "hindsight credits a word that cost something, if nothing was cheaper" {
   tab = open_game(thrifty_words)
   expect ledger_column(tab, 4).starts_with("2 | 2 | 4 |")
   expect ledger_column(tab, 6).starts_with("NEWSMEN for 0 | Yours | Yours |")
+}
+
+test "hindsight points out a saving of a single coin" {
+  tab = open_game(ill_judged_words, count: 11)
+  play_word(tab, "buffet")
+  tab.click("Turn back")
+  tab.click("End the game")
+  expect ledger_column(tab, 4).starts_with("1 |")
+  expect ledger_column(tab, 6).starts_with("FAT for 0 |")
 }
