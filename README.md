@@ -18,30 +18,64 @@ It's written in Stet, whose pages are experimental. It has only been tried in Ch
 
 ## The rules, and what's proved
 
-These are proved for every game, by the claims in game.stet, bill.stet and troll.stet.
+These are proved for every game.
 
-- A crossing is allowed exactly when fewer than twenty have been made, and the word is in the
-  dictionary, has both letters, hasn't been played and costs no more than the purse holds. A word
-  that's refused changes nothing.
+**Crossing** (game.stet, bridge.stet, dictionary.stet)
+- A crossing is allowed exactly when fewer than twenty have been made, the goat hasn't turned back,
+  and the word is in the dictionary, has both letters, hasn't been played and costs no more than the
+  purse holds. A word that's refused changes nothing, and the reason that's picked is a true one.
+- A bridge has twenty pairs of letters, which depend only on its number.
+
+**Paying** (bill.stet, draft.stet, game.stet)
 - The first crossing is free.
-- A bill lists every posted toll that the word has to pay, and no other, in whole coins. The purse
-  loses exactly the bill's total, and never goes below zero.
-- After each crossing, the troll posts one toll that isn't up yet, and no other unused toll would
-  have earned more from all the words so far.
+- Whenever a typed word could be played, the bill that's handed to the page has one line for each
+  posted toll that the word has to pay, and no other, in whole coins and in the signboard's order.
+  The purse loses exactly the bill's total, and never goes below zero.
 - A crossing pays only the tolls that were posted before it. Later crossings never change what it
   paid, and no toll comes down.
 
-bargain.stet proves that its search finds a cheapest unplayed word with both letters, in whatever
-list it's given. journey.stet proves that no more than three crossings are marked as hinted.
+**The troll** (troll.stet, game.stet, summary.stet)
+- After each crossing, he posts the unused toll that would have earned the most from all the words
+  so far. A tie goes to the one that's listed first. He never runs out of tolls.
+- The toll that he posts is the one at the top of the notebook's forecast for that word.
+- No toll took more than the one that's named as the dearest at the end.
 
-The proofs take three things as given, which are **only tested**: finding a word in the dictionary,
-checking it for the two letters, and counting how often it shows a toll's habit. Each toll has
-examples that were worked out by hand. The proofs also say nothing about a call that panics, so it's
-only tested that a bridge deals twenty pairs and that the troll never runs out of tolls.
+**The magpie** (bargain.stet, journey.stet)
+- The word that's found for a hint, for the ledger's hindsight or for the ending is a cheapest one
+  in the whole dictionary for that crossing, by the signboard as it stood then. If the goat can
+  afford any word, he can afford the hint.
+- Asking marks the crossing that the goat is at, and asking again there costs nothing. No more than
+  three crossings are marked.
 
-Also only tested are the tie-break, the notebook's forecast, when a game ends, which crossing a hint
-is for, the closing figures, saving, and all that the page shows. That the poorest goat can get
-across is tested on twelve bridges. The animations and the drawings were only looked at.
+**Ending and saving** (journey.stet, app.stet)
+- A goat who is still on his way is stranded exactly when the troll would take no word in the
+  dictionary. No game is called over while a word would still be accepted.
+- No control turns the goat back until the player has confirmed it. This one rests on Stet's
+  experimental model of pages.
+- A journey that's saved and restored is the same journey. Any other save is played up to its first
+  refused word, and no further.
+
+### Where the proofs stop
+
+They cover calls that return, and say nothing about one that panics or never ends. Indexes and sums
+that the compiler can't prove safe are checked at run time. The rest is **only tested**:
+
+- **How often a word shows a toll's habit,** which every proof takes as given. Each toll's count is
+  compared with a plain reading of its wording, on every word in the dictionary. The rates, and the
+  letters that the bill highlights, have examples that were worked out by hand.
+- **Which words are in the dictionary.** Nearly 400 irregular forms are looked up, and the rules of
+  spelling have examples.
+- **All that the page shows,** and that its controls hand the rules the right word and crossing.
+  Three whole games are played on the page, and the bill, signboard, notebook, magpie and ledger are
+  read back at each crossing. A bill of fifteen lines is read too, and measured on a phone.
+- **Keeping the save in the browser,** as JSON, and sharing it between tabs. A browser has no lock
+  on it, so if two tabs move within a few milliseconds, one move may be lost.
+- **The numbers:** the purses, the twenty crossings, the three hints, the order of the tolls, the
+  letters of the first thousand bridges, and which bridge is today's.
+- Which of several cheapest words is named, the other closing figures, and that the poorest goat
+  can get across, which is tried on twelve bridges.
+
+The animations and the drawings were only looked at.
 
 ## Choices that the brief left open
 
@@ -54,6 +88,8 @@ across is tested on twelve bridges. The animations and the drawings were only lo
 - The dictionary has about 47,000 words, spelled out from the lists of stems in site/src/words/.
   Those were written for this game and not checked against a published dictionary, so some real
   words are missing and a few odd forms get in. inflection.stet says how to write an entry.
+- A save holds only the player's choices, and is played again when it's loaded. So taking out a
+  word, or changing a toll or a bridge's letters, can change or shorten a game that's under way.
 
 ## The code
 
