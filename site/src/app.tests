@@ -5,7 +5,9 @@ import ./bill
 import ./dictionary
 import ./game { Game }
 import ./goat { Goat }
-import ./helpers { lavish_words, open_game, open_save, play_word, text_of, thrifty_words }
+import ./helpers {
+  lavish_words, open_game, open_save, play_word, save_unheard, saved_game, text_of, thrifty_words,
+}
 import ./journey { Save }
 import ./troll
 
@@ -142,6 +144,14 @@ test "two tabs that answer the same crossing at once make it only once, and shar
     expect text_of(tab, "header dd") == "2 of 20 | 100"
     expect tab.is_visible("Ask the magpie (2 left)")
   }
+}
+
+test "a tab that's behind doesn't erase the crossings that it missed" {
+  tab = open_game(thrifty_words, count: 1)
+  save_unheard(tab, saved_game(thrifty_words, count: 15))
+  tab.click("Ask the magpie (3 left)")
+  tab.reload()
+  expect text_of(tab, "header dd") == "16 of 20 | 94"
 }
 
 test "the game goes on when the browser can't save it" {

@@ -29,6 +29,11 @@ pub fn open_save(save: Save) -> BrowserTab {
   tab
 }
 
+// Saves as another tab would, but this one isn't told.
+pub fn save_unheard(tab: BrowserTab, save: Save) {
+  tab.store(:local, "journey", json.encode(save), is_heard: false)
+}
+
 pub fn play_word(tab: BrowserTab, word: Str) {
   tab.type("Your word", word)
   tab.press_in("Your word", "enter")
