@@ -160,6 +160,12 @@ test "the game goes on when the browser can't save it" {
   play_word(tab, "terror")
   play_word(tab, "street")
   expect text_of(tab, "header dd") == "3 of 20 | 98"
+
+  // Once there's room, the next move saves them all.
+  tab.set_storage_full(false)
+  play_word(tab, "grinning")
+  tab.reload()
+  expect text_of(tab, "header dd") == "4 of 20 | 92"
 }
 
 test "reading the rules keeps a half-typed word" {
@@ -195,6 +201,10 @@ test "a save that can't be read gives a fresh game" {
   tab.store(:local, "journey", each("not json", `{"number": 0, "goat": "little"}`))
   tab.reload()
   expect text_of(tab, "header dd") == "1 of 20 | 100"
+  tab.click("Ask the magpie (3 left)")
+  tab.press("enter")
+  tab.reload()
+  expect text_of(tab, "header dd") == "2 of 20 | 100"
 }
 
 test "random clicks and keys never break the page" {

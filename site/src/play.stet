@@ -1,6 +1,7 @@
 // The page's state: the journey that's under way, and the word that's being typed.
 import locale
 import storage
+import widgets/toasts
 import ./bill
 import ./bridge
 import ./draft
@@ -31,7 +32,7 @@ pub fn todays_bridge() -> bridge.Number {
 }
 
 pub fn start(number: bridge.Number, goat: Goat) {
-  @saved.set(Save { number, goat })
+  if not keep(Save { number, goat }) { return }
   @has_just_crossed = false
   retype("")
 }
@@ -52,7 +53,7 @@ pub fn cross() {
     return
   }
 
-  keep(next)
+  if not keep(next.save()) { return }
   retype("")
   @has_just_crossed = true
 }
@@ -60,14 +61,29 @@ pub fn cross() {
 pub fn ask_magpie() {
   var next = copy @current
   next.ask_magpie()
-  keep(next)
+  _ = keep(next.save())
 }
 
 pub fn turn_back() {
   var next = copy @current
   next.turn_back()
-  keep(next)
+  if not keep(next.save()) { return }
   retype("")
 }
 
-fn keep(next: Journey) { @saved.set(next.save()) }
+// Returns false if another tab has saved a move that this one hadn't shown. That move stands, and
+// this one is dropped, since the player chose it for a game that's gone.
+fn keep(next: Save) -> Bool {
+  shown = copy @saved.value
+  is_kept = @saved.change(newest => {
+    if newest != shown { return false }
+    newest = next
+    true
+  })
+
+  if not is_kept {
+    toasts.show("The game had moved on in another tab. Here’s where it stands.")
+  }
+
+  is_kept
+}

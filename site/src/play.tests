@@ -29,7 +29,7 @@ test "a move is only made in the game that the player was shown" {
   (newer, heading) = each(
     (saved_game(thrifty_words, count: 15), "Bridge 9 | 16 of 20 | 94"),
     // STOP would still be taken here, but the player hasn't seen its bill.
-    (saved_game("roar"), "Bridge 9 | 2 of 20 | 100"),
+    (saved_game("rare"), "Bridge 9 | 2 of 20 | 100"),
     (Save { ..shown, hinted_crossings: [1] }, "Bridge 9 | 2 of 20 | 100"),
     (Save { ..shown, has_turned_back: true }, "Bridge 9 | 1 of 20 | 100"),
     (Save { number: 500, goat: :great }, "Bridge 500 | 1 of 20 | 45"),
