@@ -26,6 +26,14 @@ test "backing out of a new game, or giving it a bad number, leaves the old one a
   expect text_of(tab, "header p, header dd") == "Bridge 9 | 4 of 20 | 92"
 }
 
+test "one Enter too many on New game doesn't end the game that's under way" {
+  tab = open_game(lavish_words, count: 3)
+  tab.press_in("New game", "enter")
+  tab.press("enter")
+  tab.reload()
+  expect text_of(tab, "header p, header dd") == "Bridge 9 | 4 of 20 | 92"
+}
+
 test "a first visit is on today's bridge, and the dialog can go back to it" {
   tab = open_tab("/")
   tab.click("New game")
