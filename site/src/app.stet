@@ -12,9 +12,16 @@ import ./play
 import ./scene/scene { Scene }
 import ./signboard { Signboard }
 
-// Turning back can't be undone, so no control does it without asking first.
+// Ending a game can't be undone, so no control does it without asking first.
 claim before play.turn_back() { dialog.confirm returned true }
+
+claim before play.start(_, _) {
+  dialog.confirm returned true or play.is_under_way() returned false
+}
+
+// Nor can a control get round those, by changing the journey or the save itself.
 claim never uses Journey.turn_back except [play.turn_back]
+claim never uses Storage.set except [play.start, play.cross, play.ask_magpie, play.turn_back]
 
 type Popup = help | new_game
 

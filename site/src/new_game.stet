@@ -34,7 +34,7 @@ pub view NewGame(on.close) {
       <p class="muted">
         "A bridge asks everyone for the same letters, so give a friend its number."
       </p>
-      if play.ending is none and not play.game.words.is_empty() {
+      if play.is_under_way() {
         <p class="danger">"Setting out ends the game that you’re in the middle of."</p>
       }
       <footer>

@@ -31,6 +31,9 @@ pub fn todays_bridge() -> bridge.Number {
   locale.local_date(Clock.now()).map(bridge.of_the_day) else 1
 }
 
+// Whether a new game would cut this one short.
+pub fn is_under_way() -> Bool { @ending is none and not @game.words.is_empty() }
+
 pub fn start(number: bridge.Number, goat: Goat) {
   if not keep(Save { number, goat }) { return }
   @has_just_crossed = false
