@@ -1,5 +1,4 @@
 // Where the player writes a word and reads its bill.
-import widgets/dialog
 import ./bill { Charge }
 import ./bridge { Demand }
 import ./coin { Coins }
@@ -24,17 +23,8 @@ pub view Desk(demand: Demand) {
 action offer_to_turn_back() {
   skip if running
 
-  asked_about = play.current.save()
-  is_sure = await dialog.confirm(
-    "Turn back?",
-    detail: "That ends the game, and shows you the cheapest word for this crossing.",
-    accept: "End the game",
-    decline: "Keep trying",
-    is_destructive: true,
-  )
-
-  // Another tab may have gone on, or begun a new game, while the question was open.
-  if is_sure and play.current.save() == asked_about { play.turn_back() }
+  detail = "That ends the game, and shows you the cheapest word for this crossing."
+  if await play.agrees_to_end("Turn back?", detail) { play.turn_back() }
 }
 
 view WordForm(demand: Demand) {

@@ -133,6 +133,7 @@ test "an answer to an old question doesn't end a game that another tab has begun
   second = open_tab("/")
   second.click("New game")
   second.click("Set out")
+  second.click("End the game")
   first.click("End the game")
   expect first.is_visible("Your word") and second.is_visible("Your word")
 }

@@ -11,9 +11,17 @@ pub view NewGame(on.close) {
   var today = play.todays_bridge()
   var number: bridge.Number? = suggested_bridge()
 
-  fn set_out() {
-    play.start(@number else return, @goat)
-    on.close()
+  action set_out() {
+    skip if running
+
+    chosen = @number else return
+    if play.is_under_way() {
+      detail = "Setting out ends the game that you’re in the middle of."
+      if not await play.agrees_to_end("Start again?", detail) { return }
+    }
+
+    play.start(chosen, @goat)
+    await on.close()
   }
 
   <dialog.Dialog aria-label="New game" on.close={on.close()}>
@@ -34,9 +42,6 @@ pub view NewGame(on.close) {
       <p class="muted">
         "A bridge asks everyone for the same letters, so give a friend its number."
       </p>
-      if play.is_under_way() {
-        <p class="danger">"Setting out ends the game that you’re in the middle of."</p>
-      }
       <footer>
         <button type="button" on.click={on.close()}>"Cancel"</button>
         <button class="primary">"Set out"</button>

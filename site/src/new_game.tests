@@ -1,5 +1,5 @@
 import test_tabs { css, open_blank_tab, open_tab }
-import ./helpers { lavish_words, open_game, text_of }
+import ./helpers { lavish_words, open_game, play_word, text_of }
 
 with test_tabs
 
@@ -7,10 +7,11 @@ test "a new game clears the signboard, the field and the magpie's hints" {
   tab = open_game(lavish_words, count: 3)
   tab.click("Ask the magpie (3 left)")
   tab.click("New game")
-  expect tab.is_visible("Setting out ends the game that you’re in the middle of.")
   tab.click("Great Gruff")
   tab.type("Bridge number", "1")
   tab.click("Set out")
+  expect tab.is_visible("Setting out ends the game that you’re in the middle of.")
+  tab.click("End the game")
   expect text_of(tab, "header p, header dd") == "Bridge 1 | 1 of 20 | 45"
   expect tab.count(css(".signboard li")) == 0 and tab.is_visible("Ask the magpie (3 left)")
   expect tab.value("Your word") == "" and tab.is_focused("Your word")
@@ -29,9 +30,26 @@ test "backing out of a new game, or giving it a bad number, leaves the old one a
 test "one Enter too many on New game doesn't end the game that's under way" {
   tab = open_game(lavish_words, count: 3)
   tab.press_in("New game", "enter")
-  tab.press("enter")
+  for _ in 0..each(1..=4) { tab.press("enter") }
   tab.reload()
   expect text_of(tab, "header p, header dd") == "Bridge 9 | 4 of 20 | 92"
+}
+
+test "a yes to starting again doesn't end a game that another tab has gone on with" {
+  first = open_game("are")
+  first.click("New game")
+  first.click("Set out")
+  play_word(open_tab("/"), "acts")
+  first.click("End the game")
+  first.click("Cancel")
+  expect text_of(first, "header p, header dd") == "Bridge 9 | 3 of 20 | 100"
+}
+
+test "a game that hasn't begun is replaced without a question" {
+  tab = open_game()
+  tab.click("New game")
+  tab.click("Set out")
+  expect text_of(tab, "header p") == "Bridge 60"
 }
 
 test "a first visit is on today's bridge, and the dialog can go back to it" {
@@ -59,6 +77,7 @@ test "each goat sets out with his own purse" {
   tab.click("New game")
   tab.click(goat)
   tab.click("Set out")
+  tab.click("End the game")
   expect text_of(tab, "header dd") == "1 of 20 | {coins}"
 }
 

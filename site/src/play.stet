@@ -1,6 +1,7 @@
 // The page's state: the journey that's under way, and the word that's being typed.
 import locale
 import storage
+import widgets/dialog
 import widgets/toasts
 import ./bill
 import ./bridge
@@ -33,6 +34,20 @@ pub fn todays_bridge() -> bridge.Number {
 
 // Whether a new game would cut this one short.
 pub fn is_under_way() -> Bool { @ending is none and not @game.words.is_empty() }
+
+pub fn agrees_to_end(question: Str, detail: Str) -> Bool {
+  asked_about = copy @saved.value
+  is_sure = await dialog.confirm(
+    question,
+    detail: detail,
+    accept: "End the game",
+    decline: "Keep trying",
+    is_destructive: true,
+  )
+
+  // Another tab may have gone on, or begun a new game, while the question was open.
+  is_sure and @saved.value == asked_about
+}
 
 pub fn start(number: bridge.Number, goat: Goat) {
   if not keep(Save { number, goat }) { return }

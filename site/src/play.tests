@@ -18,6 +18,7 @@ fn make(tab: BrowserTab, move: Move) {
     :start => {
       tab.click("New game")
       tab.click("Set out")
+      tab.click("End the game")
     }
   }
 }
