@@ -1,6 +1,8 @@
 import json
 import test_tabs { BrowserTab }
-import ./helpers { open_save, play_word, save_unheard, saved_game, text_of, thrifty_words }
+import ./helpers {
+  open_game, open_save, play_word, save_unheard, saved_game, text_of, thrifty_words,
+}
 
 with test_tabs
 
@@ -47,4 +49,11 @@ test "every move is saved when no other tab has moved" {
   tab = open_save(shown)
   make(tab, each(Move.all))
   expect tab.stored(:local, "journey") != json.encode(shown)
+}
+
+test "the player is warned when a saved word isn't in this version's dictionary" {
+  tab = open_game("are acts zorbing gals fetid")
+  expect text_of(tab, "header dd") == "3 of 20 | 100"
+  expect text_of(tab, ".save-warning")
+    == "Your saved game has 3 more crossings, which this version of the page can’t play. Try reloading, since a move here would erase the rest."
 }
