@@ -1,5 +1,5 @@
 import json
-import test_tabs { BrowserTab }
+import test_tabs { BrowserTab, css }
 import ./helpers {
   open_game, open_save, play_word, save_unheard, saved_game, text_of, thrifty_words,
 }
@@ -56,4 +56,27 @@ test "the player is warned when a saved word isn't in this version's dictionary"
   expect text_of(tab, "header dd") == "3 of 20 | 100"
   expect text_of(tab, ".save-warning")
     == "Your saved game has 3 more crossings, which this version of the page can’t play. Try reloading, since a move here would erase the rest."
+}
+
+// A word may be unknown, lack the letters or have been played, and may come at any crossing.
+test "the page warns exactly when it shows less than was saved" {
+  var save = saved_game(thrifty_words, count: each(1, 2, 20))
+  at = each(0, save.words.size / 2, save.words.size - 1)
+  save.words[at] = each(copy save.words[at], "zorbing", "zoo", "are")
+  tab = open_save(save)
+  left_out = save.words.size - tab.count(css(".ledger .word"))
+  expect tab.count(css(".save-warning")) == min(left_out, 1)
+  if left_out > 0 {
+    expect tab.has_text(css(".save-warning"), "has {left_out} more")
+  }
+}
+
+test "a save that can't be read is owned up to, until a move replaces it" {
+  tab = open_save(shown)
+  tab.store(:local, "journey", each("not json", `{"number": 9, "goat": "a new goat"}`))
+  if each(true, false) { tab.reload() }
+  expect text_of(tab, ".save-warning")
+    == "Your saved game can’t be read. A move here will replace it."
+  make(tab, :ask_magpie)
+  expect tab.count(css(".save-warning")) == 0
 }
