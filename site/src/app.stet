@@ -30,6 +30,7 @@ var popup: Popup? = none
 view Page() {
   <div class="page light">
     <Header/>
+    <SaveWarning/>
     <main>
       <Scene/>
       if play.ending is some(ending) {
@@ -78,4 +79,18 @@ view Header() {
       <button on.click={@popup = :new_game}>"New game"</button>
     </nav>
   </header>
+}
+
+view SaveWarning() {
+  if play.is_save_unreadable {
+    <p class="save-warning" role="alert">
+      "Your saved game can’t be read. A move here will replace it."
+    </p>
+  } else if play.crossings_left_out > 0 {
+    <p class="save-warning" role="alert">
+      "Your saved game has {play.crossings_left_out.with_noun("more crossing", "more crossings")}, "
+      "which this version of the page can’t play. "
+      "Try reloading, since a move here would erase the rest."
+    </p>
+  }
 }

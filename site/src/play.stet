@@ -16,6 +16,10 @@ pub live current = @saved.value.restore()
 pub live game = @current.game
 pub live ending = @current.ending()
 
+// Another version of the page may have saved what this one can't read or can't play.
+pub live is_save_unreadable = @saved.is_unreadable
+pub live crossings_left_out = @saved.value.words.size - @game.words.size
+
 pub var typed = ""
 pub live word = draft.tidy(@typed)
 pub live verdict = draft.judge(@game, @word)

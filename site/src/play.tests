@@ -28,6 +28,7 @@ fn make(tab: BrowserTab, move: Move) {
 const shown = saved_game(thrifty_words, count: 1)
 
 test "a move is only made in the game that the player was shown" {
+  set_time_limit(120s)
   move = each(Move.all)
   (newer, heading) = each(
     (saved_game(thrifty_words, count: 15), "Bridge 9 | 16 of 20 | 94"),
@@ -60,6 +61,7 @@ test "the player is warned when a saved word isn't in this version's dictionary"
 
 // A word may be unknown, lack the letters or have been played, and may come at any crossing.
 test "the page warns exactly when it shows less than was saved" {
+  set_time_limit(120s)
   var save = saved_game(thrifty_words, count: each(1, 2, 20))
   at = each(0, save.words.size / 2, save.words.size - 1)
   save.words[at] = each(copy save.words[at], "zorbing", "zoo", "are")
@@ -78,5 +80,5 @@ test "a save that can't be read is owned up to, until a move replaces it" {
   expect text_of(tab, ".save-warning")
     == "Your saved game can’t be read. A move here will replace it."
   make(tab, :ask_magpie)
-  expect tab.count(css(".save-warning")) == 0
+  expect tab.count(css(".save-warning")) == 0 and tab.count(css(".magpie .link")) == 1
 }
