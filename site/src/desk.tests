@@ -107,6 +107,13 @@ test "the longest words fit in the field" {
   expect text_of(tab, ".ledger .word") == "MISUNDERSTANDING"
 }
 
+test "a word that's too long isn't played as a shorter one" {
+  tab = open_game()
+  play_word(tab, "misunderstandings")
+  expect text_of(tab, ".progress dd") == "1 of 20"
+  expect text_of(tab, "#verdict.rebuffed") == "It can’t have more than 16 letters."
+}
+
 test "pressing Enter twice makes one crossing" {
   tab = open_game()
   play_word(tab, "rest")
