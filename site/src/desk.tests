@@ -114,6 +114,19 @@ test "a word that's too long isn't played as a shorter one" {
   expect text_of(tab, "#verdict.rebuffed") == "It can’t have more than 16 letters."
 }
 
+test "the word that's played is the whole of what the player wrote" {
+  set_time_limit(120s)
+  word = each("are", "overwhelming", "misunderstanding")
+  (before, after) =
+    each(("", ""), ("  ", " "), ("", "q"), ("", " tolls"), ("", "xxxxxxxxxxxxxxxxxxxxxxxxxxxxxx"))
+  written = "{before}{word}{after}"
+  tab = open_game()
+  if each(true, false) { tab.type("Your word", written) } else { tab.paste("Your word", written) }
+  expect tab.value("Your word") == written
+  tab.press("enter")
+  expect text_of(tab, ".ledger .word") == if after.is_blank() { word.upper_ascii() } else { "" }
+}
+
 test "pressing Enter twice makes one crossing" {
   tab = open_game()
   play_word(tab, "rest")
