@@ -2,7 +2,6 @@
 import ./bill { Charge }
 import ./bridge { Demand }
 import ./coin { Coins }
-import ./dictionary
 import ./draft
 import ./magpie { Magpie }
 import ./notebook { Notebook }
@@ -44,7 +43,6 @@ view WordForm(demand: Demand) {
         aria-label="Your word"
         aria-describedby="verdict"
         placeholder="Your word"
-        maxlength={dictionary.longest}
         autofocus
         autocomplete="off"
         autocapitalize="none"
@@ -82,7 +80,7 @@ view Bill() {
       <p class="nothing">
         if play.game.posted.is_empty() {
           "The first crossing is free."
-        } else if play.verdict is :blank | :not_letters {
+        } else if play.verdict is :blank | :not_letters | :too_long {
           "Each charge appears here as you type."
         } else {
           "No toll touches this one."

@@ -102,7 +102,6 @@ test "a word that costs more than the purse holds is refused" {
 
 test "the longest words fit in the field" {
   tab = open_game()
-  expect tab.attribute("Your word", "maxlength") == "16"
   play_word(tab, "misunderstanding")
   expect text_of(tab, ".ledger .word") == "MISUNDERSTANDING"
 }

@@ -15,16 +15,19 @@ pub const words: List<Text> = gather()
 // The build works these out, since a proof can't go through so long a list.
 const is_in_order: Bool = words.is_sorted()
 const is_all_letters: Bool = words.all(word => is_letters(word))
+const is_all_short: Bool = words.all(word => word.size <= longest)
 
 pub fn is_letters(text: Str) -> Bool {
   text.size > 0 and text.bytes.all(letter => letter is 'a'..='z')
 }
 
-pub proof fn holds_only_letters(text: Str) {
-  claim if words.has(text) { is_letters(text) }
+pub proof fn holds_only_typable_words(text: Str) {
+  claim if words.has(text) { is_letters(text) and text.size <= longest }
 
   prove is_all_letters
+  prove is_all_short
   prove every word in words { is_letters(word) }
+  prove every word in words { word.size <= longest }
 }
 
 pub fn has(word: Str) -> Bool {

@@ -3,16 +3,17 @@ import ./bill { Charge }
 import ./dictionary
 import ./game { Game, Refusal }
 
-pub type Verdict = blank | not_letters | refused(Refusal) | ready
+pub type Verdict = blank | not_letters | too_long | refused(Refusal) | ready
 
 pub fn tidy(typed: Str) -> Text { typed.trim().lower_ascii() }
 
 pub fn judge(game: Game, word: Str) -> Verdict {
   claim (result == :ready) == game.allows(word)
 
-  proof dictionary.holds_only_letters(word)
+  proof dictionary.holds_only_typable_words(word)
   if word.is_empty() { return :blank }
   if not dictionary.is_letters(word) { return :not_letters }
+  if word.size > dictionary.longest { return :too_long }
   if game.refusal(word) is some(reason) { :refused(reason) } else { :ready }
 }
 
@@ -22,13 +23,14 @@ pub fn charges(game: Game, word: Str) -> List<Charge> {
   claim if game.allows(word) { bill.is_whole(result, game.posted, word) }
   claim if game.allows(word) { bill.total(result) == bill.owed(game.posted, word) }
 
-  if judge(game, word) is :blank | :not_letters { [] } else { game.quote(word) }
+  if judge(game, word) is :blank | :not_letters | :too_long { [] } else { game.quote(word) }
 }
 
 pub fn explain(game: Game, word: Str) -> Text {
   match judge(game, word) {
     :blank => "Type a word. You’ll see the bill before you pay."
     :not_letters => "One word, please, in the letters A to Z."
+    :too_long => "It can’t have more than {dictionary.longest} letters."
     :refused(:game_over) => "The bridge is closed."
     :refused(:missing_letters) => "It still needs {missing_letters(game, word).join(" and ")}."
     :refused(:unknown_word) if word.size < dictionary.shortest => "It needs three letters or more."
