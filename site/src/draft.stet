@@ -10,6 +10,15 @@ pub fn tidy(typed: Str) -> Text { typed.trim().lower_ascii() }
 pub fn judge(game: Game, word: Str) -> Verdict {
   claim (result == :ready) == game.allows(word)
 
+  // The reason that the page is handed is a true one.
+  claim match result {
+    :blank => word.is_empty()
+    :not_letters => not dictionary.is_letters(word)
+    :too_long => word.size > dictionary.longest
+    :refused(reason) => game.refusal(word) == reason
+    :ready => true
+  }
+
   proof dictionary.holds_only_typable_words(word)
   if word.is_empty() { return :blank }
   if not dictionary.is_letters(word) { return :not_letters }
@@ -23,6 +32,10 @@ pub fn charges(game: Game, word: Str) -> List<Charge> {
   claim if game.allows(word) { bill.is_whole(result, game.posted, word) }
   claim if game.allows(word) { bill.total(result) == bill.owed(game.posted, word) }
 
+  // A goat who is short of coins for a word is shown why.
+  claim if dictionary.words.has(word) { bill.is_whole(result, game.posted, word) }
+
+  proof dictionary.holds_only_typable_words(word)
   if judge(game, word) is :blank | :not_letters | :too_long { [] } else { game.quote(word) }
 }
 
