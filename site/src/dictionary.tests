@@ -71,6 +71,22 @@ test "endings that change the spelling count, in British and American" {
     == []
 }
 
+// These come from the prose of software manuals, and not from memory.
+test "ordinary long words count" {
+  expect missing("""
+    acceleration adaptive advantageous affirmative anachronism architectural authoritative
+    bookkeeping caret chronological collaborative comparative complimentary condensation
+    consecutively contamination contradiction contradictory coordination customarily denotation
+    digestible discrepancy droppings elaboration enhancement equivalence experimentally exponential
+    forecasted fragmentation gif greyed homepage impervious inappropriate inducement infinitive
+    insecurity intermittent involuntary lambda mathematically misinformation multiplication
+    negligence optimization participation peculiarity placeholder precondition problematic
+    prospective redundancy resilience saturation statistically symmetrical terminology unauthorized
+    unintentional unresolved validation
+    """)
+    == []
+}
+
 test "a noun that ends in an irregular one has its plural too" {
   lookalikes = ["blouse", "caiman", "human", "ottoman", "shaman", "sis", "talisman"]
   (singular, plural) = each(
