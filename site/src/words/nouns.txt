@@ -1,13 +1,17 @@
 aardvark abacus abaya abbe abbess abbey abbot abbreviation abdomen abductor aberration ability abode
 abolition abomination abortion abrasion absence absentee abstraction absurdity abyss acacia academic
-academy acai accelerator accessory accident accolade accompaniment accomplice accomplishment
-accordion accountant accumulation accusation acetate achievement acid acolyte acorn acquaintance
+academy acai acceleration accelerator accessory accident accolade accompaniment accomplice
+accomplishment
+accordion accountant accumulation accusation acetate achievement acid acknowledgement acknowledgment
+acolyte acorn acquaintance
 acquisition acre acrobat acronym acrostic acrylic action activation activist activity actor actress
 actuary adage adagio adaptation addendum/addenda adder addiction
 addition additive adept adhesive adieu/adieux/adieus adjective
-adjunct adjustment admin administration administrator admiral admission adobe adolescent adoption
+adjunct adjustment admin administration administrator admiral admission admonition adobe adolescent
+adoption
 adoration adult advancement advantage advent adventure adventurer adverb adversary advert
-advertisement advisor adze aeon aerial aerie aerosol affair affection affidavit affiliate affinity
+advertisement advisor adze aeon aerial aerie aerosol affair affection affidavit affiliate
+affiliation affinity
 affirmation affliction afternoon agar agate agave agency agenda agent aggregation aggressor aglet
 agony agora agreement ague aide ailment aioli airbag airfield airhead airline airliner airlock
 airman/airmen airplane airport airship airstrip airway aisle ait alb albatross albino album alcohol
@@ -17,7 +21,7 @@ allusion almanac almond aloe alp alpaca alpha alphabet altar alteration alternat
 alum alumna/alumnae alumnus/alumni amah amateur ambassador
 ambiguity ambition ambulance amendment amenity amethyst amide amigo
 amine amnesty amoeba/amoebae/amoebas amp ampere ampersand
-amphibian amplitude amulet amusement anaconda anagram
+amphibian amplitude amulet amusement anachronism anaconda anagram
 analog analogue analogy analysis/analyses analyst anarchist anatomy ancestor anchovy android
 anecdote anemone anesthetic angel ani anil animal animation anion ankh ankle anklet annal annexe
 anniversary annotation announcement annoyance annual annuity anode anole anomaly anorak ant antacid
@@ -93,11 +97,12 @@ cab cabal cabana cabaret cabbage cabbie cabby cabin cabinet caboose cacao cachet
 cactus/cacti/cactuses cad cadaver caddie caddy cadence cadet cadre cafe cafeteria caftan caiman
 cairn calamity calculation calculator caldera calendar calf/calves caliber calico caliper calk
 calling callus calorie calypso calyx cam camel camellia cameo camera camisole campfire campground
-campsite campus canal canape canard canary cancer candidate candle candlestick canine canister
+campsite campus canal canape canard canary cancellation cancer candidate candle candlestick canine
+canister
 canker cannery cannibal cannon cannonball canon canopy cant cantaloupe cantata canteen canto canton
 cantor canvas canyon capability capacitor capacity cape capital capitol capon caprice capstan
 capsule captive captor capybara car carafe caramel carapace carat caravan caraway carb carbine
-carbon carboy carbuncle carcass cardigan cardinal
+carbon carboy carbuncle carcass cardigan cardinal caret
 caretaker cargo/cargoes/cargos caribou caricature carload
 carnation carnival carnivore carob carom carousel carpenter carpool carport carriage carrot cartel
 carton cartoon cartridge cartwheel carving casement cashbox cashew cashier casing casino cask casket
@@ -106,11 +111,13 @@ catamaran cataract catastrophe catcall category caterpillar cathedral cathode ca
 caucus cauldron cauliflower causeway cavalcade cavalier caveat caveman/cavemen cavern cavity cavy
 cay cedar ceiling celeb celebrant celebration celebrity cell cellar cellist cello cemetery censer
 census cent centaur centimeter centipede century cep ceramic cereal ceremony certainty certificate
+certification
 cesspool chaat chad chainsaw chairman/chairmen chaise chalet chalice chalkboard chamber chambermaid
 chameleon champagne chancel chancellor chandelier chandler chap chapel chaperone chaplain chapter
 character characteristic charade chard chariot charity
 charlatan chasm chateau/chateaux/chateaus chattel chauffeur
-chaw checkerboard checklist checkout checkpoint checkup cheddar cheek cheekbone cheese cheeseburger
+chaw checkbox checkerboard checklist checkout checkpoint checkup cheddar cheek cheekbone cheese
+cheeseburger
 cheesecake cheetah chef chemical chemist cheque cherry
 chert cherub/cherubim/cherubs chessboard chest chestnut
 chevron chick chickadee chicken chickpea chief chieftain chignon child/children childhood
@@ -118,7 +125,8 @@ chili/chilies chimera chimney chimp chimpanzee chin chinchilla chine chino chipm
 chive chloride chock chocolate choice choir chopstick chorale chord chore chough chow chowder chrome
 chromosome chrysalis chub chum chump chunk church churchyard churl chute chutney cicada cider cigar
 cigarette cinder cinema cipher circlet circuit circular circumstance circus cistern citadel citation
-citizen citron city civet civilian civilization clade claimant clamshell clan clank claret clarinet
+citizen citron city civet civilian civilization clade claimant clamshell clan clank claret
+clarification clarinet
 clarion classic classification classmate classroom
 clause clavicle clay claymore cleanup clearance clearing
 cleat clef cleft clergyman/clergymen cleric cliche client cliff cliffhanger climate clime clinic
@@ -127,22 +135,27 @@ clove clover clubhouse coachman/coachmen coal coalition coalmine coastline coati
 cobra cobweb coccyx cockatoo cockerel cockle cockney cockpit cockroach cocktail cocoa coconut cocoon
 cod coda codec codex/codices codger codicil coed coefficient
 coffee coffer coffin cog cognac cogwheel coho cohort
-coif coinage coincidence coke cola colander cold collage
+coif coinage coincidence coke cola colander cold collaboration collaborator collage
 colleague collection collective collector college
 collie collier collision cologne colon colonel colonist colonnade colony colorant colt column coma
 combatant combination combo comeback comedian comedy comet comeuppance comic comma commandment
-commando commentary commitment committee commodity commodore common commoner commotion communication
-communist community companion company comparison compartment compass competency competition
+commando commencement commentary commitment committee commodity commodore common commoner commotion
+communication
+communist community companion company comparison compartment compass compensation competency
+competition
 competitor compilation complaint completion complex complexion complexity complication component
-composite composition compulsion computation comrade conceit concept conception concert concerto
+composite composition compressor compulsion computation comrade conceit concept conception concert
+concerto
 concession conch/conches/conchs concierge conclave conclusion
 concord concourse concussion condiment condo condor
 conductor conduit cone confection conference confession confidant confidence configuration
 confirmation conga congratulation congress congressman/congressmen conifer conjecture conjunction
 conker connection connector conqueror conquest conscience conscript consequence conservative
 consideration consignment consolation consonant conspiracy constable constant constellation
-constitution constraint construction consul consulate consultant consultation contestant context
-continent contingent continuation contraction contractor contraption contribution contributor
+constitution constraint construction consul consulate consultant consultation contemporary
+contestant context
+continent contingent continuation contraction contractor contradiction contraption contribution
+contributor
 controversy conundrum convenience convent convention conversation conversion conveyor conviction
 convoy cookbook cookhouse cookie cookout coolant cooper coot copilot copper coppice copse copter
 copycat copyright coracle coral cordial corgi corkscrew corm cormorant corn corncob cornea cornet
@@ -177,21 +190,27 @@ deb debacle debt debtor debutante decade decal deceit decency deception decibel 
 deckchair deckhand declaration decor decoration decorator deduction deed deejay deep defector
 defence defendant defense deficiency deficit definition deformity degree deity delegation deletion
 deli delicacy deliverer delivery dell delta delusion demerit demigod demise demo democracy democrat
-demon demonstration den denial denim denizen denominator density dentist denture deodorant
-department departure dependant dependency dependent depot depression depth deputy derby derelict
+demon demonstration den denial denim denizen denominator denotation density dentist denture
+deodorant
+department departure dependant dependency dependent deployment depot depression depth deputy derby
+derelict derivation
 derivative derrick dervish descant descendant descent
-description desk desktop desperado/desperadoes/desperados despot
+description designation desk desktop desperado/desperadoes/desperados despot
 dessert dessertspoon destination destiny detachment detective detector detention detergent
 determinant deterrent deuce dev development deviation
 device devil devotee devotion dewdrop dewlap dhal
 dhow diabetic diadem diagnosis/diagnoses diagonal diagram dialect dialog dialogue diameter diamond
 diaper diaphragm diarist diary diatom diatribe dictator dictionary dictum diesel difference
-difficulty digit dignitary dignity digraph dike dilemma dill dime dimension dimple dimwit dinar
+difficulty digit dignitary dignity digraph digression dike dilemma dill dime dimension dimple dimwit
+dinar
 dinghy dingo/dingoes dinner dinosaur dint diocese diode diorama dioxide diploma diplomat dipstick
 direction directive director directory dirge dirk dis disability disadvantage disagreement
-disappointment disaster disc disciple disco discomfort discord discourse discovery discus discussion
-disease dishcloth dishrag dishwasher disk diskette dismissal disorder disposal disposition
-disruption distaff distinction distortion distraction distribution district disturbance ditto ditty
+disappointment disaster disc disciple disco discomfort discord discourse discovery discrepancy
+discus discussion
+disease dishcloth dishrag dishwasher disk diskette dismissal disorder displacement disposal
+disposition
+disruption dissection distaff distinction distortion distraction distribution distributor district
+disturbance ditto ditty
 div diva divan diversion dividend divinity division divisor divorcee divot doc docket dockhand
 dockyard doctrine documentary dodo doe doer doge doggie doggy doghouse dogie dogma dogwood doily
 doing dojo doll dollar dollop dolly dolmen dolphin dolt domain dome domicile dominion
@@ -203,7 +222,8 @@ drainpipe drake dram drama dramatist drapery draught drawback drawbridge drawing
 dressing dressmaker driveway droid dromedary droplet dropout drought drove drover drugstore druid
 drumbeat drumstick drunk drunkard drupe dryad dryer ducat duchess duchy duckling duct dud dude due
 duet duff duffel duffer dugong dugout duke dukedom dulcimer dumbbell dummy dumpling dumpster dunce
-dune dungeon duo duplex duration dustbin dustpan duty duvet dweeb dwelling dyad dynamic dynamo
+dune dungeon duo duplex duplication duration dustbin dustpan duty duvet dweeb dwelling dyad dynamic
+dynamo
 dynasty dyne
 
 eagle eaglet ear earache earbud eardrum earful earl earldom earlobe earmuff earning earphone
@@ -212,23 +232,28 @@ eclair ecologist economist economy ecosystem ecstasy edema edict edifice edition
 educator eel effigy effort eft eggbeater eggcup egghead eggplant eggshell ego egret eider eight
 eighth eighty ejection eland elastic elder elderberry election elector electrician electrode
 electron elegy element elephant elevation elevator eleven
-elf/elves elite elixir elk ell ellipse ellipsis/ellipses elm
+elf/elves elimination elite elixir elk ell ellipse ellipsis/ellipses elm
 elver embankment embargo/embargoes embarrassment embassy ember emblem embryo emcee emerald emergency
 emigrant emir emirate emissary emission emo emoji emotion emperor emphasis/emphases empire employee
 emporium empress emu emulsion enactment encampment enclave enclosure encore encouragement encryption
-encyclopedia endgame ending endive endorsement enemy energy engagement engine engraving enigma
-enlargement enmity enquiry ensemble ensign enterprise enthusiast entity entourage entrant entree
+encyclopedia endgame ending endive endorsement enemy energy engagement engine engraving enhancement
+enigma
+enlargement enmity enquiry enrollment ensemble ensign entanglement enterprise enthusiast entitlement
+entity entourage entrant entree
 entrepreneur entry envelope environment envoy enzyme eon epaulet epee epic epicure epidemic epigram
 epilogue epiphany episode epistle epitaph epithet epitome epoch/epochs epode epoxy equation equator
 equinox equity equivalent era erasure erg ermine erne
 errand erratum/errata error eruption escalator escapade
-escapee escarpment espresso essayist essence essential establishment estate ester estuary eta
+escapee escarpment espresso essayist essence essential establishment estate ester estimation estuary
+eta
 etching eternity ether ethic etude etui eulogy eunuch/eunuchs
 euphemism euro evacuee evaluation evasion eve evening
-event evergreen evil ewe ewer exam examination example excavation exception excess exclamation
+event evergreen eviction evil ewe ewer exam examination example excavation exception excess
+exclamation
 exclusion excursion execution executive executor exemption exertion exhibition existence exodus
 expanse expansion expat expectation expedition expense expert explanation expletive explorer
-explosion explosive expo exponent exposure expression expulsion extension extent exterior extinction
+explosion explosive expo exponent exposition exposure expression expulsion extension extent exterior
+extinction
 extra extreme extremity extrovert eyeball eyebrow eyeful eyeglass eyelash eyelet eyelid eyepatch
 eyepiece eyesore eyetooth/eyeteeth eyewitness eyrie
 
@@ -255,7 +280,7 @@ foodstuff football footballer footbridge footfall foothill foothold footing foot
 footpath footprint footrest footstep footstool fop forearm
 forebear forefather forefinger forefoot/forefeet forefront
 forehead foreigner foreleg forelock foreman/foremen forest forester foreword forgery forklift
-formality formation formula/formulae/formulas fort forte
+formality formation formula/formulae/formulas formulation fort forte
 fortnight fortress fortune forty forum fossil foundation
 foundling foundry fount fountain four foursome fourteen fourth fowl foxglove foxhole foxhound
 foxtail foxtrot foyer fracas fractal fraction fragrance frailty framework franc franchise frat
@@ -272,11 +297,12 @@ gamut gander ganglion/ganglia gangplank gangster gangway
 gannet gantry gaol gaper gar garage gardenia gargoyle garment garnet
 garret garter gas/gases/gasses gasket gateau/gateaux gatehouse
 gatekeeper gatepost gateway gathering gator gaucho gaud gauntlet gauze gavel gavotte gazebo gazelle
-gazette gearbox gecko geek geezer geisha gelatin gelding gem gemstone gender gene general generation
+gazette gearbox gecko geek geezer geisha gelatin gelding gem gemstone gender gene general
+generalization generation
 generator genet genie genius genome genre gent gentian gentleman/gentlemen genus/genera geode
 geologist geranium gerbil germ gerund getaway getup geum
 gewgaw geyser gherkin ghetto/ghettoes/ghettos ghoul giant
-giantess gib gibbet gibbon giblet gig gigabyte gigue gill gimlet gimmick gin ginger gingersnap
+giantess gib gibbet gibbon giblet gif gig gigabyte gigue gill gimlet gimmick gin ginger gingersnap
 ginkgo giraffe girl girlfriend girth gist gite gizmo gizzard glacier glade gladiator gland glass
 glassful glazier glebe glen glob globe globule glossary glowworm glutton glyph gnat gnome gnu goal
 goalie goalkeeper goalmouth goalpost goat goatee goatherd goatskin gob gobbet goblet goblin goby god
@@ -317,11 +343,11 @@ herbalist herbivore herdsman/herdsmen heresy heretic heritage hermit hermitage h
 heroine heron herring hesitation hexagon heyday hiatus hibiscus hick hickory hideaway hideout
 hierarchy high highchair highland highway hill hillock hillside hilltop hilt hind hindrance hinny
 hinterland hip hippie hippo hippopotamus/hippopotami/hippopotamuses
-hippy hipster hireling historian history hitman/hitmen hoagie hob hobbit
+hippy hipster hireling histogram historian history hitman/hitmen hoagie hob hobbit
 hobby hobbyist hobgoblin hobnail hobo/hoboes/hobos hod
 hoedown hogan hogshead holdall holding holdup holidaymaker
 holly hollyhock hologram holster holt homage homebody
-homeland homeowner homer homeroom homestead hometown
+homeland homeowner homepage homer homeroom homestead hometown
 homicide homily homonym honcho honey honeybee honeycomb honeydew honeymoon hoodie hoodlum hoofbeat
 hookah hookup hooligan hoopoe hopeful horde horizon hormone hornbill hornet hornpipe horoscope
 horror horse horsefly horseman/horsemen horseshoe horsewhip hosanna hospice hospital hostage hostel
@@ -336,21 +362,31 @@ hypothesis/hypotheses hyrax
 iamb ibex ibis iceberg icebox icecap iceman/icemen icicle icing icon idea ideal idealist
 identification identity ideology idiom idiot idler idol idyll igloo ignition iguana ikon ilk ill
 illness illumination illusion illustration imagination imam imbalance imitation imitator immigrant
-immigration immortal imp impala impasse imperative implementation implication imposter impostor
-impression improvement impulse impurity inbox incantation incentive inchworm incident incision
-incisor inclination inclusion income inconsistency incubator incumbent incursion indentation
-indication indicator indie indignity individual industry inequality infant infection inference
-inferior inferno infidel infield infinity infirmary influx informant infringement infusion ingenue
-ingot ingrate ingredient inhabitant inheritance initiative injection injunction injury injustice
+immigration immortal imp impala impasse imperative impersonation implementation implication
+impossibility imposter impostor
+impression improvement impulse impurity inaccuracy inbox incantation incarnation incentive inchworm
+incident incision
+incisor inclination inclusion income inconsistency inconvenience incubator incumbent incursion
+indentation
+indication indicator indie indignity individual inducement industry inequality infant infection
+inference
+inferior inferno infidel infield infinitive infinity infirmary influx informant infrastructure
+infringement infusion ingenue
+ingot ingrate ingredient inhabitant inheritance inhibition initiative injection injunction injury
+injustice
 inkblot inkjet inkling inkpot inkwell inlet inmate inn inning
 innkeeper innocent innovation innuendo/innuendoes/innuendos
-input inquest inquiry inroad inscription insect insertion inset inside insider insight insole
+input inquest inquiry inroad inscription insect insecurity insertion inset inside insider insight
+insole
 inspection inspector inspiration installation instance instant instep instinct institution
 instruction instructor instrument insulator intake integer integration intellect intensity intent
-intention interaction intercom interface interior interlude internal interpretation interruption
-intersection interval intestine intro introduction introvert intrusion intuition invalid invasion
+intention interaction intercom interface interior interlude intermediary internal interpretation
+interruption
+intersection interval intervention intestine intro introduction introvert intrusion intuition
+invalid invasion
 invention inventor inventory inverse inversion investigation investment investor invitation
-invocation ion iota iris irony irregularity irrigation irritant island islander isle islet isobar
+invocation involvement ion iota iris irony irregularity irrigation irritant island islander isle
+islet isobar
 isomer isotope isthmus italic item iteration itinerary ivory ivy
 
 jabot jacaranda jackal jackass jackboot jackdaw jacket jackhammer jackknife/jackknives jackpot
@@ -360,7 +396,8 @@ jellybean jenny jerboa jerkin jersey jetliner jetpack jetty jewel jeweler jewell
 jigsaw jimmy jinn jinx jitney jive job jobber jock joey jogtrot joist jokester jonquil joss jotting
 joule journal journalist jowl joy joyride joystick jubilee judgement judgment judiciary jug jugful
 juggernaut jugular jujube jukebox julep jumbo jumpshot jumpsuit junco junction juncture jungle
-junior juniper junket junkie junkyard junta jurist juror jury justice juvenile
+junior juniper junket junkie junkyard junta jurisdiction jurist juror jury justice justification
+juvenile
 
 kabob kaftan kaiser kale kaleidoscope kame kangaroo kanji karat kart kazoo kea kebab keel keepsake
 keg kelp kelpie kelt kelvin kennel kepi kerb kerchief kerfuffle kernel kestrel ketch ketchup kettle
@@ -374,7 +411,8 @@ knoll knothole knucklehead knur koala koan kob kohlrabi
 kola kook kookaburra kopek kraal krait kraken kudu kukri kulak kumquat
 
 lab laboratory laburnum labyrinth lac lackey lacuna lad ladder laddie lady ladybird ladybug lager
-laggard lagoon lair laird lake lakeshore lakeside lam lama lambkin lamp lamppost lamprey lampshade
+laggard lagoon lair laird lake lakeshore lakeside lam lama lambda lambkin lamp lamppost lamprey
+lampshade
 lancet landfall landfill landing landlady landline landlord landmark landmass landmine landowner
 landslide lane language lantern lanyard lapdog lapel lapful laptop lapwing larceny larch larder
 lariat larkspur larva/larvae/larvas larynx lasagna laser lass
@@ -403,12 +441,13 @@ lupine luster lustre lute luxury lyceum lychee lynchpin lynx lyre lyrebird lyric
 
 macaque macaroon macaw mace machete machinist mackerel mackintosh macro madam madcap madhouse
 madman/madmen madrigal maelstrom maestro mafia magazine mage magenta maggot magician magistrate
-magma magnate magnet magnitude magnolia magnum magpie maharaja mahogany mahout maid maiden mailbag
+magma magnate magnet magnification magnitude magnolia magnum magpie maharaja mahogany mahout maid
+maiden mailbag
 mailbox mailman/mailmen mailroom main mainframe mainland mainsail mainstay majesty majority makeover
 makeup mako malady male mall mallard mallet mallow mama mamba mambo mamma mammal mammoth management
 manatee mandarin mandible mandolin mandrake mandrill mane manger mango/mangoes/mangos mangrove
-manhole manhunt mania maniac manifesto/manifestoes/manifestos
-manifold mannequin manner mannerism manor manse mansion manta
+manhole manhunt mania maniac manifestation manifesto/manifestoes/manifestos
+manifold manipulation mannequin manner mannerism manor manse mansion manta
 mantel mantis mantle mantra manual manure manuscript maple mapmaker mapping maraca marathon mare
 margarine margin marigold marimba marina marinade marine mariner marionette marketplace marking
 marksman/marksmen markup marlin marmalade marmoset marmot marque marquee marquis marriage marrow
@@ -424,7 +463,7 @@ membrane meme memento/mementoes/mementos memo memoir memorandum/memoranda/memora
 memorial memory menagerie menhir menorah menu mercenary merchant
 mercy meridian meringue merino merl merlin mermaid merman/mermen mesa meson mesquite messenger
 messiah metal metamorphosis/metamorphoses metaphor mete meteor
-meteorite method metre metric metro metronome metropolis
+meteorite method methodology metre metric metro metronome metropolis
 mezzanine mezzo miasma mic mica microbe microchip micron microphone microscope midden middle
 middleman/middlemen midge midpoint midriff midterm
 midwife/midwives mien migraine migrant migration mike mil
@@ -432,8 +471,10 @@ mile mileage milepost milestone milieu militant militia milkmaid milkman/milkmen
 millennium/millennia millet milligram millimeter milliner million millionaire millipede millisecond
 millpond millstone mimosa minaret mindset minefield mineral mineshaft mini miniature minibar minibus
 minim minimum minion miniskirt ministry minivan mink minnow minor minority minster minstrel minuet
-minus minute minx miracle mirage miscreant miscue misdeed miser misery misfit misfortune misgiving
-mishap mishmash misnomer missal missile mission missionary missive misstep mister mistral mistress
+minus minute minx miracle mirage miscalculation miscreant miscue misdeed miser misery misfit
+misfortune misgiving
+mishap mishmash misnomer missal missile mission missionary missive misspelling misstep mister
+mistral mistress
 mite miter mitre mitt mitten mixtape mixture mixup mizzen mnemonic moa moat mobile mobster moccasin
 mocha mockery mockingbird mockup mod mode modem modicum modification module modulus/moduli moggy
 mogul molar molding mole molecule molehill moll mollusc mollusk mom moment momma mommy monad
@@ -445,7 +486,8 @@ mosquito/mosquitoes/mosquitos moss mote motel motet moth
 mothball motif motivation motive motorbike motorboat
 motorcade motorcycle motorhome motorist motorway motto/mottoes mountain mountaineer mouse/mice
 mousehole mouser mousetrap mousse moustache mouthful mouthpiece movement movie mudflat mudguard
-mudroom mudslide muffin mugful mugshot mulberry mulch mule mullet mullion multiple multitude mum
+mudroom mudslide muffin mugful mugshot mulberry mulch mule mullet mullion multiple multiplication
+multitude mum
 mummer mummy municipality munition muon mural murre museum musical musician musk musket musketeer
 muskrat muslin mussel must mustache mustang mustard mutant mutation mutineer mutt mutton myna mynah
 myriad myrtle mystery mystic mystique myth mythology
@@ -477,8 +519,10 @@ oilcan oilcloth oilfield oilman/oilmen oilskin ointment okapi okra oldie oleande
 oligarch/oligarchs olio olive omega omelet omelette omen omission omnibus omnivore one onion
 onlooker onrush onset onslaught onus onyx opah opal opening opera operand operation operator
 operetta opiate opinion opossum opponent opportunity opposite oppressor opsin optic optician
-optimist option opus oracle oral orange orangutan oration orator oratorio orb orc orca orchard
-orchestra orchid ordeal orderly ordinal ordinance ore organ organism organist organization oriel
+optimist optimization option opus oracle oral orange orangutan oration orator oratorio orb orc orca
+orchard
+orchestra orchid ordeal orderly ordinal ordinance ore organ organisation organism organist
+organization oriel
 orifice origin original originator oriole orphanage orrery oryx osier osprey ostler ostrich other
 otter ottoman ounce outage outboard outbreak outburst outcast outcome outcrop outcry outfall
 outfield outfielder outflow outhouse outing outlay outlet outlier outlook outpost output outrider
@@ -487,7 +531,8 @@ overcoat overdraft overhead overlord overpass oversight overtone overture overvi
 owlet ownership oxbow oxcart oxeye oxford oxide oxlip oxtail oxymoron oyster
 
 pacemaker pachyderm pacifist packet pact paddock paddy padre paean paella pagan pageant pagoda pail
-painkiller paintball paintbrush painting paisley pajama pal palace paladin palate palaver palette
+painkiller paintball paintbrush painting pairing paisley pajama pal palace paladin palate palaver
+palette
 palfrey palindrome paling palisade pall pallet palomino pampa pamphlet panacea pancake pancreas
 panda pandemic pane panelist pang pangolin pannier panorama panpipe pansy pantheon panther pantomime
 pantry pap papa papaw papaya paper paperback paperboy paperclip paperweight papoose paprika par
@@ -501,11 +546,13 @@ pastry pasty pate patella path pathogen pathway patient patina patio patriarch/p
 patrolman/patrolmen patron patsy patty paunch pauper pavement paver pavilion pavlova pawl pawnbroker
 pawnshop pawpaw pawprint paycheck payday payee payload payment payoff payout payphone payroll pea
 peacemaker peach peacock peahen peanut peapod pear pearl peasant peat pebble pec pecan peccary
-pectin pedant pedestal pedestrian pedicure pedigree pediment pedlar peephole peerage peewit peke
+pectin peculiarity pedant pedestal pedestrian pedicure pedigree pediment pedlar peephole peerage
+peewit peke
 pekoe pelican pellet pelmet pelvis penalty penance penchant pendant pendulum penguin peninsula
 penitent penknife/penknives pennant pennon penny pensioner pentagon pentagram penthouse peon peony
 peppercorn peppermint peptide percent percentage perception peregrine perennial performance pergola
-peri peril perimeter period periodical periscope periwinkle permission peroxide persimmon person
+peri peril perimeter period periodical periscope periwinkle permission permutation peroxide
+persimmon person
 persona personality perspective persuasion peseta peso pessimist pest pesticide pestle petal petard
 petrel petticoat petunia pew phaeton phage phalanx phantasm phantom pharaoh pharmacist pharmacy
 pharynx pheasant phenomenon/phenomena phi phial philosopher philosophy phlox phobia phoenix phoneme
@@ -517,7 +564,8 @@ pincer pincushion pineapple pinecone pinhead pinhole
 pink pinkie pinky pinnacle pinprick pinstripe pint
 pinto pinup pinwheel pion pipeline pipette pipit pippin pipsqueak piranha pistachio piste pistil
 pistol piston pita pitchfork pitchman/pitchmen pitfall pith piton pittance pixel pixie pizza
-pizzeria placard placebo placemat placement placenta plaid plain plaint plaintiff plait planet
+pizzeria placard placebo placeholder placemat placement placenta plaid plain plaint plaintiff plait
+planet
 plantain plantation plaque plasma plastic plateau/plateaux/plateaus
 plateful platelet platen platform platitude
 platoon platter platypus plaudit playbill playbook playboy playground playhouse playlist playmate
@@ -525,25 +573,29 @@ playoff playpen playroom playtest plaything playwright plaza plea pleasantry ple
 plectrum plexus plight plimsoll plinth plover plowman/plowmen plowshare ploy plughole plugin plum
 plumage plural plus pock pocketbook pocketful pockmark podcast podium poem poet poetess poinsettia
 pol polecat polemic policeman/policemen policewoman/policewomen policy politician polity polka
-pollen pollock pollster pollutant polo poltergeist polyester polyglot polygon polymath polymer polyp
+pollen pollock pollster pollutant polo poltergeist polyester polyglot polygon polymath polymer
+polynomial polyp
 pom pomade pome pomegranate pomelo pommel pompom poncho pond pone poniard pontiff pontoon pony
-ponytail pooch poodle pope popgun popinjay poplar popover poppy popsicle populace population porch
+ponytail pooch poodle pope popgun popinjay poplar popover poppy popsicle populace population popup
+porch
 porcupine porkchop porker porpoise porridge portable portage portal portcullis portent porter
 portfolio porthole portico/porticoes/porticos portrait
 portrayal poser poseur positive positron posse possession
 possibility possum postbox postcard postcode posterior postern posting postman/postmen postmark
 postscript posy potato/potatoes potentate potential potful potholder pothole potion potluck potpie
 potshot pottery potty pouf poultice powerhouse powwow pox practitioner prairie praline pram
-prankster prat prawn preamble precaution precedent precept precinct precipice precursor predator
+prankster prat prawn preamble precaution precedent precept precinct precipice precondition precursor
+predator
 predecessor predicament predicate prediction prefab prefect preference pregnancy prelate prelude
-premier premise premium premonition prep preparation preposition prequel prescription presence
+premier premise premium premonition prep preparation preposition prequel prerequisite prescription
+presence
 presentation preset presidency president preteen
 pretence pretense pretext pretzel priest priestess prig
 primary primate primitive primrose prince princess principal principle printout prion prior priority
 priory prism prison prisoner private privateer privet privy prizefight pro probability problem
 proboscis procedure proceeding procession processor proctor prodigy product production prof
 profession professional professor prognosis/prognoses
-programme progression projectile projection projector prologue
+programme progression prohibition projectile projection projector prologue
 prom promo promontory promotion prong pronoun pronunciation propagation property prophecy prophet
 proponent proportion proposal proprietor prosecutor
 prosthesis/prostheses protection protector protege protein protocol
@@ -569,25 +621,33 @@ rapport raptor rapture rarebit rarity rascal rash rasher raspberry raster ratel 
 rationale rattan rattlesnake raven ravine ray rayon razor razorback reaction reactor reading readout
 reagent realist reality realm realtor rearrangement rebar rebellion rebirth rebus rebuttal receipt
 receptacle reception receptor recess recession recipe recipient recital recluse recollection
-recommendation reconciliation recording recourse recovery recreation rectangle rector rectory
-recursion red redan redbird redcoat redhead redoubt reduction redwing redwood reed reefer reeve
+recommendation reconciliation reconstruction recording recourse recovery recreation rectangle rector
+rectory recurrence
+recursion red redan redbird redcoat redhead redoubt reduction redundancy redwing redwood reed reefer
+reeve
 refectory referendum/referenda/referendums referral refinement
 refinery reflection reflector reflex refraction refreshment
 refrigerator refuge refugee refusal regatta regency regent regime regimen regiment region registrar
-registration registry regular regulation regulator rehearsal rejection rejoinder relation
-relationship relative relic relief religion remainder rematch remembrance reminder remnant removal
-renaissance rendition renegade renewal rental rep repast repayment repellent repertoire repetition
+registration registry regression regular regulation regulator rehearsal rejection rejoinder relation
+relationship relative relic relief religion relocation remainder rematch remembrance reminder
+remnant removal
+renaissance rendering rendition renegade renewal rental rep repast repayment repellent repertoire
+repetition
 replacement replica repository representation representative reprisal repro reprobate reproduction
 reproof reptile republic republican reputation requiem requirement requisite resale resemblance
-resentment reservation reservoir residence resident residue resignation resin resistor resolution
+resentment reservation reservoir residence residency resident residue resignation resin resistor
+resolution
 resource respite response responsibility restaurant restoration restraint restriction restroom
-retina retinue retiree retirement retrial retrieval reunion revelation revelry revenue reverend
+resurrection
+retina retinue retiree retirement retraction retrial retrieval reunion revelation revelry revenue
+reverend
 reverie reversal revision revival revolution revue rhapsody rhea rheostat rhino rhinoceros rhizome
 rho rhombus rhubarb rhythm ria rial ribbon ribcage rice rick rickshaw rift rigor rigour rill rime
 rind ringleader ringlet ringmaster ringside ringtone rink ripcord riposte riptide risotto rissole
 rite ritual rivalry river riverbank riverbed riverboat riverside riviera rivulet roach road
 roadblock roadhouse roadmap roadside roadster roadway roan robbery robin robot roc rockery rockfall
-rockslide rod rodent rodeo roe roebuck rogue role rollover romantic rondo rood rooftop rookery
+rockslide rod rodent rodeo roe roebuck rogue role rollout rollover romantic rondo rood rooftop
+rookery
 rookie roomful roommate rosary rose rosebud rosebush rosehip rosette rosin roster rostrum rota
 rotary rotation rotor rotter rotunda rouble roundabout roundel rounder roundup roundworm routine
 rowan rowboat rowdy rowlock royal royalist royalty rubberneck rube ruble rubric ruby rucksack ruckus
@@ -628,7 +688,8 @@ showman/showmen showpiece showroom shrew shrike shrimp shrine shrub shrubbery sh
 shutout shuttlecock shyster sib sibling sibyl sickbed sickle sickness sidebar sideboard sideburn
 sidecar sidekick sideline sideshow sidewalk siding siege sienna sierra siesta sighting sigil sigma
 signatory signature signboard signet signpost silicate silk silkworm sill silo silversmith sim
-simian similarity simile simpleton simulation simulator sine sinecure sinew singlet singleton
+simian similarity simile simpleton simplification simulation simulator sine sinecure sinew singlet
+singleton
 singular sinkhole sinus sir siren sirloin sirocco sis siskin sissy sister sitar sitcom sitting
 situation six sixpence sixteen sixth sixty skateboard skeg skein skeleton skeptic sketchbook skiff
 skill skillet skinflint skink skit skittle skua skull skullcap sky skylark skylight skyline
@@ -643,12 +704,15 @@ solicitor solid soliloquy solitaire soloist solstice solute solution solvent som
 sonar sonata song songbird songbook songsmith songwriter sonnet soothsayer sophist sophistication
 sophomore soprano sorbet sorcerer sorceress sore sorority sorrel sortie sot sou souffle souk soul
 soundboard soundtrack soup sourpuss southerner southpaw souvenir sovereign soviet soybean spa
-spacebar spacecraft spaceman/spacemen spaceship spacesuit spacewalk spaniel spanner sparkplug
+spacebar spacecraft spaceman/spacemen spaceship spacesuit spacewalk spacing spaniel spanner
+sparkplug
 sparrow spasm spat spate spatula speakeasy spec special specialist specialization specialty specific
-specification specimen speck spectacle spectator specter spectre spectrum/spectra speech speedboat
+specification specimen speck spectacle spectator specter spectre spectrum/spectra speculation speech
+speedboat
 speedometer speedway spelling spendthrift sphere sphinx spider spiderweb spiel spigot spillage
 spindle spine spinet spinnaker spinney spinster spire spitfire spittoon spiv spleen spoke
-spokesman/spokesmen spoonbill spoonful spoor spore sporran sportsman/sportsmen spouse sprag sprat
+spokesman/spokesmen sponsorship spoonbill spoonful spoor spore sporran sportsman/sportsmen spouse
+sprag sprat
 spreadsheet spree sprig springboard springbok sprit sprite sprocket spud spume spyglass squab squad
 squadron squeegee squib squid squirrel stadium/stadia/stadiums
 stag stagecoach stagehand stair staircase stairway
@@ -665,9 +729,11 @@ stowaway straight strait stranger stratagem strategy stratum/strata straw strawb
 streetcar streetlight strength striation stricture stripling strobe strongbox stronghold
 strongman/strongmen strop strudel stubble stucco student studio stuffing stupa stupor sturgeon sty
 stye stylist stylus sub subclass subfloor subgroup submarine submission subordinate subplot subpoena
-subscript subscription subsection subset subsidy substance substitution substrate subtext subtitle
+subscript subscription subsection subset subsidiary subsidy substance substitution substrate subtext
+subtitle
 subtlety subtotal suburb subway success succession successor succulent suede suet sugarplum
-suggestion suitcase suite suitor sulfate sulfide sultan sultana sumac summary summer summit sump
+suggestion suitcase suite suitor sulfate sulfide sultan sultana sumac summary summation summer
+summit sump
 sunbeam sunbed sunburn sunburst sundae sundial sundown sundress sunflower sunhat sunlamp sunrise
 sunroof sunroom sunscreen sunset sunshade sunspot suntan supercar superhero/superheroes superior
 superman/supermen supermarket supernova superpower superstar superstition supervisor supper
@@ -692,7 +758,7 @@ teasel teaspoon teat tech/techs techie technician technique
 technology teddy teen teenager teepee teff telegram
 telethon television telex telltale telly temperament temperature tempest template temple tempo
 temptation ten tenancy tenant tench tendency tendon tendril tenement tenet tenner tenon tenor tenpin
-tension tentacle tenth tenure tepee tequila terminal
+tension tentacle tenth tenure tepee tequila terabyte terminal termination terminator terminology
 terminus/termini/terminuses termite tern terrain terrapin
 terrarium terrier terrine territory terror terrorist testament testimony tetra textbook textile
 thane theater theatre theft theist theme theologian theorem theorist theory therapist therapy
@@ -742,7 +808,8 @@ vac vacancy vaccination vaccine vagabond vagary vagrant vale valentine valet val
 valuation valve vamp vampire van vandal vane vanguard vanilla vanity vantage vapor vapour variable
 variance variant variation variety varlet varmint varsity vase vassal vat vector veep vegan
 vegetable vegetarian veggie vehicle veld velocity velour velvet vendetta vendor venom ventricle
-venue veranda verandah verb verbena verdict verger verity verruca verse version vertebra/vertebrae
+venue veranda verandah verb verbena verdict verger verification verity verruca verse version
+vertebra/vertebrae
 vertebrate vertex/vertices vertical vesper vessel vestibule vestige vestment vestry vetch veteran
 vexation viaduct vial viand vibe vibration vibrato vicar vicarage vice viceroy vicinity victim
 victor victory victual vicuna vid videogame videotape viewpoint vigil vigilante vignette viking
@@ -751,7 +818,7 @@ violation violet violin violinist viper virago vireo virgin virtue virtuoso viru
 viscount vise vision visionary visitation visitor visor vista visual vital vitamin vixen vizier vlog
 vocabulary vocal vocalist vocation vodka vogue voicemail
 volcano/volcanoes/volcanos vole volleyball volt
-voltage volume vortex/vortices/vortexes votary vowel vroom vulture
+voltage volume vortex/vortices/vortexes votary vowel vroom vulnerability vulture
 
 wader wadi wafer wagon wagoner wagtail waif wain wainscot waist waistband waistcoat waistline
 waitress wale walkabout walkout walkover walkthrough walkway wallaby wallet walleye wallflower
@@ -773,8 +840,10 @@ wingtip winning wino wiretap wisdom wisecrack wishbone wisp wisteria wit witch w
 witticism wiz wizard woe wok wold wolfhound wolfpack wolverine woman/women womb wombat wonderland
 wonk wont wonton wood woodbine woodchuck woodcock woodcut woodcutter woodland woodlot
 woodlouse/woodlice woodpecker woodpile woodshed woodsman/woodsmen woodwind woodworker wool woolen
-wording wordsmith workaround workbench workbook workbox workday workforce workhorse workhouse
-working workload workman/workmen workout workplace workroom worksheet workshop workspace worktop
+wording wordsmith workaround workbench workbook workbox workday workflow workforce workhorse
+workhouse
+working workload workman/workmen workout workplace workroom worksheet workshop workspace workstation
+worktop
 world wormhole wort wrack wraith wrapping wrasse wreath wren wretch wright wrist wristband wristlet
 wristwatch writ writing wrongdoer wuss wyvern
 

@@ -1,35 +1,47 @@
 aback abaft abeam abed abject* ablaze ableism abloom abnormal* aboard abominable* about above
 abrasive* abreast abroad abrupt* abruptness abs absent* absolute* absorbent absurd* abundance
-abundant* abusive* abuzz abysmal* acceptable* acceptance accessible accidental* accordingly
+abundant* abusive* abuzz abysmal* acceptable* acceptance accessibility accessible accidental*
+accordance accordingly
 accountable accuracy accurate* accursed acerbic achievable achingly acidic acidity acme acne
 acoustic acrid acrobatic across actionable active* actual* acuity acumen acute* adamant* adaptable
-addictive additional* adequate* adjacent adjustable admirable* admiration admiringly ado adorable*
-adoringly adrift adroit* ads adulthood adventurous adverse* adversity advice advisable aegis aerobic
-aesthetic afar affable* affectionate* affluent affordable afield afire aflame afloat afoot afore
+adaptive
+addictive additional* adequate* adherence adjacent adjustable administrative admirable* admiration
+admiringly admittedly ado adorable*
+adoringly adrift adroit* ads adulthood advantageous adventurous adverse* adversity advice advisable
+advisory aegis aerobic
+aesthetic aesthetics afar affable* affectionate* affiliated affirmative affluent affordable afield
+afire aflame afloat afoot afore aforementioned
 afoul afraid afresh aft after afterglow afterlife aftermath afterward afterwards again against agape
-ageless aggravation aggression aggressive* aghast agile* agility aglow ago agog agonizing*
+ageless aggravation aggression aggressive* aghast agile* agility aglow agnostic ago agog agonizing*
 agreeable* agriculture aground aha ahead ahem ahoy aimless* airborne aircraft airless airmail
 airspace airtight ajar akimbo akin alabaster alack alacrity alarmingly alas albeit alchemy alcoholic
-alee alertly alertness alfalfa alfresco alga algae algebra alike alimony alive alkaline all allergic
+alee alertly alertness alfalfa alfresco alga algae algebra alike alimony alive alkaline all
+allegedly allergic
 allspice almighty almost alms aloft aloha alone along alongside aloof aloud alphabetic alphabetical
 alphabetically alpine already alright also alt alternately alternatively although altogether
 altruism aluminium aluminum alumni always amazingly amber ambience ambient ambiguous* ambitious*
 ambivalent ambrosia amen amenable amiable* amicable* amid amidst amiss amity ammo ammonia ammunition
-amnesia amok among amongst amoral amorous amorphous amusingly analytic anarchy ancestral ancestry
-ancient and anemia anemic anew angelic angelically angst anguish anguished angular anime animosity
-anise aniseed annoyingly annually anon anonymous* another antarctic ante anterior anti antiquity
+amnesia amok among amongst amoral amorous amorphous amplification amusingly analogous analytic
+analytical anarchy ancestral ancestry
+ancient ancillary and anemia anemic anew angelic angelically angst anguish anguished angular anime
+animosity
+anise aniseed annoyingly annually anomalous anon anonymous* another antarctic ante anterior anti
+antiquity
 antisocial anxious* any anybody anyhow anymore anyone anyplace anything anytime anyway anywhere
 apace apart apathetic apathy apiece apish aplenty aplomb apocalypse apologetic appalled
 appalling apparatus apparel apparent* appealingly applause applicable approachable appropriate*
 approximately apropos aptness aquatic aquiline arable arbitrary* arboreal arcane archaic archery
+architectural
 architecture arctic ardent* ardor ardour arduous* are arf argon arguable* argumentative argyle arid
 aright arithmetic armour aromatic around arrant arrears arrhythmia arrogance arrogant* arsenic arson
 arterial artful* arthritis artificial* artillery artistic artistry artless* artsy asbestos ascetic
 ashamed ashen ashore asinine askance askew aslant asleep asparagus asphalt assertive* assiduous
 assistance asthma astir astonishingly astral astray astride astrology astronomical astronomy astute*
-asunder athletic athleticism athwart atmospheric atomic atonal atop atrocious* atrophy attainable
+asunder asymmetric asymmetrical athletic athleticism athwart atmospheric atomic atonal atop
+atrocious* atrophy attainable
 attendance attentive* attractive* atypical auburn audacious* audacity audibility audible* audio
-aught august aural auspicious austere authentic authenticity autism autistic automatic automatically
+aught august aural auspicious austere authentic authentication authenticity authoritative authorship
+autism autistic automatic automatically automation autonomous
 autonomy autumnal auxiliary availability available avarice avast avian aviation avid* avoidable
 avoidance aware awareness awash away aweigh awesome* awestruck awful* awfulness awhile awkward*
 awkwardness awry axial azure
@@ -39,6 +51,7 @@ bacterial bad* badminton baggage bah baize baldness baleful* ballast ballistic b
 banal bandwidth baneful bankruptcy barbaric barbarous barefoot barium barley barmy baroque barren
 basal basalt bashful* basic basically basics basil bathos bauxite bearable beardless bearish beastly
 beauteous beautiful* bebop because bedlam bedraggled been beeswax before beforehand begone behalf
+behavioral
 behind beige belated* believable bellicose beloved below bendable beneath beneficial benevolent
 benign* benzene bereft berserk beside besides besotted bespoke bestial betide betrayal betrothed
 between betwixt beware bewilderment beyond biblical biennial bifocal biggish bigness bigotry bijou
@@ -47,9 +60,11 @@ bipolar birdseed birdsong bismuth bison bitingly bitterness bitumen bizarre* bla
 blameless blandness blankness blarney blase blasphemy blatant* bleakness blessedly blest blimey
 blindingly blindness bling bliss blissful* bloodless bloodshed bloodshot bloodthirsty blowsy blueish
 blueness bluish bluntness blustery boastful* bodily bogus bohemian boisterous* boldness bologna
-bombast boneless bonkers bonsai bookable bookish boorish bootleg borax boredom boringly boron
+bombast boneless bonkers bonsai bookable bookish bookkeeping boorish bootleg borax boredom boringly
+boron
 botanical botany both bothersome bottomless bouillon boundless bountiful bovine bowlegged boyhood
-boyish* bracken brackish braille brainless brainpower brashness bravado bravery bravo bravura brawn
+boyish* bracken brackish braille brainless brainpower brainstorming brashness bravado bravery bravo
+bravura brawn
 brazen* breakable breakneck bream breathable breathless* breathtaking breathy brethren brevity
 bribery brickwork bridal brie brightness brilliance brilliant* brimful brimstone brindle brio
 briskness britches broadband broadminded broadside broccoli brokenly bromine bronchial brotherly
@@ -57,57 +72,78 @@ brownish brrr brusque* brut brutal* brutality brutish bucolic budgetary buildabl
 bulkiness bulletproof bullion bullish bumpiness bunkum buoyancy buoyant* burgundy burlap burlesque
 burnable burnt bushed busyness but butane butch buttermilk buttery buxom buyable bygone
 
-cacophony cadmium caffeine cahoots calcium calculus callous* callow calmingly calmness calumny
-camphor candid* candlelit candor candour cannot capable* capacious capitalism capricious captivity
+cacophony cadmium caffeine cahoots calcium calculus calibration callous* callow calmingly calmness
+calumny
+camphor candid* candlelit candor candour cannot canonical capable* capacious capitalism capricious
+captivity
 carbide cardboard cardiac carefree careful* carefulness careless* carelessness careworn carnage
 carnal carpal carpentry carrion carsick cartilage cashmere cassava casual* catchable catchall
-catfish catgut catholic catnip catsup cattle causal caustic cautious* cavalry cavernous caviar
+catfish catgut catholic catnip catsup cattle causal caustic cautionary cautious* cavalry cavernous
+caviar
 cayenne ceaseless* celery celestial celibate cellular celluloid cellulose central* cerebral
-ceremonial cerise certain* cerulean cervix chaff chagrin chai chamois changeable chaos chaotic
+ceremonial cerise certain* cerulean cervix cessation chaff chagrin chai chamois changeable chaos
+chaotic
 charcoal charisma charitable* charmingly chary chassis chastity cheapness cheerful* cheerfulness
 cheerio cheerless chemistry chenille cherubic chervil chess chewable chi chia chic chicory chiefly
 chiffon childish* childishness childless childlike chilli chillingly china chinless chintz chitchat
-chitin chivalry chlorine choleric choral chromatic chromium chronic chuffed churlish chutzpah ciao
+chitin chivalry chlorine choleric choral chromatic chromium chronic chronological chronology chuffed
+churlish chutzpah ciao
 cilantro cilia cinnamon circa cirrus citric citrus civic civically civics civil* civility clad
 clairvoyant clamour clandestine clannish claptrap clarity classical* classless cleanable cleanliness
 clemency clement clergy clerical cleverness clickable climactic climatic climbable clinical*
 clockwise clockwork closeness cloudless cloven clownish clueless clumsiness coarseness coastal
 cobalt cockiness codeine codfish coercion coeval cogent* cognitive coherence coherent*
-cohesion cohesive coir coldness coleslaw colic collateral collectible collegiate colloquial
+cohesion cohesive coir coldness coleslaw colic collaborative collapsible collateral collectible
+collectively collegiate colloquial
 colonial colorful colorless colossal colourful coltish comatose combative comfortable* comfrey
 comical* commendable commerce commercial* commonly commonplace communal communion communism
-comparable* compassion compatible competence competent* competitive competitively complacent
-completely compliance compliant complicit composure compote comprehensive compression compulsory
-concave concentration concise* concrete conditional conducive confetti confident* confluence
-conformity confusingly confusion congenial congruent conic conical conjugal conscious* consciousness
-consecutive consensus consequently conservation considerable* considerate consistency consistent*
-conspicuous constantly consumption contactless contagion contagious contempt contentedly contentment
-contiguous continual* continuity continuous* contraband contrary contrite convenient* conventional
-conversely convex convivial cookery cookware coolness cooperation copious* coppery copra cordless
-corduroy coriander cornbread cornmeal corporate corps corpulent correctly correctness
+comparable* comparative compassion compatibility compatible competence competent* competitive
+competitively complacent complementary
+completely completeness compliance compliant complicit complimentary composure compote
+comprehensible comprehensive comprehensively compression compulsory
+concave concealment concentration concise* concrete condensation conditional conducive confetti
+confident* confidential confidentiality confinement confluence
+conformity confusingly confusion congenial congruent conic conical conjugal connectivity conscious*
+consciousness
+consecutive consecutively consensus consequently conservation conservatively considerable*
+considerate consistency consistent* consolidation
+conspicuous conspicuously constantly consumption contactless contagion contagious containment
+contamination contemplation contempt contentedly contentious contentment
+contiguous continual* continuity continuous* contraband contradictory contrary contrite convenient*
+conventional conventionally convergence
+conversely convertible convex convivial cookery cookware coolness cooperation cooperative
+coordination copious* coppery copra copyrighted cordless
+corduroy coriander cornbread cornmeal corporate corps corpulent corrective correctly correctness
+correspondence
 corrosion corrosive corruption cos cosmic cosmology cosmos could countable countless
 countryside courage courageous* courteous* courtly couscous couth couture coverage covert* covetous
 cowardice cowardly cowhide cowpox coyness coziness craftiness craven crawfish crayfish craziness
 creaminess creative* creativity credence credible* credulous creole creosote crestfallen cribbage
 crikey crispness critical* crockery crookedly croquet crossable crosswise croup crucial*
-crud crudeness crwth crwths cryptic cubic cubism culinary culpable cultural* cumbersome cumin
+crud crudeness crwth crwths cryptic cryptography cubic cubism culinary culpable cultural* cumbersome
+cumin
 cumulative cumulus cunning* curable curative curious* currently cursive cursory curvature custody
+customarily
 customary cuteness cutesy cutlery cyan cyanide cyclic cyclical cyclops cynical* cynicism
 
 dace daintiness dampness dander dandruff dang dangerous* dapper daringly darkness dastardly data
 datum dauntingly dauntless daybreak daylight daytime dazzlingly deadliness deadpan deafness
 deathless deathly debatable debonair debris decadence decadent decaf deceased deceitful deceivingly
 decent* deceptive* decidedly deciduous decisive* deco decorative decorous decorum decrepit
-dedication deepness deer defective defenseless defensive* deference defiance defiant* deficient
-definite* definitive deftness defunct dejection delectable deliberately delicate* delicious*
+dedication deepness deer defective defenseless defensible defensive* deference defiance defiant*
+deficient
+definite* definitive definitively deftness defunct degradation dejection delectable deliberately
+delicate* delicious*
 delightful* delinquent delirious* delirium deluxe demeanor demented dementia democratic demolition
 demonic demure* dental dependable dependably dependence derision derisive dermal descriptive
 deservedly desirable desirous desolate desperate* despicable* despite despondent despotic destitute
 destruction destructive desultory detection determination detox detriment detritus deviant
 devilish devilry devious* devoid devotedly devout* dew dexterity dexterous dextrose diabetes
-diabolic dibs dicey diction did didactic different* difficult diffident diffusion digestion
+diabolic dibs dicey diction did didactic different* difficult diffident diffusion digestible
+digestion
 digestive digital* diligence diligent* dilution diminutive dimness diplomacy diplomatic directly
-dirt dirtiness disarray disastrous* disbelief discreet* discrete discretion disgraceful disgustingly
+dirt dirtiness disappearance disarray disastrous* disbelief discernible disclosure discreet*
+discrete discretion discretionary disgraceful disgustingly
 disheveled dishonest* dishwater disloyal dismal* disobedient disorderly disparate disparity
 dispersal disposable disquiet disrepair disrepute disrespect disruptive dissident dissonant distant*
 distaste distasteful distinct* distinctive distraught disuse disused diurnal diverse diversity
@@ -117,37 +153,49 @@ dominant done doomsday dopey dormant dorsal dos dotage doth doubly doubtful* dou
 downbeat downcast downhill downright downstairs downstream downtime downtown downward downwards
 downwind dozy drainage dramatic dramatically drastic
 drastically dreadful* dreaminess dreamless dreamlike dreamt
-dreck driftwood drily drinkable drivel drizzly dross drowsiness drudgery drunken* dryness dual
-duality dubious* ducal ductile duh dulcet dullness dully duly dumbness dun dung duplicity durable*
+dreck driftwood drily drinkable drivel drizzly droppings dross drowsiness drudgery drunken* dryness
+dual
+duality dubious* ducal ductile duh dulcet dullness dully duly dumbness dun dung duplicity durability
+durable*
 duress during dusk dutiful* dwarfish dwarves dynamically dynamism dynamite dyslexia dyslexic
 
 each eager* eagerness earnest* earshot earthbound earthen earthiness earthly earwax easiness east
 easterly eastern eastward easygoing eatable ebony ebullient echo echoed echoes echoing eclectic
-ecology economic economical economics ecru ecstatic eczema edgewise edginess edible education
-educational eek eerily effective* effete efficacy efficiency efficient* effortful effortless*
-effusive egad eggnog eggy egoism egoist egotism egotist egress eighteen eighteenth either elation
+ecology economic economical economics ecru ecstatic eczema edgewise edginess edible editable
+education
+educational eek eerily effective* effectiveness effete efficacy efficiency efficient* effortful
+effortless*
+effusive egad eggnog eggy egoism egoist egotism egotist egress eighteen eighteenth either
+elaboration elation
 elderly eldest eldritch electoral electric electrical electricity electronic elegance elegant*
-elegiac elemental elementary elevenses eleventh elfin elfish eligible elliptic eloquence eloquent*
+elegiac elemental elementary elevenses eleventh elfin elfish eligibility eligible elliptic
+elliptical eloquence eloquent*
 else elsewhere elusive elvish emaciated embargoed embargoing
 embarrassingly embroidery emergence emery emetic eminence
 eminent* emotional* emotionless emotive empathy emphatic empirical employment emptiness enamored
-endearingly endemic endless* endurance energetic enjoyable enjoyment ennui enormity enormous* enough
+endearingly endemic endless* endurance energetic enforcement enjoyable enjoyment enlightenment ennui
+enormity enormous* enough
 entertainment enthusiasm enthusiastically entire* entirety
 entrails entropy enviable envious* environmental ephemeral
-epilepsy episodic equable equality equally equine equipment equitable equivocal ere ergo ergot
-erosion erotic errant errata erratic erroneous ersatz erstwhile erudite esoteric especial* espionage
+epilepsy episodic equable equality equally equine equipment equitable equivalence equivocal ere ergo
+ergot
+erosion erotic errant errata erratic erroneous erroneously ersatz erstwhile erudite escalation
+esoteric especial* espionage
 esquire essentially eternal* ethanol ethereal ethical* ethnic ethos ethyl etiquette etymology
 eucalyptus euchre euphony euphoria euphoric eureka evasive* evenly eventful eventide eventual* ever
 everlasting evermore every everybody everyday everyman everyone everything everywhere evidence
 evident* evilly evocative evolution exactly exactness exceedingly excellence excellent* exceptional*
 excessive* excitable excitedly excitement excitingly exclusive* exemplary exhaustion exhaustive
-exotic expansive expectant* expedient expensive* experimental expertise expertly expiry explicit*
-exploration expressive expressly exquisite* extant extendable extensive* external* extinct extortion
+exotic expansive expectant* expedient expensive* experimental experimentally experimentation
+expertise expertly expiration expiry explanatory explicit* exploitation
+exploration exponential exponentially expressive expressly exquisite* extant extendable extensive*
+external* extinct extortion
 extraction extraneous extraordinary* extraterrestrial extravagant* extremely exuberant exultant
 eyeless eyeliner eyesight
 
 fab fabled fabulous* faceless facetious facile factual* faddish fain faintness fairness faithful*
 faithfulness faithless fallible fallout fallow falseness falsity fame famed familial familiar*
+familiarity
 famished famous* fanatical fanciful fanged fantastic faqir faqirs far faraway farcical farmland
 farther farthest fashionable* fastidious fatal* fated fateful* fatherhood fatherless fatherly
 fatness fatuous faultless faulty faux favorable* fealty fearful* fearless* fearlessness fearsome
@@ -158,19 +206,23 @@ fezzes fibrous fictional fidelity fidgety fie fiendish* fierceness fifteenth fif
 filigree filth finality finally financial* finery finicky finite finned fireless firelight fireproof
 firewood firmament firmness firstly fiscal fitful* fitness fivefold fixable fixation fixedly flab
 flaccid flagrant* flak flamboyant flammable flatfish flatness flattery flatware flavorful flavorless
-flawless* flax flaxen fleeting* flexibility flexible* flightless flimsiness flippant* floaty floral
+flawless* flax flaxen fleeting* flexibility flexible* flightless flimsiness flippant* floaty
+floppies floral
 florid flotsam floury flowery flu fluency fluent* fluffiness fluorine foamless focal foci fodder
 foldable foliage folklore folksy fondness foolery foolhardy foolish* foolishness foolproof footage
-footloose footsore footwear footwork foppish for fora forceful* forceps forcible* fore forego
+footloose footsore footwear footwork foppish for fora forceful* forceps forcible* fore forecasted
+forego
 foregone foreground forehand foreign foremost forensic foresight forestry forever forgetful
 forgetfulness forgettable forgivable forgiveness forgo forgoes forgoing forgone forlorn* formal*
-former* formic formidable* formless forsooth forth forthright forthwith fortieth fortitude
-fortunate* forwent fourfold fourthly foxlike fractious
-fragile fragrant* frankness frantic frantically fraternal
+former* formic formidable* formless forsooth forth forthcoming forthright forthwith fortieth
+fortitude
+fortunate* forwent fourfold fourthly foxlike fractional fractious
+fragile fragility fragmentation fragrant* frankness frantic frantically fraternal
 fraught freakish freckly freehand freezable frenetic frenzied frequently freshness
 freshwater fretful* friable friendless friendliness frighteningly frightful* frigid frippery
 frivolity frivolous* fro frolic frolicked frolicking frolics from frontal frostbite frowzy fructose
-frugal* fruitful* fruitiness fruition fruitless* fug fulfil fullness fully fulsome fun functional
+frugal* fruitful* fruitiness fruition fruitless* fug fulfil fulfillment fulfils fullness fully
+fulsome fun functional functionality
 fundamental* funereal fungal furious* furniture furred furthermore furthest furtive* furze futile
 futility fuzz fuzziness
 
@@ -185,9 +237,12 @@ gloominess gloop glop glorious* glowingly glucose gluey gluten gluttony glycerin
 gnocchi gnomic gnomish goatish goatlike godless godlike goes golden goldfish golly gone gonna goo
 goodly goodness goodnight goodwill gooey gooier gooiest
 goop gorgeous* gormless gorse gosh gossamer gossipy gotcha
-gothic gouache gout gouty graceful* gracefulness graceless gracious* gradual* graffiti grammatical
-grandeur grandiose granite granular graphical graphite grateful* gratis gratitude gravelly gravitas
-gravity grayish grayness greatness greed greediness greenery greenish greenness gregarious greyish
+gothic gouache gout gouty governance graceful* gracefulness graceless gracious* gradual* graffiti
+grammatical grammatically
+grandeur grandiose granite granular graphical graphically graphite grateful* gratis gratitude
+gratuitous gravelly gravitas
+gravity grayish grayness greatness greed greediness greenery greenish greenness gregarious greyed
+greying greyish
 gridlock grievous* grime grimness grist gristle gristly grizzled grog grotesque* groundless
 grr grudgingly gruel grueling gruesome grumpiness grunge guacamole guano guardedly guesswork guff
 guidance guile guileless guilt guiltless gullible gumption gunfire gunge gunk gunmetal gunnery
@@ -203,44 +258,60 @@ heartfelt heartless* heartwarming heatedly heavenly heaviness heck hectic hedoni
 heedless* heinous helical helium hellish helpful* helpfulness helpless* helplessness hemp hence
 henceforth hep hepatic her heraldic heraldry herbal herculean here hereafter hereby hereditary
 heredity herein hereof hereto herewith hermetic heroic heroics heroism hers herself hertz hesitant*
-hexadecimal hexagonal hey hideous* highbrow highness hilarious* hilarity him himself hindmost
+hexadecimal hexagonal hey hibernation hideous* hierarchical highbrow highness hilarious* hilarity
+him himself hindmost
 hindsight hirsute his historic historical* hither hitherto hmm hoar hockey hoggish hogwash hokey
 hokum holiness holistic hollowly homeless homemade homesick homespun homeward homework
 homey hominy honest* honesty honeyed honorable* honorary hooey hooky hoopla hooray hooves hopefully
 hopefulness hopeless* hopelessness hopscotch horizontal* hornless hornlike horrendous horrible*
 horrid* horrific horseback horsehair horseplay horsey hosiery hospitable hospitality hostile hotness
-hourly housework how howdy however hubris hued hugeness huggable huh humane* humanity humankind
+hourly housekeeping housework how howdy however hubris hued hugeness huggable huh humane* humanity
+humankind
 humanly humanoid humbleness humdrum humid humidity humility hummus humongous humorless humorous*
 humph humus hungover hurray hurriedly hurtful hurtfully hydraulic hydro hydrogen hygiene hygienic
-hymnody hyper hyperbole hypnosis hypnotic hypocrisy hyssop hysteria hysterical*
+hymnody hyper hyperbole hypnosis hypnotic hypocrisy hypothetical hyssop hysteria hysterical*
 
 iambic ichor iciness ick iconic idealism ideally identical* idiocy idiomatic idiotic idleness
 idolatry ids idyllic ifs igneous ignoble ignominy ignorance ignorant* illegal* illegality illegible
-illicit* illiterate illogical illusory illustrious imagery imaginary imaginative imbalanced
+illicit* illiterate illogical illusory illustrative illustrious imagery imaginary imaginative
+imbalanced
 immaculate* immature immediate* immense* immersion imminent* immobile immodest immoral immortality
 immovable immune immunity immutable impartial* impassive impatience impatient* impeccable* impending
-imperfect* imperial imperious impersonal impetuous impetus impious impish* implicit* impolite
+imperfect* imperial imperious impersonal impervious impetuous impetus impious impish* implicit*
+impolite
 importance important* impossible* impotent impractical imprecise impressive* improbable* impromptu
 improper* improv imprudent impudence impudent* impulsive* impunity impure impurely inability
-inaccurate inaction inactive inactivity inadequate inane* inanimate inanity inapt inasmuch inaudible
+inaccessible
+inaccurate inaction inactive inactivity inadequate inadvertently inane* inanimate inanity
+inappropriate inapt inasmuch inaudible
 inaugural inboard inborn inbound inbred incapable incarnate inception incessant* incidence
 incidental* incisive inclement inclusive incognito incoherent incoming incompatible incomplete
+incomprehensible
 inconsistent inconvenient incorrect* increasingly incredible* incurable indebted indecent indecision
-indeed indefinite* indelible* independence independent* indescribable indices indifferent indigenous
+indeed indefinite* indelible* independence independent* indescribable indicative indices indifferent
+indigenous
 indignant* indigo indirect* individuality individually indolent indoor indoors induction indulgent
-industrial inedible ineffable inept* inert inertia inevitable* inexact inexpensive infamous infamy
-infancy infantile infantry infectious infernal infertile infinite* infirm inflation influential
-influenza info informal* information informative infra infrared ingenious* ingenuity ingrained
+industrial inedible ineffable ineffective inefficient ineligible inept* inert inertia inevitable*
+inexact inexpensive infallible infamous infamy
+infancy infantile infantry infectious infernal infertile infinite* infirm inflation inflexible
+influential
+influenza info informal* information informative infra infrared infrequently ingenious* ingenuity
+ingrained
 ingress ingrown inherent* inhuman inhumane inhumanely inimical iniquity initially inland inmost
 innards innate* inner innermost innocence innocently innocuous innumerable inorganic inquisitive ins
 insane* insanity insecure insensitive inseparable inshore insidious insignia insincere insipid
-insistent* insofar insolence insolent* insoluble insomnia instability instantly instead instinctive*
+insistent* insofar insolence insolent* insoluble insomnia instability instantaneous instantly
+instead instinctive* instructive
 insufficient insular insulation insulin insultingly insurance intact integral integrity intellectual
 intelligence intelligent* intense* intensive* intentional* intently interactive interestingly
-interim intermediate internally international internet intimacy into intolerable intrepid intricate*
-intrinsic intrusive intuitive* invaluable invariable* invasive inventive invincible invisible*
+interference
+interim intermediate intermittent internally international internationally internet intimacy
+intimately into intolerable intrepid intricate*
+intrinsic introductory intrusive intuitive* invaluable invariable* invasive inventive invincible
+invisible* involuntary
 inward* inwards iodine ionic irascible irate* ire iridescent iridium irksome ironclad ironic
-ironically irrational irregular* irrelevant irresistible irresponsible irritable* isolation
+ironically irrational irregular* irrelevant irresistible irrespective irresponsible irreversible
+irritable* isolation
 itchiness its itself ivied
 
 jagged* jambalaya jammy jangly jaundice jawless jealous* jealousy jeepers jeez jejune jellied
@@ -266,7 +337,8 @@ liable liberally licit licorice lidded lidless lief lieu lifeblood lifeless life
 lifelong lighthearted lightness lightning lightweight lignite likability likable likeable likelihood
 likewise limbless limelight limestone limitless limpid limpness lineal linear* lingerie lingual
 linguine linguistic lino linoleum linseed lint linty lionlike lipless lipped liquidity liquorice
-lire lissom listless* lite literacy literally literary literate lithium litmus littoral livable
+lire lissom listless* lite literacy literally literary literate lithium litigation litmus littoral
+livable
 liveliness livelong livestock livid loath loathsome lobed locally lockable lockjaw loco locomotion
 loess logical* logistics lone loneliness lonesome longevity longhand longingly longish longtime
 looseness lopsided loquacious lore lorn loth lotto loudness loutish lovable lovably loveless
@@ -281,10 +353,11 @@ majestic makeshift malaise malaria malarkey malevolent malice malicious* maligna
 mammon mana manageable manageably mandatory manful* manga manganese mange manhood manic manila
 mankind manliness manna mannered mannerly mannish manpower manually many marginal* marital maritime
 marjoram markedly marl martial marvellous marvelous* marzipan mas masculine masonic masonry massive*
-masterful* masterly mastery mastic matchless maternal maternity matey mathematical mathematics
+masterful* masterly mastery mastic matchless maternal maternity matey mathematical mathematically
+mathematics
 matins matrimony matronly maturity maudlin mauve mawkish max maxi maxima maximal may maybe mayday
 mayhem mayo mayonnaise mayoral mazy meager meagre meaningful* meaningless meaninglessly meanness
-meantime meanwhile measles measurable meatless mechanical* media medial medical* medicinal
+meantime meanwhile measles measurable meatless mechanical* media medial mediation medical* medicinal
 medieval mediocre meditation meekness meg mega meh melancholy melanin melodic melodious memorable*
 men menfolk menial mental* mentality menthol mercantile merchandise merciful* merciless* mercurial
 mercury mere* merest merlot merriment messiness metabolic metallic meteoric methane methodical*
@@ -292,10 +365,13 @@ methyl meticulous* mettle mho miaow micro mid midair midday middling midfield mi
 midmost midnight midst midstream midsummer midtown midway midweek midwinter might mildew
 mildness military milkweed millionth mimic mimicked mimicking mimicry mimics min mincemeat mindful*
 mindfulness mindless* minima minimal* minuscule minutely minutiae miraculous* mirth mirthful
-mirthless mischief mischievous* misconduct miserable* miserly miso misshapen missus mistakable
-mistakenly mistletoe mmm mobility mockingly modal moderately modern modest* modesty modish modular
+mirthless miscellaneous mischief mischievous* misconduct miserable* miserly misinformation miso
+misshapen missus mistakable
+mistakenly mistletoe mmm mobility mockingly modal moderately moderation modern modest* modesty
+modish modular
 mohair moire moistness moisture mojo molasses molecular molten momentary* momentous momentum
-monastic monetary moneyed monkish mono monogamy monotonous monotony monoxide monstrous* monumental
+monastic monetary moneyed monkish mono monochrome monogamy monotonous monotony monoxide monstrous*
+monumental
 moodiness moonless moonlight moonlit moonrise moonshine moose mopey morale morally morbid* mordant
 more moreover mores moribund morn moronic morose* morphine mortality mortally most mostly motherhood
 motherless motherly motile motionless motley mountainous mournful* mousey mouthwash movable movingly
@@ -306,7 +382,8 @@ myopia myopic myrrh myself mysterious* mystical mythic mythical
 nacre nah naive* naivety naked* nakedness nameless namely nankeen napalm narrowness nary nasal*
 nascent nastiness natal nationally nationwide naturalistic naturally naughtiness nausea nauseous
 nautical naval navigable navigation naw nearby nearness neatness nebulous necessary* nee needful
-neediness needless* needlework nefarious negligent negligible neighborly neither neolithic nepotism
+neediness needless* needlework nefarious negatively negligence negligent negligible neighborly
+neighbouring neither neolithic nepotism
 nerveless nervous* nervousness netball nether neural neurotic neutrality never nevermore
 nevertheless newfound newish newness news newsprint next niceness nicotine niff nigh nightfall
 nightlife nightly nightshade nighttime nihilism nihilist nil nimbleness nineteenth ninetieth nitric
@@ -314,8 +391,9 @@ nitro nitrogen nitrous nobility nobleness nocturnal nodal noes nog nohow noir no
 nomadic nominal* nonce nonchalant none nonetheless nonexistent nonfat nonfiction nonsense
 nonsensical nonstick nonstop nontoxic nonzero noonday noontime nope nor normal* normality north
 northeast northerly northern northward northwest nosey nosiness nostalgia nostalgic not notably
-noteworthy noticeable* notional notoriety notorious* nous now nowadays nowhere noxious nth nubby
-nuclear nudity numbness numerate numeric numerical numerous nutrition nutritious nymphal
+noteworthy noticeable* notional notoriety notorious* nous now nowadays nowhere noxious nth nuanced
+nubby
+nuclear nudity numbness numerate numeric numerical numerically numerous nutrition nutritious nymphal
 
 oafish oaken oakum oaten oatmeal obdurate obedience obedient* obese obesity oblate obligatory
 oblique* oblivion oblivious obnoxious* obscene* obscurity observable observant obsessive obsidian
@@ -324,7 +402,8 @@ odious odorless odorous off offal offbeat offensive* offhand officially officiou
 offshore offside offspring offstage oft often oho oiliness olden oldish oldness olfactory ominous*
 omnipotent omniscient onboard once oncoming onerous oneself ongoing online only onshore onside
 onstage onto onward onwards oodles oof oolong oomph oops opacity opaque ope openhanded openly
-openness operable operatic operative opium opportune opposition oppression oppressive ops optical*
+openness operable operatic operational operative opium opportune opposition oppression oppressive
+ops optical*
 optimal* optimism optimistic optimum optional* opulence opulent orally orangey oratory orbital
 orchestral orderliness ordinary* ordnance ordure oregano organic organza orientation origami
 originality originally ormolu ornamental ornate* ornery ort orthodox orzo osmium osmosis ostensible*
@@ -334,21 +413,25 @@ outrageous* outreach outright outsize outspoken outspread outstanding outward* o
 ovate over overboard overcast overconfident overdid overdo
 overdoes overdoing overdone overdue overfed overjoyed
 overkill overland overlong overly overmuch overnight overprotective overripe overseas oversize
-overt* overtime overweight overwrought ovine ovum owlish oxen oxygen oyez ozone
+oversized
+overt* overtime overweight overwhelmingly overwrought ovine ovum owlish oxen oxygen oyez ozone
 
 pacific pah painful* painless* painstaking* palatable palatial paleness palladium pallid pallor
 palmy palpable* palsy panache panic panicked panicking panicky panics panoply panoramic pantaloons
 papacy papal paparazzi paperless paperwork papery
 papyri papyrus paraffin paralysis paramount paranoia
 paranoid parasitic parental parkland parlance parlous parmesan parochial parsley partial*
+participation
 particularly partly partway pas paschal passable* passe passionate* passive* pastoral
 pastrami patchwork patently paternal pathetic pathless pathology pathos patience patiently patois
 patriotic patronage paucity paunchy payable payback peace peaceable* peaceful* peacefulness
 peacetime peafowl pebbly peckish pectoral peculiar* pedantic pedantry peekaboo peerless peevish*
 peewee pellucid pelvic penal pence pending penicillin penniless pensive* pent penultimate penury
 pepperoni peppery peptic per perceptive perchance percussion perfection perfectly perfidy perforce
-perhaps perilous* periodic peripheral perishable perjury permanence permanent* permeable permissible
-pernicious perpendicular perpetual* perplexity persistent* personal* personnel persuasive pertinent
+perhaps perilous* periodic periodically peripheral perishable perjury permanence permanent*
+permeable permissible permissive
+pernicious perpendicular perpetual* perplexity persistence persistent* personal* personnel
+persuasive pertinent
 perusal pervasive perverse* pessimism pestilence pesto petite petrol petroleum pettiness pettish
 petulant* pewter phat phew philosophical phlegm phobic phonetic phoney phonic phonics phooey
 phosphor photography phrasal physical* piccalilli picnic picnicked picnicking picnics pictorial
@@ -361,17 +444,24 @@ plutonium plywood pneumatic pneumonia pocked podgy poesy poetic poetical poetry 
 pointedly pointless* poisonous pokey polar polarity polenta polio politeness politic political*
 politics pollution polygamy pomp pomposity pompous* ponderous* pooh poorness popcorn poplin
 poppycock popular* popularity populist populous porcelain porcine pork porosity porous portability
+positively
 possessive possessively possible* postage postal posterity posthaste postwar potable potash
 potassium potbelly potency potent* potentially potpourri poultry poverty pow powdery powerful*
-powerless powerlessly practical* pragmatic praxis precarious* precedence precious* precise*
-precision precocious predatory predictable* preferable* pregnant prehistoric preliminary premature*
+powerless powerlessly practical* pragmatic praxis precarious* precautionary precedence precious*
+precise*
+precision precocious predatory predictable* predictive preferable* pregnant prehistoric preliminary
+premature* preparatory
 preposterous preppy preschool prescient presentable presently preservation prestige presto
 presumable* prettiness prevalent prevention previous* prewar priceless pricey priestly
 priggish primacy primal primarily primeval princely principally printable pristine prithee privacy
-privately probable* probate probation probity prodigal prodigious productive profanity
-professionally proficient profitable* profound* profuse* profusion progeny progressive prolific
+privately proactive probable* probate probation probity problematic prodigal prodigious productive
+productivity profanity
+professionally proficient profitable* profound* profuse* profusion progeny progressive progressively
+prolific
 prolix prominent* promptly prone pronto propaganda propane proper* prophetic proportional
-propriety propulsion prosaic prose prosody prosperity prosperous prostrate prosy protean protective*
+proprietary
+propriety propulsion prosaic prose prosody prospective prosperity prosperous prostrate prosy protean
+protective*
 provable provender proverbial providence provincial provocative prowess proximity prudence prudent*
 prudish pseudo pshaw psst pst psychology puberty publicity publicly puce puckish puerile pugnacious
 pulmonary punctual* punctuation pungent* punishable punitive punny purchasable purebred purgatory
@@ -394,9 +484,11 @@ relatable relatively relativity relaxation relentless* relevance relevant reliab
 reliance reliant religious* reluctance reluctant* remarkable* remedial remiss remorse remorseful
 removable removably renal rendezvous renewable rennet renown renowned repairable repartee repeatedly
 repentant repetitive replaceable replete reportedly repression reptilian repugnant repulsion
-repulsive reputable reputedly res resentful* residual resilient resinous resistance resistant
+repulsive reputable reputedly res resentful* residual resilience resilient resinous resistance
+resistant
 resolute* resonance resonant resourceful respectable* respectful* respective* responsible*
-responsive restful* restive restless* restlessness resultant retention reticence reticent retinal
+responsive restful* restive restless* restlessness restrictive resultant retention reticence
+reticent retinal
 retro retrofit reusable reveille reverb reverence reverent* reversible revulsion rhesus rhetoric
 rheum rheumatic rheumy rhodium rhythmic ribald riches richness rickets rickety ricotta rictus
 ridiculous* rife riffraff righteous* rightful* rightly rightmost rightness rigid* rigidity rigmarole
@@ -412,7 +504,8 @@ sagacity sagebrush sainthood salable salacious salient saline salinity saliva sa
 saltwater salubrious salutary salvation same sameness samurai sanctity sandalwood sandman sandpaper
 sandstone sangria sanguine sanitary sanitation sanity sans sapient sarcasm sarcastic sardonic sarge
 sartorial sashimi sassafras satanic satay sateen satiety satiny satiric satirical satisfaction
-satisfactory saturnine sauerkraut saute sauteed savagely savagery savory savoury sawdust sawtooth
+satisfactory saturation saturnine sauerkraut saute sauteed savagely savagery savory savoury sawdust
+sawtooth
 scabies scalable scalene scampi scandalous scarlet scarves scat scathing* scatty scenery scenic
 scentless sceptical schematic schlock schmaltz schnapps schnitzel scholarly scholastic sciatica
 scientific scientifically scoreless scornful* screechy screwy scriptural scrumptious scrupulous*
@@ -445,12 +538,14 @@ somewhat somewhere somnolent sonic sonny sonorous soot sooth soothingly sophisti
 soporific sorcery sordid* soreness sorghum sorrowful* soulful* soulless soundless* soundness
 soundproof sourdough sourness south southeast southerly southern southward southwest sovereignty soy
 soya spacey spacious* spaghetti spandex sparingly sparky spartan spasmodic spatial* spearmint
-specially specie species specifically specious spectacular* spectral speechless spellbound spherical
+specially specie species specifically specious spectacular* spectral speculative speechless
+spellbound spherical
 spiciness spidery spikiness spinach spinal spineless spiritual* spiteful* spittle splendid* splendor
 splendour splotchy spoilage spontaneous* sporadic sportive spotless* spousal springtime spurious*
 squalid squally squalor squeamish squeezable squelchy squiggly squinty stability stably staccato
 stagnant stagy staid stainless staleness stamina starboard stardom stardust starfish starless
 starlight starlit startlingly starvation stasis stateless static stationary stationery statistical
+statistically
 statuary statuesque statutory stead steadfast* steadiness stealth steepness steerage stellar
 stentorian sterile sterility sterling sternness stickily stickiness stiffness stillness stilted
 stodge stoical* stoicism stolid* stoneware stonework storage storied stormily straggly
@@ -460,28 +555,34 @@ studious* stunningly stupendous stupid* stupidity stylish* styptic subatomic sub
 submissive subsequent* subsoil subsonic substantial* subterfuge subtraction suburban suburbia
 subversive subzero successful* successive* succinct* such suchlike sucrose suction sudden*
 suddenness sudoku suds sufficient* suffrage sugarless sugary suggestive suitable* sulfur sulfuric
-sullen* sulphur summertime summery sumo sumptuous* sunblock sunburnt sundry sunfish sunglasses
+sullen* sulphur summertime summery sumo sumptuous* sunblock sunburnt sundries sundry sunfish
+sunglasses
 sunken sunless sunlight sunlit sunshine sunstroke sunup super superb* superficial* superfluous
-superhuman supernatural supersonic superstitious supervision supine supportive supposedly supremacy
+superhuman supernatural supersonic superstitious supervision supine supplementary supportive
+supposedly supremacy
 supreme* surefire sureness surgical* surprisingly surreal surveillance susceptible sushi suspense
 suspicious* sustainable sustenance svelte sweetish sweetness swiftness swimwear swine swinish swishy
-swordfish swordplay syllabi syllabic sylvan symbiosis symbolic symbolism symmetric sympathetic
+swordfish swordplay syllabi syllabic sylvan symbiosis symbolic symbolism symmetric symmetrical
+sympathetic
 symphonic synaptic synonymous syntactic syntax synthetic syrupy systematic systemic systolic syzygy
 
 tabular tacit* taciturn tact tactful* tactical* tactile tactless* taffeta tahini taiga tailless
 talcum talented talkative talky tallish tallness tallow tameness tandoori tangible* tansy tantamount
 tapas tapioca taramasalata tarragon tarsal tartness tasteful* tasteless tastiness taupe tautology
 taxable taxation taxidermy taxonomy teachable teamwork tearful* teasingly teatime technical*
-techno tectonic tedious* tedium teenage teensy teetotal telepathy tellingly temerity temperance
+techno technological tectonic tedious* tedium teenage teensy teetotal telepathy tellingly temerity
+temperance
 temperate temporal temporary* tempura tenable tenacious* tenacity tenderness tenfold tennis
 tenseness tensile tentative* tenuous* tepid* teriyaki terminally terrestrial terrible* terrific
 terrorism terry tertiary testable tetanus textual* than thankful* thankfulness thankless that the
-theatrical thee their theirs theism them thematic themselves then thence theology theoretical* there
+theatrical thee their theirs theism them thematic themed themselves then thence theology
+theoretical* there
 thereafter thereby therefore therein thereof thereon thereto thereupon therewith these they thickset
 thievery thine thinkable thinness thirdly thirteenth thirtieth this thither tho thoracic thorium
 thorough* those thou though thoughtful* thoughtfulness thoughtless* threadbare threefold thrice
 thriftless thrillingly through throughout throve throwaway thru thuggish thunderous thundery thunk
-thus thy thyme thyself ticklish tidal tiddly tidings tigerish tightfisted tightness timeless
+thus thy thyme thyself ticklish tidal tiddly tidiness tidings tiered tigerish tightfisted tightness
+timeless
 timelessly timely timid* timidity timorous timpani tinder tinfoil tingly tininess tinkly tinnitus
 tinsel tiramisu tiredly tiredness tireless* tiresome tis titanic titanium titchy titular today
 toeless tofu together toilsome tolerable* tolerant* tomfoolery tonal* toneless tonight too
@@ -501,35 +602,47 @@ turpentine turquoise tusked tutelage twaddle twain twas twee tween twice twiddly
 twirly twittery twixt twofold typhoid typhus typical* typography tyrannical
 
 ubiquitous ubiquity ugh ugliness uke ulterior ultimate* ultra ultrasonic ultraviolet umami umbrage
-umm umpteen umpteenth unabashed unabated unable unacceptable unafraid unaided unanimous* unarmed
-unasked unassuming unavailable unaware unawares unbearable* unbeatable unbeaten unbelievable*
+umm umpteen umpteenth unabashed unabated unable unacceptable unaffected unafraid unaided unanimous*
+unarmed
+unasked unassuming unauthorized unavailable unavoidable unaware unawares unbearable* unbeatable
+unbeaten unbelievable*
 unbiased unbidden unblinking unborn unbreakable unbridled unbroken unburnt uncanny* uncaring
 uncaught unceasing uncertain* unchanged uncharted unchecked uncivil unclad unclaimed unclean unclear
-unclothed uncombed uncomfortable* uncommon* unconscious* uncooked uncool uncounted uncouth uncrossed
+unclothed uncombed uncomfortable* uncommon* unconditional unconscious* uncooked uncool uncounted
+uncouth uncrossed
 unction unctuous uncut undamaged undated undaunted undead undecided undefined undeniable* under
 underage underbrush undercover underdone underfed underfoot undergo undergoes undergoing undergone
 underground undergrowth underhand underneath underpants undersea understandable underwater underway
-underwear underwent undetected undid undies undisturbed undivided undo undoes undoing undone
+underwear underwent undesirable undetected undid undies undisturbed undivided undo undoes undoing
+undone
 undoubtedly undrawn undue unduly undying unearned unearthly unease uneaten unedited unemployed
 unending unenviable unequal* unerring* unethical uneven* unexpected* unexplained unexplored
-unfailing* unfair* unfaithful unfamiliar unfazed unfed unfeeling unfilled unfiltered unfinished
+unfailing* unfair* unfairness unfaithful unfamiliar unfazed unfed unfeeling unfilled unfiltered
+unfinished
 unfit unfixed unflagging unforeseen unforgettable unforgiving unformed unfortunate* unfounded
 unframed unfriendly unfunded unfunny ungainly unglued ungodly ungrateful unguarded unguent
 unhappiness unharmed unhealthy unheard unheated unheeded unhelpful unhelpfully unhidden unhurried
-unhurt uniformly unimportant unimpressed uninformed uninjured uninspired unintended uninteresting
-uninvited unique* unisex unison unitary universal* unjust* unkempt unkept unkind* unkindness
+unhurt uniformly unimportant unimpressed uninformed uninjured uninspired unintended unintentional
+unintentionally uninteresting
+uninvited unique* uniqueness unisex unison unitary universal* unjust* unkempt unkept unkind*
+unkindness
 unknowing* unlabeled unladen unlawful* unleaded unless unlicensed unlike unliked unlimited unlined
 unlisted unlit unlovable unloved unlovely unmanly unmanned unmapped unmarked unmarried unmatched
 unmelted unmentioned unmet unmistakable unmixed unmoved unmoving unnamed unnatural* unnecessary*
 unneeded unnoticed unnumbered unoccupied unofficial* unopened unopposed unoriginal unowned unpaid
 unpainted unpaved unpeeled unplaced unplanned unplayed unpleasant* unpolished unpopular
 unpredictable unprepared unprotected unproved unproven unpunished unquestioned unquiet unrated
-unread unready unreal unrealistic unreasonable unrefined unrehearsed unrelated unreleased unreliable
+unreachable
+unread unreadable unready unreal unrealistic unreasonable unrefined unrehearsed unrelated unreleased
+unreliable unresolved unresponsive
 unrest unrestricted unripe unripened unrivaled unromantic unruffled unsafe unsaid unsalted
+unsatisfactory
 unsatisfied unsaved unsavory unscathed unscented unseasoned unseemly unseen unselfish* unsent unset
 unshakable unshaken unshaped unshared unshaven unshod unsightly unsigned unsinkable unskilled
-unsmiling unsociable unsold unsolved unsorted unsound unsown unspeakable unspent unspoiled unspoken
-unstable unstained unstated unsteady* unstoppable unstrung unsubtle unsuccessful unsuitable unsuited
+unsmiling unsociable unsold unsolved unsorted unsound unsown unspeakable unspecified unspent
+unspoiled unspoken
+unstable unstained unstated unsteady* unstoppable unstrung unsubtle unsuccessful unsuccessfully
+unsuitable unsuited
 unsung unsupported unsure unsweetened unswept untalented untamed untapped untaught untaxed untested
 untethered unthinkable unthinking until untimed untimely untiring untitled unto untold untouched
 untoward untraced untrained untreated untried untrimmed untrue untrusted untruth untuned unturned
@@ -540,7 +653,8 @@ uppermost uppity upraised uprightly upriver uproarious upscale upstairs upstandi
 uptight uptown upward* upwards upwind uranium urban urbane* urea urgency urgent* urine ursine usable
 useful* usefulness useless* uselessness usual* usury ute utmost utopian utterly uttermost uxorious
 
-vacant* vacuity vacuous vagrancy vagueness vainglory valance valence valiant* valid* validity valor
+vacant* vacuity vacuous vagrancy vagueness vainglory valance valence valiant* valid* validation
+validity valor
 valorous valour valueless vampiric vanadium vandalism vapid vaporous variegated various* vascular
 vastness vaudeville veal veg vegetation vehemence vehement* vehicular veiny veldt vellum velveteen
 velvety venal venerable vengeance vengeful* venial venison venomous* venous ventral veracity verbal*

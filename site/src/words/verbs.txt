@@ -14,7 +14,8 @@ applaud apply appoint appraise* appreciate apprehend approach approve approximat
 argue arise/arose/arisen arm armor arouse arraign arrange* array arrest arrive articulate ascend
 ascertain ascribe ask aspire assail assault assay assemble* assent assert assess assign assist
 associate assort assuage assume assure astonish astound atone attach attack* attain attempt attend
-attest attire attract attribute attune auction audit audition augment augur author authorize
+attest attire attract attribute attune auction audit audition augment augur authenticate author
+authorize
 automate avail avenge* aver+ average avert avoid avow await awake/awoke/awoken awaken award awe axe
 
 baa babble* baby babysit+*/babysat back* backfire backpack*
@@ -56,7 +57,8 @@ certify chafe chain chair chalk challenge* champ champion chance change* channel
 characterize charge* charm* chart charter chase* chasten chastise chat chatter cheapen cheat* check*
 checkmate cheep cheer cherish chew* chide chill* chime chink chip chirp chirrup chisel choke* chomp
 choose*/chose/chosen chop* chortle chorus christen chronicle* chuck chuckle chug churn cinch circle
-circulate cite civilize clack claim clam clamber clamor clamp clang clank clap* clarify clash clasp
+circulate circumvent cite civilize clack claim clam clamber clamor clamp clang clank clap* clarify
+clash clasp
 class classify clatter claw clean* cleanse* clear cleave* clench clerk click* climax climb* clinch*
 cling/clung clink* clip* cloak clobber clock clog clomp clone clonk clop close clot clothe cloud
 clout clown cloy club cluck clue clump clunk* cluster clutch clutter coach coalesce coarsen coast*
@@ -88,7 +90,8 @@ dab dabble* dally dam damage damn damp dampen dance* dandle dangle dapple dare d
 date daub daunt dawdle* dawn daydream*/daydreamed/daydreamt
 daze dazzle deaden deafen deal*/dealt debase debate* debit
 debug+* debunk debut decant* decay deceive* decide* decipher deck declaim declare decline decode*
-decompose decompress decorate decoy decrease decree decry dedicate deduce deduct deem deepen deface
+decompose decompress decorate decoy decrease decree decry decrypt dedicate deduce deduct deem deepen
+deface
 defame defang default defeat defect defend* defer+ defile define deflate deflect deform defraud
 defray defrost defuse defy degrade dehydrate deify deign deject delay delegate delete deliberate
 delight deliver delude deluge delve demand demean demo demolish demonstrate demote demur+ demystify
@@ -98,7 +101,8 @@ desert* deserve design* designate desire desist despair despise despoil destine 
 detail detain detect deter+ deteriorate determine detest dethrone detonate detour detox detract
 devalue devastate develop* deviate devise devolve
 devote devour diagnose dial dial+ dice dicker dictate
-diddle die diet* differ diffuse dig*/dug digest dignify digress dilate dilute dim diminish dimple
+diddle die diet* differ differentiate diffuse dig*/dug digest dignify digress dilate dilute dim
+diminish dimple
 din dine* ding dint dip* direct dirty disable disagree disallow disappear disappoint disapprove
 disarm disassemble disband disbar+ disbelieve discard discern discharge discipline disclaim*
 disclose discolor disconnect discontinue discount discourage discover* discredit discriminate
@@ -313,11 +317,13 @@ rate ratify ration rationalize rattle* ravage rave* ravel ravish raze razz reach
 reactivate read*/read readjust readmit+ ready reaffirm realign realise realize ream* reap* reappear
 reapply reappoint rear rearm rearrange reason reassemble reassert reassess reassign reassure
 reattach reawaken rebate rebel+ rebind/rebound rebook reboot rebound rebrand rebuff rebuild/rebuilt
-rebuke rebut+ recall recant recap+ recapture recast/recast recede receive* recharge recheck recite
+rebuke rebut+ recalculate recall recant recap+ recapture recast/recast recede receive* recharge
+recheck recite
 reckon reclaim reclassify recline* recode recognise recognize recoil recollect recolor recommend
 recommit+ recompense reconcile reconnect reconsider reconstruct recook recopy record* recount recoup
 recover recreate recruit* rectify recuperate recur+ recut+/recut recycle redden redecorate redeem*
-redefine redeliver redeploy redesign redevelop redial redirect rediscover redouble redraft
+redefine redeliver redeploy redesign redevelop redial redirect rediscover redistribute redouble
+redraft
 redraw/redrew/redrawn redress reduce* reedit reef reek reel reelect reemerge reenact reenter
 reequip+ reexamine refer+ referee reference refile refill refine* refinish refit+ reflect refocus
 refold reforge reform* reformat+ refract refrain reframe refreeze/refroze/refrozen refresh*
@@ -325,6 +331,7 @@ refrigerate refry refuel refuel+ refund refurbish
 refuse refute regain regale regard regenerate regift
 register regress regret+ regroup regrow/regrew/regrown regulate rehang/rehung rehash rehearse reheat
 rehire rehome rehouse reign reignite reimagine reimburse rein reinforce reinsert reinstall reinstate
+reintroduce
 reinvent reinvest reissue reiterate reject rejoice rejoin rejuvenate rekindle relabel relapse relate
 relaunch relax relay relearn release relegate relent relieve relight/relit reline relink relinquish
 relish relist relive reload relocate relock rely remain remake/remade remand remap+ remark remarry
