@@ -16,20 +16,36 @@ It's written in Stet, whose pages are experimental. It has only been tried in Ch
     stet prove          # proves the claims
     stet release        # writes the site to site/dist
 
+## Questions for the owner
+
+- **Should a game under way keep the rules that it began with?** A save holds only the player's
+  choices, and is played again when it's loaded. So a release that changes a toll would reprice past
+  crossings without a word, and one that takes out a word, or a rollback, would cut the game short
+  there, with a warning. Tests flag a changed toll, changed letters or a smaller dictionary, but not
+  one word swapped for another. The alternative is to number the rules, and keep each old set.
+- **Can a published word list be used?** The lists were written for this game, so real words are
+  missing, and the magpie may name an odd one, such as ANI or DALS.
+- **Should the magpie's word take a second step to play?** It's written into the field, so a second
+  Enter on her button pays for it. Its bill is showing by then and no word is cheaper, but it may
+  bring on a toll that the player didn't want. The alternative is to leave the focus on the hint.
+- **Should sightings overlap?** FIRST pays for one alphabet step, though it has both RS and ST, and
+  the page doesn't say why. Counting both would reprice saved games.
+
 ## The rules, and what's proved
 
 These are proved for every game.
 
-**Crossing** (game.stet, bridge.stet, dictionary.stet)
+**Crossing** (game.stet, bridge.stet, dictionary.stet, draft.stet)
 - A crossing is allowed exactly when fewer than twenty have been made, the goat hasn't turned back,
   and the word is in the dictionary, has both letters, hasn't been played and costs no more than the
-  purse holds. A word that's refused changes nothing, and the reason that's picked is a true one.
+  purse holds. A word that's refused changes nothing, and the reason that's handed to the page is a
+  true one.
 - A bridge has twenty pairs of letters, which depend only on its number.
 
 **Paying** (bill.stet, draft.stet, game.stet)
 - The first crossing is free.
-- Whenever a typed word could be played, the bill that's handed to the page has one line for each
-  posted toll that the word has to pay, and no other, in whole coins and in the signboard's order.
+- For any word in the dictionary, the bill that's handed to the page has one line for each posted
+  toll that the word has to pay, and no other, in whole coins and in the signboard's order.
   The purse loses exactly the bill's total, and never goes below zero.
 - A crossing pays only the tolls that were posted before it. Later crossings never change what it
   paid, and no toll comes down.
@@ -50,8 +66,9 @@ These are proved for every game.
 **Ending and saving** (journey.stet, app.stet)
 - A goat who is still on his way is stranded exactly when the troll would take no word in the
   dictionary. No game is called over while a word would still be accepted.
-- No control turns the goat back until the player has confirmed it. This one rests on Stet's
-  experimental model of pages.
+- No control calls for turning back, or for a new game in place of one that's found to be under way,
+  until the player has said yes to a question. Only those two, crossing and asking the magpie write
+  the save. These rest on Stet's experimental model of pages.
 - A journey that's saved and restored is the same journey. Any other save is played up to its first
   refused word, and no further.
 
@@ -68,8 +85,12 @@ that the compiler can't prove safe are checked at run time. The rest is **only t
 - **All that the page shows,** and that its controls hand the rules the right word and crossing.
   Three whole games are played on the page, and the bill, signboard, notebook, magpie and ledger are
   read back at each crossing. A bill of fifteen lines is read too, and measured on a phone.
-- **Keeping the save in the browser,** as JSON, and sharing it between tabs. A browser has no lock
-  on it, so if two tabs move within a few milliseconds, one move may be lost.
+- **What each of those four moves saves** (play.stet), what the questions say, and that a game is
+  under way from its first crossing until it ends.
+- **Keeping the save in the browser,** as JSON, and sharing it between tabs. A move is dropped, with
+  a notice, if another tab has saved one that this tab hadn't shown. A browser has no lock on the
+  save, so if two tabs move within a few milliseconds, both end up with just one of the moves. The
+  page warns of a save that it can't read or can't play to its end.
 - **The numbers:** the purses, the twenty crossings, the three hints, the order of the tolls, the
   letters of the first thousand bridges, and which bridge is today's.
 - Which of several cheapest words is named, the other closing figures, and that the poorest goat
@@ -85,11 +106,8 @@ The animations and the drawings were only looked at.
 - The troll posts a toll after the twentieth crossing too, though nobody pays it.
 - You lose when there's no word left that you can afford, or when you turn back. An empty purse
   isn't the end while a free word remains.
-- The dictionary has about 47,000 words, spelled out from the lists of stems in site/src/words/.
-  Those were written for this game and not checked against a published dictionary, so some real
-  words are missing and a few odd forms get in. inflection.stet says how to write an entry.
-- A save holds only the player's choices, and is played again when it's loaded. So taking out a
-  word, or changing a toll or a bridge's letters, can change or shorten a game that's under way.
+- The dictionary has over 47,000 words, spelled out from the lists of stems in site/src/words/.
+  inflection.stet says how to write an entry.
 
 ## The code
 
