@@ -16,20 +16,40 @@ It's written in Stet, whose pages are experimental. It has only been tried in Ch
     stet prove          # proves the claims
     stet release        # writes the site to site/dist
 
-## Questions for the owner
+## What the owner has settled
 
-- **Should a game under way keep the rules that it began with?** A save holds only the player's
-  choices, and is played again when it's loaded. So a release that changes a toll would reprice past
-  crossings without a word, and one that takes out a word, or a rollback, would cut the game short
-  there, with a warning. Tests flag a changed toll, changed letters or a smaller dictionary, but not
-  one word swapped for another. The alternative is to number the rules, and keep each old set.
-- **Can a published word list be used?** The lists were written for this game, so real words are
-  missing, and the magpie may name an odd one, such as ANI or DALS.
-- **Should the magpie's word take a second step to play?** It's written into the field, so a second
-  Enter on her button pays for it. Its bill is showing by then and no word is cheaper, but it may
-  bring on a toll that the player didn't want. The alternative is to leave the focus on the hint.
-- **Should sightings overlap?** FIRST pays for one alphabet step, though it has both RS and ST, and
-  the page doesn't say why. Counting both would reprice saved games.
+- The tolls, their order and each bridge's letters never change, and no word is ever taken out. So
+  the rules need no versions.
+- We keep our own word list.
+- The magpie's word stays one Enter away.
+- Sightings don't overlap: a toll never counts a letter twice, as How to play says.
+
+## The toll book
+
+It opens from the header and the ending, and is kept in the browser. These must always hold:
+
+- Every game that ends after at least one crossing is in the book exactly once, with just what it
+  paid, whatever is reloaded or done in another tab. Its entry never changes.
+- A bridge has only one first try, and practice never changes a best or wins a day.
+- Looking in the book changes no game, and nothing ends a game under way without asking.
+
+The rest of its rules:
+
+- **Entries.** A game is entered when it ends: across, stranded, turned back, or given up for a new
+  game. One that had already ended is entered, and dated, when the page first finds it. If the book
+  can't be stored or read, the page says so and play goes on, without overwriting it.
+- **First tries.** A bridge's first entry, with whichever goat, is its first try. Later games on it
+  are marked Practice, in the book and throughout play.
+- **Bests.** A goat's best is his first try that got across for the fewest coins. A tie goes to
+  fewer hints, and then to the earlier game.
+- **The streak.** A day is won if the first try at its bridge got across on that day, the day before
+  or the day after. The streak counts won days in a row, back from today, or from yesterday if
+  today's bridge has no entry yet. The longest streak counts no day after today.
+- **The magpie's price** for a bridge is the cost of twenty crossings made wholly with her words,
+  whatever the purse. Among equally cheap words she takes the shortest, and then the first
+  alphabetically. It shows only once the game is over.
+- **A new day.** When no game is under way, and today's bridge is neither showing nor in the book, a
+  button starts it with the same goat, even in a page that was left open overnight.
 
 ## The rules, and what's proved
 
