@@ -10,6 +10,8 @@ pub view NewGame(on.close) {
   var goat = play.game.goat
   var today = play.todays_bridge()
   var number: bridge.Number? = suggested_bridge()
+  var was_refused = false
+  live is_misnumbered = @was_refused and @number is none
 
   action set_out() {
     skip if running
@@ -33,12 +35,27 @@ pub view NewGame(on.close) {
         }
       </div>
       <div class="bridge">
-        <label>"Bridge number" <input inputmode="numeric" required value={edit @number}/></label>
+        <label>
+          "Bridge number"
+          // The browser's own message wouldn't say what's wrong.
+          <input
+            id="bridge-number"
+            inputmode="numeric"
+            required
+            aria-invalid={@is_misnumbered}
+            value={edit @number}
+            on.invalid.prevent={
+              @was_refused = true
+              Window.focus("bridge-number")
+            }
+          />
+        </label>
         <button type="button" aria-pressed={@number == @today} on.click={@number = @today}>
           "Today’s"
         </button>
         <button type="button" on.click={@number = bridge.at_random()}>"Surprise me"</button>
       </div>
+      if @is_misnumbered { <p class="danger" role="alert">{bridge.numbering}</p> }
       <p class="muted">
         "A bridge asks everyone for the same letters, so give a friend its number."
       </p>

@@ -27,6 +27,19 @@ test "backing out of a new game, or giving it a bad number, leaves the old one a
   expect text_of(tab, "header p, header dd") == "Bridge 9 | 4 of 20 | 92"
 }
 
+test "a bad bridge number is told how bridges are numbered, until it's mended" {
+  tab = open_game()
+  tab.click("New game")
+  expect tab.count(css("dialog [role=alert]")) == 0
+  tab.type("Bridge number", each("", "0", "-3", "100000", "9.5", "troll", "99999999999999999999"))
+  tab.click("Set out")
+  expect text_of(tab, "dialog [role=alert]") == "Bridges are numbered from 1 to 99999."
+  tab.type("Bridge number", " 99999 ")
+  expect tab.count(css("dialog [role=alert]")) == 0
+  tab.click("Set out")
+  expect text_of(tab, "header p") == "Bridge 99999"
+}
+
 test "one Enter too many on New game doesn't end the game that's under way" {
   tab = open_game(lavish_words, count: 3)
   tab.press_in("New game", "enter")
