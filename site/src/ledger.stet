@@ -31,6 +31,8 @@ pub view Ledger() {
           "word" => <strong class="word">{row.word}</strong>
           "coins" => <Coins count={row.coins}/>
           "charges" => <span class="detail charges">{row.charges}</span>
+          "brought_on" => <span class="detail brought-on">{row.brought_on}</span>
+          "cheapest" => <span class="detail cheapest">{row.cheapest}</span>
           else => <span class="detail">{@table.cell_text(row, field)}</span>
         }
       }

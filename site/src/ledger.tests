@@ -1,4 +1,4 @@
-import test_tabs { BrowserTab }
+import test_tabs { BrowserTab, css }
 import ./helpers { ill_judged_words, open_game, play_word, text_of, thrifty_words }
 
 with test_tabs
@@ -42,4 +42,16 @@ test "hindsight points out a saving of a single coin" {
   tab.click("End the game")
   expect ledger_column(tab, 4).starts_with("1 |")
   expect ledger_column(tab, 6).starts_with("FAT for 0 |")
+}
+
+test "a phone shows every charge, toll and cheapest word, with none cut off" {
+  set_time_limit(120s)
+  tab = open_game("{ill_judged_words} overwhelming")
+  wide = text_of(tab, ".ledger .detail")
+  tab.resize(340, 800)
+  expect text_of(tab, ".ledger .detail") == wide and tab.count(css(".ledger .cheapest")) == 20
+  frame = tab.bounding_box(css(".ledger"))
+  for box in tab.bounding_boxes(css(".ledger :is(.word, .coins, .detail)")) {
+    expect box.width > 0.0 and box.x + box.width <= frame.x + frame.width
+  }
 }
