@@ -1,9 +1,10 @@
-// Finds the cheapest word for a crossing, for the magpie's hints and the ledger's hindsight.
+// Finds the cheapest word for a crossing, for the magpie's hints and price, and for hindsight.
 import ./bill
 import ./bridge { Demand, crossing_count }
 import ./dictionary
 import ./game { Game }
 import ./toll { Toll }
+import ./troll
 
 pub data Bargain { word: Text, coins: Int }
 
@@ -42,6 +43,25 @@ pub fn at_crossing(game: Game, crossing: Int) -> Bargain? {
 
   demand = try game.demands.get(crossing)
   cheapest(dictionary.words, demand, game.posted[..crossing], game.words[..crossing])
+}
+
+// The cost of twenty crossings made wholly with the magpie's words.
+pub fn magpies_price(number: bridge.Number) -> Int { magpies_route(number).paid.sum() }
+
+// It's laid out as a Game is, but has no purse to run out.
+data Route { words: List<Text> = [], paid: List<Int> = [], posted: List<Toll> = [] }
+
+fn magpies_route(number: bridge.Number) -> Route {
+  var route = Route {}
+  for demand in bridge.demands(number) {
+    best = cheapest(dictionary.words, demand, route.posted, route.words)
+      else panic("hundreds of words meet each demand")
+    route.words.push(best.word)
+    route.paid.push(best.coins)
+    route.posted.push(troll.choose(route.posted, route.words) else panic("he has tolls to spare"))
+  }
+
+  route
 }
 
 // Of the words that cost the same, this gives the shortest, and then the first.

@@ -1,3 +1,5 @@
+import ./helpers { magpies_words }
+
 const g_and_t = Demand { first: 'g', second: 't' }
 
 test "the cheapest word wins, then the shortest, and never one that's been played" {
@@ -24,4 +26,17 @@ test "the poorest goat gets across if he always finds the cheapest word" {
   while at_crossing(game, game.words.size) is some(best) { game.cross(best.word) }
   expect game.words.size == 20
   expect game.refusal("goat") == :game_over
+}
+
+test "the magpie's price is what her own twenty words cost" {
+  (number, price) = each((8, 12), (9, 20), (10, 16), (11, 12))
+  expect magpies_route(number).words.join(" ") == magpies_words(number)
+  expect magpies_price(number) == price
+}
+
+test "the magpie's price is what a goat pays who takes her hint at every crossing" {
+  number = each(1, 500, 99_999)
+  var game = Game(number, :little)
+  while at_crossing(game, game.words.size) is some(best) { game.cross(best.word) }
+  expect magpies_price(number) == game.paid.sum()
 }

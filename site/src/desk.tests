@@ -143,7 +143,7 @@ test "turning back asks first, and then ends the game for good" {
   tab.reload()
   expect text_of(tab, ".finale h2") == "Turned back at crossing 2"
   expect text_of(tab, ".way-out") == "The cheapest word there was ACTS, at 0 coins."
-  expect text_of(tab, ".finale dt") == "Kept | Paid | Free crossings"
+  expect text_of(tab, ".figures dt") == "Kept | Paid | Free crossings"
 }
 
 test "an answer to an old question doesn't end a game that another tab has begun" {

@@ -9,6 +9,8 @@ import ./summary
 
 pub view Finale(ending: Ending, on.play_again) {
   live made = play.game.words.size
+  live number = play.game.number
+  live magpies_price = bargain.magpies_price(@number)
 
   <section class="finale parchment" aria-label="The end">
     // The heading takes the focus, so that one Enter too many doesn't press a button.
@@ -27,6 +29,7 @@ pub view Finale(ending: Ending, on.play_again) {
     }
     <Strip/>
     <Figures/>
+    <Standing magpies_price={@magpies_price}/>
     <div class="row">
       <button class="primary" on.click={on.play_again()}>"Play again"</button>
       <button on.click={copy_result()}>"Copy result"</button>
@@ -47,7 +50,7 @@ view Strip() {
 }
 
 view Figures() {
-  <dl>
+  <dl class="figures">
     <div><dt class="eyebrow">"Kept"</dt><dd><Coins count={play.game.purse}/></dd></div>
     <div>
       <dt class="eyebrow">"Paid"</dt>
@@ -63,6 +66,14 @@ view Figures() {
         <dd><Coins count={dearest.coins}/> <small>" {dearest.toll.title}"</small></dd>
       </div>
     }
+  </dl>
+}
+
+// How the game compares with others.
+view Standing(magpies_price: Int) {
+  <dl class="standing">
+    <div><dt class="eyebrow">"Hints used"</dt><dd>"{play.current.hinted_crossings.size}"</dd></div>
+    <div><dt class="eyebrow">"Magpie’s price"</dt><dd><Coins count={magpies_price}/></dd></div>
   </dl>
 }
 

@@ -1,4 +1,5 @@
 import test_tabs { css }
+import ./goat { Goat }
 import ./helpers { lavish_words, open_game, play_word, text_of, thrifty_words }
 
 with test_tabs
@@ -11,7 +12,7 @@ test "a whole game, played to the far side" {
   expect tab.texts(css(".finale li")).join(" ") == "0 0 0 0 0 0 0 0 2 0 0 2 0 2 0 2 0 4 2 2"
 
   // Three tolls took 4 coins each, and the Baa Tax was the first of them to go up.
-  expect text_of(tab, ".finale dd") == "84 | 16 | 13 | 4 Baa Tax"
+  expect text_of(tab, ".figures dd") == "84 | 16 | 13 | 4 Baa Tax"
   expect text_of(tab, ".speech em") == "Twenty crossings, and only 16 coins for me?"
   expect tab.count(css("#word, .way-out")) == 0
   tab.click("Play again")
@@ -26,7 +27,7 @@ test "a goat who can afford no word is stranded, and can tell a friend" {
   expect text_of(tab, ".way-out") == "The cheapest word there was AWE, at 1 coin."
 
   // GRINNING, SPELLS and STIFF paid the Echo Tax, but TERROR and STREET came before it.
-  expect text_of(tab, ".finale dd") == "0 | 45 | 1 | 12 Echo Tax"
+  expect text_of(tab, ".figures dd") == "0 | 45 | 1 | 12 Echo Tax"
   expect text_of(tab, ".sting-cheap") == "2 | 3" and text_of(tab, ".sting-ruinous") == "9"
   tab.click("Copy result")
   expect tab.copied() == """
@@ -35,4 +36,13 @@ test "a goat who can afford no word is stranded, and can tell a friend" {
     🟩🟨🟧🟧🟧🟧🟧🟥🟨⬛
     ⬛⬛⬛⬛⬛⬛⬛⬛⬛⬛
     """
+}
+
+test "the magpie's price shows only once the game is over, however it ends" {
+  tab = open_game("are", goat: each(Goat.all))
+  tab.click("Ask the magpie (3 left)")
+  expect not tab.has_text(css("body"), "Magpie’s price")
+  tab.click("Turn back")
+  tab.click("End the game")
+  expect text_of(tab, ".standing div") == "Hints used 1 | Magpie’s price 20"
 }
