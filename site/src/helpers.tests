@@ -2,6 +2,9 @@
 // FI, AM, WE, BU, FT, OU, VE, SW, IZ, WH, BY, PH and MW.
 import json
 import test_tabs { BrowserTab, css, open_blank_tab }
+import time
+import ./bridge
+import ./entry { Entry }
 import ./goat { Goat }
 import ./journey { Save }
 
@@ -25,6 +28,26 @@ pub table magpies_words(number: Int) -> Str {
 
 pub fn saved_game(words: Str, count: Int = 20, goat: Goat = :little) -> Save {
   Save { number: 9, goat, words: words.words().list().first_items(count).map(word => "{word}") }
+}
+
+pub fn january(day: Int) -> time.Date {
+  time.Date.of(2027, 1, 1)?.plus_days(day - 1) else panic("not a date")
+}
+
+// A first try that got across on the bridge's own day.
+pub fn won(number: bridge.Number, order: Int) -> Entry {
+  Entry {
+    id: "{number}-{order}",
+    order,
+    day: january(number),
+    number,
+    goat: :little,
+    outcome: :across,
+    words: saved_game(thrifty_words).words,
+    paid: 16,
+    hints: 0,
+    is_practice: false,
+  }
 }
 
 pub fn open_game(words: Str = "", count: Int = 20, goat: Goat = :little) -> BrowserTab {

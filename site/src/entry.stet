@@ -1,0 +1,36 @@
+// What the toll book keeps of one game.
+import json { Json }
+import time
+import ./bridge
+import ./goat { Goat }
+
+pub table Outcome | title: Str {
+  across          | "Across"
+  stranded        | "Stranded"
+  turned_back     | "Turned back"
+  given_up        | "Given up"
+}
+
+// The charges and tolls come from playing the words again. The total is kept as well, so that the
+// book can be listed without playing every game in it.
+pub data Entry {
+  key id: Text,
+  // A later game has a higher one.
+  order: Int,
+  day: time.Date,
+  number: bridge.Number,
+  goat: Goat,
+  outcome: Outcome,
+  words: List<Text>,
+  paid: Int,
+  hints: Int,
+  is_practice: Bool,
+}
+
+pub Entry is Json
+
+// Only a first try that got across can be a best or win a day.
+pub fn Entry.counts(self) -> Bool { not @is_practice and @outcome == :across }
+
+// An id begins with its bridge, so that an entry which can't be read still uses up the first try.
+pub fn id_prefix(number: bridge.Number) -> Text { "{number}-" }
