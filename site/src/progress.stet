@@ -1,0 +1,91 @@
+// All that a move saves, and when a game is entered in the toll book.
+//
+// The book is stored apart from the game, and a moment later. So the move that ends a game saves
+// its entry here, in the same write, and the entry waits here until the book is known to have it.
+import format
+import json { Json }
+import time
+import ./book { Book }
+import ./bridge
+import ./entry { Entry, Outcome }
+import ./goat { Goat }
+import ./journey { Ending, Journey, Save }
+
+// A Save from before there was a book reads as one of these.
+pub data Progress { save: format.Flat<Save>, id: Text? = none, waiting: List<Entry> = [] }
+
+pub Progress is Json
+
+// What a move needs from the outside world. The token is one that has never been used.
+pub data Occasion { now: Moment, today: time.Date, token: Text }
+
+pub fn Progress.new(save: Save) -> Progress { Progress { save: format.Flat(save) } }
+
+// A game that has no id yet goes by its words, so that every tab gives it the same one.
+pub fn Progress.game_id(self) -> Text {
+  save = @save.value
+  @id else "{entry.id_prefix(save.number)}{save.goat.name}-{save.words.join("-")}"
+}
+
+// Saves a crossing, a hint or a turning back.
+pub fn Progress.advance(edit self, next: Journey, book: Book, occasion: Occasion) {
+  // A browser can lose its latest saves and keep the book. To play on from there is another game.
+  id = @game_id()
+  @id = if @is_entered(book) { new_id(next.game.number, occasion) } else { id }
+  @save = format.Flat(next.save())
+  if next.ending() is some(ending) { @enter(next, outcome(ending), book, occasion) }
+}
+
+pub fn Progress.start(
+  edit self,
+  number: bridge.Number,
+  goat: Goat,
+  book: Book,
+  occasion: Occasion,
+) {
+  last = @save.value.restore()
+  @enter(last, outcome(last.ending()), book, occasion)
+  @save = format.Flat(Save { number, goat })
+  @id = new_id(number, occasion)
+}
+
+// Enters a game that ended before there was a book. One that's been cut short is left for a version
+// of the page that can play all of it.
+pub fn Progress.catch_up(edit self, book: Book, occasion: Occasion) {
+  found = @save.value.restore()
+  if found.game.words.size < @save.value.words.size { return }
+  if found.ending() is some(ending) { @enter(found, outcome(ending), book, occasion) }
+}
+
+fn Progress.is_entered(self, book: Book) -> Bool {
+  id = @game_id()
+  book.has(id) or @waiting.any(it => it.id == id)
+}
+
+fn Progress.enter(edit self, ended: Journey, how: Outcome, book: Book, occasion: Occasion) {
+  game = ended.game
+  if game.words.is_empty() or @is_entered(book) { return }
+  @waiting.push(Entry {
+    id: @game_id(),
+    order: book.next_order(occasion.now),
+    day: occasion.today,
+    number: game.number,
+    goat: game.goat,
+    outcome: how,
+    words: game.words,
+    paid: game.paid.sum(),
+    hints: ended.hinted_crossings.size,
+    is_practice: book.has_bridge(game.number),
+  })
+}
+
+table outcome(ending: Ending?) -> Outcome {
+  some(:across)      => :across
+  some(:stranded)    => :stranded
+  some(:turned_back) => :turned_back
+  none               => :given_up
+}
+
+fn new_id(number: bridge.Number, occasion: Occasion) -> Text {
+  "{entry.id_prefix(number)}{occasion.token}"
+}
