@@ -40,6 +40,14 @@ button:where(:not(.primary, .danger, .link, .ghost)) {
 
 button:where([aria-pressed="true"]) { border-color: var(--green); background: #e2ecd3 }
 
+.save-warning, .book-warning {
+  margin: 0 0 0.75rem;
+  padding: 0.6rem 1rem;
+  border-radius: 14px;
+  background: var(--red);
+  color: var(--cream);
+}
+
 /* A small heading in capitals. */
 .eyebrow {
   margin: 0;

@@ -47,8 +47,6 @@ nav button { border: 1px solid #5f7a64; background: none; color: var(--cream) }
 nav button:hover { background: #ffffff1a }
 nav button:focus-visible { outline-color: var(--gold) }
 
-.save-warning { margin: 0 0 0.75rem; padding: 0.6rem 1rem; border-radius: 14px; background: var(--red) }
-
 main {
   display: grid;
   grid-template-columns: minmax(0, 1fr) 20rem;

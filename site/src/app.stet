@@ -1,5 +1,6 @@
 import widgets/dialog
 import widgets/toasts
+import ./book_warning { BookWarning }
 import ./bridge { crossing_count }
 import ./coin { Coins }
 import ./desk { Desk }
@@ -10,6 +11,7 @@ import ./ledger { Ledger }
 import ./new_game { NewGame }
 import ./play
 import ./scene/scene { Scene }
+import ./shelf
 import ./signboard { Signboard }
 
 // Ending a game can't be undone, so no control does it without asking first.
@@ -19,9 +21,18 @@ claim before play.start(_, _) {
   dialog.confirm returned true or play.is_under_way() returned false
 }
 
-// Nor can a control get round those, by changing the journey or the save itself.
+// Nor can a control get round those, by changing the journey or the save itself. Files aren't
+// part of the save: they're the toll book's entries, which shelf.stet keeps to itself.
 claim never uses Journey.turn_back except [play.turn_back]
-claim never uses Storage.set except [play.start, play.cross, play.ask_magpie, play.turn_back]
+
+claim never uses Storage.set except [
+  play.start,
+  play.cross,
+  play.ask_magpie,
+  play.turn_back,
+  play.enter_found_game,
+  Storage.set_file,
+]
 
 type Popup = help | new_game
 
@@ -31,6 +42,7 @@ view Page() {
   <div class="page light">
     <Header/>
     <SaveWarning/>
+    <BookWarning/>
     <main>
       <Scene/>
       if play.ending is some(ending) {

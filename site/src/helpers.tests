@@ -66,6 +66,16 @@ pub fn save_unheard(tab: BrowserTab, save: Save) {
   tab.store(:local, "journey", json.encode(save), is_heard: false)
 }
 
+// Stores an entry as another tab would.
+pub fn store_entry(tab: BrowserTab, entry: Entry) {
+  tab.store_file("book/{entry.id}", json.encode(entry).bytes)
+}
+
+pub fn turn_back(tab: BrowserTab) {
+  tab.click("Turn back")
+  tab.click("End the game")
+}
+
 pub fn play_word(tab: BrowserTab, word: Str) {
   tab.type("Your word", word)
   tab.press_in("Your word", "enter")

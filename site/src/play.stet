@@ -1,24 +1,32 @@
-// The page's state: the journey that's under way, and the word that's being typed.
+// The page's state: the journey that's under way, the toll book, and the word that's being typed.
 import locale
+import page
 import storage
+import time
 import widgets/dialog
 import widgets/toasts
 import ./bill
+import ./book { Book }
 import ./bridge
 import ./draft
 import ./goat { Goat }
 import ./journey { Journey, Save }
+import ./progress { Occasion, Progress }
+import ./shelf
 
 var first_bridge = todays_bridge()
-live saved = storage.slot("journey", Save { number: @first_bridge, goat: :little })
+live saved = storage.slot("journey", Progress(Save { number: @first_bridge, goat: :little }))
+live choices = @saved.value.save.value
+live waiting = @saved.value.waiting
 
-pub live current = @saved.value.restore()
+pub live current = @choices.restore()
 pub live game = @current.game
 pub live ending = @current.ending()
+pub live book = Book(shelf.entries + @waiting, unreadable_ids: shelf.unreadable_ids)
 
 // Another version of the page may have saved what this one can't read or can't play.
 pub live is_save_unreadable = @saved.is_unreadable
-pub live crossings_left_out = @saved.value.words.size - @game.words.size
+pub live crossings_left_out = @choices.words.size - @game.words.size
 
 pub var typed = ""
 pub live word = draft.tidy(@typed)
@@ -32,8 +40,19 @@ pub var is_rebuffed = false
 // The goat trots over for a crossing that's made here, but not for one that's loaded.
 pub var has_just_crossed = false
 
-pub fn todays_bridge() -> bridge.Number {
-  locale.local_date(Clock.now()).map(bridge.of_the_day) else 1
+task keep_book {
+  run while not shelf.is_loading
+  restart on @saved.value, shelf.is_read
+
+  enter_found_game()
+  shelf.file(@waiting)
+}
+
+pub fn todays_bridge() -> bridge.Number { bridge.of_the_day(occasion().today) }
+
+fn occasion() -> Occasion {
+  now = Clock.now()
+  Occasion { now, today: locale.local_date(now) else time.date(now), token: page.uuid() }
 }
 
 // Whether a new game would cut this one short.
@@ -54,7 +73,9 @@ pub fn agrees_to_end(question: Str, detail: Str) -> Bool {
 }
 
 pub fn start(number: bridge.Number, goat: Goat) {
-  if not keep(Save { number, goat }) { return }
+  var next = copy @saved.value
+  next.start(number, goat, @book, occasion())
+  if not keep(next) { return }
   @has_just_crossed = false
   retype("")
 }
@@ -75,7 +96,7 @@ pub fn cross() {
     return
   }
 
-  if not keep(next.save()) { return }
+  if not advance(next) { return }
   retype("")
   @has_just_crossed = true
 }
@@ -83,29 +104,45 @@ pub fn cross() {
 pub fn ask_magpie() {
   var next = copy @current
   next.ask_magpie()
-  _ = keep(next.save())
+  _ = advance(next)
 }
 
 pub fn turn_back() {
   var next = copy @current
   next.turn_back()
-  if not keep(next.save()) { return }
+  if not advance(next) { return }
   retype("")
+}
+
+pub fn enter_found_game() {
+  var next = copy @saved.value
+  next.catch_up(@book, occasion())
+  if next != @saved.value { _ = replace_shown(next) }
+}
+
+fn advance(journey: Journey) -> Bool {
+  var next = copy @saved.value
+  next.advance(journey, @book, occasion())
+  keep(next)
 }
 
 // Returns false if another tab has saved a move that this one hadn't shown. That move stands, and
 // this one is dropped, since the player chose it for a game that's gone.
-fn keep(next: Save) -> Bool {
-  shown = copy @saved.value
-  is_kept = @saved.change(newest => {
-    if newest != shown { return false }
-    newest = next
-    true
-  })
-
+fn keep(take next: Progress) -> Bool {
+  next.waiting.retain(entry => not shelf.holds(entry.id))
+  is_kept = replace_shown(next)
   if not is_kept {
     toasts.show("The game had moved on in another tab. Here’s where it stands.")
   }
 
   is_kept
+}
+
+fn replace_shown(next: Progress) -> Bool {
+  shown = copy @saved.value
+  @saved.change(newest => {
+    if newest != shown { return false }
+    newest = next
+    true
+  })
 }

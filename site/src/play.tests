@@ -41,7 +41,12 @@ test "a move is only made in the game that the player was shown" {
   tab = open_save(shown)
   save_unheard(tab, newer)
   make(tab, move)
-  expect tab.stored(:local, "journey") == json.encode(newer)
+
+  // The other tab's game is entered if it has ended, and the one that was shown never is.
+  stored = json.decode<Progress>(tab.stored(:local, "journey") else "")
+  expect Progress { ..stored, waiting: [] } == Progress(newer)
+  expect stored.waiting.map(it => it.outcome.name).join(" ")
+    == if newer.has_turned_back { "turned_back" } else { "" }
   expect text_of(tab, "header p, header dd") == heading
   expect tab.is_visible("The game had moved on in another tab. Here’s where it stands.")
 }
