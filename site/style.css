@@ -48,6 +48,17 @@ button:where([aria-pressed="true"]) { border-color: var(--green); background: #e
   color: var(--cream);
 }
 
+.badge {
+  height: auto;
+  min-height: 0;
+  padding: 0.1rem 0.4rem;
+  background: var(--gold);
+  color: var(--ink);
+  font-size: 0.8rem;
+  font-weight: 700;
+  line-height: 1.1;
+}
+
 /* A small heading in capitals. */
 .eyebrow {
   margin: 0;

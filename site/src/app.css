@@ -81,3 +81,15 @@ aside { grid-area: 1 / 2 / span 3 }
   nav { gap: 0.3rem }
   nav button { padding-inline: 0.5rem; font-size: 0.95rem }
 }
+
+/* Each button takes two lines, so that all three stay beside the purse. */
+@media (max-width: 26rem) {
+  nav button {
+    width: 3.3rem;
+    height: auto;
+    padding: 0.25rem 0.2rem;
+    font-size: 0.85rem;
+    line-height: 1.05;
+    white-space: normal;
+  }
+}

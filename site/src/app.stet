@@ -11,8 +11,8 @@ import ./ledger { Ledger }
 import ./new_game { NewGame }
 import ./play
 import ./scene/scene { Scene }
-import ./shelf
 import ./signboard { Signboard }
+import ./toll_book { TollBook }
 
 // Ending a game can't be undone, so no control does it without asking first.
 claim before play.turn_back() { dialog.confirm returned true }
@@ -34,7 +34,7 @@ claim never uses Storage.set except [
   Storage.set_file,
 ]
 
-type Popup = help | new_game
+type Popup = help | new_game | book
 
 var popup: Popup? = none
 
@@ -46,15 +46,19 @@ view Page() {
     <main>
       <Scene/>
       if play.ending is some(ending) {
-        <Finale ending={ending} on.play_again={@popup = :new_game}/>
+        <Finale ending={ending} on.play_again={@popup = :new_game} on.open_book={@popup = :book}/>
       } else if play.game.demand() is some(demand) {
         <Desk demand={demand}/>
       }
       <aside><Signboard/></aside>
-      if not play.game.words.is_empty() { <Ledger/> }
+      // The cheapest words could serve as hints for later crossings, so they wait for the end.
+      if not play.game.words.is_empty() {
+        <Ledger game={play.game} has_hindsight={play.ending is not none}/>
+      }
     </main>
     if @popup == :help { <Help on.close={close_popup()}/> }
     if @popup == :new_game { <NewGame on.close={close_popup()}/> }
+    if @popup == :book { <TollBook on.close={close_popup()}/> }
     <dialog.ConfirmDialog/>
     <toasts.ToastList/>
   </div>
@@ -88,6 +92,7 @@ view Header() {
     </dl>
     <nav>
       <button on.click={@popup = :help}>"How to play"</button>
+      <button on.click={@popup = :book}>"Toll book"</button>
       <button on.click={@popup = :new_game}>"New game"</button>
     </nav>
   </header>

@@ -2,7 +2,9 @@
 import json { Json }
 import time
 import ./bridge
+import ./game { Game }
 import ./goat { Goat }
+import ./journey { Save }
 
 pub table Outcome | title: Str {
   across          | "Across"
@@ -28,6 +30,10 @@ pub data Entry {
 }
 
 pub Entry is Json
+
+pub fn Entry.replay(self) -> Game {
+  Save { number: @number, goat: @goat, words: @words }.restore().game
+}
 
 // Only a first try that got across can be a best or win a day.
 pub fn Entry.counts(self) -> Bool { not @is_practice and @outcome == :across }

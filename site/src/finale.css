@@ -37,6 +37,7 @@ li {
 
 dl { display: flex; flex-wrap: wrap; justify-content: center; gap: 0.5rem 2.5rem; margin: 0 }
 dd { margin: 0; font-size: 1.6rem; font-weight: 700 }
+.row { justify-content: center }
 small { color: inherit; font-size: 1rem; font-style: italic; font-weight: 400 }
 
 @media (max-width: 46rem) {

@@ -7,7 +7,7 @@ import ./journey { Ending }
 import ./play
 import ./summary
 
-pub view Finale(ending: Ending, on.play_again) {
+pub view Finale(ending: Ending, on.play_again, on.open_book) {
   live made = play.game.words.size
   live number = play.game.number
   live magpies_price = bargain.magpies_price(@number)
@@ -33,6 +33,7 @@ pub view Finale(ending: Ending, on.play_again) {
     <div class="row">
       <button class="primary" on.click={on.play_again()}>"Play again"</button>
       <button on.click={copy_result()}>"Copy result"</button>
+      <button on.click={on.open_book()}>"Open the toll book"</button>
     </div>
   </section>
 }

@@ -76,6 +76,14 @@ pub fn turn_back(tab: BrowserTab) {
   tab.click("End the game")
 }
 
+// Opens the book, reads what the selector matches there, and closes it.
+pub fn read_book(tab: BrowserTab, selector: Str = ".games tbody tr:has(.row-link)") -> Text {
+  tab.click("Toll book")
+  text = text_of(tab, "dialog {selector}")
+  tab.click("Close")
+  text
+}
+
 pub fn play_word(tab: BrowserTab, word: Str) {
   tab.type("Your word", word)
   tab.press_in("Your word", "enter")

@@ -4,15 +4,12 @@ import extra/data_table { column }
 import ./bargain
 import ./coin { Coins }
 import ./game { Game }
-import ./play
 
 data Entry { number: Int, word: Text, charges: Text, coins: Int, brought_on: Text, cheapest: Text }
 Entry is fields.Fields
 
-pub view Ledger() {
-  // The cheapest words could serve as hints for later crossings, so they wait for the end.
-  live is_over = play.ending is not none
-  live entries = List.filled_by(play.game.words.size, at => entry(play.game, at, @is_over))
+pub view Ledger(game: Game, has_hindsight: Bool) {
+  live entries = List.filled_by(game.words.size, at => entry(game, at, has_hindsight))
   live columns = [
     column("number", "No.", numeric: true),
     column("word", "Word"),
@@ -20,7 +17,7 @@ pub view Ledger() {
     column("coins", "Paid", numeric: true),
     column("brought_on", "Brought on", sortable: false),
     column("cheapest", "Cheapest word", sortable: false),
-  ].filter(it => @is_over or it.field != "cheapest")
+  ].filter(it => has_hindsight or it.field != "cheapest")
   live table = data_table.table(@entries, it => "{it.number}", @columns, default_sort: "-number")
 
   <section class="ledger parchment">

@@ -1,0 +1,95 @@
+import test_tabs { BrowserTab, css, open_tab, wait }
+import ./helpers {
+  ill_judged_words, january, lavish_words, open_game, play_word, read_book, saved_game, store_entry,
+  text_of, thrifty_words, turn_back, won,
+}
+
+with test_tabs
+
+test "an empty book says so" {
+  tab = open_game()
+  tab.click("Toll book")
+  expect tab.has_text(css(".games"), "None yet. A game is entered here when it ends.")
+  expect text_of(tab, ".bests dd") == "No best yet | No best yet | No best yet"
+}
+
+test "the book lists its games newest first, with each goat's best" {
+  tab = open_game(lavish_words, count: 8, goat: :great)
+  store_entry(tab, Entry { ..won(3, 2), paid: 5 })
+  store_entry(tab, Entry { ..won(3, 1), goat: :middle, hints: 2 })
+  store_entry(tab, Entry { ..won(2, 3), paid: 30, hints: 1 })
+  play_word(tab, "clam")
+  tab.click("Open the toll book")
+  expect tab.texts(css(".games tbody tr")) == [
+    "2027-03-01 9 Great Gruff Stranded 9 45 0",
+    "2027-01-02 2 Little Gruff Across 20 30 1",
+    "2027-01-03 Practice 3 Little Gruff Across 20 5 0",
+    "2027-01-03 3 Middle Gruff Across 20 16 2",
+  ]
+  expect tab.texts(css(".bests dl div")) == [
+    "Little Gruff 30 Bridge 2 1 hint",
+    "Middle Gruff 16 Bridge 3 2 hints",
+    "Great Gruff No best yet",
+  ]
+}
+
+test "choosing a game shows its ledger, and changes nothing in the one under way" {
+  tab = open_game("terror street")
+  store_entry(tab, won(9, 1))
+  tab.type("Your word", "grin")
+  save = tab.stored(:local, "journey")
+  tab.click("Toll book")
+  tab.click("2027-01-09")
+  expect text_of(tab, ".past-game > :is(h3, p)")
+    == "Bridge 9, 2027-01-09 | Little Gruff. Across, with 20 crossings, 16 coins paid and 0 hints."
+  expect tab.texts(css(".past-game .word")).reversed().join(" ") == thrifty_words.upper_ascii()
+  expect tab.count(css(".cheapest")) == 0
+  tab.click("Back to all games")
+  expect tab.is_focused("2027-01-09")
+  tab.press("escape")
+  expect tab.stored(:local, "journey") == save
+  expect tab.value("Your word") == "grin" and tab.is_focused("Your word")
+}
+
+test "a game with a word that this version doesn't know is listed, and says what's missing" {
+  tab = open_game()
+  store_entry(tab, Entry { ..won(9, 1), words: ["are", "zorbsting"] })
+  tab.click("Toll book")
+  tab.click("2027-01-09")
+  expect tab.is_visible("This version of the page can’t show all its words. Try reloading.")
+}
+
+test "the book and a game in it fit a phone and a tablet" {
+  set_time_limit(120s)
+  tab = open_game()
+  for order in 1..=30 {
+    store_entry(tab, Entry {
+      ..won(9, order),
+      number: 99_999,
+      goat: :middle,
+      outcome: :turned_back,
+    })
+  }
+
+  store_entry(tab, Entry {
+    ..won(9, 31),
+    day: january(10),
+    words: saved_game("{ill_judged_words} overwhelming").words,
+  })
+
+  width = each(340, 760)
+  tab.resize(width, 800)
+  tab.click("Toll book")
+  expect_to_fit(tab, width)
+  tab.click("2027-01-10")
+  expect_to_fit(tab, width)
+}
+
+fn expect_to_fit(tab: BrowserTab, width: Int) {
+  frame = tab.bounding_box(css("dialog"))
+  expect frame.x >= 0.0 and frame.x + frame.width <= F64(width)
+  expect not tab.overflows_horizontally(css("dialog"))
+  for box in tab.bounding_boxes(css("dialog :is(td, button)")) {
+    expect box.x + box.width <= frame.x + frame.width
+  }
+}
