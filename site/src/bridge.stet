@@ -44,9 +44,10 @@ fn read_tier(tier: Str) -> List<Demand> {
 }
 
 // Bridge 1 belongs to the first day of 2027, and each day after has the next.
-pub fn of_the_day(day: time.Date) -> Number {
-  opening = time.Date.parse("2027-01-01") else panic("the opening day is a date")
-  (Int(day.day_number()) - opening.day_number()).floor_mod(highest_number) + 1
-}
+const opening_day: Int = time.Date.parse("2027-01-01")?.day_number() else panic("not a date")
+
+pub fn of_day_number(day: Int) -> Number { (day - opening_day).floor_mod(highest_number) + 1 }
+
+pub fn of_the_day(day: time.Date) -> Number { of_day_number(day.day_number()) }
 
 pub fn at_random() -> Number { Random.below(highest_number) + 1 }

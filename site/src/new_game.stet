@@ -5,10 +5,10 @@ import ./coin { Coins }
 import ./goat { Goat }
 import ./play
 import ./scene/goat_figure { GoatFigure }
+import ./today
 
 pub view NewGame(on.close) {
   var goat = play.game.goat
-  var today = play.todays_bridge()
   var number: bridge.Number? = suggested_bridge()
   var was_refused = false
   live is_misnumbered = @was_refused and @number is none
@@ -50,7 +50,11 @@ pub view NewGame(on.close) {
             }
           />
         </label>
-        <button type="button" aria-pressed={@number == @today} on.click={@number = @today}>
+        <button
+          type="button"
+          aria-pressed={@number == today.number}
+          on.click={@number = today.number}
+        >
           "Today’s"
         </button>
         <button type="button" on.click={@number = bridge.at_random()}>"Surprise me"</button>
@@ -69,8 +73,8 @@ pub view NewGame(on.close) {
 
 // Someone who has just finished today's bridge is offered a fresh one.
 fn suggested_bridge() -> bridge.Number {
-  today = play.todays_bridge()
-  if play.game.number == today and play.ending is not none { bridge.at_random() } else { today }
+  is_done = play.game.number == today.number and play.ending is not none
+  if is_done { bridge.at_random() } else { today.number }
 }
 
 view GoatCard(goat: Goat, is_chosen: Bool, on.choose) {

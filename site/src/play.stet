@@ -1,8 +1,6 @@
 // The page's state: the journey that's under way, the toll book, and the word that's being typed.
-import locale
 import page
 import storage
-import time
 import widgets/dialog
 import widgets/toasts
 import ./bill
@@ -13,8 +11,9 @@ import ./goat { Goat }
 import ./journey { Journey, Save }
 import ./progress { Occasion, Progress }
 import ./shelf
+import ./today
 
-var first_bridge = todays_bridge()
+var first_bridge = today.number
 live saved = storage.slot("journey", Progress(Save { number: @first_bridge, goat: :little }))
 live choices = @saved.value.save.value
 live waiting = @saved.value.waiting
@@ -48,11 +47,9 @@ task keep_book {
   shelf.file(@waiting)
 }
 
-pub fn todays_bridge() -> bridge.Number { bridge.of_the_day(occasion().today) }
-
 fn occasion() -> Occasion {
-  now = Clock.now()
-  Occasion { now, today: locale.local_date(now) else time.date(now), token: page.uuid() }
+  now = today.check_clock()
+  Occasion { now, today: today.date, token: page.uuid() }
 }
 
 // Whether a new game would cut this one short.

@@ -5,7 +5,7 @@ h2, h3, p, dl, dd { margin: 0 }
 
 header { display: flex; align-items: center; justify-content: space-between; gap: 1rem }
 
-dl { display: grid; grid-template-columns: repeat(3, minmax(0, 1fr)); gap: 0.5rem }
+dl { display: grid; grid-auto-columns: minmax(0, 1fr); grid-auto-flow: column; gap: 0.5rem }
 
 dl div {
   padding: 0.5rem 0.3rem;

@@ -9,6 +9,8 @@ import ./goat { Goat }
 import ./ledger { Ledger }
 import ./play
 import ./shelf
+import ./streak
+import ./today
 
 data Line {
   id: Text,
@@ -53,14 +55,23 @@ pub view TollBook(on.close) {
       if @chosen is some(entry) {
         <PastGame entry={entry} on.back={go_back(entry.id)}/>
       } else {
-        <Bests/>
+        if shelf.is_read {
+          <Streaks/>
+          <Bests/>
+        }
         <section class="games">
           <h3 class="eyebrow">"Past games"</h3>
           <data_table.Table
             table={@table}
             label="Past games"
             cards={false}
-            empty="None yet. A game is entered here when it ends."
+            empty={
+              if shelf.is_read {
+                "None yet. A game is entered here when it ends."
+              } else {
+                "None that can be read."
+              }
+            }
           >
             view cell(row, field) {
               <Cell row={row} field={field} on.choose={@chosen = play.book.entry(row.id)}/>
@@ -105,6 +116,16 @@ view Cell(row: Line, field: Str, on.choose) {
 
 view Count(count: Int, one: Str, many: Str) {
   "{count}" <span class="noun">" {if count == 1 { one } else { many }}"</span>
+}
+
+view Streaks() {
+  <section class="streaks">
+    <h3 class="eyebrow">"Days won in a row"</h3>
+    <dl>
+      <div><dt>"Streak"</dt><dd>"{streak.current(play.book, today.date)}"</dd></div>
+      <div><dt>"Longest"</dt><dd>"{streak.longest(play.book, today.date)}"</dd></div>
+    </dl>
+  </section>
 }
 
 view Bests() {

@@ -93,3 +93,14 @@ fn expect_to_fit(tab: BrowserTab, width: Int) {
     expect box.x + box.width <= frame.x + frame.width
   }
 }
+
+// A test's clock starts on 1 March 2027 at 09:00 UTC, which is the day of bridge 60.
+test "the book's streak keeps up with the date while it's open" {
+  tab = open_game()
+  for number in [54, 55, 56, 58, 59] { store_entry(tab, won(number, number)) }
+  tab.click("Toll book")
+  wait(15h - 2s)
+  expect text_of(tab, ".streaks dl div") == "Streak 2 | Longest 3"
+  wait(3s)
+  expect text_of(tab, ".streaks dl div") == "Streak 0 | Longest 3"
+}
