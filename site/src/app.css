@@ -21,6 +21,7 @@ hgroup {
   margin-right: auto;
 }
 
+.bridge { display: flex; align-items: baseline; gap: 0.5rem }
 hgroup p { margin: 0; color: #b9c9b4; white-space: nowrap }
 
 h1 {
@@ -82,8 +83,11 @@ aside { grid-area: 1 / 2 / span 3 }
   nav button { padding-inline: 0.5rem; font-size: 0.95rem }
 }
 
-/* Each button takes two lines, so that all three stay beside the purse. */
+/* The badge goes under the bridge’s number, and each button takes two lines, so that all three stay beside the purse. */
 @media (max-width: 26rem) {
+  .bridge { flex-direction: column; align-items: end; gap: 0; line-height: 1.1 }
+  hgroup { gap: 0.3rem }
+
   nav button {
     width: 3.3rem;
     height: auto;

@@ -79,7 +79,10 @@ view Header() {
   <header>
     <hgroup>
       <h1>"The Troll’s New Tolls"</h1>
-      <p>"Bridge {play.game.number}"</p>
+      <div class="bridge">
+        <p>"Bridge {play.game.number}"</p>
+        if play.is_practice { <span class="badge">"Practice"</span> }
+      </div>
     </hgroup>
     <dl>
       <div class="progress">

@@ -8,6 +8,7 @@
 
 h2 { margin: 0; outline: none; font-size: 1.9rem; font-style: italic; line-height: 1.15 }
 p { margin: -0.4rem 0 0 }
+.mark { padding: 0.25rem 0.8rem; font-size: 1.1rem }
 
 ol {
   display: grid;

@@ -5,7 +5,10 @@ import ./bridge { crossing_count }
 import ./coin { Coins }
 import ./journey { Ending }
 import ./play
+import ./shelf
+import ./streak
 import ./summary
+import ./today
 
 pub view Finale(ending: Ending, on.play_again, on.open_book) {
   live made = play.game.words.size
@@ -21,6 +24,8 @@ pub view Finale(ending: Ending, on.play_again, on.open_book) {
         :turned_back => "Turned back at crossing {@made + 1}"
       }
     </h2>
+    if play.is_new_best { <p class="badge mark">"New best"</p> }
+    if play.is_practice { <p class="badge mark">"Practice"</p> }
     if bargain.at_crossing(play.game, @made) is some(best) {
       <p class="way-out">
         "The cheapest word there was " <strong>{best.word.upper_ascii()}</strong>
@@ -32,7 +37,7 @@ pub view Finale(ending: Ending, on.play_again, on.open_book) {
     <Standing magpies_price={@magpies_price}/>
     <div class="row">
       <button class="primary" on.click={on.play_again()}>"Play again"</button>
-      <button on.click={copy_result()}>"Copy result"</button>
+      <button on.click={copy_result(@magpies_price)}>"Copy result"</button>
       <button on.click={on.open_book()}>"Open the toll book"</button>
     </div>
   </section>
@@ -75,13 +80,17 @@ view Standing(magpies_price: Int) {
   <dl class="standing">
     <div><dt class="eyebrow">"Hints used"</dt><dd>"{play.current.hinted_crossings.size}"</dd></div>
     <div><dt class="eyebrow">"Magpie’s price"</dt><dd><Coins count={magpies_price}/></dd></div>
+    if shelf.is_read {
+      <div><dt class="eyebrow">"Streak"</dt><dd>"{streak.current(play.book, today.date)}"</dd></div>
+    }
   </dl>
 }
 
-action copy_result() {
+action copy_result(magpies_price: Int) {
   skip if running
 
-  if await Clipboard.write(summary.boast(play.game)) {
+  hints = play.current.hinted_crossings.size
+  if await Clipboard.write(summary.boast(play.game, play.is_practice, hints, magpies_price)) {
     toasts.show("Copied. Send it to a friend.", kind: :success)
   } else {
     toasts.show("This browser wouldn’t copy it.", kind: :error)

@@ -1,6 +1,7 @@
 import test_tabs { css }
+import ./entry { Entry }
 import ./goat { Goat }
-import ./helpers { lavish_words, open_game, play_word, text_of, thrifty_words }
+import ./helpers { lavish_words, open_game, play_word, store_entry, text_of, thrifty_words, won }
 
 with test_tabs
 
@@ -33,6 +34,7 @@ test "a goat who can afford no word is stranded, and can tell a friend" {
   expect tab.copied() == """
     The Troll’s New Tolls, bridge 9
     Great Gruff made 9 of 20 crossings and kept 0 of 45 coins.
+    First try, 0 hints. The magpie pays 20.
     🟩🟨🟧🟧🟧🟧🟧🟥🟨⬛
     ⬛⬛⬛⬛⬛⬛⬛⬛⬛⬛
     """
@@ -44,5 +46,19 @@ test "the magpie's price shows only once the game is over, however it ends" {
   expect not tab.has_text(css("body"), "Magpie’s price")
   tab.click("Turn back")
   tab.click("End the game")
-  expect text_of(tab, ".standing div") == "Hints used 1 | Magpie’s price 20"
+  expect text_of(tab, ".standing div") == "Hints used 1 | Magpie’s price 20 | Streak 0"
+}
+
+test "a new best has to beat the same goat's old one, and be a first try" {
+  (earlier, marks) = each(
+    (Entry { ..won(3, 1), paid: 17 }, "New best"),
+    (Entry { ..won(3, 1), hints: 1 }, "New best"),
+    (Entry { ..won(3, 1), paid: 0, goat: :great }, "New best"),
+    (won(3, 1), ""),
+    (Entry { ..won(9, 1), paid: 17 }, "Practice | Practice"),
+  )
+  tab = open_game(thrifty_words, count: 19)
+  store_entry(tab, earlier)
+  play_word(tab, "workmen")
+  expect text_of(tab, ".badge") == marks
 }

@@ -23,6 +23,11 @@ pub live game = @current.game
 pub live ending = @current.ending()
 pub live book = Book(shelf.entries + @waiting, unreadable_ids: shelf.unreadable_ids)
 
+// This game's entry, once it has ended.
+live entered = if @ending is none { none } else { @book.entry(@saved.value.game_id()) }
+pub live is_practice = @entered?.is_practice else @book.has_bridge(@game.number)
+pub live is_new_best = shelf.is_read and @entered is some(it) and @book.best(it.goat) == it
+
 // Another version of the page may have saved what this one can't read or can't play.
 pub live is_save_unreadable = @saved.is_unreadable
 pub live crossings_left_out = @choices.words.size - @game.words.size

@@ -46,13 +46,15 @@ pub fn dearest_toll(game: Game) -> Takings? {
 }
 
 // A result to send to a friend, which gives away none of the words.
-pub fn boast(game: Game) -> Text {
+pub fn boast(game: Game, is_practice: Bool, hints: Int, magpies_price: Int) -> Text {
+  attempt = if is_practice { "Practice" } else { "First try" }
   made = game.words.size
   squares =
     game.paid.map(coins => "{sting(coins).square}") + List.filled(crossing_count - made, "⬛")
   [
     "The Troll’s New Tolls, bridge {game.number}",
     "{game.goat.title} made {made} of {crossing_count} crossings and kept {game.purse} of {game.goat.coins} coins.",
+    "{attempt}, {hints.with_noun("hint", "hints")}. The magpie pays {magpies_price}.",
     squares[..crossing_count / 2].join(""),
     squares[crossing_count / 2..].join(""),
   ].join("\n")
