@@ -8,6 +8,7 @@ import ./finale { Finale }
 import ./help { Help }
 import ./journey { Journey }
 import ./ledger { Ledger }
+import ./new_day { NewDay }
 import ./new_game { NewGame }
 import ./play
 import ./scene/scene { Scene }
@@ -43,6 +44,7 @@ view Page() {
     <Header/>
     <SaveWarning/>
     <BookWarning/>
+    <NewDay/>
     <main>
       <Scene/>
       if play.ending is some(ending) {

@@ -1,0 +1,26 @@
+// Offers today's bridge to a player who hasn't tried it, and isn't in the middle of another.
+import ./play
+import ./shelf
+import ./today
+
+pub view NewDay() {
+  // A save that this page can't play may be a game under way.
+  live is_free = not (play.is_under_way() or play.is_save_unreadable or play.crossings_left_out > 0)
+  live is_untried = not shelf.is_loading and not play.book.has_bridge(today.number)
+
+  if @is_free and @is_untried and play.game.number != today.number {
+    <div class="new-day">
+      <p>"Bridge {today.number} is open."</p>
+      <button class="primary" on.click={set_out()}>"Start today’s bridge"</button>
+    </div>
+  }
+}
+
+action set_out() {
+  skip if running
+
+  if play.is_under_way() { return }
+  play.start(today.number, play.game.goat)
+  await next_draw()
+  play.focus_word()
+}

@@ -1,0 +1,71 @@
+import test_tabs { css, open_blank_tab, open_tab, wait }
+import ./helpers {
+  open_game, play_word, read_book, save_unheard, saved_game, store_entry, text_of, thrifty_words,
+  turn_back, won,
+}
+
+// A test's clock starts on 1 March 2027 at 09:00 UTC, which is the day of bridge 60.
+with test_tabs
+
+const offer = "Start today’s bridge"
+
+test "today's bridge is started with the same goat, from an ending or a game that hasn't begun" {
+  tab = open_game(thrifty_words, count: each(0, 20), goat: :middle)
+  tab.click(offer)
+  expect text_of(tab, "header p, header dd") == "Bridge 60 | 1 of 20 | 70"
+  expect tab.is_focused("Your word") and not tab.is_visible(offer)
+}
+
+test "it isn't offered once it's in the book" {
+  tab = open_game(thrifty_words)
+  expect tab.is_visible(offer)
+  store_entry(tab, won(60, 1))
+  expect not tab.is_visible(offer)
+}
+
+test "it isn't offered during a game, even one that this page can't play" {
+  tab = open_game(each("are", "zorbing acts"))
+  expect not tab.is_visible(offer)
+}
+
+test "it doesn't end a game that another tab has begun" {
+  tab = open_game(thrifty_words)
+  save_unheard(tab, saved_game("are acts"))
+  tab.click(offer)
+  tab.reload()
+  expect text_of(tab, "header p, header dd") == "Bridge 9 | 3 of 20 | 100"
+}
+
+test "it appears at the player's own midnight" {
+  tab = open_blank_tab()
+  tab.set_time_zone("Asia/Kathmandu")
+  tab.visit("/")
+  wait(9h + 15m - 2s)
+  expect not tab.is_visible(offer)
+  wait(3s)
+  expect text_of(tab, ".new-day p") == "Bridge 61 is open."
+
+  // A game is dated by that calendar too.
+  tab.click("Ask the magpie (3 left)")
+  tab.press("enter")
+  turn_back(tab)
+  expect read_book(tab) == "2027-03-02 60 Little Gruff Turned back 1 0 1"
+}
+
+test "it's there as soon as a tab that was hidden overnight is shown" {
+  tab = open_tab("/")
+  tab.hide()
+  wait(24h)
+  tab.show()
+  expect tab.is_visible(offer)
+}
+
+test "it's in sight on a phone that opens at yesterday's ending" {
+  set_time_limit(120s)
+  tab = open_game(thrifty_words)
+  tab.resize(340, 600)
+  tab.reload()
+  box = tab.bounding_box(offer)
+  expect box.y >= 0.0 and box.y + box.height <= 600.0
+  expect not tab.overflows_horizontally(css("html"))
+}
