@@ -177,6 +177,25 @@ test "reading the rules keeps a half-typed word" {
   expect tab.value("Your word") == "riv" and tab.is_focused("Your word")
 }
 
+test "the rules explain overlaps and the toll book, and open at their top on a phone" {
+  set_time_limit(120s)
+  tab = open_game()
+  tab.resize(340, 600)
+  tab.click("How to play")
+  for part in [
+    "A toll never counts a letter twice.",
+    "practice",
+    "best",
+    "streak",
+    "magpie’s price",
+  ] {
+    expect tab.has_text(css("dialog"), part)
+  }
+
+  expect tab.bounding_box(css("dialog h2")).y >= 0.0
+  expect not tab.overflows_horizontally(css("dialog"))
+}
+
 test "the page fits a phone and a tablet, with a long word's bill and at the end" {
   set_time_limit(120s)
   tab = open_game(thrifty_words, count: 19)
