@@ -1,6 +1,9 @@
 import json
+import random
 import test_tabs { BrowserTab, css, open_tab, wait }
-import ./helpers { open_game, play_word, store_entry, text_of, turn_back, won }
+import ./helpers {
+  january, magpies_words, open_game, play_word, read_book, store_entry, text_of, turn_back, won,
+}
 import ./progress { Progress }
 
 with test_tabs
@@ -81,4 +84,69 @@ test "an entry that's stored already isn't replaced by one that's waiting" {
   tab.reload()
   start_again(tab)
   expect on_disk(tab) == json.encode(earlier)
+}
+
+type Step = cross | turn_back | start | reload | next_day
+
+// The first eight of the magpie's words are free on both bridges.
+test "whatever two tabs do, the book has each game that ended, once and as it was" {
+  set_time_limit(120s)
+  var rng = random.new(each(1..=3))
+  tabs = [open_game(), open_tab("/")]
+  var number = 9, made = 0, is_over = false, day = 60
+  var lines = List<Text>(), tried = Set<Int>()
+  for _ in 0..40 {
+    tab = tabs[rng.below(2)]
+    step = if rng.below(3) == 0 { Step.cross } else { Step.all[rng.below(Step.all.size)] }
+    if step is :turn_back | :start and made > 0 and not is_over {
+      mark = if tried.has(number) { " Practice" } else { "" }
+      how = if step == :start { "Given up" } else { "Turned back" }
+      lines.insert(0, "{january(day)}{mark} {number} Little Gruff {how} {made} 0 0")
+      tried.add(number)
+    }
+
+    match step {
+      :cross if not is_over and made < 8 => {
+        play_word(tab, magpies_words(number).words().list()[made])
+        made += 1
+      }
+      :turn_back if not is_over => {
+        turn_back(tab)
+        is_over = true
+      }
+      :start => {
+        number = 9 + rng.below(2)
+        tab.click("New game")
+        tab.type("Bridge number", "{number}")
+        tab.click("Set out")
+        if made > 0 and not is_over { tab.click("End the game") }
+        (made, is_over) = (0, false)
+      }
+      :next_day => {
+        // A hidden tab doesn't look at the clock every minute, which makes this quicker.
+        for it in tabs { it.hide() }
+        wait(24h)
+        for it in tabs { it.show() }
+        day += 1
+      }
+      else => tab.reload()
+    }
+
+    expect read_book(tabs[rng.below(2)]) == lines.join(" | ")
+  }
+
+  expect lines.size >= 3
+}
+
+test "two tabs that are both asked to end one game enter it once" {
+  first = open_game("are")
+  second = open_tab("/")
+  first.click("Turn back")
+  second.click("New game")
+  second.click("Set out")
+  tabs = each([first, second], [second, first])
+  for tab in tabs { tab.click("End the game") }
+  first.reload()
+  how = if tabs[0] == first { "Turned back" } else { "Given up" }
+  expect read_book(first) == "2027-03-01 9 Little Gruff {how} 1 0 0"
 }

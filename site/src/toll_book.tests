@@ -104,3 +104,16 @@ test "the book's streak keeps up with the date while it's open" {
   wait(3s)
   expect text_of(tab, ".streaks dl div") == "Streak 0 | Longest 3"
 }
+
+test "a book of 2,000 games draws one page at a time, and can reach the oldest" {
+  set_time_limit(120s)
+  tab = open_game()
+  for number in 1..=2000 { store_entry(tab, won(number, number)) }
+  tab.reload()
+  tab.click("Toll book")
+  expect tab.count(css(".row-link")) == 25 and text_of(tab, ".streaks dd") == "60 | 60"
+  tab.click(css("dialog nav button", text: "80"))
+  tab.click("2027-01-01")
+  tab.click("Back to all games")
+  expect tab.texts(css(".row-link")).last() == "2027-01-01"
+}
