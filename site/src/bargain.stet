@@ -51,9 +51,37 @@ pub fn magpies_price(number: bridge.Number) -> Int { magpies_route(number).paid.
 // It's laid out as a Game is, but has no purse to run out.
 data Route { words: List<Text> = [], paid: List<Int> = [], posted: List<Toll> = [] }
 
+spec fn is_her_crossing(route: Route, demand: Demand, at: Int) -> Bool {
+  is_her_word(route.words[at], demand, route.posted[..at], route.words[..at])
+    and route.paid[at] == bill.owed(route.posted[..at], route.words[at])
+    and troll.is_best_unused(route.posted[at], route.posted[..at], route.words[..at + 1])
+}
+
+// She takes the cheapest word, then the shortest, and then the first alphabetically.
+spec fn is_her_word(word: Str, demand: Demand, posted: [Toll], played: [Text]) -> Bool {
+  dictionary.words.has(word)
+    and demand.is_met_by(word)
+    and not played.has(word)
+    and every other in dictionary.words {
+      if demand.is_met_by(other) and not played.has(other) { is_as_good(word, other, posted) }
+    }
+}
+
+spec fn is_as_good(word: Str, other: Str, posted: [Toll]) -> Bool {
+  (bill.owed(posted, word), word.size, word) <= (bill.owed(posted, other), other.size, other)
+}
+
 fn magpies_route(number: bridge.Number) -> Route {
+  claim result.words.size == result.paid.size == result.posted.size == crossing_count
+  claim every at in 0..crossing_count { is_her_crossing(result, bridge.demands(number)[at], at) }
+
+  proof dictionary.is_alphabetical()
   var route = Route {}
-  for demand in bridge.demands(number) {
+  demands = bridge.demands(number)
+  for at, demand in demands {
+    invariant route.words.size == route.paid.size == route.posted.size == at
+    invariant every done in 0..at { is_her_crossing(route, demands[done], done) }
+
     best = cheapest(dictionary.words, demand, route.posted, route.words)
       else panic("hundreds of words meet each demand")
     route.words.push(best.word)
@@ -79,8 +107,24 @@ fn cheapest(words: [Text], demand: Demand, posted: [Toll], played: [Text]) -> Ba
     }
   }
 
+  claim every word in words {
+    if words.is_sorted() and demand.is_met_by(word) and not played.has(word) {
+      result is some(best) and is_as_good(best.word, word, posted)
+    }
+  }
+
   var best: Bargain? = none
-  for word in words {
+  for at, word in words {
+    invariant if best is some(leader) {
+      words[..at].has(leader.word) and leader.coins == bill.owed(posted, leader.word)
+    }
+
+    invariant every other in words[..at] {
+      if words.is_sorted() and demand.is_met_by(other) and not played.has(other) {
+        best is some(leader) and is_as_good(leader.word, other, posted)
+      }
+    }
+
     // Pricing is the slow part, and only a shorter word can beat one that's free.
     if best is some(leader) and leader.coins == 0 and word.size >= leader.word.size { continue }
     if not demand.is_met_by(word) or played.has(word) { continue }

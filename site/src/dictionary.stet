@@ -30,6 +30,12 @@ pub proof fn holds_only_typable_words(text: Str) {
   prove every word in words { word.size <= longest }
 }
 
+pub proof fn is_alphabetical() {
+  claim words.is_sorted()
+
+  prove is_in_order
+}
+
 pub fn has(word: Str) -> Bool {
   claim result == words.has(word)
 

@@ -29,6 +29,15 @@ pub fn Progress.game_id(self) -> Text {
 
 // Saves a crossing, a hint or a turning back.
 pub fn Progress.advance(edit self, next: Journey, book: Book, occasion: Occasion) {
+  spec was = old self
+  claim @save.value == next.save()
+  claim if not was.is_entered(book) { @game_id() == was.game_id() }
+  claim if next.ending() is none {
+    @waiting == was.waiting
+  } else {
+    enters(Progress { ..self, waiting: was.waiting }, @waiting, next, book, occasion)
+  }
+
   // A browser can lose its latest saves and keep the book. To play on from there is another game.
   id = @game_id()
   @id = if @is_entered(book) { new_id(next.game.number, occasion) } else { id }
@@ -43,6 +52,9 @@ pub fn Progress.start(
   book: Book,
   occasion: Occasion,
 ) {
+  claim @save.value == Save { number, goat }
+  claim enters(old self, @waiting, (old @save).value.restore(), book, occasion)
+
   last = @save.value.restore()
   @enter(last, outcome(last.ending()), book, occasion)
   @save = format.Flat(Save { number, goat })
@@ -52,9 +64,46 @@ pub fn Progress.start(
 // Enters a game that ended before there was a book. One that's been cut short is left for a version
 // of the page that can play all of it.
 pub fn Progress.catch_up(edit self, book: Book, occasion: Occasion) {
+  spec game = (old @save).value.restore()
+  claim @save == old @save and @id == old @id
+  claim if game.ending() is none or game.game.words != @save.value.words {
+    @waiting == old @waiting
+  } else {
+    enters(old self, @waiting, game, book, occasion)
+  }
+
   found = @save.value.restore()
   if found.game.words.size < @save.value.words.size { return }
   if found.ending() is some(ending) { @enter(found, outcome(ending), book, occasion) }
+}
+
+// Whether the journey gained one true entry, or none if it made no crossing or has one already.
+spec fn enters(
+  before: Progress,
+  waiting: [Entry],
+  ended: Journey,
+  book: Book,
+  occasion: Occasion,
+) -> Bool {
+  id = before.game_id()
+  game = ended.game
+  if game.words.is_empty() or book.has(id) or before.waiting.any(it => it.id == id) {
+    return waiting == before.waiting
+  }
+
+  it = waiting.last() else return false
+  waiting == before.waiting + [it]
+    and it.id == id
+    and it.day == occasion.today
+    and (it.number, it.goat) == (game.number, game.goat)
+    and it.words == game.words
+    and it.paid == game.goat.coins - game.purse
+    and it.hints == ended.hinted_crossings.size
+    and (it.outcome == :across) == (game.words.size == bridge.crossing_count)
+    and (it.outcome == :stranded) == (ended.ending() == :stranded)
+    and (it.outcome == :turned_back) == (ended.ending() == :turned_back)
+    and it.is_practice == book.has_bridge(game.number)
+    and every earlier in book.entries { earlier.order < it.order }
 }
 
 fn Progress.is_entered(self, book: Book) -> Bool {

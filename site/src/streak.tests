@@ -1,4 +1,4 @@
-import ./entry { Entry, Outcome }
+import ./entry { Outcome }
 import ./helpers { january, won }
 
 fn streaks(entries: [Entry], on: Int) -> (Int, Int) {
