@@ -39,7 +39,7 @@ pub proof fn is_alphabetical() {
 pub fn has(word: Str) -> Bool {
   claim result == words.has(word)
 
-  prove is_in_order
+  prove is_in_order  // The search needs the words to be sorted.
   is_among(words, word)
 }
 

@@ -46,7 +46,6 @@ pub fn longest(book: Book, today: time.Date) -> Int {
   for day in first..=today.day_number() {
     invariant 0 <= length <= most and is_run(book, day - 1, length)
     invariant not is_won(book, day - 1 - length)
-    invariant most == 0 or any last: Int { last <= today.day_number() and is_run(book, last, most) }
     invariant every last: Int {
       if last < day { not is_run(book, last, most + 1) }
     }
