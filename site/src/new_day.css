@@ -1,8 +1,4 @@
-/* It stays in sight, since a phone opens scrolled down to the ending. */
 .new-day {
-  position: sticky;
-  top: 0.4rem;
-  z-index: 5;
   display: flex;
   flex-wrap: wrap;
   align-items: center;
@@ -15,5 +11,8 @@
   box-shadow: 0 4px 14px #0007;
   color: var(--ink);
 }
+
+/* A phone scrolls down to the ending. Over the desk, though, this could hide the letters. */
+.pinned { position: sticky; top: 0.4rem; z-index: 5 }
 
 p { margin: 0; font-weight: 700 }

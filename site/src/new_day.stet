@@ -9,7 +9,7 @@ pub view NewDay() {
   live is_untried = not shelf.is_loading and not play.book.has_bridge(today.number)
 
   if @is_free and @is_untried and play.game.number != today.number {
-    <div class="new-day">
+    <div class="new-day" class.pinned={play.ending is not none}>
       <p>"Bridge {today.number} is open."</p>
       <button class="primary" on.click={set_out()}>"Start today’s bridge"</button>
     </div>

@@ -60,11 +60,12 @@ test "it's there as soon as a tab that was hidden overnight is shown" {
   expect tab.is_visible(offer)
 }
 
-test "it's in sight on a phone that opens at yesterday's ending" {
+test "it's in sight on a phone that's scrolled down to yesterday's ending" {
   set_time_limit(120s)
   tab = open_game(thrifty_words)
   tab.resize(340, 600)
-  tab.reload()
+  tab.focus("Play again")
+  expect tab.bounding_box(css("h1")).y < 0.0
   box = tab.bounding_box(offer)
   expect box.y >= 0.0 and box.y + box.height <= 600.0
   expect not tab.overflows_horizontally(css("html"))
