@@ -7,7 +7,8 @@ all your words and nails up a tax on the spelling habit that you lean on most.
 Type a word, read the bill, and press Enter to pay and cross. The troll's notebook shows which toll
 your word would bring on, and three times a game the magpie will name the cheapest word. **New game**
 offers three goats, with 100, 70 or 45 coins, and any numbered bridge. There's a new bridge each
-day, and a number gives everyone the same letters. The game is kept in your browser.
+day, and a number gives everyone the same letters. The **toll book** lists your past games, with
+each goat's best and your daily streak. It's all kept in your browser.
 
 It's written in Stet, whose pages are experimental. It has only been tried in Chromium.
 
@@ -82,13 +83,29 @@ These are proved for every game.
   afford any word, he can afford the hint.
 - Asking marks the crossing that the goat is at, and asking again there costs nothing. No more than
   three crossings are marked.
+- The game behind her price has twenty crossings. Each word is the cheapest, then the shortest and
+  then the first alphabetically, and pays the tolls that her earlier words brought on.
+
+**The toll book** (progress.stet, book.stet, streak.stet)
+- A move that ends a game after a crossing adds just one entry to the save, unless that game's id
+  has one already. So does a new game, for the old one, and so does finding a whole game that's
+  over, which leaves that game as it is. The entry has the game's bridge, goat, words, ending and
+  hints, the day that it's given, and just what the purse lost. It comes after every entry in the
+  book.
+- The book has each id that it's given exactly once, oldest first. It changes nothing in an entry
+  but to mark it as practice, which it does when an earlier one has the same bridge. So no bridge
+  has two first tries.
+- A goat's best is the one that the rule above names, and he has none exactly when no first try of
+  his got across. The streak and the longest streak are just as that rule says.
+- Adding a practice game changes no best, and wins no day.
 
 **Ending and saving** (journey.stet, app.stet)
 - A goat who is still on his way is stranded exactly when the troll would take no word in the
   dictionary. No game is called over while a word would still be accepted.
 - No control calls for turning back, or for a new game in place of one that's found to be under way,
-  until the player has said yes to a question. Only those two, crossing and asking the magpie write
-  the save. These rest on Stet's experimental model of pages.
+  until the player has said yes to a question. Only those two, crossing, asking the magpie and
+  entering a game that's found to be over write the save. These rest on Stet's experimental model
+  of pages.
 - A journey that's saved and restored is the same journey. Any other save is played up to its first
   refused word, and no further.
 
@@ -111,9 +128,17 @@ that the compiler can't prove safe are checked at run time. The rest is **only t
   a notice, if another tab has saved one that this tab hadn't shown. A browser has no lock on the
   save, so if two tabs move within a few milliseconds, both end up with just one of the moves. The
   page warns of a save that it can't read or can't play to its end.
+- **Keeping the book in the browser** (shelf.stet, play.stet): that each game has an id of its own,
+  that an entry gets from the save to the book, and that no record is written over. Two tabs play,
+  reload and wait at random against a plain list of what should be there. Full storage, damaged
+  records and 2,000 games are tried too. If two tabs end one game within a few milliseconds it's
+  entered once, but the entry may be for the move that the save dropped. That, and a browser that
+  refuses to open the book, were only tried by hand.
+- **That looking in the book changes no game,** which game is shown as Practice or New best, when
+  today's bridge is offered, and the local date. The owner's eight cases are played on the page.
 - **The numbers:** the purses, the twenty crossings, the three hints, the order of the tolls, the
   letters of the first thousand bridges, and which bridge is today's.
-- Which of several cheapest words is named, the other closing figures, and that the poorest goat
+- Which of several cheapest words a hint names, the other closing figures, and that the poorest goat
   can get across, which is tried on twelve bridges.
 
 The animations and the drawings were only looked at.
@@ -128,6 +153,18 @@ The animations and the drawings were only looked at.
   isn't the end while a free word remains.
 - The dictionary has over 47,000 words, spelled out from the lists of stems in site/src/words/.
   inflection.stet says how to write an entry.
+- A game that's turned back before any crossing has no entry, so it doesn't use up the first try,
+  though its ending names one cheapest word. Its copied result says "First try" all the same.
+- A past game's ledger leaves out the cheapest words, which would be hints for a game on that bridge.
+- Games are in the order that they ended, even if the clock is put back.
+- The move that ends a game saves its entry too, which waits there until the book has it. While the
+  book can't be read, bests and streaks are hidden, and a game may pass for a first try. It's marked
+  as practice once its bridge's earlier entry can be read. A single entry that can't be read is left
+  out with a warning, but still uses up its bridge's first try.
+- If a browser loses a game's last moves but keeps its entry, the entry stands, and playing on is a
+  new game, for practice.
+- A save that this version can't play to its end isn't entered when it's found. A move or a new game
+  takes it as it's shown. Today's bridge isn't offered over such a save, or one that can't be read.
 
 ## The code
 
@@ -136,12 +173,14 @@ It's all in site/src/.
 | Part | Files |
 |-|-|
 | The rules, which have no vars or views | dictionary, inflection, habit, toll, bill, troll, bridge, goat, game, bargain, journey |
+| The toll book's rules | entry, book, streak, progress |
 | Wording and figures | draft, remarks, summary |
-| The state | play |
-| The views | app, desk, notebook, magpie, signboard, ledger, finale, new_game, help, coin |
+| The state | play, shelf, today |
+| The views | app, desk, notebook, magpie, signboard, ledger, finale, new_game, new_day, toll_book, book_warning, help, coin |
 | The picture | scene/ |
 
-The page uses Stet's look, dialogs, toasts and icons, and extra/data_table for the ledger. It leaves
-out the combobox, since suggesting words would play the game for you, and tooltips, since each toll's
-wording is always in sight. The bill is a list and not a data table, as it's a receipt of a few lines
-with nothing to sort.
+The page uses Stet's look, dialogs, toasts and icons, and extra/data_table for the ledger and the
+book. On a phone their rows are restyled, since the table's own cards give each cell a line. It
+leaves out the combobox, since suggesting words would play the game for you, and tooltips, since
+each toll's wording is always in sight. The bill is a list and not a data table, as it's a receipt
+of a few lines with nothing to sort.
