@@ -8,7 +8,8 @@ Type a word, read the bill, and press Enter to pay and cross. The troll's notebo
 your word would bring on, and three times a game the magpie will name the cheapest word. **New game**
 offers three goats, with 100, 70 or 45 coins, and any numbered bridge. There's a new bridge each
 day, and a number gives everyone the same letters. The **toll book** lists your past games, with
-each goat's best and your daily streak. It's all kept in your browser.
+each goat's best and your daily streak. It's all kept in your browser. **Copy result** gives you
+something to send a friend, with a link to the same bridge and goat.
 
 It's written in Stet, whose pages are experimental. It has only been tried in Chromium.
 
@@ -24,6 +25,8 @@ It's written in Stet, whose pages are experimental. It has only been tried in Ch
 - We keep our own word list.
 - The magpie's word stays one Enter away.
 - Sightings don't overlap: a toll never counts a letter twice, as How to play says.
+- A game that's turned back before any crossing still says "First try".
+- The limit below, on two tabs that end one game within milliseconds, is accepted.
 
 ## The toll book
 
@@ -51,6 +54,29 @@ The rest of its rules:
   alphabetically. It shows only once the game is over.
 - **A new day.** When no game is under way, and today's bridge is neither showing nor in the book, a
   button starts it with the same goat, even in a page that was left open overnight.
+
+## Links
+
+The copied result's sixth line is the page's own address, with a query such as
+`?bridge=9&goat=little` in place of any query or fragment. These must always hold:
+
+- A copied link names the bridge and goat of the game that it came from, and gives away none of its
+  words.
+- A reload never follows a link a second time.
+
+The rest of their rules:
+
+- **Opening one** starts an ordinary game on that bridge with that goat. If the goat is missing or
+  unknown, the player keeps the one that he last had, and a newcomer gets Little Gruff.
+- **An ending on that same bridge stays,** so that friends can compare.
+- **A game under way isn't ended without asking,** even on the same bridge, since the toll book's
+  rule outranks the link. A yes enters it as given up, and a no drops the link. The page also asks
+  before a link replaces a save that it can't read or can't play to its end.
+- **A bridge that isn't a whole number from 1 to 99999,** in digits alone, changes no game, and the
+  page says that the link names no bridge.
+- **The address bar** loses a link's query and fragment as the page opens, whatever comes of the
+  link. An address without `bridge` is no link, and is left as it is. Anything else in the query is
+  ignored, and of two bridges or goats the first counts.
 
 ## The rules, and what's proved
 
@@ -155,6 +181,7 @@ The animations and the drawings were only looked at.
   inflection.stet says how to write an entry.
 - A game that's turned back before any crossing has no entry, so it doesn't use up the first try,
   though its ending names one cheapest word. Its copied result says "First try" all the same.
+- A ledger keeps each charge's name and amount on one line.
 - A past game's ledger leaves out the cheapest words, which would be hints for a game on that bridge.
 - Games are in the order that they ended, even if the clock is put back.
 - The move that ends a game saves its entry too, which waits there until the book has it. While the
