@@ -3,6 +3,7 @@
   --border: #dfcda3;
   --muted-foreground: var(--faded-ink);
 
+  container-type: inline-size;
   display: grid;
   grid-template-columns: minmax(0, 1fr);
   gap: 0.4rem;
@@ -16,6 +17,13 @@
 .word { letter-spacing: 0.05em }
 .detail { font-size: 0.92rem; white-space: nowrap }
 .charges { white-space: normal }
+.charge { white-space: nowrap }
+
+/* A whole charge needs room, which the other columns give up in a narrow ledger. */
+@container (max-width: 48rem) {
+  .brought-on { white-space: normal }
+  .ledger :global(:is(th, td)) { padding-inline: 0.3rem !important }
+}
 
 /* The columns don't fit side by side, so a crossing's details go on lines under its word. */
 @media (max-width: 46rem) {

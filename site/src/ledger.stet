@@ -27,7 +27,7 @@ pub view Ledger(game: Game, has_hindsight: Bool) {
         match field {
           "word" => <strong class="word">{row.word}</strong>
           "coins" => <Coins count={row.coins}/>
-          "charges" => <span class="detail charges">{row.charges}</span>
+          "charges" => <Charges list={row.charges}/>
           "brought_on" => <span class="detail brought-on">{row.brought_on}</span>
           "cheapest" => <span class="detail cheapest">{row.cheapest}</span>
           else => <span class="detail">{@table.cell_text(row, field)}</span>
@@ -35,6 +35,18 @@ pub view Ledger(game: Game, has_hindsight: Bool) {
       }
     </data_table.Table>
   </section>
+}
+
+// A line may break between two charges, but not inside one. No toll's title has a comma.
+view Charges(list: Str) {
+  live charges = list.split_text(", ").list()
+
+  <span class="detail charges">
+    for at, charge in @charges key at {
+      if at > 0 { ", " }
+      <span class="charge">{charge}</span>
+    }
+  </span>
 }
 
 fn entry(game: Game, at: Int, has_hindsight: Bool) -> Entry {

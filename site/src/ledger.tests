@@ -1,5 +1,6 @@
 import test_tabs { BrowserTab, css }
-import ./helpers { ill_judged_words, open_game, play_word, text_of, thrifty_words }
+import ./helpers { ill_judged_words, open_game, play_word, text_of, thrifty_words, turn_back }
+import ./toll { Toll }
 
 with test_tabs
 
@@ -54,4 +55,50 @@ test "a phone shows every charge, toll and cheapest word, with none cut off" {
   for box in tab.bounding_boxes(css(".ledger :is(.word, .coins, .detail)")) {
     expect box.width > 0.0 and box.x + box.width <= frame.x + frame.width
   }
+}
+
+// A box round text that takes two lines is twice as high as one round the word "None".
+fn expect_whole_charges(tab: BrowserTab, ledger: Str) {
+  line = tab.bounding_boxes(css("{ledger} .charge", text: "None"))[0].height
+  frame = tab.bounding_box(css("{ledger} :has(> table)"))
+  for box in tab.bounding_boxes(css("{ledger} .charge")) { expect box.height < 1.5 * line }
+  for box in tab.bounding_boxes(css("{ledger} :is(table, .word, .coins, .detail, .charge)")) {
+    expect box.width > 0.0 and box.x >= frame.x and box.x + box.width <= frame.x + frame.width
+  }
+
+  expect not tab.overflows_horizontally(css("html"))
+}
+
+test "case 8: a charge's name and amount share a line, at the ending and in the book" {
+  set_time_limit(120s)
+  tab = open_game(
+    "river stone line salt bird four bean fish mask weed bulb fort hour vine swan prize when baby"
+  )
+  turn_back(tab)
+  for ledger in ["main .ledger", "dialog .ledger"] {
+    if ledger == "dialog .ledger" {
+      tab.click("Toll book")
+      tab.click(css(".row-link"))
+    }
+
+    for width in [340, 390, 1000, 1280] {
+      tab.resize(width, 800)
+      expect tab.texts(css("{ledger} tbody tr:nth-child(3) .charge")).has("Silent E Surcharge 3")
+      expect tab.texts(css("{ledger} tbody tr:nth-child(1) .charge")).has("Spit Tax 4")
+      expect_whole_charges(tab, ledger)
+    }
+  }
+}
+
+test "whole charges leave room for the other columns on a tablet and a small laptop" {
+  set_time_limit(120s)
+  tab = open_game("{ill_judged_words} overwhelming")
+  for width in [740, 1024, 1280] {
+    tab.resize(width, 700)
+    expect_whole_charges(tab, ".ledger")
+  }
+}
+
+test "no toll's title has a comma, which would part it from its amount" {
+  expect not Toll.all.any(toll => toll.title.has(','))
 }
