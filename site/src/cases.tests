@@ -1,11 +1,8 @@
 // The toll book's cases, as its owner gave them. Each is played on the page.
-import clock { FakeClock }
 import test_tabs { BrowserTab, css, open_tab, wait }
-import ./helpers { january, magpies_words, open_game, play_word, read_book, text_of, turn_back }
+import ./helpers { clock_on, magpies_words, open_game, play_word, read_book, text_of, turn_back }
 
 with test_tabs, Clock = clock_on(9)
-
-fn clock_on(day: Int) -> FakeClock { FakeClock { ms: (january(day).start_of_day() + 9h).ms() } }
 
 const offer = "Start today’s bridge"
 const first_entry = "2027-01-09 9 Little Gruff Across 20 20 1"

@@ -1,4 +1,5 @@
 // What takes the desk's place when the game is over.
+import browser
 import widgets/toasts
 import ./bargain
 import ./bridge { crossing_count }
@@ -90,7 +91,9 @@ action copy_result(magpies_price: Int) {
   skip if running
 
   hints = play.current.hinted_crossings.size
-  if await Clipboard.write(summary.boast(play.game, play.is_practice, hints, magpies_price)) {
+  address = "{window.origin}{Window.address()}"
+  boast = summary.boast(play.game, play.is_practice, hints, magpies_price, address)
+  if await Clipboard.write(boast) {
     toasts.show("Copied. Send it to a friend.", kind: :success)
   } else {
     toasts.show("This browser wouldn’t copy it.", kind: :error)

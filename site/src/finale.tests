@@ -1,7 +1,9 @@
-import test_tabs { css }
+import test_tabs { css, open_tab }
 import ./entry { Entry }
 import ./goat { Goat }
-import ./helpers { lavish_words, open_game, play_word, store_entry, text_of, thrifty_words, won }
+import ./helpers {
+  clock_on, lavish_words, open_game, play_word, store_entry, text_of, thrifty_words, turn_back, won,
+}
 
 with test_tabs
 
@@ -37,7 +39,16 @@ test "a goat who can afford no word is stranded, and can tell a friend" {
     First try, 0 hints. The magpie pays 20.
     🟩🟨🟧🟧🟧🟧🟧🟥🟨⬛
     ⬛⬛⬛⬛⬛⬛⬛⬛⬛⬛
+    https://page.test/?bridge=9&goat=great
     """
+}
+
+test "case 7: the link leaves out the address's own query and fragment" with Clock = clock_on(9) {
+  path = each("/", "/index.html")
+  tab = open_tab("{path}?from=chat#top")
+  turn_back(tab)
+  tab.click("Copy result")
+  expect tab.copied()?.lines().get(5) == "https://page.test{path}?bridge=9&goat=little"
 }
 
 test "the magpie's price shows only once the game is over, however it ends" {

@@ -1,5 +1,6 @@
 // Games on bridge 9, which is the bridge of 9 January 2027. It demands ER, ST, IN, LS, ID, UR, EA,
 // FI, AM, WE, BU, FT, OU, VE, SW, IZ, WH, BY, PH and MW.
+import clock { FakeClock }
 import json
 import test_tabs { BrowserTab, css, open_blank_tab }
 import time
@@ -33,6 +34,8 @@ pub fn saved_game(words: Str, count: Int = 20, goat: Goat = :little) -> Save {
 pub fn january(day: Int) -> time.Date {
   time.Date.of(2027, 1, 1)?.plus_days(day - 1) else panic("not a date")
 }
+
+pub fn clock_on(day: Int) -> FakeClock { FakeClock { ms: (january(day).start_of_day() + 9h).ms() } }
 
 // A first try that got across on the bridge's own day.
 pub fn won(number: bridge.Number, order: Int) -> Entry {

@@ -2,6 +2,7 @@
 import ./bill
 import ./bridge { crossing_count }
 import ./game { Game }
+import ./link
 import ./toll { Toll }
 
 // How much a crossing hurt.
@@ -46,7 +47,7 @@ pub fn dearest_toll(game: Game) -> Takings? {
 }
 
 // A result to send to a friend, which gives away none of the words.
-pub fn boast(game: Game, is_practice: Bool, hints: Int, magpies_price: Int) -> Text {
+pub fn boast(game: Game, is_practice: Bool, hints: Int, magpies_price: Int, address: Str) -> Text {
   attempt = if is_practice { "Practice" } else { "First try" }
   made = game.words.size
   squares =
@@ -57,5 +58,6 @@ pub fn boast(game: Game, is_practice: Bool, hints: Int, magpies_price: Int) -> T
     "{attempt}, {hints.with_noun("hint", "hints")}. The magpie pays {magpies_price}.",
     squares[..crossing_count / 2].join(""),
     squares[crossing_count / 2..].join(""),
+    link.write(address, game.number, game.goat),
   ].join("\n")
 }
