@@ -40,6 +40,9 @@ button:where(:not(.primary, .danger, .link, .ghost)) {
 
 button:where([aria-pressed="true"]) { border-color: var(--green); background: #e2ecd3 }
 
+/* A toast is pale, so it can’t take the page’s cream text. */
+.toast { color: var(--ink) }
+
 .save-warning, .book-warning {
   margin: 0 0 0.75rem;
   padding: 0.6rem 1rem;
