@@ -1,5 +1,6 @@
 import widgets/dialog
 import widgets/toasts
+import ./arrival
 import ./book_warning { BookWarning }
 import ./bridge { crossing_count }
 import ./coin { Coins }
@@ -38,6 +39,8 @@ claim never uses Storage.set except [
 type Popup = help | new_game | book
 
 var popup: Popup? = none
+
+task arrive { await arrival.follow_link() }
 
 view Page() {
   <div class="page light">

@@ -4,8 +4,7 @@ import ./shelf
 import ./today
 
 pub view NewDay() {
-  // A save that this page can't play may be a game under way.
-  live is_free = not (play.is_under_way() or play.is_save_unreadable or play.crossings_left_out > 0)
+  live is_free = not (play.is_under_way() or play.is_save_unplayable)
   live is_untried = not shelf.is_loading and not play.book.has_bridge(today.number)
 
   if @is_free and @is_untried and play.game.number != today.number {

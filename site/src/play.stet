@@ -32,6 +32,9 @@ pub live is_new_best = shelf.is_read and @entered is some(it) and @book.best(it.
 pub live is_save_unreadable = @saved.is_unreadable
 pub live crossings_left_out = @choices.words.size - @game.words.size
 
+// Such a save may be a game under way.
+pub live is_save_unplayable = @is_save_unreadable or @crossings_left_out > 0
+
 pub var typed = ""
 pub live word = draft.tidy(@typed)
 pub live verdict = draft.judge(@game, @word)

@@ -1,0 +1,44 @@
+// What the page does when it's opened by a link to a bridge.
+import router
+import widgets/toasts
+import ./bridge
+import ./link
+import ./play
+import ./shelf
+
+pub fn follow_link() {
+  address = Window.address()
+  found = link.parse(address) else return
+
+  // This comes before any wait, so that a reload never finds the link. A path that begins with two
+  // slashes would be taken for another site.
+  router.replace(Href.on_this_site(link.bare(address)) else "/")
+  :to(number, goat) = found else {
+    toasts.show("That link names no bridge. {bridge.numbering}", kind: :warning, duration: 0s)
+    return
+  }
+
+  // The game that's replaced has to be entered after those in the book.
+  await until not shelf.is_loading
+  if play.ending is not none and play.game.number == number { return }
+  if play.is_under_way() or play.is_save_unplayable {
+    if not await play.agrees_to_end("Set out on bridge {number}?", warning(number)) { return }
+  }
+
+  play.start(number, goat else play.game.goat)
+  await next_draw()
+
+  // A phone will have scrolled down to the old game's ending.
+  Window.scroll("html", 0, 0)
+  play.focus_word()
+}
+
+fn warning(number: bridge.Number) -> Text {
+  if play.is_save_unplayable {
+    "That erases your saved game, which this version of the page can’t play."
+  } else if play.game.number == number {
+    "That ends the game that you’re in the middle of, on this same bridge. The new one would be practice."
+  } else {
+    "That ends the game that you’re in the middle of, on bridge {play.game.number}."
+  }
+}
