@@ -177,13 +177,14 @@ test "reading the rules keeps a half-typed word" {
   expect tab.value("Your word") == "riv" and tab.is_focused("Your word")
 }
 
-test "the rules explain overlaps and the toll book, and open at their top on a phone" {
+test "the rules explain overlaps, links and the toll book, and open at their top on a phone" {
   set_time_limit(120s)
   tab = open_game()
   tab.resize(340, 600)
   tab.click("How to play")
   for part in [
     "A toll never counts a letter twice.",
+    "its link sets a friend out on the same bridge with the same goat.",
     "practice",
     "best",
     "streak",

@@ -6,7 +6,6 @@ import ./helpers {
   clock_on, magpies_words, open_game, open_save, play_word, read_book, saved_game, store_entry,
   text_of, thrifty_words, turn_back, won,
 }
-import ./journey { Save }
 
 with test_tabs, Clock = clock_on(9)
 

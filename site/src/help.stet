@@ -32,6 +32,10 @@ pub view Help(on.close) {
         "but names don’t. When you’re stuck, the magpie will tell you the cheapest word, "
         "{hints_allowed} times a game."
       </p>
+      <p>
+        "Copy your result at the end, and its link sets a friend out on the same bridge with the "
+        "same goat."
+      </p>
       <h3>"The toll book"</h3>
       <ul>
         <li>
