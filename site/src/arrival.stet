@@ -30,6 +30,7 @@ pub fn follow_link() {
 
   // A phone will have scrolled down to the old game's ending.
   Window.scroll("html", 0, 0)
+  Window.scroll_into_view("word")
   play.focus_word()
 }
 

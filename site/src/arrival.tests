@@ -108,6 +108,15 @@ test "a phone shows the new bridge's number and the word field, in place of a lo
   expect tab.bounding_box(css("h1")).y >= 0.0 and field.y + field.height <= 800.0
 }
 
+test "a screen that's too short for both shows the word field" {
+  set_time_limit(120s)
+  tab = open_game(thrifty_words, count: each(0, 20))
+  tab.resize(340, 500)
+  tab.visit("/?bridge=10")
+  field = tab.bounding_box("Your word")
+  expect field.y >= 0.0 and (field.y + field.height).round() <= 500.0
+}
+
 test "a game that was turned back stays for its own bridge, and makes way for another unasked" {
   tab = open_game(each("", "are"))
   turn_back(tab)
