@@ -1,3 +1,4 @@
+import router
 import widgets/dialog
 import widgets/toasts
 import ./arrival
@@ -35,6 +36,9 @@ claim never uses Storage.set except [
   play.enter_found_game,
   Storage.set_file,
 ]
+
+// The address is replaced before a link is followed, so that a reload can't follow it again.
+claim before arrival.set_out(_, _) { router.replace called }
 
 type Popup = help | new_game | book
 

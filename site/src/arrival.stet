@@ -2,6 +2,7 @@
 import router
 import widgets/toasts
 import ./bridge
+import ./goat { Goat }
 import ./link
 import ./play
 import ./shelf
@@ -13,11 +14,14 @@ pub fn follow_link() {
   // This comes before any wait, so that a reload never finds the link. A path that begins with two
   // slashes would be taken for another site.
   router.replace(Href.on_this_site(link.bare(address)) else "/")
-  :to(number, goat) = found else {
+  if found is :to(number, goat) {
+    await set_out(number, goat)
+  } else {
     toasts.show("That link names no bridge. {bridge.numbering}", kind: :warning, duration: 0s)
-    return
   }
+}
 
+pub fn set_out(number: bridge.Number, goat: Goat?) {
   // The game that's replaced has to be entered after those in the book.
   await until not shelf.is_loading
   if play.ending is not none and play.game.number == number { return }

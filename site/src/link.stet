@@ -6,14 +6,28 @@ import ./goat { Goat }
 pub type Link = to(number: bridge.Number, goat: Goat?) | nowhere
 
 // The address without its query or fragment.
-pub fn bare(address: Str) -> Str { address.cut('#').0.cut('?').0 }
+pub fn bare(address: Str) -> Str {
+  claim address.starts_with(result) and not result.has('?') and not result.has('#')
+  claim result.size == address.size or address[result.size] is '?' | '#'
+
+  address.cut('#').0.cut('?').0
+}
 
 pub fn write(address: Str, number: bridge.Number, goat: Goat) -> Text {
-  "{bare(address)}?bridge={number}&goat={goat.name}"
+  claim result.starts_with("{bare(address)}?")
+  claim parse(result) == some(Link.to(number, goat))
+
+  query = url.build_query([
+    url.Param { name: "bridge", value: "{number}" },
+    url.Param { name: "goat", value: goat.name },
+  ])
+  "{bare(address)}?{query}"
 }
 
 // Returns none if the address is no link.
 pub fn parse(address: Str) -> Link? {
+  claim if not address.has('?') { result is none }
+
   query = try address.cut('#').0.cut('?').1
   digits = try url.find_param(query, "bridge")
   whole = digits.parse_digits(10) else return :nowhere

@@ -48,8 +48,10 @@ pub fn dearest_toll(game: Game) -> Takings? {
 
 // A result to send to a friend, which gives away none of the words.
 pub fn boast(game: Game, is_practice: Bool, hints: Int, magpies_price: Int, address: Str) -> Text {
+  claim result.ends_with("\n{link.write(address, game.number, game.goat)}")
+
   attempt = if is_practice { "Practice" } else { "First try" }
-  made = game.words.size
+  made = game.paid.size
   squares =
     game.paid.map(coins => "{sting(coins).square}") + List.filled(crossing_count - made, "⬛")
   [
@@ -60,4 +62,18 @@ pub fn boast(game: Game, is_practice: Bool, hints: Int, magpies_price: Int, addr
     squares[crossing_count / 2..].join(""),
     link.write(address, game.number, game.goat),
   ].join("\n")
+}
+
+// Games that paid alike give the same result, link and all, whatever their words.
+pub proof fn gives_away_no_words(
+  one: Game,
+  other: Game,
+  is_practice: Bool,
+  hints: Int,
+  magpies_price: Int,
+  address: Str,
+) {
+  require one.number == other.number, one.goat == other.goat, one.paid == other.paid
+  claim boast(one, is_practice, hints, magpies_price, address)
+    == boast(other, is_practice, hints, magpies_price, address)
 }
