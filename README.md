@@ -70,10 +70,11 @@ The rest of their rules:
   unknown, the player keeps the one that he last had, and a newcomer gets Little Gruff.
 - **An ending on that same bridge stays,** so that friends can compare.
 - **A game under way isn't ended without asking,** even on the same bridge, since the toll book's
-  rule outranks the link. A yes enters it as given up, and a no drops the link. The page also asks
-  before a link replaces a save that it can't read or can't play to its end.
+  rule outranks the link. A yes enters it as given up. A no drops the link, and so does a yes once
+  another tab has moved. The page also asks before a link replaces a save that it can't read or
+  can't play to its end.
 - **A bridge that isn't a whole number from 1 to 99999,** in digits alone, changes no game, and the
-  page says that the link names no bridge.
+  page says that the link names no bridge, until that's dismissed.
 - **The address bar** loses a link's query and fragment as the page opens, whatever comes of the
   link. An address without `bridge` is no link, and is left as it is. Anything else in the query is
   ignored, and of two bridges or goats the first counts.
@@ -125,13 +126,21 @@ These are proved for every game.
   his got across. The streak and the longest streak are just as that rule says.
 - Adding a practice game changes no best, and wins no day.
 
+**Links** (link.stet, summary.stet, app.stet)
+- The result ends with a link, which is the address that it's given, without its query or fragment,
+  and then a query that the page reads back as just that game's bridge and goat.
+- Two games with the same bridge, goat, payments, hints and mark of practice give the same result,
+  link and all, whatever their words.
+- The page replaces its address before it follows a link. This rests on Stet's experimental model of
+  pages.
+
 **Ending and saving** (journey.stet, app.stet)
 - A goat who is still on his way is stranded exactly when the troll would take no word in the
   dictionary. No game is called over while a word would still be accepted.
-- No control calls for turning back, or for a new game in place of one that's found to be under way,
-  until the player has said yes to a question. Only those two, crossing, asking the magpie and
-  entering a game that's found to be over write the save. These rest on Stet's experimental model
-  of pages.
+- No control or link calls for turning back, or for a new game in place of one that's found to be
+  under way, until the player has said yes to a question. Only those two, crossing, asking the
+  magpie and entering a game that's found to be over write the save. These rest on Stet's
+  experimental model of pages.
 - A journey that's saved and restored is the same journey. Any other save is played up to its first
   refused word, and no further.
 
@@ -162,12 +171,16 @@ that the compiler can't prove safe are checked at run time. The rest is **only t
   refuses to open the book, were only tried by hand.
 - **That looking in the book changes no game,** which game is shown as Practice or New best, when
   today's bridge is offered, and the local date. The owner's eight cases are played on the page.
+- **What opening a link does** (arrival.stet), and that the address which replaces it has no query,
+  so that a reload doesn't follow it. So are the query's spelling, the reading of links that the page
+  didn't write, and that Copy result hands over the game and address that are showing. The owner's
+  cases are played on the page, and the ledger's charges are measured at widths from 340 to 1280.
 - **The numbers:** the purses, the twenty crossings, the three hints, the order of the tolls, the
   letters of the first thousand bridges, and which bridge is today's.
 - Which of several cheapest words a hint names, the other closing figures, and that the poorest goat
   can get across, which is tried on twelve bridges.
 
-The animations and the drawings were only looked at.
+The animations, the drawings and the colors were only looked at.
 
 ## Choices that the brief left open
 
@@ -201,8 +214,8 @@ It's all in site/src/.
 |-|-|
 | The rules, which have no vars or views | dictionary, inflection, habit, toll, bill, troll, bridge, goat, game, bargain, journey |
 | The toll book's rules | entry, book, streak, progress |
-| Wording and figures | draft, remarks, summary |
-| The state | play, shelf, today |
+| Wording, figures and links | draft, remarks, summary, link |
+| The state | play, shelf, today, arrival |
 | The views | app, desk, notebook, magpie, signboard, ledger, finale, new_game, new_day, toll_book, book_warning, help, coin |
 | The picture | scene/ |
 
