@@ -129,8 +129,8 @@ These are proved for every game.
 **Links** (link.stet, summary.stet, app.stet)
 - The result ends with a link, which is the address that it's given, without its query or fragment,
   and then a query that the page reads back as just that game's bridge and goat.
-- Two games with the same bridge, goat, payments, hints and mark of practice give the same result,
-  link and all, whatever their words.
+- A game's words make no difference to its result or its link, except through what each crossing
+  paid.
 - The page replaces its address before it follows a link. This rests on Stet's experimental model of
   pages.
 
@@ -172,9 +172,10 @@ that the compiler can't prove safe are checked at run time. The rest is **only t
 - **That looking in the book changes no game,** which game is shown as Practice or New best, when
   today's bridge is offered, and the local date. The owner's eight cases are played on the page.
 - **What opening a link does** (arrival.stet), and that the address which replaces it has no query,
-  so that a reload doesn't follow it. So are the query's spelling, the reading of links that the page
-  didn't write, and that Copy result hands over the game and address that are showing. The owner's
-  cases are played on the page, and the ledger's charges are measured at widths from 340 to 1280.
+  so that a reload doesn't follow it. The owner's cases are played on the page.
+- **The query's spelling,** the reading of links that the page didn't write, and that Copy result
+  hands over the game and the address that are showing.
+- **That a charge stays on one line of the ledger,** which is measured at widths from 340 to 1280.
 - **The numbers:** the purses, the twenty crossings, the three hints, the order of the tolls, the
   letters of the first thousand bridges, and which bridge is today's.
 - Which of several cheapest words a hint names, the other closing figures, and that the poorest goat
