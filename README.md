@@ -81,20 +81,20 @@ The rest of their rules:
 
 ## The rules, and what's proved
 
-These are proved for every game.
+These are proved for every game. They're about what the rules work out. That the page shows it, and
+that the browser keeps it, is only tested.
 
 **Crossing** (game.stet, bridge.stet, dictionary.stet, draft.stet)
 - A crossing is allowed exactly when fewer than twenty have been made, the goat hasn't turned back,
   and the word is in the dictionary, has both letters, hasn't been played and costs no more than the
-  purse holds. A word that's refused changes nothing, and the reason that's handed to the page is a
-  true one.
+  purse holds. A word that's refused changes nothing, and the reason given is a true one.
 - A bridge has twenty pairs of letters, which depend only on its number.
 
 **Paying** (bill.stet, draft.stet, game.stet)
 - The first crossing is free.
-- For any word in the dictionary, the bill that's handed to the page has one line for each posted
-  toll that the word has to pay, and no other, in whole coins and in the signboard's order.
-  The purse loses exactly the bill's total, and never goes below zero.
+- The bill for any word in the dictionary has one line for each posted toll that the word has to
+  pay, and no other, in whole coins and in the signboard's order.
+- The purse loses exactly the bill's total, and never goes below zero.
 - A crossing pays only the tolls that were posted before it. Later crossings never change what it
   paid, and no toll comes down.
 
@@ -105,49 +105,51 @@ These are proved for every game.
 - No toll took more than the one that's named as the dearest at the end.
 
 **The magpie** (bargain.stet, journey.stet)
-- The word that's found for a hint, for the ledger's hindsight or for the ending is a cheapest one
-  in the whole dictionary for that crossing, by the signboard as it stood then. If the goat can
-  afford any word, he can afford the hint.
-- Asking marks the crossing that the goat is at, and asking again there costs nothing. No more than
-  three crossings are marked.
-- The game behind her price has twenty crossings. Each word is the cheapest, then the shortest and
-  then the first alphabetically, and pays the tolls that her earlier words brought on.
+- The word for a hint, for the ledger's "Cheapest word" or for the ending is a cheapest unplayed one
+  for that crossing, by the signboard as it stood then. If the goat can afford any word, he can
+  afford the hint.
+- A game has at most three hints, and asking again at the same crossing uses no more.
+- Her own game on a bridge has twenty crossings. Each word is the cheapest, then the shortest and
+  then the first alphabetically, and pays the tolls that her earlier words brought on. Adding them
+  up for her price is only tested.
 
 **The toll book** (progress.stet, book.stet, streak.stet)
-- A move that ends a game after a crossing adds just one entry to the save, unless that game's id
-  has one already. So does a new game, for the old one, and so does finding a whole game that's
-  over, which leaves that game as it is. The entry has the game's bridge, goat, words, ending and
-  hints, the day that it's given, and just what the purse lost. It comes after every entry in the
-  book.
-- The book has each id that it's given exactly once, oldest first. It changes nothing in an entry
-  but to mark it as practice, which it does when an earlier one has the same bridge. So no bridge
-  has two first tries.
-- A goat's best is the one that the rule above names, and he has none exactly when no first try of
-  his got across. The streak and the longest streak are just as that rule says.
+- A game with a crossing gets one entry when it ends or is given up, unless it has one already. So
+  does a finished game that the page finds saved, if it can play all of it. The entry has the game's
+  bridge, goat, words, ending and hints, and just what the purse lost. Telling one game from
+  another, dating the entry and storing it in the book are only tested.
+- The book has every game that it's handed exactly once, oldest first, and a new entry comes after
+  them all.
+- No bridge has two first tries. The book marks an entry as practice when an earlier one has the
+  same bridge, and changes nothing else in it.
+- Each goat's best, the streak and the longest streak are just as "The toll book" above says.
 - Adding a practice game changes no best, and wins no day.
 
 **Links** (link.stet, summary.stet, app.stet)
-- The result ends with a link, which is the address that it's given, without its query or fragment,
-  and then a query that the page reads back as just that game's bridge and goat.
-- A game's words make no difference to its result or its link, except through what each crossing
-  paid.
-- The page replaces its address before it follows a link. This rests on Stet's experimental model of
-  pages.
+- The result ends with a link to the page's address, and the page reads that link back as just that
+  game's bridge and goat.
+- The result and its link give away no words. They'd be just the same with any other words that cost
+  the same at each crossing.
+- A reload never follows a link again. What's proved is that the page replaces its address before it
+  follows a link. That the new address has no link in it is only tested.
 
 **Ending and saving** (journey.stet, app.stet)
 - A goat who is still on his way is stranded exactly when the troll would take no word in the
   dictionary. No game is called over while a word would still be accepted.
-- No control or link calls for turning back, or for a new game in place of one that's found to be
-  under way, until the player has said yes to a question. Only those two, crossing, asking the
-  magpie and entering a game that's found to be over write the save. These rest on Stet's
-  experimental model of pages.
-- A journey that's saved and restored is the same journey. Any other save is played up to its first
+- No button or link turns the goat back, or replaces a game under way, until the player has said yes
+  to a question. Telling whether a game is under way, and what the question says, are only tested.
+- Nothing writes the save but crossing, asking the magpie, turning back, starting a game, and
+  entering one that's found to be over. What each of them writes is only tested.
+- A game that's restored from its save is the same game. Any other save is played up to its first
   refused word, and no further.
 
 ### Where the proofs stop
 
 They cover calls that return, and say nothing about one that panics or never ends. Indexes and sums
-that the compiler can't prove safe are checked at run time. The rest is **only tested**:
+that the compiler can't prove safe are checked at run time. The proofs about asking first, writing
+the save and replacing the address rest on Stet's experimental model of pages.
+
+Besides what's named above, these are **only tested**:
 
 - **How often a word shows a toll's habit,** which every proof takes as given. Each toll's count is
   compared with a plain reading of its wording, on every word in the dictionary. The rates, and the
@@ -157,22 +159,19 @@ that the compiler can't prove safe are checked at run time. The rest is **only t
 - **All that the page shows,** and that its controls hand the rules the right word and crossing.
   Three whole games are played on the page, and the bill, signboard, notebook, magpie and ledger are
   read back at each crossing. A bill of fifteen lines is read too, and measured on a phone.
-- **What each of those four moves saves** (play.stet), what the questions say, and that a game is
-  under way from its first crossing until it ends.
 - **Keeping the save in the browser,** as JSON, and sharing it between tabs. A move is dropped, with
   a notice, if another tab has saved one that this tab hadn't shown. A browser has no lock on the
   save, so if two tabs move within a few milliseconds, both end up with just one of the moves. The
-  page warns of a save that it can't read or can't play to its end.
-- **Keeping the book in the browser** (shelf.stet, play.stet): that each game has an id of its own,
-  that an entry gets from the save to the book, and that no record is written over. Two tabs play,
-  reload and wait at random against a plain list of what should be there. Full storage, damaged
-  records and 2,000 games are tried too. If two tabs end one game within a few milliseconds it's
-  entered once, but the entry may be for the move that the save dropped. That, and a browser that
-  refuses to open the book, were only tried by hand.
+  page warns of a save that it can't read or can't play to its end. A browser that crashes or is
+  killed can lose its last minute of moves, and the page doesn't warn of that.
+- **Keeping the book in the browser** (shelf.stet, play.stet), with no entry written over. Two tabs
+  play, reload and wait at random against a plain list of what should be there. Full storage,
+  damaged records and 2,000 games are tried too. If two tabs end one game within a few milliseconds
+  it's entered once, but the entry may be for the move that the save dropped. That, and a browser
+  that refuses to open the book, were only tried by hand.
 - **That looking in the book changes no game,** which game is shown as Practice or New best, when
   today's bridge is offered, and the local date. The owner's eight cases are played on the page.
-- **What opening a link does** (arrival.stet), and that the address which replaces it has no query,
-  so that a reload doesn't follow it. The owner's cases are played on the page.
+- **What opening a link does** (arrival.stet). The owner's cases are played on the page.
 - **The query's spelling,** the reading of links that the page didn't write, and that Copy result
   hands over the game and the address that are showing.
 - **That a charge stays on one line of the ledger,** which is measured at widths from 340 to 1280.
