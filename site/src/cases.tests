@@ -1,15 +1,11 @@
 // The toll book's cases, as its owner gave them. Each is played on the page.
 import test_tabs { BrowserTab, css, open_tab, wait }
-import ./helpers { clock_on, magpies_words, open_game, play_word, read_book, text_of, turn_back }
+import ./helpers { clock_on, magpies_words, open_game, play_word, play_words, read_book, text_of, turn_back }
 
 with test_tabs, Clock = clock_on(9)
 
 const offer = "Start today’s bridge"
 const first_entry = "2027-01-09 9 Little Gruff Across 20 20 1"
-
-fn play_words(tab: BrowserTab, words: Str) {
-  for word in words.words() { play_word(tab, word) }
-}
 
 fn play_hers(tab: BrowserTab, number: Int, asks: Bool = false) {
   expect text_of(tab, "header p") == "Bridge {number}"

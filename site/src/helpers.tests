@@ -74,6 +74,13 @@ pub fn store_entry(tab: BrowserTab, entry: Entry) {
   tab.store_file("book/{entry.id}", json.encode(entry).bytes)
 }
 
+// No game can be saved after this, and no tab hears from another, but the book can still be stored.
+// It has to come before the page's first move, which stores a key that a test can't measure.
+pub fn fill_local_storage(tab: BrowserTab) {
+  used = tab.stored_keys(:local).sum(key => key.size + (tab.stored(:local, key)?.size else 0))
+  tab.store(:local, "x", "x".repeat(5 * 1024 * 1024 - used - 1))
+}
+
 pub fn turn_back(tab: BrowserTab) {
   tab.click("Turn back")
   tab.click("End the game")
@@ -90,6 +97,10 @@ pub fn read_book(tab: BrowserTab, selector: Str = ".games tbody tr:has(.row-link
 pub fn play_word(tab: BrowserTab, word: Str) {
   tab.type("Your word", word)
   tab.press_in("Your word", "enter")
+}
+
+pub fn play_words(tab: BrowserTab, words: Str) {
+  for word in words.words() { play_word(tab, word) }
 }
 
 // The text of each element that the selector matches, with bars between them.
