@@ -1,6 +1,8 @@
 // The toll book's cases, as its owner gave them. Each is played on the page.
 import test_tabs { BrowserTab, css, open_tab, wait }
-import ./helpers { clock_on, magpies_words, open_game, play_word, play_words, read_book, text_of, turn_back }
+import ./helpers {
+  clock_on, magpies_words, open_game, play_word, play_words, read_book, text_of, turn_back,
+}
 
 with test_tabs, Clock = clock_on(9)
 

@@ -86,6 +86,20 @@ test "an entry that's stored already isn't replaced by one that's waiting" {
   expect on_disk(tab) == json.encode(earlier)
 }
 
+test "an entry that's stored late changes none that another tab stored meanwhile" {
+  tab = open_game("are")
+  tab.set_storage_full(true)
+  play_word(tab, "stone")
+  turn_back(tab)
+  win = Entry { ..won(9, Clock.now().ms() + 60_000), id: each(id, "9-another") }
+  tab.set_storage_full(false)
+  store_entry(tab, win)
+  start_again(tab)
+  tab.reload()
+  expect read_book(tab)
+    == "2027-03-01 Practice 9 Little Gruff Turned back 2 0 0 | 2027-01-09 9 Little Gruff Across 20 16 0"
+}
+
 type Step = cross | turn_back | start | reload | next_day
 
 // The first eight of the magpie's words are free on both bridges.
