@@ -14,7 +14,7 @@ something to send a friend, with a link to the same bridge and goat.
 It's written in Stet, whose pages are experimental. It has only been tried in Chromium.
 
     stet run --watch    # serves it at http://127.0.0.1:8080
-    stet test           # runs the tests
+    stet test --scripts # runs the tests, and the script in test/, which needs Chromium
     stet prove          # proves the claims
     stet release        # writes the site to site/dist
 
@@ -34,6 +34,8 @@ It opens from the header and the ending, and is kept in the browser. These must 
 
 - Every game that ends after at least one crossing is in the book exactly once, with just what it
   paid, whatever is reloaded or done in another tab. Its entry never changes.
+- An entry that the book has stored is never changed or lost by another tab, even when the game
+  can't be saved.
 - A bridge has only one first try, and practice never changes a best or wins a day.
 - Looking in the book changes no game, and nothing ends a game under way without asking.
 
@@ -120,6 +122,8 @@ that the browser keeps it, is only tested.
   another, dating the entry and storing it in the book are only tested.
 - The book has every game that it's handed exactly once, oldest first, and a new entry comes after
   them all.
+- A record is only written where the disk has just said that there's none. It takes no stored
+  entry's id, and comes after those on its bridge. That nothing else writes one is only tested.
 - No bridge has two first tries. The book marks an entry as practice when an earlier one has the
   same bridge, and changes nothing else in it.
 - Each goat's best, the streak and the longest streak are just as "The toll book" above says.
@@ -165,10 +169,11 @@ Besides what's named above, these are **only tested**:
   page warns of a save that it can't read or can't play to its end. A browser that crashes or is
   killed can lose its last minute of moves, and the page doesn't warn of that.
 - **Keeping the book in the browser** (shelf.stet, play.stet), with no entry written over. Two tabs
-  play, reload and wait at random against a plain list of what should be there. Full storage,
-  damaged records and 2,000 games are tried too. If two tabs end one game within a few milliseconds
-  it's entered once, but the entry may be for the move that the save dropped. That, and a browser
-  that refuses to open the book, were only tried by hand.
+  play, reload and wait at random against a plain list of what should be there, and play at random
+  with local storage full. A full disk, local storage turned off, damaged records and 2,000 games
+  are tried too. If two tabs end one game within a few milliseconds it's entered once, but the entry
+  may be for either tab's move. That, and a browser that refuses to open the book, were only tried
+  by hand.
 - **That looking in the book changes no game,** which game is shown as Practice or New best, when
   today's bridge is offered, and the local date. The owner's eight cases are played on the page.
 - **What opening a link does** (arrival.stet). The owner's cases are played on the page.
@@ -196,7 +201,12 @@ The animations, the drawings and the colors were only looked at.
   though its ending names one cheapest word. Its copied result says "First try" all the same.
 - A ledger keeps each charge's name and amount on one line.
 - A past game's ledger leaves out the cheapest words, which would be hints for a game on that bridge.
-- Games are in the order that they ended, even if the clock is put back.
+- Games are in the order that they ended, even if the clock is put back. But an entry that's stored
+  late goes after those already stored for its bridge, as practice.
+- With local storage full or turned off, each tab plays its own copy of the game. A copy with
+  crossings that the stored entry lacks is another game, and gets its own entry. One that's only
+  behind may get none. Such a tab looks in the book again when the player comes back to it, makes a
+  move, or opens New game or the book.
 - The move that ends a game saves its entry too, which waits there until the book has it. While the
   book can't be read, bests and streaks are hidden, and a game may pass for a first try. It's marked
   as practice once its bridge's earlier entry can be read. A single entry that can't be read is left
@@ -223,4 +233,5 @@ The page uses Stet's look, dialogs, toasts and icons, and extra/data_table for t
 book. On a phone their rows are restyled, since the table's own cards give each cell a line. It
 leaves out the combobox, since suggesting words would play the game for you, and tooltips, since
 each toll's wording is always in sight. The bill is a list and not a data table, as it's a receipt
-of a few lines with nothing to sort.
+of a few lines with nothing to sort. `storage.records` reads the book but doesn't write it, since it
+would write over a record that it hadn't heard of.

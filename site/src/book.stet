@@ -85,6 +85,40 @@ pub fn Book.has_bridge(self, number: bridge.Number) -> Bool {
   @entries.any(it => it.number == number) or @unreadable_ids.any(id => id.starts_with(prefix))
 }
 
+// Tabs that can't save may each play on from one game, and keep its id. Once one is in the book,
+// another that has crossings of its own needs another id.
+pub fn Book.id_for(self, id: Str, words: [Text]) -> Text {
+  is_taken = @entry(id) is some(it) and not it.words.starts_with(words)
+  if is_taken { "{id}-{words.join("-")}" } else { id }
+}
+
+// What to store for an entry that may have been made without sight of this book. Returns none if
+// the book has that game already.
+pub fn Book.admit(self, made: Entry) -> Entry? {
+  claim (result is none) == @has(@id_for(made.id, made.words))
+  claim if result is some(added) {
+    added == Entry { ..made, id: added.id, order: added.order, is_practice: added.is_practice }
+      and added.is_practice == (made.is_practice or @has_bridge(made.number))
+  }
+
+  // It takes no stored entry's id, and no stored first try becomes practice.
+  claim if result is some(added) {
+    every it in @entries {
+      it.id != added.id and (it.number != added.number or it.order < added.order)
+    }
+  }
+
+  id = @id_for(made.id, made.words)
+  if @has(id) { return none }
+  latest = @entries.last_where(it => it.number == made.number)?.order
+  Entry {
+    ..made,
+    id,
+    order: if latest is some(order) { max(made.order, order + 1) } else { made.order },
+    is_practice: made.is_practice or @has_bridge(made.number),
+  }
+}
+
 spec fn is_contender(it: Entry, goat: Goat) -> Bool {
   it.goat == goat and not it.is_practice and it.outcome == :across
 }

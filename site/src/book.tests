@@ -27,6 +27,28 @@ test "a first try that can't be read is still the first try" {
   expect book.has_bridge(12) and book.has("12-1") and not book.has_bridge(1)
 }
 
+// Few values, so that entries often share an id, a bridge or a moment.
+data Sketch { is_nine: Bool, has_first_id: Bool, is_early: Bool, is_long: Bool, is_practice: Bool }
+
+test "no admitted entry changes another, and a game is admitted once" (sketches: List<Sketch>) {
+  var book = Book([])
+  for it in sketches {
+    number = if it.is_nine { 9 } else { 10 }
+    made = Entry {
+      ..won(number, if it.is_early { 1 } else { 5 }),
+      id: "{number}-{if it.has_first_id { "a" } else { "b" }}",
+      words: if it.is_long { ["are", "acts"] } else { ["are"] },
+      is_practice: it.is_practice,
+    }
+
+    added = book.admit(made) else continue
+    next = Book(book.entries + [added])
+    expect next.entries.filter(other => other != added) == book.entries
+    expect next.entries.has(added) and next.admit(made) is none
+    book = next
+  }
+}
+
 test "a best has the fewest coins, then the fewest hints, and then came first" {
   var entries: List<Entry> = [Entry { ..won(1, 1), paid: 20 }]
   expect Book(entries).best(:little)?.number == 1

@@ -23,8 +23,15 @@ pub live game = @current.game
 pub live ending = @current.ending()
 pub live book = Book(shelf.entries + @waiting, unreadable_ids: shelf.unreadable_ids)
 
-// This game's entry, once it has ended.
-live entered = if @ending is none { none } else { @book.entry(@saved.value.game_id()) }
+// This game's entry, once it has ended. One with more words is for another tab's ending.
+live namesake = @book.entry(@saved.value.game_id(@book))
+
+live entered = if @ending is not none and @namesake?.words == @choices.words {
+  @namesake
+} else {
+  none
+}
+
 pub live is_practice = @entered?.is_practice else @book.has_bridge(@game.number)
 pub live is_new_best = shelf.is_read and @entered is some(it) and @book.best(it.goat) == it
 
@@ -53,6 +60,9 @@ task keep_book {
 
   enter_found_game()
   shelf.file(@waiting)
+
+  // Tabs that can't save don't hear from each other either.
+  if @saved.has_failed { shelf.look() }
 }
 
 fn occasion() -> Occasion {
@@ -134,7 +144,7 @@ fn advance(journey: Journey) -> Bool {
 // Returns false if another tab has saved a move that this one hadn't shown. That move stands, and
 // this one is dropped, since the player chose it for a game that's gone.
 fn keep(take next: Progress) -> Bool {
-  next.waiting.retain(entry => not shelf.holds(entry.id))
+  next.waiting.retain(entry => not shelf.holds(entry))
   is_kept = replace_shown(next)
   if not is_kept {
     toasts.show("The game had moved on in another tab. Here’s where it stands.")

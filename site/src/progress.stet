@@ -22,25 +22,24 @@ pub data Occasion { now: Moment, today: time.Date, token: Text }
 pub fn Progress.new(save: Save) -> Progress { Progress { save: format.Flat(save) } }
 
 // A game that has no id yet goes by its words, so that every tab gives it the same one.
-pub fn Progress.game_id(self) -> Text {
+pub fn Progress.game_id(self, book: Book) -> Text {
   save = @save.value
-  @id else "{entry.id_prefix(save.number)}{save.goat.name}-{save.words.join("-")}"
+  id = @id else "{entry.id_prefix(save.number)}{save.goat.name}-{save.words.join("-")}"
+  book.id_for(id, save.words)
 }
 
 // Saves a crossing, a hint or a turning back.
 pub fn Progress.advance(edit self, next: Journey, book: Book, occasion: Occasion) {
   spec was = old self
   claim @save.value == next.save()
-  claim if not was.is_entered(book) { @game_id() == was.game_id() }
+  claim if was.goes_on(book) { @id == was.game_id(book) }
   claim if next.ending() is none {
     @waiting == was.waiting
   } else {
     enters(Progress { ..self, waiting: was.waiting }, @waiting, next, book, occasion)
   }
 
-  // A browser can lose its latest saves and keep the book. To play on from there is another game.
-  id = @game_id()
-  @id = if @is_entered(book) { new_id(next.game.number, occasion) } else { id }
+  @id = if @goes_on(book) { @game_id(book) } else { new_id(next.game.number, occasion) }
   @save = format.Flat(next.save())
   if next.ending() is some(ending) { @enter(next, outcome(ending), book, occasion) }
 }
@@ -85,7 +84,7 @@ spec fn enters(
   book: Book,
   occasion: Occasion,
 ) -> Bool {
-  id = before.game_id()
+  id = before.game_id(book)
   game = ended.game
   if game.words.is_empty() or book.has(id) or before.waiting.any(it => it.id == id) {
     return waiting == before.waiting
@@ -106,8 +105,15 @@ spec fn enters(
     and every earlier in book.entries { earlier.order < it.order }
 }
 
+// Whether a move belongs to the game that's saved. Tabs that each make a first crossing are playing
+// two games. And a browser can lose its latest saves and keep the book, so that an entered game
+// comes back. To play on from there is another game.
+fn Progress.goes_on(self, book: Book) -> Bool {
+  not @save.value.words.is_empty() and not @is_entered(book)
+}
+
 fn Progress.is_entered(self, book: Book) -> Bool {
-  id = @game_id()
+  id = @game_id(book)
   book.has(id) or @waiting.any(it => it.id == id)
 }
 
@@ -115,7 +121,7 @@ fn Progress.enter(edit self, ended: Journey, how: Outcome, book: Book, occasion:
   game = ended.game
   if game.words.is_empty() or @is_entered(book) { return }
   @waiting.push(Entry {
-    id: @game_id(),
+    id: @game_id(book),
     order: book.next_order(occasion.now),
     day: occasion.today,
     number: game.number,

@@ -63,6 +63,22 @@ test "a game that's played on after it was entered leaves that entry alone" {
     == [(:given_up, false), (:across, true)]
 }
 
+test "two tabs that each make a first crossing are playing two games" {
+  var one = Progress { ..Progress(saved_game("")), id: each(none, some("9-a")) }, other = copy one
+  one.advance(saved_game("are").restore(), Book([]), occasion("b"))
+  other.advance(saved_game("are").restore(), Book([]), occasion("c"))
+  expect one.game_id(Book([])) != other.game_id(Book([]))
+}
+
+test "a game that another tab has entered is only entered again if it has crossings of its own" {
+  (words, count) = each(("are", 1), ("are acts", 1), ("are stone", 2), ("are acts bind", 2))
+  var one = Progress { ..Progress(saved_game("are acts")), id: "9-a" }
+  var other = Progress { ..Progress(saved_game(words)), id: "9-a" }
+  one.start(10, :little, Book([]), occasion("b"))
+  other.start(10, :little, Book(one.waiting), occasion("c"))
+  expect Book(one.waiting + other.waiting).entries.size == count
+}
+
 test "a game that's found isn't entered if it's under way, or was cut short" {
   var progress = Progress(
     each(
