@@ -1,5 +1,5 @@
-import test_tabs { css, open_blank_tab, open_tab }
-import ./helpers { lavish_words, open_game, play_word, text_of }
+import test_tabs { BrowserTab, css, open_blank_tab, open_tab }
+import ./helpers { clock_on, lavish_words, magpies_words, open_game, play_word, text_of }
 
 with test_tabs
 
@@ -101,4 +101,36 @@ test "today's bridge goes by the player's own date" {
   tab.set_time_zone(zone)
   tab.visit("/")
   expect text_of(tab, "header p") == "Bridge {number}"
+}
+
+const practice = "This game would be practice, and would win no day or best."
+
+fn says_practice(tab: BrowserTab, number: Str) -> Bool {
+  tab.type("Bridge number", number)
+  tab.is_visible(practice)
+}
+
+test "starting the game under way again is called practice" with Clock = clock_on(9) {
+  tab = open_tab("/")
+  tab.click("New game")
+  expect not says_practice(tab, "9")
+  tab.click("Cancel")
+  play_word(tab, "ARE")
+  tab.click("New game")
+  expect tab.is_visible(practice)
+  expect not says_practice(tab, "10") and not says_practice(tab, "") and says_practice(tab, "9")
+  tab.click("Great Gruff")
+  tab.click("Set out")
+  expect tab.is_visible("Setting out ends the game that you’re in the middle of. {practice}")
+  tab.click("End the game")
+  expect text_of(tab, "header p, header .badge, .purse dd") == "Bridge 9 | Practice | 45"
+}
+
+test "a bridge that's in the book is called practice, with no question" with Clock = clock_on(9) {
+  tab = open_game(magpies_words(9), count: 19)
+  play_word(tab, "MEW")
+  tab.click("New game")
+  expect not says_practice(tab, "10") and says_practice(tab, "9")
+  tab.click("Set out")
+  expect tab.count(css("dialog")) == 0 and text_of(tab, "header .badge") == "Practice"
 }
