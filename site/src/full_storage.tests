@@ -41,6 +41,19 @@ test "a win stands when a tab that was left behind turns back in the same game" 
   expect_the_win_to_count(first)
 }
 
+test "New game knows of a first try that another tab has stored" {
+  set_time_limit(120s)
+  (first, second) = (open_tab("/"), open_tab("/"))
+  fill_local_storage(first)
+  is_already_open = each(false, true)
+  if is_already_open { second.click("New game") }
+  play_word(first, "are")
+  turn_back(first)
+  if is_already_open { second.type("Bridge number", "10") } else { second.click("New game") }
+  second.type("Bridge number", "9")
+  expect second.is_visible("This game would be practice, and would win no day or best.")
+}
+
 // What one tab is showing. Its crossings may all be ones that it loaded from the save.
 data Seat { tab: BrowserTab, words: List<Text>, made: Int, has_crossed: Bool, is_over: Bool }
 

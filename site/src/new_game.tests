@@ -1,5 +1,9 @@
 import test_tabs { BrowserTab, css, open_blank_tab, open_tab }
-import ./helpers { clock_on, lavish_words, magpies_words, open_game, play_word, text_of }
+import ./helpers {
+  clock_on, lavish_words, magpies_words, open_game, open_save, play_word, saved_game, store_entry,
+  text_of, won,
+}
+import ./journey { Save }
 
 with test_tabs
 
@@ -133,4 +137,37 @@ test "a bridge that's in the book is called practice, with no question" with Clo
   expect not says_practice(tab, "10") and says_practice(tab, "9")
   tab.click("Set out")
   expect tab.count(css("dialog")) == 0 and text_of(tab, "header .badge") == "Practice"
+}
+
+type Record = absent | readable | damaged
+
+test "New game and its question say practice exactly when the game turns out to be" {
+  set_time_limit(120s)
+  (words, has_turned_back) = each(
+    ("", false),
+    ("", true),
+    ("are", false),
+    ("are", true),
+    ("are zorbing", true),
+    ("zorbing", false),
+  )
+  tab = open_save(Save { ..saved_game(words), has_turned_back })
+  (number, record) = each((9, Record.absent), (10, :absent), (10, :readable), (10, :damaged))
+  match record {
+    :absent => {}
+    :readable => store_entry(tab, won(10, 1))
+    :damaged => tab.store_file("book/10-1", "not json".bytes)
+  }
+
+  tab.click("New game")
+  was_said = says_practice(tab, "{number}")
+  tab.click("Set out")
+  if tab.is_visible("End the game") {
+    expect tab.is_visible("Setting out ends the game that you’re in the middle of. {practice}")
+      == was_said
+    tab.click("End the game")
+  }
+
+  expect text_of(tab, "header p") == "Bridge {number}"
+  expect was_said == (text_of(tab, "header .badge") == "Practice")
 }
