@@ -37,6 +37,7 @@ It opens from the header and the ending, and is kept in the browser. These must 
 - An entry that the book has stored is never changed or lost by another tab, even when the game
   can't be saved.
 - A bridge has only one first try, and practice never changes a best or wins a day.
+- If the book can be read, New game says that a game would be practice exactly when it would be.
 - Looking in the book changes no game, and nothing ends a game under way without asking.
 
 The rest of its rules:
@@ -45,7 +46,8 @@ The rest of its rules:
   game. One that had already ended is entered, and dated, when the page first finds it. If the book
   can't be stored or read, the page says so and play goes on, without overwriting it.
 - **First tries.** A bridge's first entry, with whichever goat, is its first try. Later games on it
-  are marked Practice, in the book and throughout play.
+  are marked Practice, in the book and throughout play. New game says so beforehand, for a bridge
+  that's in the book or is that of the game under way, and so does its question about ending a game.
 - **Bests.** A goat's best is his first try that got across for the fewest coins. A tie goes to
   fewer hints, and then to the earlier game.
 - **The streak.** A day is won if the first try at its bridge got across on that day, the day before
@@ -175,7 +177,9 @@ Besides what's named above, these are **only tested**:
   may be for either tab's move. That, and a browser that refuses to open the book, were only tried
   by hand.
 - **That looking in the book changes no game,** which game is shown as Practice or New best, when
-  today's bridge is offered, and the local date. The owner's eight cases are played on the page.
+  today's bridge is offered, and the local date. The owner's cases are played on the page.
+- **What New game says of practice,** which is compared with how the game is then marked, for each
+  kind of save and of record.
 - **What opening a link does** (arrival.stet). The owner's cases are played on the page.
 - **The query's spelling,** the reading of links that the page didn't write, and that Copy result
   hands over the game and the address that are showing.

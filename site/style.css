@@ -51,6 +51,16 @@ button:where([aria-pressed="true"]) { border-color: var(--green); background: #e
   color: var(--cream);
 }
 
+/* Says what a game could cost, without stopping it. */
+.caution {
+  padding: 0.4rem 0.7rem;
+  border-left: 4px solid var(--gold);
+  border-radius: 4px;
+  background: var(--paper);
+  font-size: 0.95rem;
+  line-height: 1.3;
+}
+
 .badge {
   height: auto;
   min-height: 0;

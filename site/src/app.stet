@@ -14,7 +14,6 @@ import ./new_day { NewDay }
 import ./new_game { NewGame }
 import ./play
 import ./scene/scene { Scene }
-import ./shelf
 import ./signboard { Signboard }
 import ./toll_book { TollBook }
 
@@ -46,13 +45,6 @@ type Popup = help | new_game | book
 var popup: Popup? = none
 
 task arrive { await arrival.follow_link() }
-
-// New game and the toll book both go by entries that another tab may have stored unheard.
-task look_in_book {
-  restart on @popup
-
-  if @popup is some(:new_game | :book) { shelf.look() }
-}
 
 view Page() {
   <div class="page light">

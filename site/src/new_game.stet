@@ -5,20 +5,31 @@ import ./coin { Coins }
 import ./goat { Goat }
 import ./play
 import ./scene/goat_figure { GoatFigure }
+import ./shelf
 import ./today
+
+const practice_warning = "This game would be practice, and would win no day or best."
 
 pub view NewGame(on.close) {
   var goat = play.game.goat
   var number: bridge.Number? = suggested_bridge()
   var was_refused = false
   live is_misnumbered = @was_refused and @number is none
+  live is_practice = @number is some(chosen) and play.would_be_practice(chosen)
+
+  task look_in_book {
+    restart on @number
+
+    shelf.look()
+  }
 
   action set_out() {
     skip if running
 
     chosen = @number else return
     if play.is_under_way() {
-      detail = "Setting out ends the game that you’re in the middle of."
+      var detail = "Setting out ends the game that you’re in the middle of."
+      if @is_practice { detail += " {practice_warning}" }
       if not await play.agrees_to_end("Start again?", detail) { return }
     }
 
@@ -60,6 +71,7 @@ pub view NewGame(on.close) {
         <button type="button" on.click={@number = bridge.at_random()}>"Surprise me"</button>
       </div>
       if @is_misnumbered { <p class="danger" role="alert">{bridge.numbering}</p> }
+      if @is_practice { <p class="caution" role="status">{practice_warning}</p> }
       <p class="muted">
         "A bridge asks everyone for the same letters, so give a friend its number."
       </p>

@@ -73,6 +73,12 @@ fn occasion() -> Occasion {
 // Whether a new game would cut this one short.
 pub fn is_under_way() -> Bool { @ending is none and not @game.words.is_empty() }
 
+// Whether a new game on this bridge would be practice. Starting one enters the game that's showing,
+// if it has a crossing.
+pub fn would_be_practice(number: bridge.Number) -> Bool {
+  @book.has_bridge(number) or (number == @game.number and not @game.words.is_empty())
+}
+
 pub fn agrees_to_end(question: Str, detail: Str) -> Bool {
   asked_about = copy @saved.value
   is_sure = await dialog.confirm(

@@ -40,6 +40,8 @@ pub view TollBook(on.close) {
   ]
   live table = data_table.table(@lines, it => it.id, @columns)
 
+  task look_in_book { shelf.look() }
+
   fn go_back(id: Str) {
     @chosen = none
     Window.focus("entry-{id}")
