@@ -1,5 +1,11 @@
-import test_tabs { BrowserTab, css, open_tab }
-import ./helpers { clock_on, play_word, text_of, turn_back }
+import test_tabs { BrowserTab, css, open_tab, wait }
+import time
+import ./book { Book }
+import ./bridge
+import ./entry { Entry }
+import ./helpers { clock_on, january, open_save, play_word, text_of, turn_back, won }
+import ./journey { Save }
+import ./streak
 
 with test_tabs, Clock = clock_on(9)
 
@@ -40,4 +46,49 @@ test "only a bridge from 2 to 365 days ahead has the warning, which fits a phone
   expect box.x >= 0.0 and box.x + box.width <= 390.0
   expect not tab.overflows_horizontally(css(".caution"))
     and not tab.overflows_horizontally(css("html"))
+}
+
+// Whether the streak counts a day if its bridge is crossed at the first try on `played`.
+fn wins(day: time.Date, played: time.Date) -> Bool {
+  entry = Entry { ..won(bridge.of_the_day(day), 1), day: played }
+  streak.current(Book([entry]), day) == 1
+}
+
+type Way = link | new_game | save
+
+// Day 0 has the last bridge, after which the numbers start again. Day 424 is 28 February 2028.
+test "the player is warned exactly when a win today would lose a day in the coming year" {
+  set_time_limit(120s)
+  today = each(-2, 9, 424)
+  way = each(Way.all)
+  with Clock = clock_on(today) {
+    for ahead in [-2, 0, 1, 2, 3, 365, 366] {
+      (day, eve) = (january(today + ahead), january(today + ahead - 1))
+      number = bridge.of_the_day(day)
+      tab = match way {
+        :link => open_tab("/?bridge={number}")
+        :new_game => open_tab("/")
+        :save => open_save(Save { number, goat: :great })
+      }
+
+      if way == :new_game { start(tab, number) }
+      expect wins(day, eve) and not wins(day, january(today + ahead - 2))
+      expect warning(tab)
+        == if 0 <= ahead <= 365 and not wins(day, january(today)) {
+          "Bridge {number} is the daily bridge for {day}. If your first try ends before {eve}, you lose that day."
+        } else {
+          ""
+        }
+
+      tab.close()
+    }
+  }
+}
+
+test "the warning goes at midnight on the eve of the bridge's day" {
+  tab = open_tab("/?bridge=11")
+  wait(15h - 2s)
+  expect warning(tab) != ""
+  wait(3s)
+  expect warning(tab) == ""
 }
