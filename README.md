@@ -53,6 +53,8 @@ The rest of its rules:
 - **The streak.** A day is won if the first try at its bridge got across on that day, the day before
   or the day after. The streak counts won days in a row, back from today, or from yesterday if
   today's bridge has no entry yet. The longest streak counts no day after today.
+- **An early try.** Until the first crossing on a bridge that isn't in the book, and whose day is 2
+  to 365 days off, a line by the word field says that ending the game too soon loses that day.
 - **The magpie's price** for a bridge is the cost of twenty crossings made wholly with her words,
   whatever the purse. Among equally cheap words she takes the shortest, and then the first
   alphabetically. It shows only once the game is over.
@@ -130,6 +132,8 @@ that the browser keeps it, is only tested.
   same bridge, and changes nothing else in it.
 - Each goat's best, the streak and the longest streak are just as "The toll book" above says.
 - Adding a practice game changes no best, and wins no day.
+- The day that an early try is warned of is that bridge's own, and there's one exactly when it's 2
+  to 365 days off. When the warning shows is only tested.
 
 **Links** (link.stet, summary.stet, app.stet)
 - The result ends with a link to the page's address, and the page reads that link back as just that
@@ -230,7 +234,7 @@ It's all in site/src/.
 | The toll book's rules | entry, book, streak, progress |
 | Wording, figures and links | draft, remarks, summary, link |
 | The state | play, shelf, today, arrival |
-| The views | app, desk, notebook, magpie, signboard, ledger, finale, new_game, new_day, toll_book, book_warning, help, coin |
+| The views | app, desk, notebook, magpie, signboard, ledger, finale, new_game, new_day, early_try, toll_book, book_warning, help, coin |
 | The picture | scene/ |
 
 The page uses Stet's look, dialogs, toasts and icons, and extra/data_table for the ledger and the

@@ -50,4 +50,9 @@ pub fn of_day_number(day: Int) -> Number { (day - opening_day).floor_mod(highest
 
 pub fn of_the_day(day: time.Date) -> Number { of_day_number(day.day_number()) }
 
+// How long it is until the bridge is next the daily one, which is 0 on its own day.
+pub fn days_until(number: Number, today: time.Date) -> Int {
+  (number - of_the_day(today)).floor_mod(highest_number)
+}
+
 pub fn at_random() -> Number { Random.below(highest_number) + 1 }

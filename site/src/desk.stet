@@ -3,6 +3,7 @@ import ./bill { Charge }
 import ./bridge { Demand }
 import ./coin { Coins }
 import ./draft
+import ./early_try { EarlyTry }
 import ./magpie { Magpie }
 import ./notebook { Notebook }
 import ./play
@@ -37,11 +38,12 @@ view WordForm(demand: Demand) {
     }
   >
     <h2>"A word with " <Letter letter={demand.first}/> " and " <Letter letter={demand.second}/></h2>
+    <EarlyTry/>
     <div class="entry" class.rebuffed={play.is_rebuffed}>
       <input
         id="word"
         aria-label="Your word"
-        aria-describedby="verdict"
+        aria-describedby="early-try verdict"
         placeholder="Your word"
         autofocus
         autocomplete="off"

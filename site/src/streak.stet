@@ -57,6 +57,20 @@ pub fn longest(book: Book, today: time.Date) -> Int {
   most
 }
 
+// The bridge's day, if that's within a year but too far off for a game that ends today to win it.
+pub fn day_at_risk(number: bridge.Number, today: time.Date) -> time.Date? {
+  claim if result is some(day) {
+    bridge.of_the_day(day) == number and 2 <= day.day_number() - today.day_number() <= 365
+  }
+
+  claim every ahead in 2..=365 {
+    if today.plus_days(ahead) is some(day) and bridge.of_the_day(day) == number { result == day }
+  }
+
+  days = bridge.days_until(number, today)
+  if 2 <= days <= 365 { today.plus_days(days) } else { none }
+}
+
 pub proof fn practice_wins_no_day(before: Book, after: Book, practice: Entry, day: Int) {
   require practice.is_practice, after.entries == before.entries + [practice]
   claim is_won(after, day) == is_won(before, day)
