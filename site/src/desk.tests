@@ -1,5 +1,6 @@
 import test_tabs { css, open_tab }
-import ./helpers { ill_judged_words, lavish_words, open_game, play_word, text_of }
+import ./helpers { ill_judged_words, lavish_words, open_game, open_save, play_word, text_of }
+import ./journey { Save }
 
 with test_tabs
 
@@ -155,4 +156,20 @@ test "an answer to an old question doesn't end a game that another tab has begun
   second.click("End the game")
   first.click("End the game")
   expect first.is_visible("Your word") and second.is_visible("Your word")
+}
+
+test "the troll takes ordinary endings as a first word, but not made-up ones" {
+  (number, words) = each(
+    (
+      11,
+      "TINGED MEDITATIONS ELECTRONICS DISAPPEARANCES ANTIQUITIES EXPLORATIONS DISSING FURNITURES",
+    ),
+    (9, "BETRAYALS OPERATIVES DISCLOSURES HEADQUARTERS CHECKERED PRESERVATIVE"),
+  )
+  for word in words.words() {
+    tab = open_save(Save { number, goat: :little })
+    play_word(tab, word)
+    expect text_of(tab, ".ledger .word") == if word == "FURNITURES" { "" } else { word }
+    tab.close()
+  }
 }

@@ -71,6 +71,9 @@ test "endings that change the spelling count, in British and American" {
     == []
 }
 
+// DISES is misspelled, but no word is ever taken out.
+test "the forms of DISS count" { expect missing("diss disses dissed dissing dises") == [] }
+
 // These come from the prose of software manuals, and not from memory.
 test "ordinary long words count" {
   expect missing("""
