@@ -111,6 +111,48 @@ test "a noun that ends in an irregular one has its plural too" {
   }
 }
 
+// A new word with one of these endings fails here until it's given a plural, or listed as having
+// none.
+test "a word that ends as nouns do has a plural, unless nobody counts it" {
+  uncounted = """
+    accordance adherence admiration agriculture ammunition arrogance askance assistance aviation
+    avoidance bewilderment brilliance clement coherence cohesion compassion compliance composure
+    conservation consumption containment contentment cooperation coordination corrosion couture
+    credence decadence deference defiance dejection derision destruction diction diligence
+    discretion documentation dominance elation elegance eloquence emergence endurance enforcement
+    enlightenment equipment excellence exhaustion exploitation fragmentation fruition furniture
+    governance guidance gumption happenstance hibernation ignorance immature impatience importance
+    impudence inaction inclement indecision independence inflation information innocence insecure
+    insolence insulation isolation legislation leisure litigation locomotion maintenance merriment
+    misinformation moderation moisture navigation negligence nonfiction nutrition obedience opulence
+    ordnance parlance participation patience perchance percussion permanence persistence pollution
+    precedence precision premature preservation prevention probation propulsion providence prudence
+    punctuation radiance raiment relevance reliance reluctance resilience reticence revulsion
+    salvation sanitation saturation seclusion sedition significance starvation supervision
+    surveillance sustenance taxation temperance torsion traction trepidation tuppence turbulence
+    unction vegetation vehemence vehement vengeance verdure vigilance violence volition wonderment
+    """
+  endings = ["tion", "sion", "ment", "ure", "ance", "ence"]
+  likely_nouns =
+    words.filter(word => 7 <= word.size < longest and endings.any(it => word.ends_with(it)))
+  expect likely_nouns.filter(word => not has("{word}s")).join(" ")
+    == uncounted.words().list().join(" ")
+}
+
+test "a noun or an adjective that's also an everyday verb has its endings" {
+  verbs_too = """
+    alias apprentice autograph barrel benchmark brainstorm buttonhole carpool cartwheel chaperone
+    chauffeur chicken chunk cocoon copyright deadlock disrespect dynamite fingerprint franchise
+    furlough honeymoon inconvenience instrument interface journal mothball option pigment plateau
+    prototype rendezvous shoehorn sideline somersault soundproof squirrel stomach subpoena trademark
+    transition videotape warehouse
+    """
+  for verb in verbs_too.words() {
+    start = verb.trim_suffix("e")
+    expect missing("{verb} {start}ed {start}ing") == []
+  }
+}
+
 test "an irregular word doesn't take the regular ending as well" {
   wrong = "childs gooses oxes sheeps tooths wifes womans bringed catched eated goed runned baddest"
   expect wrong.words().list().filter(word => has(word)) == []
