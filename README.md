@@ -165,7 +165,8 @@ Besides what's named above, these are **only tested**:
   compared with a plain reading of its wording, on every word in the dictionary. The rates, and the
   letters that the bill highlights, have examples that were worked out by hand.
 - **Which words are in the dictionary.** Nearly 400 irregular forms are looked up, and the rules of
-  spelling have examples.
+  spelling have examples. Each word that ends in -tion, -ment or the like has a plural, or is listed
+  as having none.
 - **All that the page shows,** and that its controls hand the rules the right word and crossing.
   Three whole games are played on the page, and the bill, signboard, notebook, magpie and ledger are
   read back at each crossing. A bill of fifteen lines is read too, and measured on a phone.
@@ -203,8 +204,9 @@ The animations, the drawings and the colors were only looked at.
 - The troll posts a toll after the twentieth crossing too, though nobody pays it.
 - You lose when there's no word left that you can afford, or when you turn back. An empty purse
   isn't the end while a free word remains.
-- The dictionary has over 47,000 words, spelled out from the lists of stems in site/src/words/.
-  inflection.stet says how to write an entry.
+- The dictionary has over 49,000 words, spelled out from the lists of stems in site/src/words/.
+  inflection.stet says how to write an entry. Plurals and endings count, but no list is complete, so
+  the troll may still miss a form. New words can change the magpie's prices.
 - A game that's turned back before any crossing has no entry, so it doesn't use up the first try,
   though its ending names one cheapest word. Its copied result says "First try" all the same.
 - A ledger keeps each charge's name and amount on one line.

@@ -29,7 +29,7 @@ test "the poorest goat gets across if he always finds the cheapest word" {
 }
 
 test "the magpie's price is what her own twenty words cost" {
-  (number, price) = each((8, 12), (9, 20), (10, 16), (11, 12))
+  (number, price) = each((8, 12), (9, 20), (10, 16), (11, 14))
   expect magpies_route(number).words.join(" ") == magpies_words(number)
   expect magpies_price(number) == price
 }

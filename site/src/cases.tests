@@ -9,6 +9,9 @@ with test_tabs, Clock = clock_on(9)
 const offer = "Start today’s bridge"
 const first_entry = "2027-01-09 9 Little Gruff Across 20 20 1"
 
+// These beat the magpie's price, and tie with her game on bridge 8.
+const twelve_coins_on_11 = "ani ate acre band fast font felon feint flows glebe famous geyser gelded rictus lockbox swimsuit psyched midwives perplex parkway"
+
 fn play_hers(tab: BrowserTab, number: Int, asks: Bool = false) {
   expect text_of(tab, "header p") == "Bridge {number}"
   if asks { tab.click("Ask the magpie (3 left)") }
@@ -125,8 +128,8 @@ test "5 and 6: a streak lapses, and yesterday's bridge can mend it" with Clock =
   expect streaks(tab) == "0 | 2"
 
   tab.click(offer)
-  play_hers(tab, 11)
-  expect text_of(tab, ".badge") == "New best" and text_of(tab, ".standing dd") == "0 | 12 | 1"
+  play_words(tab, twelve_coins_on_11)
+  expect text_of(tab, ".badge") == "New best" and text_of(tab, ".standing dd") == "0 | 14 | 1"
   expect bests(tab).starts_with("12 | Bridge 11 | 0 hints |")
   is_late = each(false, true)
   if is_late { wait(24h) }

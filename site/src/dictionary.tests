@@ -1,6 +1,6 @@
 test "the words are sorted, distinct and spelled in lower case letters" {
   // A saved game stops at a word that has been taken out, so the dictionary should only grow.
-  expect words.size >= 47_655
+  expect words.size >= 49_843
   for at, word in words {
     expect shortest <= word.size <= longest
     expect word.bytes.all(letter => letter is 'a'..='z')

@@ -29,8 +29,8 @@ pub view Help(on.close) {
       </ol>
       <p>
         "Words have three letters or more, and each can be played once. Plurals and endings count, "
-        "but names don’t. When you’re stuck, the magpie will tell you the cheapest word, "
-        "{hints_allowed} times a game."
+        "though the troll may still miss a form. Names don’t count. When you’re stuck, the magpie "
+        "will tell you the cheapest word, {hints_allowed} times a game."
       </p>
       <p>
         "Copy your result at the end, and its link sets a friend out on the same bridge with the "

@@ -18,12 +18,12 @@ pub const lavish_words = "terror street grinning spells divided murmur please st
 // These leave 51 coins, and put up fifteen tolls that OVERWHELMING has to pay at the last crossing.
 pub const ill_judged_words = "earl pst cabin belles cinched ruche rare misfit cinnamon powerhouses rebuses forgot momentum veg swag zinging howling bye heap"
 
-// The magpie's games on bridges 8 to 11, which cost 12, 20, 16 and 12.
+// The magpie's games on bridges 8 to 11, which cost 12, 20, 16 and 14.
 pub table magpies_words(number: Int) -> Str {
   8    => "bur able ears face faint feels felts frump fewest fidget glycol gender grownup grubbed hospice horizon wingmen jinxing jukebox gazette"
   9    => "are acts bind gals fetid flour fable fabric famine glowed hubbub feinted glutton grooved newsmen horizon watched ladybug ketchup mew"
-  10   => "ace able akin beat bacon faces flaps farms grubby fights firkin filthy gothic fiercer flowery quetzal jaunted whizzed showmen homebody"
-  11   => "ani ate acre band fast font felon feint flows glebe famous geyser gelded rictus lockbox swimsuit psyched midwives perplex parkway"
+  10   => "ace able akin beat bacon faces flaps farms grubby fights finked filthy gothic fiercer geology gauzier jagging whizzed showmen homebody"
+  11   => "ani ate acre band fast font felon feint flows glebe famous geyser geeked micros lockbox swimsuit psyched midwives perplex parkway"
   else => panic("her game on that bridge isn't written out")
 }
 
