@@ -34,6 +34,12 @@ await once(server.listen(0, "127.0.0.1").unref(), "listening");
 const prelude = `{
   const now = Date.now;
   Date.now = () => now() + ${new Date(2027, 0, 9, 9) - Date.now()};
+  if (sessionStorage?.refusesBook) {
+    indexedDB.open = () => {
+      throw new DOMException("Refused", "SecurityError");
+    };
+  }
+  navigator.clipboard.writeText = async (text) => void (window.copied = text);
   window.named = (label) =>
     [...document.querySelectorAll("button")].findLast((it) => it.textContent.trim() === label);
   window.textOf = (selector) =>
@@ -65,8 +71,8 @@ class Tab {
     return this.expect(`textOf("${selector}")`, text);
   }
 
-  async load() {
-    await this.run("window.isOld = true");
+  async load({ refusesBook = false } = {}) {
+    await this.run(`window.isOld = true; sessionStorage.refusesBook = "${refusesBook || ""}"`);
     await this.send("Page.navigate", { url: `http://127.0.0.1:${server.address().port}/` });
     await this.expect(`!window.isOld && !!named("New game")`);
   }
@@ -97,6 +103,22 @@ class Tab {
     await this.click("Turn back");
     await this.click("End the game");
     await this.expect(`textOf(".finale h2").startsWith("Turned back")`);
+  }
+
+  async start(number) {
+    await this.click("New game");
+    await this.type("bridge-number", number);
+    await this.click("Set out");
+    await this.expect(`!named("Set out") && textOf("header p") === "Bridge ${number}"`);
+  }
+
+  // The copied result has six lines, and this is how the third begins.
+  expectResult(start) {
+    return this.expect(
+      `named("Copy result").click();
+      copied.split("\\n").length + ": " + copied.split("\\n")[2].split(" The magpie pays")[0]`,
+      `6: ${start}`,
+    );
   }
 
   // Waits until the book on disk has this many entries, whatever the page believes.
@@ -170,4 +192,18 @@ await test("a win stands with local storage off", ["--disable-local-storage"], a
   );
   await first.expect(`textOf(".bests dd").startsWith("20 ")`);
   await first.expectText(".streaks dd", "1 | 1");
+});
+
+await test("a replay isn't sent as a first try while the book can't be read", [], async (openTab) => {
+  const tab = await openTab();
+  await tab.play("are");
+  await tab.turnBack();
+  await tab.expectStored(1);
+  await tab.start(10);
+  await tab.load({ refusesBook: true });
+  await tab.start(9);
+  await tab.play(theWin);
+  await tab.expectResult("0 hints.");
+  await tab.load();
+  await tab.expectResult("Practice, 0 hints.");
 });
