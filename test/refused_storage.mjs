@@ -34,11 +34,11 @@ await once(server.listen(0, "127.0.0.1").unref(), "listening");
 const prelude = `{
   const now = Date.now;
   Date.now = () => now() + ${new Date(2027, 0, 9, 9) - Date.now()};
-  if (sessionStorage?.refusesBook) {
-    indexedDB.open = () => {
-      throw new DOMException("Refused", "SecurityError");
-    };
-  }
+  const open = indexedDB.open.bind(indexedDB);
+  indexedDB.open = (...args) => {
+    if (sessionStorage?.refusesBook) throw new DOMException("Refused", "SecurityError");
+    return open(...args);
+  };
   navigator.clipboard.writeText = async (text) => void (window.copied = text);
   window.named = (label) =>
     [...document.querySelectorAll("button")].findLast((it) => it.textContent.trim() === label);
@@ -71,8 +71,12 @@ class Tab {
     return this.expect(`textOf("${selector}")`, text);
   }
 
-  async load({ refusesBook = false } = {}) {
-    await this.run(`window.isOld = true; sessionStorage.refusesBook = "${refusesBook || ""}"`);
+  refuseBook(isRefused) {
+    return this.run(`sessionStorage.refusesBook = "${isRefused || ""}"`);
+  }
+
+  async load() {
+    await this.run("window.isOld = true");
     await this.send("Page.navigate", { url: `http://127.0.0.1:${server.address().port}/` });
     await this.expect(`!window.isOld && !!named("New game")`);
   }
@@ -200,10 +204,41 @@ await test("a replay isn't sent as a first try while the book can't be read", []
   await tab.turnBack();
   await tab.expectStored(1);
   await tab.start(10);
-  await tab.load({ refusesBook: true });
+  await tab.refuseBook(true);
+  await tab.load();
   await tab.start(9);
   await tab.play(theWin);
   await tab.expectResult("0 hints.");
+  await tab.refuseBook(false);
   await tab.load();
   await tab.expectResult("Practice, 0 hints.");
 });
+
+// An entry waits in the save until the move after it's stored, and a page knows what it has read.
+for (const [earlier, isReloaded, whileRefused, afterward] of [
+  ["nowhere", true, "0 hints.", "First try, 0 hints."],
+  ["nowhere", false, "0 hints.", "First try, 0 hints."],
+  ["in the save", true, "Practice, 0 hints.", "Practice, 0 hints."],
+  ["in the book", true, "0 hints.", "Practice, 0 hints."],
+  ["in the book", false, "Practice, 0 hints.", "Practice, 0 hints."],
+]) {
+  const title = `a result says only what's known, with an earlier game ${earlier}`;
+  await test(`${title}${isReloaded ? ", after a reload" : ""}`, [], async (openTab) => {
+    const tab = await openTab();
+    if (earlier !== "nowhere") {
+      await tab.play("are");
+      await tab.turnBack();
+      await tab.expectStored(1);
+    }
+    if (earlier === "in the book") await tab.start(10);
+    await tab.refuseBook(true);
+    if (isReloaded) await tab.load();
+    await tab.start(9);
+    await tab.play("river");
+    await tab.turnBack();
+    await tab.expectResult(whileRefused);
+    await tab.refuseBook(false);
+    await tab.load();
+    await tab.expectResult(afterward);
+  });
+}
