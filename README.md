@@ -69,6 +69,8 @@ The copied result's sixth line is the page's own address, with a query such as
 - A copied link names the bridge and goat of the game that it came from, and gives away none of its
   words.
 - A reload never follows a link a second time.
+- A copied result never says "First try" while the book can't be read. It leaves those words out, or
+  says "Practice" if that's known.
 
 The rest of their rules:
 
@@ -177,17 +179,16 @@ Besides what's named above, these are **only tested**:
   killed can lose its last minute of moves, and the page doesn't warn of that.
 - **Keeping the book in the browser** (shelf.stet, play.stet), with no entry written over. Two tabs
   play, reload and wait at random against a plain list of what should be there, and play at random
-  with local storage full. A full disk, local storage turned off, damaged records and 2,000 games
-  are tried too. If two tabs end one game within a few milliseconds it's entered once, but the entry
-  may be for either tab's move. That, and a browser that refuses to open the book, were only tried
-  by hand.
+  with local storage full. A full disk, local storage turned off, a book that won't open, damaged
+  records and 2,000 games are tried too. If two tabs end one game within a few milliseconds it's
+  entered once, but the entry may be for either tab's move. That was only tried by hand.
 - **That looking in the book changes no game,** which game is shown as Practice or New best, when
   today's bridge is offered, and the local date. The owner's cases are played on the page.
 - **What New game says of practice,** which is compared with how the game is then marked, for each
   kind of save and of record.
 - **What opening a link does** (arrival.stet). The owner's cases are played on the page.
 - **The query's spelling,** the reading of links that the page didn't write, and that Copy result
-  hands over the game and the address that are showing.
+  hands over the game and the address that are showing, and says "First try" only when that's known.
 - **That a charge stays on one line of the ledger,** which is measured at widths from 340 to 1280.
 - **The numbers:** the purses, the twenty crossings, the three hints, the order of the tolls, the
   letters of the first thousand bridges, and which bridge is today's.
@@ -218,8 +219,8 @@ The animations, the drawings and the colors were only looked at.
   behind may get none. Such a tab looks in the book again when the player comes back to it, makes a
   move, or opens New game or the book.
 - The move that ends a game saves its entry too, which waits there until the book has it. While the
-  book can't be read, bests and streaks are hidden, and a game may pass for a first try. It's marked
-  as practice once its bridge's earlier entry can be read. A single entry that can't be read is left
+  book can't be read, bests and streaks are hidden, and a game may lack its mark of practice until
+  its bridge's earlier entry can be read. A single entry that can't be read is left
   out with a warning, but still uses up its bridge's first try.
 - If a browser loses a game's last moves but keeps its entry, the entry stands, and playing on is a
   new game, for practice.

@@ -92,7 +92,8 @@ action copy_result(magpies_price: Int) {
 
   hints = play.current.hinted_crossings.size
   address = "{window.origin}{Window.address()}"
-  boast = summary.boast(play.game, play.is_practice, hints, magpies_price, address)
+  attempt = summary.Attempt.of(play.is_practice, shelf.is_read)
+  boast = summary.boast(play.game, attempt, hints, magpies_price, address)
   if await Clipboard.write(boast) {
     toasts.show("Copied. Send it to a friend.", kind: :success)
   } else {

@@ -46,18 +46,29 @@ pub fn dearest_toll(game: Game) -> Takings? {
   dearest
 }
 
+// How a result's third line begins.
+pub table Attempt | opening: Str {
+  first_try       | "First try, "
+  practice        | "Practice, "
+  unknown         | ""
+}
+
+// Without the book, an earlier game on the bridge can't be ruled out.
+pub fn Attempt.of(is_known_practice: Bool, is_book_read: Bool) -> Attempt {
+  if is_known_practice { :practice } else if is_book_read { :first_try } else { :unknown }
+}
+
 // A result to send to a friend, which gives away none of the words.
-pub fn boast(game: Game, is_practice: Bool, hints: Int, magpies_price: Int, address: Str) -> Text {
+pub fn boast(game: Game, attempt: Attempt, hints: Int, magpies_price: Int, address: Str) -> Text {
   claim result.ends_with("\n{link.write(address, game.number, game.goat)}")
 
-  attempt = if is_practice { "Practice" } else { "First try" }
   made = game.paid.size
   squares =
     game.paid.map(coins => "{sting(coins).square}") + List.filled(crossing_count - made, "⬛")
   [
     "The Troll’s New Tolls, bridge {game.number}",
     "{game.goat.title} made {made} of {crossing_count} crossings and kept {game.purse} of {game.goat.coins} coins.",
-    "{attempt}, {hints.with_noun("hint", "hints")}. The magpie pays {magpies_price}.",
+    "{attempt.opening}{hints.with_noun("hint", "hints")}. The magpie pays {magpies_price}.",
     squares[..crossing_count / 2].join(""),
     squares[crossing_count / 2..].join(""),
     link.write(address, game.number, game.goat),
@@ -68,12 +79,12 @@ pub fn boast(game: Game, is_practice: Bool, hints: Int, magpies_price: Int, addr
 pub proof fn gives_away_no_words(
   one: Game,
   other: Game,
-  is_practice: Bool,
+  attempt: Attempt,
   hints: Int,
   magpies_price: Int,
   address: Str,
 ) {
   require one.number == other.number, one.goat == other.goat, one.paid == other.paid
-  claim boast(one, is_practice, hints, magpies_price, address)
-    == boast(other, is_practice, hints, magpies_price, address)
+  claim boast(one, attempt, hints, magpies_price, address)
+    == boast(other, attempt, hints, magpies_price, address)
 }
