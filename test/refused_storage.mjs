@@ -185,6 +185,8 @@ await test("a win stands with local storage off", ["--disable-local-storage"], a
   const [first, second] = [await openTab(), await openTab()];
   await first.play(theWin);
   await first.expectStored(1);
+  await second.send("Page.bringToFront");
+  await second.expectText("header .badge", "Practice");
   await second.play("river");
   await second.turnBack();
   await second.expectStored(2);

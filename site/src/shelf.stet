@@ -1,8 +1,7 @@
 // Where the browser keeps the toll book, with a record for each entry.
 //
 // `storage.records` hears of another tab's entries by way of local storage, so it misses them when
-// that's full or turned off, and its `set` would then write over them. So it only reads the book.
-import browser
+// that's full or turned off, and its `set` would then write over them. It only reads the book here.
 import json
 import router
 import storage
@@ -93,8 +92,9 @@ fn add_record(entry: Entry) -> Bool {
   claim before Storage.set_file(key, _) { last Storage.get_file(key) returned :missing }
 
   key = "{folder}{entry.id}"
+  record = Files.from_bytes(entry.id, "application/json", json.encode(entry))
   match await Storage.get_file(key) {
-    :missing => await Storage.set_file(key, File([json.encode(entry)], key))
+    :missing => await Storage.set_file(key, record)
     :found(_) => true
     :failed(_) => false
   }

@@ -49,6 +49,15 @@ test "a book that can't be stored says so, and catches up once there's room" {
   expect tab.count(css(".book-warning")) == 0
 }
 
+test "the browser asks before leaving only while an entry is unstored" {
+  tab = open_game("are")
+  is_full = each(false, true)
+  tab.set_storage_full(is_full)
+  turn_back(tab)
+  tab.reload()
+  expect tab.browser_messages().has("Leave site?") == is_full
+}
+
 test "an entry that hadn't reached the book when its tab closed gets there later" {
   tab = open_game("are")
   turn_back(tab)
