@@ -28,6 +28,14 @@ It's written in Stet, whose pages are experimental. It has only been tried in Ch
 - A game that's turned back before any crossing still says "First try".
 - The limit below, on two tabs that end one game within milliseconds, is accepted.
 
+These known limits are accepted too:
+
+- A browser that crashes can lose its last minute of moves.
+- A hint is forgotten if the game is restarted before any crossing.
+- A yes is dropped, with no notice, once another tab has moved.
+- New game replaces a wholly unplayable save with no question, after only the banner.
+- The ending's ledger scrolls sideways a little at widths near 1,000 pixels.
+
 ## The toll book
 
 It opens from the header and the ending, and is kept in the browser. These must always hold:
@@ -129,7 +137,7 @@ that the browser keeps it, is only tested.
 - The book has every game that it's handed exactly once, oldest first, and a new entry comes after
   them all.
 - A record is only written where the disk has just said that there's none. It takes no stored
-  entry's id, and comes after those on its bridge. That nothing else writes one is only tested.
+  entry's id, and comes after those on its bridge. That all go in that way is only tested.
 - No bridge has two first tries. The book marks an entry as practice when an earlier one has the
   same bridge, and changes nothing else in it.
 - Each goat's best, the streak and the longest streak are just as "The toll book" above says.
@@ -220,8 +228,8 @@ The animations, the drawings and the colors were only looked at.
   move, or opens New game or the book.
 - The move that ends a game saves its entry too, which waits there until the book has it. While the
   book can't be read, bests and streaks are hidden, and a game may lack its mark of practice until
-  its bridge's earlier entry can be read. A single entry that can't be read is left
-  out with a warning, but still uses up its bridge's first try.
+  its bridge's earlier entry can be read. A single entry that can't be read is left out with a
+  warning, but still uses up its bridge's first try.
 - If a browser loses a game's last moves but keeps its entry, the entry stands, and playing on is a
   new game, for practice.
 - A save that this version can't play to its end isn't entered when it's found. A move or a new game
