@@ -35,6 +35,9 @@ These known limits are accepted too:
 - A yes is dropped, with no notice, once another tab has moved.
 - New game replaces a wholly unplayable save with no question, after only the banner.
 - The ending's ledger scrolls sideways a little at widths near 1,000 pixels.
+- An entry that's stored late goes after those already stored for its bridge, as practice, even if
+  its game ended first.
+- A book of 2,000 new entries takes about a second to load, where it took a fifth of one.
 
 ## The toll book
 
@@ -220,8 +223,7 @@ The animations, the drawings and the colors were only looked at.
   though its ending names one cheapest word. Its copied result says "First try" all the same.
 - A ledger keeps each charge's name and amount on one line.
 - A past game's ledger leaves out the cheapest words, which would be hints for a game on that bridge.
-- Games are in the order that they ended, even if the clock is put back. But an entry that's stored
-  late goes after those already stored for its bridge, as practice.
+- Games are in the order that they ended, even if the clock is put back.
 - With local storage full or turned off, each tab plays its own copy of the game. A copy with
   crossings that the stored entry lacks is another game, and gets its own entry. One that's only
   behind may get none. Such a tab looks in the book again when the player comes back to it, makes a
