@@ -3,8 +3,8 @@ import json
 import test_tabs { BrowserTab, css, open_tab }
 import ./entry { Entry }
 import ./helpers {
-  clock_on, magpies_words, open_game, open_save, play_word, read_book, saved_game, store_entry,
-  text_of, thrifty_words, turn_back, won,
+  clock_on, heading, open_game, play_magpies_game, play_word, read_book, saved_game, start_game,
+  store_entry, text_of, thrifty_words, turn_back, won,
 }
 
 with test_tabs, Clock = clock_on(9)
@@ -13,12 +13,9 @@ const no_bridge = "That link names no bridge. Bridges are numbered from 1 to 999
 const great_ending = "Great Gruff got the better of the troll!"
 const great_entry = "2027-01-09 10 Great Gruff Across 20 16 0"
 
-// The bridge, any mark of practice, the crossing and the purse.
-fn heading(tab: BrowserTab) -> Text { text_of(tab, ".page > header :is(p, .badge, dd)") }
-
 fn after_case_2() -> BrowserTab {
   tab = open_tab("/?bridge=10&goat=great")
-  for word in magpies_words(10).words() { play_word(tab, word) }
+  play_magpies_game(tab, 10)
   tab
 }
 
@@ -81,9 +78,7 @@ test "5: a link to no bridge says so, and changes nothing" {
 test "6: a reload doesn't follow the link again" {
   tab = open_tab("/?bridge=99999")
   expect heading(tab) == "Bridge 99999 | 1 of 20 | 100"
-  tab.click("New game")
-  tab.type("Bridge number", "11")
-  tab.click("Set out")
+  start_game(tab, number: 11)
   tab.reload()
   expect heading(tab) == "Bridge 11 | 1 of 20 | 100"
 }

@@ -1,7 +1,8 @@
 // The toll book's cases, as its owner gave them. Each is played on the page.
 import test_tabs { BrowserTab, css, open_tab, wait }
 import ./helpers {
-  clock_on, magpies_words, open_game, play_word, play_words, read_book, text_of, turn_back,
+  clock_on, costly_words, magpies_words, open_game, play_magpies_game, play_word, play_words,
+  read_bests, read_book, read_streaks, start_game, text_of, turn_back,
 }
 
 with test_tabs, Clock = clock_on(9)
@@ -12,31 +13,15 @@ const first_entry = "2027-01-09 9 Little Gruff Across 20 20 1"
 // These beat the magpie's price, and tie with her game on bridge 8.
 const twelve_coins_on_11 = "ani ate acre band fast font felon feint flows glebe famous geyser gelded rictus lockbox swimsuit psyched midwives perplex parkway"
 
-fn play_hers(tab: BrowserTab, number: Int, asks: Bool = false) {
-  expect text_of(tab, "header p") == "Bridge {number}"
-  if asks { tab.click("Ask the magpie (3 left)") }
-  play_words(tab, magpies_words(number))
-}
-
-fn start(tab: BrowserTab, number: Int, goat: Str = "Little Gruff") {
-  tab.click("New game")
-  tab.click(goat)
-  tab.type("Bridge number", "{number}")
-  tab.click("Set out")
-}
-
 fn third_line(tab: BrowserTab) -> Text {
   tab.click("Copy result")
   tab.copied()?.lines().get(2) else ""
 }
 
-fn streaks(tab: BrowserTab) -> Text { read_book(tab, ".streaks dd") }
-
-fn bests(tab: BrowserTab) -> Text { read_book(tab, ".bests dd") }
-
 fn after_case_1() -> BrowserTab {
   tab = open_tab("/")
-  play_hers(tab, 9, asks: true)
+  tab.click("Ask the magpie (3 left)")
+  play_magpies_game(tab, 9)
   tab
 }
 
@@ -51,14 +36,14 @@ test "1: a first try is a new best, and is entered once" {
   tab.reload()
   for it in [tab, open_tab("/")] {
     expect read_book(it) == first_entry
-    expect bests(it) == "20 | Bridge 9 | 1 hint | No best yet | No best yet"
+    expect read_bests(it) == "20 | Bridge 9 | 1 hint | No best yet | No best yet"
   }
 }
 
 test "2: practice is marked throughout, and is no best" {
   set_time_limit(120s)
   tab = after_case_1()
-  start(tab, 9)
+  start_game(tab, number: 9)
   words = """
     ARE SWOT NAIF FLUSH DIVOT UDDER REPAYS FISHES DAMPER WEIGHTY DUSTBIN FATUOUS CUTOFFS REVELED
     BEESWAX ZONKING HACKSAW PUBERTY HOMESPUN SOMEHOW
@@ -69,7 +54,7 @@ test "2: practice is marked throughout, and is no best" {
   }
 
   expect text_of(tab, ".badge") == "Practice | Practice"
-  expect bests(tab) == "20 | Bridge 9 | 1 hint | No best yet | No best yet"
+  expect read_bests(tab) == "20 | Bridge 9 | 1 hint | No best yet | No best yet"
   expect third_line(tab) == "Practice, 0 hints. The magpie pays 20."
   expect read_book(tab) == "2027-01-09 Practice 9 Little Gruff Across 20 4 0 | {first_entry}"
 }
@@ -78,17 +63,18 @@ test "3: giving up uses the first try, but only after a yes" {
   set_time_limit(120s)
   tab = open_tab("/")
   play_words(tab, "RIVER STONE LINE SALT BIRD FOUR")
-  start(tab, 9, goat: "Great Gruff")
+  start_game(tab, number: 9, goat: :great)
   tab.click("Keep trying")
   tab.click("Cancel")
   expect read_book(tab) == "" and text_of(tab, ".progress") == "Crossing 7 of 20"
-  start(tab, 9, goat: "Great Gruff")
+  start_game(tab, number: 9, goat: :great)
   tab.click("End the game")
   expect read_book(tab) == "2027-01-09 9 Little Gruff Given up 6 3 0"
-  play_hers(tab, 9)
+  play_magpies_game(tab, 9)
   expect text_of(tab, ".finale :is(h2, .badge)")
     == "Great Gruff got the better of the troll! | Practice"
-  expect bests(tab) == "No best yet | No best yet | No best yet" and streaks(tab) == "0 | 0"
+  expect read_bests(tab) == "No best yet | No best yet | No best yet"
+    and read_streaks(tab) == "0 | 0"
 }
 
 test "4: turning back is entered only after a crossing, and its charges can be looked up" {
@@ -96,15 +82,12 @@ test "4: turning back is entered only after a crossing, and its charges can be l
   tab = open_tab("/")
   turn_back(tab)
   expect read_book(tab) == ""
-  start(tab, 9)
-  play_words(
-    tab,
-    "RIVER STONE LINE SALT BIRD FOUR BEAN FISH MASK WEED BULB FORT HOUR VINE SWAN PRIZE WHEN BABY",
-  )
+  start_game(tab, number: 9)
+  play_words(tab, costly_words)
   turn_back(tab)
   expect read_book(tab) == "2027-01-09 9 Little Gruff Turned back 18 98 0"
   expect text_of(tab, ".standing div") == "Hints used 0 | Magpie’s price 20 | Streak 0"
-  start(tab, 10)
+  start_game(tab, number: 10)
   play_word(tab, "ACE")
   tab.click("Toll book")
   tab.click("2027-01-09")
@@ -117,25 +100,26 @@ test "4: turning back is entered only after a crossing, and its charges can be l
 test "5 and 6: a streak lapses, and yesterday's bridge can mend it" with Clock = clock_on(8) {
   set_time_limit(120s)
   tab = open_tab("/")
-  play_hers(tab, 8, asks: true)
+  tab.click("Ask the magpie (3 left)")
+  play_magpies_game(tab, 8)
   wait(24h)
   tab.click(offer)
-  play_hers(tab, 9)
-  expect streaks(tab) == "2 | 2" and bests(tab).starts_with("12 | Bridge 8 | 1 hint |")
+  play_magpies_game(tab, 9)
+  expect read_streaks(tab) == "2 | 2" and read_bests(tab).starts_with("12 | Bridge 8 | 1 hint |")
   wait(24h)
-  expect streaks(tab) == "2 | 2"
+  expect read_streaks(tab) == "2 | 2"
   wait(24h)
-  expect streaks(tab) == "0 | 2"
+  expect read_streaks(tab) == "0 | 2"
 
   tab.click(offer)
   play_words(tab, twelve_coins_on_11)
   expect text_of(tab, ".badge") == "New best" and text_of(tab, ".standing dd") == "0 | 14 | 1"
-  expect bests(tab).starts_with("12 | Bridge 11 | 0 hints |")
+  expect read_bests(tab).starts_with("12 | Bridge 11 | 0 hints |")
   is_late = each(false, true)
   if is_late { wait(24h) }
-  start(tab, 10)
-  play_hers(tab, 10)
-  expect streaks(tab) == if is_late { "1 | 2" } else { "4 | 4" }
+  start_game(tab, number: 10)
+  play_magpies_game(tab, 10)
+  expect read_streaks(tab) == if is_late { "1 | 2" } else { "4 | 4" }
 }
 
 test "7: the next day offers its bridge, whether or not the page was left open" {
@@ -163,7 +147,7 @@ test "8: a game from before there was a book is dated when it's found" with Cloc
   tab = open_game(magpies_words(9))
   for _ in 0..2 {
     expect read_book(tab) == "2027-01-20 9 Little Gruff Across 20 20 0"
-    expect bests(tab).starts_with("20 | Bridge 9 |") and streaks(tab) == "0 | 0"
+    expect read_bests(tab).starts_with("20 | Bridge 9 |") and read_streaks(tab) == "0 | 0"
     wait(24h)
     tab.reload()
   }

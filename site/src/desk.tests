@@ -1,5 +1,7 @@
 import test_tabs { css, open_tab }
-import ./helpers { ill_judged_words, lavish_words, open_game, open_save, play_word, text_of }
+import ./helpers {
+  ill_judged_words, lavish_words, open_game, open_save, play_word, start_game, text_of, turn_back,
+}
 import ./journey { Save }
 
 with test_tabs
@@ -139,8 +141,7 @@ test "turning back asks first, and then ends the game for good" {
   tab.click("Turn back")
   tab.click("Keep trying")
   expect tab.is_visible("Your word")
-  tab.click("Turn back")
-  tab.click("End the game")
+  turn_back(tab)
   tab.reload()
   expect text_of(tab, ".finale h2") == "Turned back at crossing 2"
   expect text_of(tab, ".way-out") == "The cheapest word there was ACTS, at 0 coins."
@@ -151,8 +152,7 @@ test "an answer to an old question doesn't end a game that another tab has begun
   first = open_game("are")
   first.click("Turn back")
   second = open_tab("/")
-  second.click("New game")
-  second.click("Set out")
+  start_game(second)
   second.click("End the game")
   first.click("End the game")
   expect first.is_visible("Your word") and second.is_visible("Your word")

@@ -3,19 +3,13 @@ import time
 import ./book { Book }
 import ./bridge
 import ./entry { Entry }
-import ./helpers { clock_on, january, open_save, play_word, text_of, turn_back, won }
+import ./helpers { clock_on, january, open_save, play_word, start_game, text_of, turn_back, won }
 import ./journey { Save }
 import ./streak
 
 with test_tabs, Clock = clock_on(9)
 
 fn warning(tab: BrowserTab) -> Text { text_of(tab, ".word-form .caution") }
-
-fn start(tab: BrowserTab, number: Int) {
-  tab.click("New game")
-  tab.type("Bridge number", "{number}")
-  tab.click("Set out")
-}
 
 test "a bridge that's tried early says so until the first crossing, and not for practice" {
   eleventh = "Bridge 11 is the daily bridge for 2027-01-11. If your first try ends before 2027-01-10, you lose that day."
@@ -26,7 +20,7 @@ test "a bridge that's tried early says so until the first crossing, and not for 
   play_word(tab, "ANI")
   expect warning(tab) == "" and text_of(tab, ".progress") == "Crossing 2 of 20"
   turn_back(tab)
-  start(tab, 11)
+  start_game(tab, number: 11)
   expect warning(tab) == "" and text_of(tab, "header .badge") == "Practice"
 }
 
@@ -34,11 +28,11 @@ test "only a bridge from 2 to 365 days ahead has the warning, which fits a phone
   set_time_limit(120s)
   tab = open_tab("/")
   for number in [8, 9, 10, 375, 99_999] {
-    start(tab, number)
+    start_game(tab, number: number)
     expect text_of(tab, "header p") == "Bridge {number}" and warning(tab) == ""
   }
 
-  start(tab, 374)
+  start_game(tab, number: 374)
   expect warning(tab)
     == "Bridge 374 is the daily bridge for 2028-01-09. If your first try ends before 2028-01-08, you lose that day."
   tab.resize(390, 800)
@@ -71,7 +65,7 @@ test "the player is warned exactly when a win today would lose a day in the comi
         :save => open_save(Save { number, goat: :great })
       }
 
-      if way == :new_game { start(tab, number) }
+      if way == :new_game { start_game(tab, number: number) }
       expect wins(day, eve) and not wins(day, january(today + ahead - 2))
       expect warning(tab)
         == if 0 <= ahead <= 365 and not wins(day, january(today)) {

@@ -2,14 +2,15 @@ import test_tabs { css, open_tab }
 import ./entry { Entry }
 import ./goat { Goat }
 import ./helpers {
-  clock_on, lavish_words, open_game, play_word, store_entry, text_of, thrifty_words, turn_back, won,
+  clock_on, lavish_words, open_game, play_word, play_words, store_entry, text_of, thrifty_words,
+  turn_back, won,
 }
 
 with test_tabs
 
 test "a whole game, played to the far side" {
   tab = open_game()
-  for word in thrifty_words.words() { play_word(tab, word) }
+  play_words(tab, thrifty_words)
   expect text_of(tab, "header dl div") == "Crossed 20 of 20 | Purse 84"
   expect tab.is_focused(css("h2", text: "Little Gruff got the better of the troll!"))
   expect tab.texts(css(".finale li")).join(" ") == "0 0 0 0 0 0 0 0 2 0 0 2 0 2 0 2 0 4 2 2"
@@ -55,8 +56,7 @@ test "the magpie's price shows only once the game is over, however it ends" {
   tab = open_game("are", goat: each(Goat.all))
   tab.click("Ask the magpie (3 left)")
   expect not tab.has_text(css("body"), "Magpie’s price")
-  tab.click("Turn back")
-  tab.click("End the game")
+  turn_back(tab)
   expect text_of(tab, ".standing div") == "Hints used 1 | Magpie’s price 20 | Streak 0"
 }
 

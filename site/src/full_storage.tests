@@ -2,8 +2,8 @@
 import random
 import test_tabs { BrowserTab, open_tab, wait }
 import ./helpers {
-  clock_on, fill_local_storage, magpies_words, open_game, play_word, play_words, read_book,
-  saved_game, text_of, turn_back,
+  clock_on, fill_local_storage, magpies_words, open_game, play_word, play_words, read_bests,
+  read_book, read_streaks, saved_game, start_game, text_of, turn_back,
 }
 
 with test_tabs, Clock = clock_on(9)
@@ -11,8 +11,8 @@ with test_tabs, Clock = clock_on(9)
 const the_win = "2027-01-09 9 Little Gruff Across 20 20 0"
 
 fn expect_the_win_to_count(tab: BrowserTab) {
-  expect read_book(tab, ".bests dd").starts_with("20 | Bridge 9 |")
-  expect read_book(tab, ".streaks dd") == "1 | 1"
+  expect read_bests(tab).starts_with("20 | Bridge 9 |")
+  expect read_streaks(tab) == "1 | 1"
 }
 
 test "a second tab's game is entered after the first tab's win, as practice" {
@@ -96,9 +96,7 @@ test "whatever two tabs do, stored entries stand, and each tab's own crossings a
         seat.is_over = true
       }
       :start => {
-        seat.tab.click("New game")
-        seat.tab.type("Bridge number", "9")
-        seat.tab.click("Set out")
+        start_game(seat.tab, number: 9)
         if seat.made > 0 and not seat.is_over { seat.tab.click("End the game") }
         (seat.made, seat.has_crossed, seat.is_over) = (0, false, false)
       }

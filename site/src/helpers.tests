@@ -18,6 +18,10 @@ pub const lavish_words = "terror street grinning spells divided murmur please st
 // These leave 51 coins, and put up fifteen tolls that OVERWHELMING has to pay at the last crossing.
 pub const ill_judged_words = "earl pst cabin belles cinched ruche rare misfit cinnamon powerhouses rebuses forgot momentum veg swag zinging howling bye heap"
 
+// These leave Little Gruff 2 coins after 18 crossings, and many of them pay several tolls.
+pub const costly_words =
+  "river stone line salt bird four bean fish mask weed bulb fort hour vine swan prize when baby"
+
 // The magpie's games on bridges 8 to 11, which cost 12, 20, 16 and 14.
 pub table magpies_words(number: Int) -> Str {
   8    => "bur able ears face faint feels felts frump fewest fidget glycol gender grownup grubbed hospice horizon wingmen jinxing jukebox gazette"
@@ -86,6 +90,15 @@ pub fn turn_back(tab: BrowserTab) {
   tab.click("End the game")
 }
 
+// Sets out from New game, with its own suggestion for a bridge or goat that's left out. If a game
+// is under way, the caller has to answer the question.
+pub fn start_game(tab: BrowserTab, number: Int? = none, goat: Goat? = none) {
+  tab.click("New game")
+  if goat is some(chosen) { tab.click(chosen.title) }
+  if number is some(chosen) { tab.type("Bridge number", "{chosen}") }
+  tab.click("Set out")
+}
+
 // Opens the book, reads what the selector matches there, and closes it.
 pub fn read_book(tab: BrowserTab, selector: Str = ".games tbody tr:has(.row-link)") -> Text {
   tab.click("Toll book")
@@ -93,6 +106,10 @@ pub fn read_book(tab: BrowserTab, selector: Str = ".games tbody tr:has(.row-link
   tab.click("Close")
   text
 }
+
+pub fn read_streaks(tab: BrowserTab) -> Text { read_book(tab, ".streaks dd") }
+
+pub fn read_bests(tab: BrowserTab) -> Text { read_book(tab, ".bests dd") }
 
 pub fn play_word(tab: BrowserTab, word: Str) {
   tab.type("Your word", word)
@@ -102,6 +119,15 @@ pub fn play_word(tab: BrowserTab, word: Str) {
 pub fn play_words(tab: BrowserTab, words: Str) {
   for word in words.words() { play_word(tab, word) }
 }
+
+// Plays the magpie's game on the bridge that's showing.
+pub fn play_magpies_game(tab: BrowserTab, number: Int) {
+  expect text_of(tab, "header p") == "Bridge {number}"
+  play_words(tab, magpies_words(number))
+}
+
+// The bridge, any mark of practice, the crossing and the purse.
+pub fn heading(tab: BrowserTab) -> Text { text_of(tab, ".page > header :is(p, .badge, dd)") }
 
 // The text of each element that the selector matches, with bars between them.
 pub fn text_of(tab: BrowserTab, selector: Str) -> Text { tab.texts(css(selector)).join(" | ") }

@@ -1,5 +1,7 @@
 import test_tabs { BrowserTab, css }
-import ./helpers { ill_judged_words, open_game, play_word, text_of, thrifty_words, turn_back }
+import ./helpers {
+  costly_words, ill_judged_words, open_game, play_word, text_of, thrifty_words, turn_back,
+}
 import ./toll { Toll }
 
 with test_tabs
@@ -18,8 +20,7 @@ test "the ledger lists each crossing, newest first, and a new toll leaves the ol
   expect ledger_column(tab, 4) == "6 | 2 | 0"
   expect ledger_column(tab, 5) == "Clatter Charge | Echo Tax | Growl Rate"
   expect ledger_column(tab, 6) == ""
-  tab.click("Turn back")
-  tab.click("End the game")
+  turn_back(tab)
   expect ledger_column(tab, 6) == "ANI for 0 | ITS for 0 | Yours"
 }
 
@@ -39,8 +40,7 @@ test "hindsight credits a word that cost something, if nothing was cheaper" {
 test "hindsight points out a saving of a single coin" {
   tab = open_game(ill_judged_words, count: 11)
   play_word(tab, "buffet")
-  tab.click("Turn back")
-  tab.click("End the game")
+  turn_back(tab)
   expect ledger_column(tab, 4).starts_with("1 |")
   expect ledger_column(tab, 6).starts_with("FAT for 0 |")
 }
@@ -71,9 +71,7 @@ fn expect_whole_charges(tab: BrowserTab, ledger: Str) {
 
 test "case 8: a charge's name and amount share a line, at the ending and in the book" {
   set_time_limit(120s)
-  tab = open_game(
-    "river stone line salt bird four bean fish mask weed bulb fort hour vine swan prize when baby"
-  )
+  tab = open_game(costly_words)
   turn_back(tab)
   for ledger in ["main .ledger", "dialog .ledger"] {
     if ledger == "dialog .ledger" {

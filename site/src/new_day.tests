@@ -1,7 +1,7 @@
 import test_tabs { css, open_blank_tab, open_tab, wait }
 import ./helpers {
-  open_game, play_word, read_book, save_unheard, saved_game, store_entry, text_of, thrifty_words,
-  turn_back, won,
+  open_game, read_book, save_unheard, saved_game, store_entry, text_of, thrifty_words, turn_back,
+  won,
 }
 
 // A test's clock starts on 1 March 2027 at 09:00 UTC, which is the day of bridge 60.

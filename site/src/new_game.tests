@@ -1,7 +1,7 @@
 import test_tabs { BrowserTab, css, open_blank_tab, open_tab }
 import ./helpers {
-  clock_on, lavish_words, magpies_words, open_game, open_save, play_word, saved_game, store_entry,
-  text_of, won,
+  clock_on, lavish_words, magpies_words, open_game, open_save, play_word, saved_game, start_game,
+  store_entry, text_of, turn_back, won,
 }
 import ./journey { Save }
 
@@ -10,10 +10,7 @@ with test_tabs
 test "a new game clears the signboard, the field and the magpie's hints" {
   tab = open_game(lavish_words, count: 3)
   tab.click("Ask the magpie (3 left)")
-  tab.click("New game")
-  tab.click("Great Gruff")
-  tab.type("Bridge number", "1")
-  tab.click("Set out")
+  start_game(tab, number: 1, goat: :great)
   expect tab.is_visible("Setting out ends the game that you’re in the middle of.")
   tab.click("End the game")
   expect text_of(tab, "header p, header dd") == "Bridge 1 | 1 of 20 | 45"
@@ -54,8 +51,7 @@ test "one Enter too many on New game doesn't end the game that's under way" {
 
 test "a yes to starting again doesn't end a game that another tab has gone on with" {
   first = open_game("are")
-  first.click("New game")
-  first.click("Set out")
+  start_game(first)
   play_word(open_tab("/"), "acts")
   first.click("End the game")
   first.click("Cancel")
@@ -64,8 +60,7 @@ test "a yes to starting again doesn't end a game that another tab has gone on wi
 
 test "a game that hasn't begun is replaced without a question" {
   tab = open_game()
-  tab.click("New game")
-  tab.click("Set out")
+  start_game(tab)
   expect text_of(tab, "header p") == "Bridge 60"
 }
 
@@ -82,8 +77,7 @@ test "a first visit is on today's bridge, and the dialog can go back to it" {
 
 test "someone who has finished today's bridge is offered another" {
   tab = open_tab("/")
-  tab.click("Turn back")
-  tab.click("End the game")
+  turn_back(tab)
   tab.click("Play again")
   expect text_of(tab, "header p") != "Bridge {tab.value("Bridge number")}"
 }

@@ -1,7 +1,7 @@
 import json
 import test_tabs { BrowserTab, css }
 import ./helpers {
-  open_game, open_save, play_word, save_unheard, saved_game, text_of, thrifty_words,
+  open_game, open_save, play_word, save_unheard, saved_game, start_game, text_of, thrifty_words,
 }
 
 with test_tabs
@@ -13,13 +13,9 @@ fn make(tab: BrowserTab, move: Move) {
   match move {
     :cross => play_word(tab, "stop")
     :ask_magpie => tab.click("Ask the magpie (3 left)")
-    :turn_back => {
-      tab.click("Turn back")
-      tab.click("End the game")
-    }
+    :turn_back => helpers.turn_back(tab)
     :start => {
-      tab.click("New game")
-      tab.click("Set out")
+      start_game(tab)
       tab.click("End the game")
     }
   }

@@ -2,7 +2,8 @@ import json
 import random
 import test_tabs { BrowserTab, css, open_tab, wait }
 import ./helpers {
-  january, magpies_words, open_game, play_word, read_book, store_entry, text_of, turn_back, won,
+  january, magpies_words, open_game, play_word, read_book, start_game, store_entry, text_of,
+  turn_back, won,
 }
 import ./progress { Progress }
 
@@ -17,11 +18,6 @@ fn waiting(tab: BrowserTab) -> List<Text> {
   json.decode<Progress>(tab.stored(:local, "journey") else "").waiting.map(entry => entry.id)
 }
 
-fn start_again(tab: BrowserTab) {
-  tab.click("Play again")
-  tab.click("Set out")
-}
-
 test "an entry is stored as its game ends, and leaves the save at the next move" {
   tab = open_game("are")
   expect on_disk(tab) == ""
@@ -30,7 +26,7 @@ test "an entry is stored as its game ends, and leaves the save at the next move"
   expect json.decode<Entry>(stored).words == ["are"] and waiting(tab) == [id]
   wait(24h)
   tab.reload()
-  start_again(open_tab("/"))
+  start_game(open_tab("/"))
   expect on_disk(tab) == stored and waiting(tab).is_empty()
   expect tab.count(css(".book-warning")) == 0
 }
@@ -41,7 +37,7 @@ test "a book that can't be stored says so, and catches up once there's room" {
   turn_back(tab)
   expect text_of(tab, ".book-warning")
     == "The toll book can’t be stored, so its newest games may be lost. You can play on."
-  start_again(tab)
+  start_game(tab)
   expect on_disk(tab) == "" and tab.is_visible("Your word")
   tab.set_storage_full(false)
   tab.click("Ask the magpie (3 left)")
@@ -62,7 +58,7 @@ test "an entry that hadn't reached the book when its tab closed gets there later
   tab = open_game("are")
   turn_back(tab)
   (stored, save) = (on_disk(tab), tab.stored(:local, "journey"))
-  start_again(tab)
+  start_game(tab)
   tab.store_file("book/{id}", none)
   wait(24h)
   tab.store(:local, "journey", save, is_heard: false)
@@ -78,7 +74,7 @@ test "a record that can't be read is owned up to, and never written over" {
   tab.reload()
   expect text_of(tab, ".book-warning")
     == "The toll book has 1 game that this page can’t read. Nothing’s been erased, and you can play on."
-  start_again(tab)
+  start_game(tab)
   tab.click("Ask the magpie (3 left)")
   tab.press("enter")
   turn_back(tab)
@@ -91,7 +87,7 @@ test "an entry that's stored already isn't replaced by one that's waiting" {
   earlier = Entry { ..won(9, 1), id }
   store_entry(tab, earlier)
   tab.reload()
-  start_again(tab)
+  start_game(tab)
   expect on_disk(tab) == json.encode(earlier)
 }
 
@@ -103,7 +99,7 @@ test "an entry that's stored late changes none that another tab stored meanwhile
   win = Entry { ..won(9, Clock.now().ms() + 60_000), id: each(id, "9-another") }
   tab.set_storage_full(false)
   store_entry(tab, win)
-  start_again(tab)
+  start_game(tab)
   tab.reload()
   expect read_book(tab)
     == "2027-03-01 Practice 9 Little Gruff Turned back 2 0 0 | 2027-01-09 9 Little Gruff Across 20 16 0"
@@ -139,9 +135,7 @@ test "whatever two tabs do, the book has each game that ended, once and as it wa
       }
       :start => {
         number = 9 + rng.below(2)
-        tab.click("New game")
-        tab.type("Bridge number", "{number}")
-        tab.click("Set out")
+        start_game(tab, number: number)
         if made > 0 and not is_over { tab.click("End the game") }
         (made, is_over) = (0, false)
       }
@@ -165,8 +159,7 @@ test "two tabs that are both asked to end one game enter it once" {
   first = open_game("are")
   second = open_tab("/")
   first.click("Turn back")
-  second.click("New game")
-  second.click("Set out")
+  start_game(second)
   tabs = each([first, second], [second, first])
   for tab in tabs { tab.click("End the game") }
   first.reload()

@@ -1,7 +1,7 @@
 import test_tabs { BrowserTab, css, open_tab, wait }
 import ./helpers {
-  ill_judged_words, january, lavish_words, open_game, play_word, read_book, saved_game, store_entry,
-  text_of, thrifty_words, turn_back, won,
+  ill_judged_words, january, lavish_words, open_game, play_word, saved_game, store_entry, text_of,
+  thrifty_words, won,
 }
 
 with test_tabs
