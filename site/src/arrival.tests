@@ -1,4 +1,3 @@
-// The numbered cases are the owner's. Case 7 is in finale.tests, and case 8 in ledger.tests.
 import json
 import test_tabs { BrowserTab, css, open_tab }
 import ./entry { Entry }
@@ -13,13 +12,14 @@ const no_bridge = "That link names no bridge. Bridges are numbered from 1 to 999
 const great_ending = "Great Gruff got the better of the troll!"
 const great_entry = "2027-01-09 10 Great Gruff Across 20 16 0"
 
-fn after_case_2() -> BrowserTab {
+// Follows a link, and gets Great Gruff across bridge 10.
+fn after_great_ending() -> BrowserTab {
   tab = open_tab("/?bridge=10&goat=great")
   play_magpies_game(tab, 10)
   tab
 }
 
-test "1: a link sets a newcomer out, ready for the first word" {
+test "a link sets a newcomer out, ready for the first word" {
   (query, shown, letters) = each(
     ("bridge=10&goat=great", "Bridge 10 | 1 of 20 | 45", "C | E"),
     ("bridge=9&goat=middle", "Bridge 9 | 1 of 20 | 70", "E | R"),
@@ -30,9 +30,9 @@ test "1: a link sets a newcomer out, ready for the first word" {
   expect read_book(tab) == ""
 }
 
-test "2: the copied result's link takes a friend to the same bridge and goat" {
+test "the copied result's link takes a friend to the same bridge and goat" {
   set_time_limit(120s)
-  tab = after_case_2()
+  tab = after_great_ending()
   tab.click("Copy result")
   lines = (tab.copied() else "").lines().map(line => "{line}")
   expect lines.size == 6
@@ -43,17 +43,17 @@ test "2: the copied result's link takes a friend to the same bridge and goat" {
   expect heading(friend) == "Bridge 10 | 1 of 20 | 45"
 }
 
-test "3: an ending on the same bridge stays" {
+test "an ending on the same bridge stays" {
   set_time_limit(120s)
-  tab = after_case_2()
+  tab = after_great_ending()
   tab.visit("/?bridge=10&goat=little")
   expect tab.is_visible(great_ending) and tab.address() == "/"
   expect read_book(tab) == great_entry
 }
 
-test "4: an unknown goat is the last one, and a bridge in the book is practice" {
+test "an unknown goat is the last one, and a bridge in the book is practice" {
   set_time_limit(120s)
-  tab = after_case_2()
+  tab = after_great_ending()
   tab.visit("/?bridge=11&goat=troll&from=chat")
   expect heading(tab) == "Bridge 11 | 1 of 20 | 45" and text_of(tab, ".letter") == "I | N"
   expect tab.is_focused("Your word") and tab.address() == "/"
@@ -62,9 +62,9 @@ test "4: an unknown goat is the last one, and a bridge in the book is practice" 
   expect read_book(tab) == great_entry
 }
 
-test "5: a link to no bridge says so, and changes nothing" {
+test "a link to no bridge says so, and changes nothing" {
   set_time_limit(120s)
-  tab = after_case_2()
+  tab = after_great_ending()
   for number in ["0", "100000", "9.5", "nine", ""] {
     tab.visit("/?bridge={number}")
     expect tab.is_visible(great_ending) and tab.is_visible(no_bridge) and tab.address() == "/"
@@ -75,7 +75,7 @@ test "5: a link to no bridge says so, and changes nothing" {
   expect tab.address() == "/?goat=little"
 }
 
-test "6: a reload doesn't follow the link again" {
+test "a reload doesn't follow the link again" {
   tab = open_tab("/?bridge=99999")
   expect heading(tab) == "Bridge 99999 | 1 of 20 | 100"
   start_game(tab, number: 11)

@@ -44,7 +44,7 @@ test "a goat who can afford no word is stranded, and can tell a friend" {
     """
 }
 
-test "case 7: the link leaves out the address's own query and fragment" with Clock = clock_on(9) {
+test "the link leaves out the address's own query and fragment" with Clock = clock_on(9) {
   path = each("/", "/index.html")
   tab = open_tab("{path}?from=chat#top")
   turn_back(tab)

@@ -69,7 +69,7 @@ fn expect_whole_charges(tab: BrowserTab, ledger: Str) {
   expect not tab.overflows_horizontally(css("html"))
 }
 
-test "case 8: a charge's name and amount share a line, at the ending and in the book" {
+test "a charge's name and amount share a line, at the ending and in the book" {
   set_time_limit(120s)
   tab = open_game(costly_words)
   turn_back(tab)

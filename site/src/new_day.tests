@@ -1,7 +1,7 @@
 import test_tabs { css, open_blank_tab, open_tab, wait }
 import ./helpers {
-  open_game, read_book, save_unheard, saved_game, store_entry, text_of, thrifty_words, turn_back,
-  won,
+  clock_on, open_game, play_magpies_game, play_word, read_book, save_unheard, saved_game,
+  store_entry, text_of, thrifty_words, turn_back, won,
 }
 
 // A test's clock starts on 1 March 2027 at 09:00 UTC, which is the day of bridge 60.
@@ -69,4 +69,28 @@ test "it's in sight on a phone that's scrolled down to yesterday's ending" {
   box = tab.bounding_box(offer)
   expect box.y >= 0.0 and box.y + box.height <= 600.0
   expect not tab.overflows_horizontally(css("html"))
+}
+
+test "it's offered the day after a win, whether or not the page was left open"
+    with Clock = clock_on(9) {
+  set_time_limit(120s)
+  tab = open_tab("/")
+  tab.click("Ask the magpie (3 left)")
+  play_magpies_game(tab, 9)
+  expect not tab.is_visible(offer)
+  wait(24h)
+  if each(true, false) { tab.reload() }
+  expect tab.is_visible("Little Gruff got the better of the troll!")
+  tab.click(offer)
+  expect text_of(tab, "header p, header dd") == "Bridge 10 | 1 of 20 | 100"
+}
+
+test "a game under way goes on into the next day" with Clock = clock_on(9) {
+  tab = open_tab("/")
+  play_word(tab, "are")
+  wait(24h)
+  if each(true, false) { tab.reload() }
+  expect not tab.is_visible(offer)
+  play_word(tab, "acts")
+  expect text_of(tab, "header p, .progress") == "Bridge 9 | Crossing 3 of 20"
 }

@@ -1,7 +1,8 @@
 import json
-import test_tabs { BrowserTab, css }
+import test_tabs { BrowserTab, css, wait }
 import ./helpers {
-  open_game, open_save, play_word, save_unheard, saved_game, start_game, text_of, thrifty_words,
+  clock_on, magpies_words, open_game, open_save, play_word, read_bests, read_book, read_streaks,
+  save_unheard, saved_game, start_game, text_of, thrifty_words,
 }
 
 with test_tabs
@@ -82,4 +83,14 @@ test "a save that can't be read is owned up to, until a move replaces it" {
     == "Your saved game can’t be read. A move here will replace it."
   make(tab, :ask_magpie)
   expect tab.count(css(".save-warning")) == 0 and tab.count(css(".magpie .link")) == 1
+}
+
+test "a game from before there was a book is dated when it's found" with Clock = clock_on(20) {
+  tab = open_game(magpies_words(9))
+  for _ in 0..2 {
+    expect read_book(tab) == "2027-01-20 9 Little Gruff Across 20 20 0"
+    expect read_bests(tab).starts_with("20 | Bridge 9 |") and read_streaks(tab) == "0 | 0"
+    wait(24h)
+    tab.reload()
+  }
 }

@@ -1,5 +1,9 @@
+import test_tabs { open_tab, wait }
 import ./entry { Outcome }
-import ./helpers { january, won }
+import ./helpers {
+  clock_on, january, play_magpies_game, play_words, read_bests, read_streaks, start_game, text_of,
+  won,
+}
 
 fn streaks(entries: [Entry], on: Int) -> (Int, Int) {
   (current(Book(entries), january(on)), longest(Book(entries), january(on)))
@@ -36,4 +40,32 @@ test "a streak runs on where the bridges' numbers start again" {
 
 test "a game from a clock that was far ahead is no streak" {
   expect streaks([won(50_000, 1)], 9) == (0, 0)
+}
+
+// These beat the magpie's price, and tie with her game on bridge 8.
+const twelve_coins_on_11 = "ani ate acre band fast font felon feint flows glebe famous geyser gelded rictus lockbox swimsuit psyched midwives perplex parkway"
+
+test "a streak lapses, and yesterday's bridge can mend it" with test_tabs, Clock = clock_on(8) {
+  set_time_limit(120s)
+  tab = open_tab("/")
+  tab.click("Ask the magpie (3 left)")
+  play_magpies_game(tab, 8)
+  wait(24h)
+  tab.click("Start today’s bridge")
+  play_magpies_game(tab, 9)
+  expect read_streaks(tab) == "2 | 2" and read_bests(tab).starts_with("12 | Bridge 8 | 1 hint |")
+  wait(24h)
+  expect read_streaks(tab) == "2 | 2"
+  wait(24h)
+  expect read_streaks(tab) == "0 | 2"
+
+  tab.click("Start today’s bridge")
+  play_words(tab, twelve_coins_on_11)
+  expect text_of(tab, ".badge") == "New best" and text_of(tab, ".standing dd") == "0 | 14 | 1"
+  expect read_bests(tab).starts_with("12 | Bridge 11 | 0 hints |")
+  is_late = each(false, true)
+  if is_late { wait(24h) }
+  start_game(tab, number: 10)
+  play_magpies_game(tab, 10)
+  expect read_streaks(tab) == if is_late { "1 | 2" } else { "4 | 4" }
 }

@@ -1,7 +1,7 @@
 import test_tabs { BrowserTab, css, open_tab, wait }
 import ./helpers {
-  ill_judged_words, january, lavish_words, open_game, play_word, saved_game, store_entry, text_of,
-  thrifty_words, won,
+  clock_on, costly_words, ill_judged_words, january, lavish_words, open_game, play_word, play_words,
+  read_book, saved_game, start_game, store_entry, text_of, thrifty_words, turn_back, won,
 }
 
 with test_tabs
@@ -116,4 +116,25 @@ test "a book of 2,000 games draws one page at a time, and can reach the oldest" 
   tab.click("2027-01-01")
   tab.click("Back to all games")
   expect tab.texts(css(".row-link")).last() == "2027-01-01"
+}
+
+test "a game that's turned back is entered only after a crossing, with its charges"
+    with Clock = clock_on(9) {
+  set_time_limit(120s)
+  tab = open_tab("/")
+  turn_back(tab)
+  expect read_book(tab) == ""
+  start_game(tab, number: 9)
+  play_words(tab, costly_words)
+  turn_back(tab)
+  expect read_book(tab) == "2027-01-09 9 Little Gruff Turned back 18 98 0"
+  expect text_of(tab, ".standing div") == "Hints used 0 | Magpie’s price 20 | Streak 0"
+  start_game(tab, number: 10)
+  play_word(tab, "ACE")
+  tab.click("Toll book")
+  tab.click("2027-01-09")
+  expect tab.texts(css(".past-game tbody tr")).first_where(row => row.starts_with("11 "))
+    == "11 BULB Round Trip Fare 5, Four-Letter Fine 3, Thud Duty 2, Hermit Tax 2 12 Spit Tax"
+  tab.click("Close")
+  expect text_of(tab, "header p, .progress") == "Bridge 10 | Crossing 2 of 20"
 }
