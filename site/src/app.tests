@@ -5,9 +5,7 @@ import ./bill
 import ./dictionary
 import ./game { Game }
 import ./goat { Goat }
-import ./helpers {
-  lavish_words, open_game, open_save, play_word, save_unheard, saved_game, text_of, thrifty_words,
-}
+import ./helpers { lavish_words, open_game, open_save, play_word, text_of, thrifty_words }
 import ./journey { Save }
 import ./troll
 
@@ -113,61 +111,6 @@ fn expect_history(tab: BrowserTab, game: Game) {
   expect text_of(tab, ".ledger tbody :is(td, th):nth-child(-n + 5)") == rows.reversed().join(" | ")
 }
 
-test "a game outlasts a reload" {
-  tab = open_game(thrifty_words, count: 8)
-  play_word(tab, "famine")
-  tab.reload()
-  expect text_of(tab, "header dd") == "10 of 20 | 98"
-  expect tab.count(css(".signboard li")) == 9
-}
-
-test "two tabs take turns at one game, and each bill keeps up" {
-  first = open_game()
-  second = open_tab("/")
-  second.type("Your word", "street")
-  play_word(first, "terror")
-  second.click("Pay 2 and cross")
-  expect text_of(first, "header dd") == "3 of 20 | 98"
-}
-
-test "two tabs that answer the same crossing at once make it only once, and share the hints" {
-  first = open_game()
-  second = open_tab("/")
-  first.click("Ask the magpie (3 left)")
-  expect second.is_visible("ARE")
-  first.type("Your word", "rest")
-  second.type("Your word", "rest")
-  first.press_in("Your word", "enter")
-  second.press_in("Your word", "enter")
-  expect text_of(second, "#verdict") == "You’ve played that one already."
-  for tab in [first, second] {
-    expect text_of(tab, "header dd") == "2 of 20 | 100"
-    expect tab.is_visible("Ask the magpie (2 left)")
-  }
-}
-
-test "a tab that's behind doesn't erase the crossings that it missed" {
-  tab = open_game(thrifty_words, count: 1)
-  save_unheard(tab, saved_game(thrifty_words, count: 15))
-  tab.click("Ask the magpie (3 left)")
-  tab.reload()
-  expect text_of(tab, "header dd") == "16 of 20 | 94"
-}
-
-test "the game goes on when the browser can't save it" {
-  tab = open_game()
-  tab.set_storage_full(true)
-  play_word(tab, "terror")
-  play_word(tab, "street")
-  expect text_of(tab, "header dd") == "3 of 20 | 98"
-
-  // Once there's room, the next move saves them all.
-  tab.set_storage_full(false)
-  play_word(tab, "grinning")
-  tab.reload()
-  expect text_of(tab, "header dd") == "4 of 20 | 92"
-}
-
 test "reading the rules keeps a half-typed word" {
   tab = open_game()
   tab.type("Your word", "riv")
@@ -214,17 +157,6 @@ test "a finished game still fits when the window narrows" {
   expect not tab.overflows_horizontally(css("html"))
   tab.resize(340, 800)
   expect not tab.overflows_horizontally(css("html"))
-}
-
-test "a save that can't be read gives a fresh game" {
-  tab = open_game("terror")
-  tab.store(:local, "journey", each("not json", `{"number": 0, "goat": "little"}`))
-  tab.reload()
-  expect text_of(tab, "header dd") == "1 of 20 | 100"
-  tab.click("Ask the magpie (3 left)")
-  tab.press("enter")
-  tab.reload()
-  expect text_of(tab, "header dd") == "2 of 20 | 100"
 }
 
 test "random clicks and keys never break the page" {

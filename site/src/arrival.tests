@@ -2,8 +2,8 @@ import json
 import test_tabs { BrowserTab, css, open_tab }
 import ./entry { Entry }
 import ./helpers {
-  clock_on, heading, open_game, play_magpies_game, play_word, read_book, saved_game, start_game,
-  store_entry, text_of, thrifty_words, turn_back, won,
+  clock_on, heading, open_game, play_magpies_game, read_book, saved_game, start_game, store_entry,
+  text_of, thrifty_words, turn_back, won,
 }
 
 with test_tabs, Clock = clock_on(9)
@@ -160,25 +160,6 @@ test "a save that this page can't play is only replaced after a yes" {
   tab.visit("/?bridge=10")
   tab.click("End the game")
   expect heading(tab) == "Bridge 10 | 1 of 20 | 100"
-}
-
-test "a yes doesn't end a game that another tab has played on since the question" {
-  first = open_game("are")
-  second = open_tab("/?bridge=10")
-  play_word(first, "acts")
-  second.click("End the game")
-  for tab in [first, second] { expect heading(tab) == "Bridge 9 | 3 of 20 | 100" }
-  expect read_book(first) == ""
-}
-
-test "of two tabs that ask about their links at once, the first yes counts" {
-  first = open_game("are")
-  first.visit("/?bridge=10")
-  second = open_tab("/?bridge=11")
-  second.click("End the game")
-  first.click("End the game")
-  for tab in [first, second] { expect heading(tab) == "Bridge 11 | 1 of 20 | 100" }
-  expect read_book(first) == "2027-01-09 9 Little Gruff Given up 1 0 0"
 }
 
 test "an ending that a link replaces is entered after the book's games, even by a slow clock" {

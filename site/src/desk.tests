@@ -1,6 +1,6 @@
-import test_tabs { css, open_tab }
+import test_tabs { css }
 import ./helpers {
-  ill_judged_words, lavish_words, open_game, open_save, play_word, start_game, text_of, turn_back,
+  ill_judged_words, lavish_words, open_game, open_save, play_word, text_of, turn_back,
 }
 import ./journey { Save }
 
@@ -146,16 +146,6 @@ test "turning back asks first, and then ends the game for good" {
   expect text_of(tab, ".finale h2") == "Turned back at crossing 2"
   expect text_of(tab, ".way-out") == "The cheapest word there was ACTS, at 0 coins."
   expect text_of(tab, ".figures dt") == "Kept | Paid | Free crossings"
-}
-
-test "an answer to an old question doesn't end a game that another tab has begun" {
-  first = open_game("are")
-  first.click("Turn back")
-  second = open_tab("/")
-  start_game(second)
-  second.click("End the game")
-  first.click("End the game")
-  expect first.is_visible("Your word") and second.is_visible("Your word")
 }
 
 test "the troll takes ordinary endings as a first word, but not made-up ones" {

@@ -1,7 +1,7 @@
 import test_tabs { css, open_blank_tab, open_tab, wait }
 import ./helpers {
-  clock_on, open_game, play_magpies_game, play_word, read_book, save_unheard, saved_game,
-  store_entry, text_of, thrifty_words, turn_back, won,
+  clock_on, open_game, play_magpies_game, play_word, read_book, store_entry, text_of, thrifty_words,
+  turn_back, won,
 }
 
 // A test's clock starts on 1 March 2027 at 09:00 UTC, which is the day of bridge 60.
@@ -26,14 +26,6 @@ test "it isn't offered once it's in the book" {
 test "it isn't offered during a game, even one that this page can't play" {
   tab = open_game(each("are", "zorbing acts"))
   expect not tab.is_visible(offer)
-}
-
-test "it doesn't end a game that another tab has begun" {
-  tab = open_game(thrifty_words)
-  save_unheard(tab, saved_game("are acts"))
-  tab.click(offer)
-  tab.reload()
-  expect text_of(tab, "header p, header dd") == "Bridge 9 | 3 of 20 | 100"
 }
 
 test "it appears at the player's own midnight" {

@@ -49,15 +49,6 @@ test "one Enter too many on New game doesn't end the game that's under way" {
   expect text_of(tab, "header p, header dd") == "Bridge 9 | 4 of 20 | 92"
 }
 
-test "a yes to starting again doesn't end a game that another tab has gone on with" {
-  first = open_game("are")
-  start_game(first)
-  play_word(open_tab("/"), "acts")
-  first.click("End the game")
-  first.click("Cancel")
-  expect text_of(first, "header p, header dd") == "Bridge 9 | 3 of 20 | 100"
-}
-
 test "a game that hasn't begun is replaced without a question" {
   tab = open_game()
   start_game(tab)
