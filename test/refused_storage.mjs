@@ -1,5 +1,6 @@
 #!/usr/bin/env node
-// Plays the built site in a Chromium that refuses some of its storage, which a page test can't do.
+// Plays the built site in a Chromium that refuses some of its storage, or its clipboard, which a
+// page test can't do.
 import { test } from "./driver/chromium.mjs";
 
 const theWin = `are acts bind gals fetid flour fable fabric famine glowed hubbub feinted glutton
@@ -22,6 +23,37 @@ await test("a win stands with local storage off", ["--disable-local-storage"], a
   );
   await first.expect(`textOf(".bests dd").startsWith("20 ")`);
   await first.expectText(".streaks dd", "1 | 1");
+});
+
+await test("play goes on while the book can't be read, and is entered later", [], async (openTab) => {
+  const tab = await openTab();
+  await tab.play("are");
+  await tab.turnBack();
+  await tab.expectStored(1);
+  await tab.start(10);
+  await tab.refuseBook(true);
+  await tab.load();
+  await tab.expectText(
+    ".book-warning",
+    "The toll book can’t be read, so it’s been left as it is. You can play on.",
+  );
+  await tab.click("Toll book");
+  await tab.expect(`textOf(".games").endsWith("None that can be read.")`);
+  await tab.expectText(".streaks, .bests", "");
+  await tab.click("Close");
+  await tab.play("ace");
+  await tab.turnBack();
+  await tab.expectText(".standing div", "HINTS USED 0 | MAGPIE’S PRICE 16");
+
+  await tab.refuseBook(false);
+  await tab.load();
+  await tab.click("Toll book");
+  await tab.expectText(
+    ".games tbody tr",
+    "2027-01-09 10 Little Gruff Turned back 1 0 0 | 2027-01-09 9 Little Gruff Turned back 1 0 0",
+  );
+  await tab.expectText(".book-warning", "");
+  await tab.expectStored(2);
 });
 
 await test("a replay isn't sent as a first try while the book can't be read", [], async (openTab) => {
@@ -68,3 +100,13 @@ for (const [earlier, isReloaded, whileRefused, afterward] of [
     await tab.expectResult(afterward);
   });
 }
+
+await test("the page says when the browser won't copy the result", [], async (openTab) => {
+  const tab = await openTab();
+  await tab.play("are");
+  await tab.turnBack();
+  await tab.refuseCopy();
+  await tab.click("Copy result");
+  await tab.expect(`textOf("body").includes("This browser wouldn’t copy it.")`);
+  await tab.expect(`textOf("body").includes("Copied.")`, false);
+});

@@ -2,8 +2,8 @@ import json
 import test_tabs { BrowserTab, css, open_tab }
 import ./entry { Entry }
 import ./helpers {
-  clock_on, heading, open_game, play_magpies_game, read_book, saved_game, start_game, store_entry,
-  text_of, thrifty_words, turn_back, won,
+  clock_on, heading, open_game, play_magpies_game, play_word, read_book, saved_game, start_game,
+  store_entry, text_of, thrifty_words, turn_back, won,
 }
 
 with test_tabs, Clock = clock_on(9)
@@ -133,6 +133,19 @@ test "a game under way is only given up after a yes" {
   tab.click("End the game")
   expect heading(tab) == shown and tab.is_focused("Your word")
   expect read_book(tab) == "2027-01-09 9 Little Gruff Given up 2 0 0"
+}
+
+test "the question names the bridge that's under way, and only calls that same one practice" {
+  tab = open_tab("/")
+  play_word(tab, "ARE")
+  if each(false, true) { store_entry(tab, won(10, 1)) }
+  tab.visit("/?bridge=9")
+  expect tab.is_visible(
+    "That ends the game that you’re in the middle of, on this same bridge. The new one would be practice."
+  )
+  tab.click("Keep trying")
+  tab.visit("/?bridge=10")
+  expect tab.is_visible("That ends the game that you’re in the middle of, on bridge 9.")
 }
 
 test "a no, or a reload in place of an answer, keeps the game and drops the link" {

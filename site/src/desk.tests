@@ -23,6 +23,20 @@ test "every charge is itemized before the player commits, and that's what is tak
   expect text_of(tab, ".purse dd") == "84"
 }
 
+test "the bill waits for a word, and then says whether any toll touches it" {
+  tab = open_game()
+  play_word(tab, "ARE")
+  expect text_of(tab, ".bill p") == "Each charge appears here as you type."
+  tab.type("Your word", "ST0P")
+  expect text_of(tab, ".bill p") == "Each charge appears here as you type."
+  tab.type("Your word", "STOP")
+  expect text_of(tab, ".bill p") == "No toll touches this one."
+  expect text_of(tab, ".pay") == "Cross for free"
+  tab.type("Your word", "ITS")
+  expect text_of(tab, ".bill :is(p, .title)") == "Stub Fee"
+  expect text_of(tab, ".bill dl div") == "Total 4 | Leaves you 96"
+}
+
 test "a long bill shows every line, and the lines add up to what is taken" {
   tab = open_game(ill_judged_words)
   tab.type("Your word", "overwhelming")

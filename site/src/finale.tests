@@ -44,6 +44,14 @@ test "a goat who can afford no word is stranded, and can tell a friend" {
     """
 }
 
+test "the page says when it has copied the result" with Clock = clock_on(9) {
+  tab = open_tab("/")
+  play_word(tab, "ARE")
+  turn_back(tab)
+  tab.click("Copy result")
+  expect tab.is_visible("Copied. Send it to a friend.")
+}
+
 test "the link leaves out the address's own query and fragment" with Clock = clock_on(9) {
   path = each("/", "/index.html")
   tab = open_tab("{path}?from=chat#top")

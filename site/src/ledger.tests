@@ -1,6 +1,7 @@
 import test_tabs { BrowserTab, css }
 import ./helpers {
-  costly_words, ill_judged_words, open_game, play_word, text_of, thrifty_words, turn_back,
+  costly_words, ill_judged_words, open_game, play_word, play_words, text_of, thrifty_words,
+  turn_back,
 }
 import ./toll { Toll }
 
@@ -29,6 +30,19 @@ test "the ledger sorts by number and by price as numbers" {
   expect ledger_column(tab, 1).starts_with("13 | 12 | 11 | 10 | 9 |")
   tab.click("Paid")
   expect ledger_column(tab, 4).ends_with("| 7 | 7 | 8 | 11")
+}
+
+test "the ledger sorts by word either way, and each row keeps its own charges" {
+  tab = open_game()
+  play_words(tab, "TERROR STREET GRINNING SPELLS")
+  tab.click("Word")
+  expect ledger_column(tab, 2) == "GRINNING | SPELLS | STREET | TERROR"
+  expect ledger_column(tab, 3)
+    == "Growl Rate 2, Echo Tax 4 | Echo Tax 4, Clatter Charge 3 | Growl Rate 2 | None"
+  tab.click("Word")
+  expect ledger_column(tab, 2) == "TERROR | STREET | SPELLS | GRINNING"
+  expect ledger_column(tab, 3)
+    == "None | Growl Rate 2 | Echo Tax 4, Clatter Charge 3 | Growl Rate 2, Echo Tax 4"
 }
 
 test "hindsight credits a word that cost something, if nothing was cheaper" {

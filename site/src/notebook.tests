@@ -3,6 +3,10 @@ import ./helpers { open_game, text_of }
 
 with test_tabs
 
+test "the notebook is empty before any word" {
+  expect text_of(open_game(), ".notebook p") == "Nothing yet. He’s waiting to see how you spell."
+}
+
 test "the notebook ranks the unused tolls by what they would have earned" {
   tab = open_game("terror")
   expect text_of(tab, ".notebook h2") == "The troll is eyeing"

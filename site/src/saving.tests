@@ -1,8 +1,8 @@
 // Keeping the game in the browser, and opening what other versions of the page have kept.
-import test_tabs { css, wait }
+import test_tabs { css, open_tab, wait }
 import ./helpers {
-  clock_on, magpies_words, open_game, open_save, play_word, read_bests, read_book, read_streaks,
-  saved_game, text_of, thrifty_words,
+  clock_on, heading, magpies_words, open_game, open_save, play_word, read_bests, read_book,
+  read_streaks, saved_game, text_of, thrifty_words,
 }
 
 with test_tabs
@@ -78,5 +78,28 @@ test "a game from before there was a book is dated when it's found" with Clock =
     expect read_bests(tab).starts_with("20 | Bridge 9 |") and read_streaks(tab) == "0 | 0"
     wait(24h)
     tab.reload()
+  }
+}
+
+test "a record and a save that earlier versions wrote still open" with Clock = clock_on(9) {
+  record = `{"id":"9-little-","order":1799490000000,"day":"2027-01-09","number":9,"goat":"little","outcome":"given_up","words":["are"],"paid":0,"hints":1,"is_practice":false}`
+  waiting = `{"id":"10-a","order":1799491000000,"day":"2027-01-08","number":10,"goat":"middle","outcome":"turned_back","words":["ace"],"paid":0,"hints":0,"is_practice":false}`
+  save = `{"number":10,"goat":"middle","words":["ace"],"hinted_crossings":[],"has_turned_back":true,"id":"10-a","waiting":[`
+    + waiting
+    + "]}"
+  tab = open_tab("/")
+  tab.store_file("book/9-little-", record.bytes)
+  tab.store(:local, "journey", save, is_heard: false)
+
+  // The second load would list any other record that the first had stored.
+  for _ in 0..2 {
+    tab.reload()
+    expect heading(tab) == "Bridge 10 | 1 of 20 | 70"
+    expect text_of(tab, ".finale h2") == "Turned back at crossing 2"
+    expect read_book(tab)
+      == "2027-01-08 10 Middle Gruff Turned back 1 0 0 | 2027-01-09 9 Little Gruff Given up 1 0 1"
+    expect tab.stored_file("book/10-a")?.text() == waiting
+    expect tab.stored_file("book/9-little-")?.text() == record
+    expect tab.count(css(".book-warning")) == 0
   }
 }

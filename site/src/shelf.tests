@@ -2,8 +2,8 @@ import json
 import random
 import test_tabs { BrowserTab, css, open_tab, wait }
 import ./helpers {
-  january, magpies_words, open_game, play_word, read_book, start_game, store_entry, text_of,
-  turn_back, won,
+  clock_on, heading, january, magpies_words, open_game, play_word, read_book, start_game,
+  store_entry, text_of, turn_back, won,
 }
 import ./progress { Progress }
 
@@ -79,6 +79,23 @@ test "a record that can't be read is owned up to, and never written over" {
   tab.press("enter")
   turn_back(tab)
   expect on_disk(tab) == damaged and text_of(tab, ".progress") == "Crossed 1 of 20"
+}
+
+test "a record that can't be read still uses up its bridge's first try" with Clock = clock_on(9) {
+  tab = open_tab("/?bridge=8")
+  play_word(tab, "BUR")
+  turn_back(tab)
+  expect tab.is_visible("Start today’s bridge")
+  for key in ["book/9-a", "book/11-a"] { tab.store_file(key, "x".bytes) }
+  tab.reload()
+  expect text_of(tab, ".book-warning")
+    == "The toll book has 2 games that this page can’t read. Nothing’s been erased, and you can play on."
+  expect not tab.is_visible("Start today’s bridge")
+  tab.visit("/?bridge=11")
+  expect heading(tab) == "Bridge 11 | Practice | 1 of 20 | 100" and text_of(tab, "#early-try") == ""
+  tab.visit("/?bridge=12")
+  expect heading(tab) == "Bridge 12 | 1 of 20 | 100"
+  expect text_of(tab, "#early-try").starts_with("Bridge 12 is the daily bridge for 2027-01-12.")
 }
 
 test "an entry that's stored already isn't replaced by one that's waiting" {

@@ -11,7 +11,10 @@ const prelude = `{
     if (sessionStorage?.refusesBook) throw new DOMException("Refused", "SecurityError");
     return open(...args);
   };
-  navigator.clipboard.writeText = async (text) => void (window.copied = text);
+  navigator.clipboard.writeText = async (text) => {
+    if (window.refusesCopy) throw new DOMException("Refused", "NotAllowedError");
+    window.copied = text;
+  };
   window.named = (label) =>
     [...document.querySelectorAll("button")].findLast((it) => it.textContent.trim() === label);
   window.textOf = (selector) =>
@@ -58,6 +61,10 @@ export class Tab {
 
   refuseBook(isRefused) {
     return this.run(`sessionStorage.refusesBook = "${isRefused || ""}"`);
+  }
+
+  refuseCopy() {
+    return this.run("window.refusesCopy = true");
   }
 
   async load() {

@@ -1,5 +1,5 @@
 import test_tabs { css }
-import ../helpers { lavish_words, open_game, play_word, text_of }
+import ../helpers { lavish_words, open_game, play_word, play_words, text_of, turn_back }
 
 with test_tabs
 
@@ -11,6 +11,25 @@ test "the picture has a plank for each toll, a coin for each one paid, and the g
   expect tab.count(css(".plank")) == 4 and tab.count(css(".hoarded")) == 15
   expect tab.count(css(".payment.from-east circle")) == 7
   expect tab.count(css(".traveler.east")) == 0 and tab.count(css(".traveler.crossing")) == 1
+}
+
+test "the troll greets a goat who has yet to cross" {
+  expect text_of(open_game(), ".speech")
+    == "Who’s that trip-trapping over my bridge? It’ll cost you a word, goat. The first one is free."
+}
+
+test "the troll sees off a goat who turns back" {
+  tab = open_game()
+  play_word(tab, "ARE")
+  turn_back(tab)
+  expect text_of(tab, ".speech") == "Lost for words? Mind the step. No refunds."
+}
+
+test "the troll tells a stranded goat that no word is left" {
+  tab = open_game(goat: :great)
+  play_words(tab, lavish_words)
+  expect text_of(tab, ".speech")
+    == "I’ve been through my whole dictionary. There isn’t one word left that you can afford."
 }
 
 test "the troll announces each toll with the words that gave him the idea" {
