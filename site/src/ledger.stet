@@ -5,11 +5,19 @@ import ./bargain
 import ./coin { Coins }
 import ./game { Game }
 
-data Entry { number: Int, word: Text, charges: Text, coins: Int, brought_on: Text, cheapest: Text }
-Entry is fields.Fields
+data Row {
+  number: Int,
+  word: Text,
+  charges: List<Text>,
+  coins: Int,
+  brought_on: Text,
+  cheapest: Text,
+}
+
+Row is fields.Fields
 
 pub view Ledger(game: Game, has_hindsight: Bool) {
-  live entries = List.filled_by(game.words.size, at => entry(game, at, has_hindsight))
+  live rows = List.filled_by(game.words.size, at => row_at(game, at, has_hindsight))
   live columns = [
     column("number", "No.", numeric: true),
     column("word", "Word"),
@@ -18,7 +26,7 @@ pub view Ledger(game: Game, has_hindsight: Bool) {
     column("brought_on", "Brought on", sortable: false),
     column("cheapest", "Cheapest word", sortable: false),
   ].filter(it => has_hindsight or it.field != "cheapest")
-  live table = data_table.table(@entries, it => "{it.number}", @columns, default_sort: "-number")
+  live table = data_table.table(@rows, it => "{it.number}", @columns, default_sort: "-number")
 
   <section class="ledger parchment">
     <h2 class="eyebrow">"The ledger"</h2>
@@ -27,7 +35,7 @@ pub view Ledger(game: Game, has_hindsight: Bool) {
         match field {
           "word" => <strong class="word">{row.word}</strong>
           "coins" => <Coins count={row.coins}/>
-          "charges" => <Charges list={row.charges}/>
+          "charges" => <Charges charges={row.charges}/>
           "brought_on" => <span class="detail brought-on">{row.brought_on}</span>
           "cheapest" => <span class="detail cheapest">{row.cheapest}</span>
           else => <span class="detail">{@table.cell_text(row, field)}</span>
@@ -37,24 +45,22 @@ pub view Ledger(game: Game, has_hindsight: Bool) {
   </section>
 }
 
-// A line may break between two charges, but not inside one. No toll's title has a comma.
-view Charges(list: Str) {
-  live charges = list.split_text(", ").list()
-
+// A line may break between two charges, but not inside one.
+view Charges(charges: List<Text>) {
   <span class="detail charges">
-    for at, charge in @charges key at {
+    if charges.is_empty() { <span class="charge">"None"</span> }
+    for at, charge in charges key at {
       if at > 0 { ", " }
       <span class="charge">{charge}</span>
     }
   </span>
 }
 
-fn entry(game: Game, at: Int, has_hindsight: Bool) -> Entry {
-  charges = game.receipt(at).map(charge => "{charge.toll.title} {charge.coins}")
-  Entry {
+fn row_at(game: Game, at: Int, has_hindsight: Bool) -> Row {
+  Row {
     number: at + 1,
     word: game.words[at].upper_ascii(),
-    charges: if charges.is_empty() { "None" } else { charges.join(", ") },
+    charges: game.receipt(at).map(charge => "{charge.toll.title} {charge.coins}"),
     coins: game.paid[at],
     brought_on: game.posted[at].title,
     cheapest: if has_hindsight { hindsight(game, at) } else { "" },

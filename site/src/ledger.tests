@@ -3,7 +3,6 @@ import ./helpers {
   costly_words, ill_judged_words, open_game, play_word, play_words, text_of, thrifty_words,
   turn_back,
 }
-import ./toll { Toll }
 
 with test_tabs
 
@@ -109,8 +108,4 @@ test "whole charges leave room for the other columns on a tablet and a small lap
     tab.resize(width, 700)
     expect_whole_charges(tab, ".ledger")
   }
-}
-
-test "no toll's title has a comma, which would part it from its amount" {
-  expect not Toll.all.any(toll => toll.title.has(','))
 }
