@@ -5,7 +5,7 @@ import time
 pub const crossing_count = 20
 
 const highest_number = 99_999
-pub type Number = Int where 1 <= it <= highest_number, "Bridges are numbered from 1 to 99999."
+pub type Number = Int where 1 <= it <= highest_number
 pub const numbering = "Bridges are numbered from 1 to {highest_number}."
 
 // The two letters that a crossing's word has to contain, in either order.
