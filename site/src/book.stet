@@ -2,6 +2,7 @@
 import ./bridge
 import ./entry { Entry }
 import ./goat { Goat }
+import ./ids
 
 pub type Book { pub readonly entries: List<Entry>, unreadable_ids: List<Text> }
   // The entries are oldest first.
@@ -62,10 +63,10 @@ fn once_each(given: [Entry]) -> List<Entry> {
     every earlier in 0..later { result[earlier].id != result[later].id }
   }
 
-  var kept = List<Entry>(), ids = Set<Text>()
+  var kept = List<Entry>(), seen = Set<Text>()
   for it in given {
-    if not ids.has(it.id) { kept.push(it) }
-    ids.add(it.id)
+    if not seen.has(it.id) { kept.push(it) }
+    seen.add(it.id)
   }
 
   kept
@@ -81,15 +82,15 @@ pub fn Book.has_bridge(self, number: bridge.Number) -> Bool {
   claim if @entries.any(it => it.number == number) { result }
   claim if result and @unreadable_ids.is_empty() { @entries.any(it => it.number == number) }
 
-  prefix = entry.id_prefix(number)
+  prefix = ids.prefix(number)
   @entries.any(it => it.number == number) or @unreadable_ids.any(id => id.starts_with(prefix))
 }
 
-// Tabs that can't save may each play on from one game, and keep its id. Once one is in the book,
-// another that has crossings of its own needs another id.
+// The id that a game goes by in this book. That's its own, unless the entry with that id lacks some
+// of its crossings, and so is for another game.
 pub fn Book.id_for(self, id: Str, words: [Text]) -> Text {
   is_taken = @entry(id) is some(it) and not it.words.starts_with(words)
-  if is_taken { "{id}-{words.join("-")}" } else { id }
+  if is_taken { ids.forked(id, words) } else { id }
 }
 
 // What to store for an entry that may have been made without sight of this book. Returns none if

@@ -16,6 +16,7 @@ pub table Outcome | title: Str {
 // The charges and tolls come from playing the words again. The total is kept as well, so that the
 // book can be listed without playing every game in it.
 pub data Entry {
+  // See ids.stet.
   key id: Text,
   // A later game has a higher one.
   order: Int,
@@ -37,6 +38,3 @@ pub fn Entry.replay(self) -> Game {
 
 // Only a first try that got across can be a best or win a day.
 pub fn Entry.counts(self) -> Bool { not @is_practice and @outcome == :across }
-
-// An id begins with its bridge, so that an entry which can't be read still uses up the first try.
-pub fn id_prefix(number: bridge.Number) -> Text { "{number}-" }

@@ -9,6 +9,7 @@ import ./book { Book }
 import ./bridge
 import ./entry { Entry, Outcome }
 import ./goat { Goat }
+import ./ids
 import ./journey { Ending, Journey, Save }
 
 // A Save from before there was a book reads as one of these.
@@ -21,25 +22,36 @@ pub data Occasion { now: Moment, today: time.Date, token: Text }
 
 pub fn Progress.new(save: Save) -> Progress { Progress { save: format.Flat(save) } }
 
-// A game that has no id yet goes by its words, so that every tab gives it the same one.
+// The id of the game that's saved. ids.stet has its forms.
 pub fn Progress.game_id(self, book: Book) -> Text {
-  save = @save.value
-  id = @id else "{entry.id_prefix(save.number)}{save.goat.name}-{save.words.join("-")}"
-  book.id_for(id, save.words)
+  book.id_for(@id else ids.from_words(@save.value), @save.value.words)
+}
+
+// Whether the saved game has its entry, in the book or waiting here.
+fn Progress.is_entered(self, book: Book) -> Bool {
+  id = @game_id(book)
+  book.has(id) or @waiting.any(it => it.id == id)
+}
+
+// Whether the next move keeps the game's id. It doesn't before the first crossing, since tabs that
+// each make one are playing two games. Nor does it once the game is entered: a browser can lose its
+// latest saves and keep the book, and to play on from there is another game.
+fn Progress.keeps_id(self, book: Book) -> Bool {
+  not @save.value.words.is_empty() and not @is_entered(book)
 }
 
 // Saves a crossing, a hint or a turning back.
 pub fn Progress.advance(edit self, next: Journey, book: Book, occasion: Occasion) {
   spec was = old self
   claim @save.value == next.save()
-  claim if was.goes_on(book) { @id == was.game_id(book) }
+  claim if was.keeps_id(book) { @id == was.game_id(book) }
   claim if next.ending() is none {
     @waiting == was.waiting
   } else {
     enters(Progress { ..self, waiting: was.waiting }, @waiting, next, book, occasion)
   }
 
-  @id = if @goes_on(book) { @game_id(book) } else { new_id(next.game.number, occasion) }
+  @id = if @keeps_id(book) { @game_id(book) } else { ids.fresh(next.game.number, occasion.token) }
   @save = format.Flat(next.save())
   if next.ending() is some(ending) { @enter(next, outcome(ending), book, occasion) }
 }
@@ -57,7 +69,10 @@ pub fn Progress.start(
   last = @save.value.restore()
   @enter(last, outcome(last.ending()), book, occasion)
   @save = format.Flat(Save { number, goat })
-  @id = new_id(number, occasion)
+
+  // No entry gets this id, since the first move replaces it. It makes the save differ from the last
+  // even on the same bridge with the same goat, so other tabs can tell that their game has gone.
+  @id = ids.fresh(number, occasion.token)
 }
 
 // Enters a game that ended before there was a book. One that's been cut short is left for a version
@@ -105,18 +120,6 @@ spec fn enters(
     and every earlier in book.entries { earlier.order < it.order }
 }
 
-// Whether a move belongs to the game that's saved. Tabs that each make a first crossing are playing
-// two games. And a browser can lose its latest saves and keep the book, so that an entered game
-// comes back. To play on from there is another game.
-fn Progress.goes_on(self, book: Book) -> Bool {
-  not @save.value.words.is_empty() and not @is_entered(book)
-}
-
-fn Progress.is_entered(self, book: Book) -> Bool {
-  id = @game_id(book)
-  book.has(id) or @waiting.any(it => it.id == id)
-}
-
 fn Progress.enter(edit self, ended: Journey, how: Outcome, book: Book, occasion: Occasion) {
   game = ended.game
   if game.words.is_empty() or @is_entered(book) { return }
@@ -139,8 +142,4 @@ table outcome(ending: Ending?) -> Outcome {
   some(:stranded)    => :stranded
   some(:turned_back) => :turned_back
   none               => :given_up
-}
-
-fn new_id(number: bridge.Number, occasion: Occasion) -> Text {
-  "{entry.id_prefix(number)}{occasion.token}"
 }

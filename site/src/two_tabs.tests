@@ -109,6 +109,15 @@ test "a yes to turning back doesn't end a game that another tab has begun" {
   expect first.is_visible("Your word") and second.is_visible("Your word")
 }
 
+test "a yes to turning back doesn't end a new game that looks just like the old one" {
+  first = open_game()
+  start_game(first, number: 9)
+  first.click("Turn back")
+  start_game(open_tab("/"), number: 9)
+  first.click("End the game")
+  expect heading(first) == "Bridge 9 | 1 of 20 | 100" and first.is_visible("Your word")
+}
+
 test "a yes to starting again doesn't end a game that another tab has gone on with" {
   first = open_game("are")
   start_game(first)
