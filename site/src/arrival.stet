@@ -23,7 +23,7 @@ pub fn follow_link() {
 
 pub fn set_out(number: bridge.Number, goat: Goat?) {
   // The game that's replaced has to be entered after those in the book.
-  await until not shelf.is_loading
+  await until shelf.status != :loading
   if play.ending is not none and play.game.number == number { return }
   if play.is_under_way() or play.is_save_unplayable {
     if not await play.agrees_to_end("Set out on bridge {number}?", warning(number)) { return }

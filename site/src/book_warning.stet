@@ -3,7 +3,7 @@ import ./shelf
 pub view BookWarning() {
   live unreadable = shelf.unreadable_ids.size
 
-  if shelf.is_unavailable {
+  if shelf.status == :unavailable {
     <p class="book-warning" role="alert">
       "The toll book can’t be read, so it’s been left as it is. You can play on."
     </p>
@@ -13,7 +13,7 @@ pub view BookWarning() {
       "Nothing’s been erased, and you can play on."
     </p>
   }
-  if shelf.has_failed {
+  if shelf.has_failed_to_store {
     <p class="book-warning" role="alert">
       "The toll book can’t be stored, so its newest games may be lost. You can play on."
     </p>

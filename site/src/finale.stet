@@ -81,7 +81,7 @@ view Standing(magpies_price: Int) {
   <dl class="standing">
     <div><dt class="eyebrow">"Hints used"</dt><dd>"{play.current.hinted_crossings.size}"</dd></div>
     <div><dt class="eyebrow">"Magpie’s price"</dt><dd><Coins count={magpies_price}/></dd></div>
-    if shelf.is_read {
+    if shelf.status == :ready {
       <div><dt class="eyebrow">"Streak"</dt><dd>"{streak.current(play.book, today.date)}"</dd></div>
     }
   </dl>
@@ -92,7 +92,7 @@ action copy_result(magpies_price: Int) {
 
   hints = play.current.hinted_crossings.size
   address = "{window.origin}{Window.address()}"
-  attempt = summary.Attempt.of(play.is_practice, shelf.is_read)
+  attempt = summary.Attempt.of(play.is_practice, shelf.status == :ready)
   boast = summary.boast(play.game, attempt, hints, magpies_price, address)
   if await Clipboard.write(boast) {
     toasts.show("Copied. Send it to a friend.", kind: :success)

@@ -5,7 +5,7 @@ import ./today
 
 pub view NewDay() {
   live is_free = not (play.is_under_way() or play.is_save_unplayable)
-  live is_untried = not shelf.is_loading and not play.book.has_bridge(today.number)
+  live is_untried = shelf.status != :loading and not play.book.has_bridge(today.number)
 
   if @is_free and @is_untried and play.game.number != today.number {
     <div class="new-day" class.pinned={play.ending is not none}>

@@ -20,7 +20,7 @@ pub view NewGame(on.close) {
   task look_in_book {
     restart on @number
 
-    shelf.look()
+    shelf.refresh()
   }
 
   action set_out() {

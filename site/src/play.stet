@@ -21,7 +21,7 @@ live waiting = @saved.value.waiting
 pub live current = @choices.restore()
 pub live game = @current.game
 pub live ending = @current.ending()
-pub live book = Book(shelf.entries + @waiting, unreadable_ids: shelf.unreadable_ids)
+pub live book = Book(shelf.stored.entries + shelf.queued + @waiting, unreadable_ids: shelf.unreadable_ids)
 
 // This game's entry, once it has ended. One with more words is for another tab's ending.
 live namesake = @book.entry(@saved.value.game_id(@book))
@@ -33,7 +33,7 @@ live entered = if @ending is not none and @namesake?.words == @choices.words {
 }
 
 pub live is_practice = @entered?.is_practice else @book.has_bridge(@game.number)
-pub live is_new_best = shelf.is_read and @entered is some(it) and @book.best(it.goat) == it
+pub live is_new_best = shelf.status == :ready and @entered is some(it) and @book.best(it.goat) == it
 
 // Another version of the page may have saved what this one can't read or can't play.
 pub live is_save_unreadable = @saved.is_unreadable
@@ -55,14 +55,14 @@ pub var is_rebuffed = false
 pub var has_just_crossed = false
 
 task keep_book {
-  run while not shelf.is_loading
-  restart on @saved.value, shelf.is_read
+  run while shelf.status != :loading
+  restart on @saved.value, shelf.status
 
   enter_found_game()
-  shelf.file(@waiting)
+  shelf.store(@waiting)
 
   // Tabs that can't save don't hear from each other either.
-  if @saved.has_failed { shelf.look() }
+  if @saved.has_failed { shelf.refresh() }
 }
 
 fn occasion() -> Occasion {

@@ -22,12 +22,12 @@ test "an entry is stored as its game ends, and leaves the save at the next move"
   tab = open_game("are")
   expect on_disk(tab) == ""
   turn_back(tab)
-  stored = on_disk(tab)
-  expect json.decode<Entry>(stored).words == ["are"] and waiting(tab) == [id]
+  record = on_disk(tab)
+  expect json.decode<Entry>(record).words == ["are"] and waiting(tab) == [id]
   wait(24h)
   tab.reload()
   start_game(open_tab("/"))
-  expect on_disk(tab) == stored and waiting(tab).is_empty()
+  expect on_disk(tab) == record and waiting(tab).is_empty()
   expect tab.count(css(".book-warning")) == 0
 }
 
@@ -57,13 +57,13 @@ test "the browser asks before leaving only while an entry is unstored" {
 test "an entry that hadn't reached the book when its tab closed gets there later" {
   tab = open_game("are")
   turn_back(tab)
-  (stored, save) = (on_disk(tab), tab.stored(:local, "journey"))
+  (record, save) = (on_disk(tab), tab.stored(:local, "journey"))
   start_game(tab)
   tab.store_file("book/{id}", none)
   wait(24h)
   tab.store(:local, "journey", save, is_heard: false)
   tab.reload()
-  expect on_disk(tab) == stored
+  expect on_disk(tab) == record
 }
 
 test "a record that can't be read is owned up to, and never written over" {

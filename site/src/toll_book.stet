@@ -28,7 +28,12 @@ Line is fields.Fields
 
 pub view TollBook(on.close) {
   var chosen: Entry? = none
-  live lines = if shelf.is_loading { none } else { some(play.book.entries.reversed().map(line)) }
+  live lines = if shelf.status == :loading {
+    none
+  } else {
+    some(play.book.entries.reversed().map(line))
+  }
+
   live columns = [
     column("day", "Date", sortable: false),
     column("number", "Bridge", sortable: false, numeric: true),
@@ -40,7 +45,7 @@ pub view TollBook(on.close) {
   ]
   live table = data_table.table(@lines, it => it.id, @columns)
 
-  task look_in_book { shelf.look() }
+  task look_in_book { shelf.refresh() }
 
   fn go_back(id: Str) {
     @chosen = none
@@ -57,7 +62,7 @@ pub view TollBook(on.close) {
       if @chosen is some(entry) {
         <PastGame entry={entry} on.back={go_back(entry.id)}/>
       } else {
-        if shelf.is_read {
+        if shelf.status == :ready {
           <Streaks/>
           <Bests/>
         }
@@ -68,7 +73,7 @@ pub view TollBook(on.close) {
             label="Past games"
             cards={false}
             empty={
-              if shelf.is_read {
+              if shelf.status == :ready {
                 "None yet. A game is entered here when it ends."
               } else {
                 "None that can be read."
