@@ -4,36 +4,39 @@ import widgets/toasts
 import ./arrival
 import ./book_warning { BookWarning }
 import ./bridge { crossing_count }
+import ./clerk
 import ./coin { Coins }
 import ./desk { Desk }
 import ./finale { Finale }
 import ./help { Help }
 import ./journey { Journey }
 import ./ledger { Ledger }
+import ./moves
 import ./new_day { NewDay }
 import ./new_game { NewGame }
 import ./play
 import ./scene/scene { Scene }
 import ./signboard { Signboard }
 import ./toll_book { TollBook }
+import ./typing
 
 // Ending a game can't be undone, so no control does it without asking first.
-claim before play.turn_back() { dialog.confirm returned true }
+claim before moves.turn_back() { dialog.confirm returned true }
 
-claim before play.start(_, _) {
+claim before moves.start(_, _) {
   dialog.confirm returned true or play.is_under_way() returned false
 }
 
 // Nor can a control get round those, by changing the journey or the save itself. Files aren't
 // part of the save: they're the toll book's entries, which shelf.stet keeps to itself.
-claim never uses Journey.turn_back except [play.turn_back]
+claim never uses Journey.turn_back except [moves.turn_back]
 
 claim never uses Storage.set except [
-  play.start,
-  play.cross,
-  play.ask_magpie,
-  play.turn_back,
-  play.enter_found_game,
+  moves.start,
+  moves.cross,
+  moves.ask_magpie,
+  moves.turn_back,
+  clerk.enter_found_game,
   Storage.set_file,
 ]
 
@@ -79,7 +82,7 @@ action close_popup() {
 
   @popup = none
   await next_draw()
-  play.focus_word()
+  typing.focus()
 }
 
 view Header() {
@@ -90,7 +93,7 @@ view Header() {
       <h1>"The Troll’s New Tolls"</h1>
       <div class="bridge">
         <p>"Bridge {play.game.number}"</p>
-        if play.is_practice { <span class="badge">"Practice"</span> }
+        if clerk.is_practice { <span class="badge">"Practice"</span> }
       </div>
     </hgroup>
     <dl>

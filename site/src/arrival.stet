@@ -4,8 +4,10 @@ import widgets/toasts
 import ./bridge
 import ./goat { Goat }
 import ./link
+import ./moves
 import ./play
 import ./shelf
+import ./typing
 
 pub fn follow_link() {
   address = Window.address()
@@ -26,16 +28,16 @@ pub fn set_out(number: bridge.Number, goat: Goat?) {
   await until shelf.status != :loading
   if play.ending is not none and play.game.number == number { return }
   if play.is_under_way() or play.is_save_unplayable {
-    if not await play.agrees_to_end("Set out on bridge {number}?", warning(number)) { return }
+    if not await moves.agrees_to_end("Set out on bridge {number}?", warning(number)) { return }
   }
 
-  play.start(number, goat else play.game.goat)
+  moves.start(number, goat else play.game.goat)
   await next_draw()
 
   // A phone will have scrolled down to the old game's ending.
   Window.scroll("html", 0, 0)
   Window.scroll_into_view("word")
-  play.focus_word()
+  typing.focus()
 }
 
 fn warning(number: bridge.Number) -> Text {

@@ -5,8 +5,10 @@ import ./coin { Coins }
 import ./draft
 import ./early_try { EarlyTry }
 import ./magpie { Magpie }
+import ./moves
 import ./notebook { Notebook }
 import ./play
+import ./typing
 
 pub view Desk(demand: Demand) {
   <div class="desk parchment">
@@ -24,22 +26,22 @@ action offer_to_turn_back() {
   skip if running
 
   detail = "That ends the game, and shows you the cheapest word for this crossing."
-  if await play.agrees_to_end("Turn back?", detail) { play.turn_back() }
+  if await moves.agrees_to_end("Turn back?", detail) { moves.turn_back() }
 }
 
 view WordForm(demand: Demand) {
-  live is_ready = play.verdict == :ready
+  live is_ready = typing.verdict == :ready
 
   <form
     class="word-form"
     on.submit={
-      play.cross()
-      play.focus_word()
+      moves.cross()
+      typing.focus()
     }
   >
     <h2>"A word with " <Letter letter={demand.first}/> " and " <Letter letter={demand.second}/></h2>
     <EarlyTry/>
-    <div class="entry" class.rebuffed={play.is_rebuffed}>
+    <div class="entry" class.rebuffed={typing.is_rebuffed}>
       <input
         id="word"
         aria-label="Your word"
@@ -50,39 +52,39 @@ view WordForm(demand: Demand) {
         autocapitalize="none"
         spellcheck="false"
         enterkeyhint="go"
-        value={play.typed}
-        on.input={play.retype(value)}
+        value={typing.text}
+        on.input={typing.retype(value)}
       />
       <button class="pay" class.primary={@is_ready}>
         if not @is_ready {
           "Cross"
-        } else if play.price == 0 {
+        } else if typing.price == 0 {
           "Cross for free"
         } else {
-          "Pay {play.price} and cross"
+          "Pay {typing.price} and cross"
         }
       </button>
     </div>
-    <p id="verdict" role="status" class.ready={@is_ready} class.rebuffed={play.is_rebuffed}>
-      {draft.explain(play.game, play.word)}
+    <p id="verdict" role="status" class.ready={@is_ready} class.rebuffed={typing.is_rebuffed}>
+      {draft.explain(play.game, typing.word)}
     </p>
   </form>
 }
 
 view Letter(letter: u8) {
-  <span class="letter" class.used={play.word.has(letter)}>{draft.capital(letter)}</span>
+  <span class="letter" class.used={typing.word.has(letter)}>{draft.capital(letter)}</span>
 }
 
 view Bill() {
-  live left = play.game.purse - play.price
+  live left = play.game.purse - typing.price
 
   <section class="bill" aria-label="The bill">
     <h2 class="eyebrow">"The bill"</h2>
-    if play.charges.is_empty() {
+    if typing.charges.is_empty() {
       <p class="nothing">
         if play.game.posted.is_empty() {
           "The first crossing is free."
-        } else if play.verdict is :blank | :not_letters | :too_long {
+        } else if typing.verdict is :blank | :not_letters | :too_long {
           "Each charge appears here as you type."
         } else {
           "No toll touches this one."
@@ -90,11 +92,11 @@ view Bill() {
       </p>
     } else {
       <ul>
-        for charge in play.charges { <BillLine charge={charge} word={play.word}/> }
+        for charge in typing.charges { <BillLine charge={charge} word={typing.word}/> }
       </ul>
     }
     <dl>
-      <div class="total"><dt>"Total"</dt><dd><Coins count={play.price}/></dd></div>
+      <div class="total"><dt>"Total"</dt><dd><Coins count={typing.price}/></dd></div>
       <div class="left" class.short={@left < 0}>
         <dt>
           if @left < 0 { "Short by" } else { "Leaves you" }

@@ -3,6 +3,7 @@ import browser
 import widgets/toasts
 import ./bargain
 import ./bridge { crossing_count }
+import ./clerk
 import ./coin { Coins }
 import ./journey { Ending }
 import ./play
@@ -25,8 +26,8 @@ pub view Finale(ending: Ending, on.play_again, on.open_book) {
         :turned_back => "Turned back at crossing {@made + 1}"
       }
     </h2>
-    if play.is_new_best { <p class="badge mark">"New best"</p> }
-    if play.is_practice { <p class="badge mark">"Practice"</p> }
+    if clerk.is_new_best { <p class="badge mark">"New best"</p> }
+    if clerk.is_practice { <p class="badge mark">"Practice"</p> }
     if bargain.at_crossing(play.game, @made) is some(best) {
       <p class="way-out">
         "The cheapest word there was " <strong>{best.word.upper_ascii()}</strong>
@@ -82,7 +83,9 @@ view Standing(magpies_price: Int) {
     <div><dt class="eyebrow">"Hints used"</dt><dd>"{play.current.hinted_crossings.size}"</dd></div>
     <div><dt class="eyebrow">"Magpie’s price"</dt><dd><Coins count={magpies_price}/></dd></div>
     if shelf.status == :ready {
-      <div><dt class="eyebrow">"Streak"</dt><dd>"{streak.current(play.book, today.date)}"</dd></div>
+      <div>
+        <dt class="eyebrow">"Streak"</dt><dd>"{streak.current(clerk.book, today.date)}"</dd>
+      </div>
     }
   </dl>
 }
@@ -92,7 +95,7 @@ action copy_result(magpies_price: Int) {
 
   hints = play.current.hinted_crossings.size
   address = "{window.origin}{Window.address()}"
-  attempt = summary.Attempt.of(play.is_practice, shelf.status == :ready)
+  attempt = summary.Attempt.of(clerk.is_practice, shelf.status == :ready)
   boast = summary.boast(play.game, attempt, hints, magpies_price, address)
   if await Clipboard.write(boast) {
     toasts.show("Copied. Send it to a friend.", kind: :success)

@@ -1,7 +1,9 @@
 // The magpie knows the cheapest word, and will say so a few times in a game.
 import icons { Icon }
 import ./bargain
+import ./moves
 import ./play
+import ./typing
 
 pub view Magpie() {
   live hints_left = play.current.hints_left()
@@ -12,8 +14,8 @@ pub view Magpie() {
   }
 
   fn try_hint() {
-    if @hint is some(best) { play.retype(best.word) }
-    play.focus_word()
+    if @hint is some(best) { typing.retype(best.word) }
+    typing.focus()
   }
 
   <p class="magpie">
@@ -27,7 +29,7 @@ pub view Magpie() {
         class="ghost small"
         disabled={@hints_left == 0}
         on.click={
-          play.ask_magpie()
+          moves.ask_magpie()
           try_hint()
         }
       >

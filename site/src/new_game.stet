@@ -1,8 +1,10 @@
 // The dialog in which the player picks a goat and a bridge.
 import widgets/dialog
 import ./bridge
+import ./clerk
 import ./coin { Coins }
 import ./goat { Goat }
+import ./moves
 import ./play
 import ./scene/goat_figure { GoatFigure }
 import ./shelf
@@ -15,7 +17,7 @@ pub view NewGame(on.close) {
   var number: bridge.Number? = suggested_bridge()
   var was_refused = false
   live is_misnumbered = @was_refused and @number is none
-  live is_practice = @number is some(chosen) and play.would_be_practice(chosen)
+  live is_practice = @number is some(chosen) and clerk.would_be_practice(chosen)
 
   task look_in_book {
     restart on @number
@@ -30,10 +32,10 @@ pub view NewGame(on.close) {
     if play.is_under_way() {
       var detail = "Setting out ends the game that you’re in the middle of."
       if @is_practice { detail += " {practice_warning}" }
-      if not await play.agrees_to_end("Start again?", detail) { return }
+      if not await moves.agrees_to_end("Start again?", detail) { return }
     }
 
-    play.start(chosen, @goat)
+    moves.start(chosen, @goat)
     await on.close()
   }
 

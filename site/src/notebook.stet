@@ -2,15 +2,16 @@
 import ./coin { Coins }
 import ./play
 import ./troll
+import ./typing
 
 const lines_shown = 3
 
 pub view Notebook() {
   // A word that's ready to play is counted, so the top line is just what it would bring on.
-  live is_forecast = play.verdict == :ready
+  live is_forecast = typing.verdict == :ready
   live has_words = @is_forecast or not play.game.words.is_empty()
   live prospects = if @is_forecast {
-    play.game.forecast(play.word)
+    play.game.forecast(typing.word)
   } else {
     troll.prospects(play.game.posted, play.game.words)
   }
@@ -18,7 +19,7 @@ pub view Notebook() {
   <section class="notebook" aria-label="The troll’s notebook">
     <header>
       <h2 class="eyebrow">
-        if @is_forecast { "After {play.word}, he’ll post" } else { "The troll is eyeing" }
+        if @is_forecast { "After {typing.word}, he’ll post" } else { "The troll is eyeing" }
       </h2>
       if @has_words { <span>"would have earned"</span> }
     </header>

@@ -1,7 +1,7 @@
 // All that a move saves, and when a game is entered in the toll book.
 //
-// The book is stored apart from the game, and a moment later. So the move that ends a game saves
-// its entry here, in the same write, and the entry waits here until the book is known to have it.
+// The book is stored apart from the game, and a moment later, so an entry waits here until the book
+// is known to have it. The top of clerk.stet has its whole way to the disk.
 import format
 import json { Json }
 import time

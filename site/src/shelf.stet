@@ -1,4 +1,5 @@
-// Where the browser keeps the toll book, with a record for each entry.
+// Where the browser keeps the toll book, with a record for each entry. The top of clerk.stet says
+// how an entry gets here.
 //
 // `storage.records` hears of another tab's entries by way of local storage, so it misses them when
 // that's full or turned off, and its `set` would then write over them. So it only reads the book

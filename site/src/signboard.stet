@@ -1,6 +1,7 @@
 // The posted tolls, a plank for each. A plank lights up when the word being typed has to pay it.
 import ./coin { Coins }
 import ./play
+import ./typing
 
 pub view Signboard() {
   live posted = play.game.posted
@@ -12,7 +13,7 @@ pub view Signboard() {
       for at, toll in @posted key toll {
         <li
           class.newest={at == @posted.size - 1}
-          class.charged={play.charges.any(charge => charge.toll == toll)}
+          class.charged={typing.charges.any(charge => charge.toll == toll)}
         >
           <div>
             <span class="title">{toll.title}</span> <span class="wording">{toll.wording}</span>

@@ -3,11 +3,11 @@ import fields
 import extra/data_table { column }
 import widgets/dialog
 import ./book_warning { BookWarning }
+import ./clerk
 import ./coin { Coins }
 import ./entry { Entry }
 import ./goat { Goat }
 import ./ledger { Ledger }
-import ./play
 import ./shelf
 import ./streak
 import ./today
@@ -31,7 +31,7 @@ pub view TollBook(on.close) {
   live lines = if shelf.status == :loading {
     none
   } else {
-    some(play.book.entries.reversed().map(line))
+    some(clerk.book.entries.reversed().map(line))
   }
 
   live columns = [
@@ -81,7 +81,7 @@ pub view TollBook(on.close) {
             }
           >
             view cell(row, field) {
-              <Cell row={row} field={field} on.choose={@chosen = play.book.entry(row.id)}/>
+              <Cell row={row} field={field} on.choose={@chosen = clerk.book.entry(row.id)}/>
             }
           </data_table.Table>
           if @table.page_count > 1 { <data_table.Footer table={@table}/> }
@@ -129,8 +129,8 @@ view Streaks() {
   <section class="streaks">
     <h3 class="eyebrow">"Days won in a row"</h3>
     <dl>
-      <div><dt>"Streak"</dt><dd>"{streak.current(play.book, today.date)}"</dd></div>
-      <div><dt>"Longest"</dt><dd>"{streak.longest(play.book, today.date)}"</dd></div>
+      <div><dt>"Streak"</dt><dd>"{streak.current(clerk.book, today.date)}"</dd></div>
+      <div><dt>"Longest"</dt><dd>"{streak.longest(clerk.book, today.date)}"</dd></div>
     </dl>
   </section>
 }
@@ -142,7 +142,7 @@ view Bests() {
       for goat in Goat.all {
         <div>
           <dt>{goat.title}</dt>
-          if play.book.best(goat) is some(best) {
+          if clerk.book.best(goat) is some(best) {
             <dd><Coins count={best.paid}/></dd>
             <dd><small>"Bridge {best.number}"</small></dd>
             <dd><small>{best.hints.with_noun("hint", "hints")}</small></dd>

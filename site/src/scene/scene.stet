@@ -1,7 +1,9 @@
 // The picture at the top of the page. The day passes as the goat goes back and forth.
 import ../bridge { crossing_count }
+import ../moves
 import ../play
 import ../remarks
+import ../typing
 import ./goat_figure { GoatFigure }
 import ./landscape { Banks, Bridge, Hills, Ripples, Sky }
 import ./takings { Hoard, Payment, Signpost }
@@ -11,9 +13,9 @@ import ./troll_figure { Mood, TrollFigure }
 live mood: Mood = match play.ending {
   some(:across) => :sulking
   some(_) => :gloating
-  none if play.verdict is :refused(:too_dear) => :gloating
-  none if play.verdict is not :ready => :watching
-  none => if play.price > 0 { :gloating } else { :sulking }
+  none if typing.verdict is :refused(:too_dear) => :gloating
+  none if typing.verdict is not :ready => :watching
+  none => if typing.price > 0 { :gloating } else { :sulking }
 }
 
 pub view Scene() {
@@ -34,7 +36,7 @@ pub view Scene() {
         <TrollFigure
           mood={@mood}
           looks_east={@is_east}
-          swings={if play.has_just_crossed { @made } else { 0 }}
+          swings={if moves.has_just_crossed { @made } else { 0 }}
         />
       </g>
       <Hoard coins={play.game.goat.coins - play.game.purse}/>
@@ -45,7 +47,7 @@ pub view Scene() {
       </g>
       <Signpost planks={play.game.posted.size} has_magpie={play.current.hints_left() > 0}/>
       <Traveler key={@made} is_east={@is_east}/>
-      if play.has_just_crossed and play.game.paid.last() is some(coins) {
+      if moves.has_just_crossed and play.game.paid.last() is some(coins) {
         <Payment key={@made} coins={coins} is_from_east={not @is_east}/>
       }
     </svg>
@@ -56,9 +58,9 @@ pub view Scene() {
 view Traveler(is_east: Bool) {
   live fullness = F64(play.game.purse) / F64(play.game.goat.coins)
 
-  <g class="traveler" class.east={is_east} class.crossing={play.has_just_crossed}>
+  <g class="traveler" class.east={is_east} class.crossing={moves.has_just_crossed}>
     <g class="facing" class.victorious={play.ending == :across}>
-      <GoatFigure goat={play.game.goat} fullness={@fullness} is_trotting={play.has_just_crossed}/>
+      <GoatFigure goat={play.game.goat} fullness={@fullness} is_trotting={moves.has_just_crossed}/>
     </g>
   </g>
 }
