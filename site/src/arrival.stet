@@ -2,6 +2,7 @@
 import router
 import widgets/toasts
 import ./bridge
+import ./clerk
 import ./goat { Goat }
 import ./link
 import ./moves
@@ -27,7 +28,7 @@ pub fn set_out(number: bridge.Number, goat: Goat?) {
   // The game that's replaced has to be entered after those in the book.
   await until shelf.status != :loading
   if play.ending is not none and play.game.number == number { return }
-  if play.is_under_way() or play.is_save_unplayable {
+  if play.may_be_under_way() {
     if not await moves.agrees_to_end("Set out on bridge {number}?", warning(number)) { return }
   }
 
@@ -40,10 +41,12 @@ pub fn set_out(number: bridge.Number, goat: Goat?) {
   typing.focus()
 }
 
+// This says only what a yes would lose. So unlike New game, it speaks of practice only when ending
+// this game is the cause, and not for another bridge that's in the book already.
 fn warning(number: bridge.Number) -> Text {
   if play.is_save_unplayable {
     "That erases your saved game, which this version of the page can’t play."
-  } else if play.game.number == number {
+  } else if clerk.would_be_a_restart(number) {
     "That ends the game that you’re in the middle of, on this same bridge. The new one would be practice."
   } else {
     "That ends the game that you’re in the middle of, on bridge {play.game.number}."

@@ -14,6 +14,7 @@ import ./bridge
 import ./play
 import ./progress { Occasion, Progress }
 import ./shelf
+import ./summary { Attempt }
 import ./today
 
 live waiting = play.saved.waiting
@@ -63,8 +64,27 @@ pub live is_practice = @own_entry?.is_practice else @book.has_bridge(play.game.n
 pub live is_new_best =
   shelf.status == :ready and @own_entry is some(it) and @book.best(it.goat) == it
 
-// Whether a new game on this bridge would be practice. Starting one enters the game that's showing,
-// if it has a crossing.
+// Without the book, an earlier game on the bridge can't be ruled out.
+pub live attempt: Attempt = if @is_practice {
+  :practice
+} else if shelf.status == :ready {
+  :first_try
+} else {
+  :unknown
+}
+
+// Whether to tell the player that a bridge's first try is still to come. That waits for the book to
+// load, so as not to be taken back, but doesn't wait for a book that can't be read.
+pub fn is_untried(number: bridge.Number) -> Bool {
+  shelf.status != :loading and not @book.has_bridge(number)
+}
+
+// Whether a new game on this bridge would be practice.
 pub fn would_be_practice(number: bridge.Number) -> Bool {
-  @book.has_bridge(number) or (number == play.game.number and not play.game.words.is_empty())
+  @book.has_bridge(number) or would_be_a_restart(number)
+}
+
+// Whether starting a game on this bridge would first enter the one that's showing there.
+pub fn would_be_a_restart(number: bridge.Number) -> Bool {
+  number == play.game.number and not play.game.words.is_empty()
 }

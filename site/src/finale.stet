@@ -95,8 +95,7 @@ action copy_result(magpies_price: Int) {
 
   hints = play.current.hinted_crossings.size
   address = "{window.origin}{Window.address()}"
-  attempt = summary.Attempt.of(clerk.is_practice, shelf.status == :ready)
-  boast = summary.boast(play.game, attempt, hints, magpies_price, address)
+  boast = summary.boast(play.game, clerk.attempt, hints, magpies_price, address)
   if await Clipboard.write(boast) {
     toasts.show("Copied. Send it to a friend.", kind: :success)
   } else {

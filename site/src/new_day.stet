@@ -2,15 +2,15 @@
 import ./clerk
 import ./moves
 import ./play
-import ./shelf
 import ./today
 import ./typing
 
 pub view NewDay() {
-  live is_free = not (play.is_under_way() or play.is_save_unplayable)
-  live is_untried = shelf.status != :loading and not clerk.book.has_bridge(today.number)
+  live is_offered = not play.may_be_under_way()
+    and clerk.is_untried(today.number)
+    and play.game.number != today.number
 
-  if @is_free and @is_untried and play.game.number != today.number {
+  if @is_offered {
     <div class="new-day" class.pinned={play.ending is not none}>
       <p>"Bridge {today.number} is open."</p>
       <button class="primary" on.click={set_out()}>"Start today’s bridge"</button>

@@ -53,11 +53,6 @@ pub table Attempt | opening: Str {
   unknown         | ""
 }
 
-// Without the book, an earlier game on the bridge can't be ruled out.
-pub fn Attempt.of(is_known_practice: Bool, is_book_read: Bool) -> Attempt {
-  if is_known_practice { :practice } else if is_book_read { :first_try } else { :unknown }
-}
-
 // A result to send to a friend, which gives away none of the words.
 pub fn boast(game: Game, attempt: Attempt, hints: Int, magpies_price: Int, address: Str) -> Text {
   claim result.ends_with("\n{link.write(address, game.number, game.goat)}")
