@@ -9,11 +9,10 @@ pub view EarlyTry() {
   live number = play.game.number
   live can_still_wait = play.game.words.is_empty() and clerk.is_untried(@number)
 
-  if @can_still_wait and streak.day_at_risk(@number, today.date) is some(day) {
-    eve = day.plus_days(-1) else panic("it's after today")
+  if @can_still_wait and streak.day_at_risk(@number, today.date) is some(risk) {
     <p id="early-try" class="caution">
-      "Bridge {@number} is the daily bridge for " <span>"{day}"</span>
-      ". If your first try ends before " <span>"{eve}"</span> ", you lose that day."
+      "Bridge {@number} is the daily bridge for " <span>"{risk.day}"</span>
+      ". If your first try ends before " <span>"{risk.winnable_from}"</span> ", you lose that day."
     </p>
   }
 }

@@ -4,6 +4,16 @@ import ./book { Book }
 import ./bridge
 import ./entry { Entry }
 
+// A first try wins its bridge's day from this many days before it to this many after. The claims
+// write the number out, so that they don't follow a slip in it.
+const days_of_grace = 1
+
+// How far ahead an early try is warned of.
+const days_of_warning = 365
+
+// A bridge's day, and the first day on which a first try can win it.
+pub data DayAtRisk { day: time.Date, winnable_from: time.Date }
+
 spec fn is_won(book: Book, day: Int) -> Bool {
   any entry in book.entries {
     not entry.is_practice
@@ -58,17 +68,25 @@ pub fn longest(book: Book, today: time.Date) -> Int {
 }
 
 // The bridge's day, if that's within a year but too far off for a game that ends today to win it.
-pub fn day_at_risk(number: bridge.Number, today: time.Date) -> time.Date? {
-  claim if result is some(day) {
-    bridge.of_the_day(day) == number and 2 <= day.day_number() - today.day_number() <= 365
+pub fn day_at_risk(number: bridge.Number, today: time.Date) -> DayAtRisk? {
+  claim if result is some(risk) {
+    bridge.of_the_day(risk.day) == number
+      and 2 <= risk.day.day_number() - today.day_number() <= 365
+      and risk.winnable_from.day_number() == risk.day.day_number() - 1
   }
 
   claim every ahead in 2..=365 {
-    if today.plus_days(ahead) is some(day) and bridge.of_the_day(day) == number { result == day }
+    if today.plus_days(ahead) is some(day) and bridge.of_the_day(day) == number {
+      result?.day == day
+    }
   }
 
   days = bridge.days_until(number, today)
-  if 2 <= days <= 365 { today.plus_days(days) } else { none }
+  if days <= days_of_grace or days > days_of_warning { return none }
+  DayAtRisk {
+    day: try today.plus_days(days),
+    winnable_from: try today.plus_days(days - days_of_grace),
+  }
 }
 
 pub proof fn practice_wins_no_day(before: Book, after: Book, practice: Entry, day: Int) {
@@ -83,7 +101,7 @@ fn won_days(book: Book) -> Set<Int> {
   for entry in book.entries {
     if not entry.counts() { continue }
     played = Int(entry.day.day_number())
-    for day in played - 1..=played + 1 {
+    for day in played - days_of_grace..=played + days_of_grace {
       if bridge.of_day_number(day) == entry.number { won.add(day) }
     }
   }
