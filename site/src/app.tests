@@ -31,6 +31,38 @@ test "a crossing brings new letters and a new toll" {
   expect tab.value("Your word") == "" and tab.is_focused("Your word")
 }
 
+test "the README's example runs as shown" {
+  tab = open_tab("/?bridge=9&goat=little")
+  for (letters, word, lines, purse, title, terms) in [
+    ("E | R", "TERROR", "", 100, "Growl Rate", "2 coins for each R"),
+    ("S | T", "STREET", "Growl Rate | 2", 98, "Echo Tax", "4 coins for each double letter"),
+    (
+      "I | N",
+      "GRINNING",
+      "Growl Rate | 2 | Echo Tax | 4",
+      92,
+      "Clatter Charge",
+      "3 coins if a word starts with two consonants",
+    ),
+    (
+      "L | S",
+      "SPELLS",
+      "Echo Tax | 4 | Clatter Charge | 3",
+      85,
+      "Round Trip Fare",
+      "5 coins if a word starts and ends with the same letter",
+    ),
+  ] {
+    expect text_of(tab, ".letter") == letters
+    tab.type("Your word", word)
+    expect text_of(tab, ".bill li :is(.title, .coins)") == lines
+    tab.press("enter")
+    expect text_of(tab, ".purse dd") == "{purse}"
+    expect text_of(tab, ".signboard .newest .title") == title
+    expect text_of(tab, ".speech strong") == "New toll: {terms}."
+  }
+}
+
 // The rules are proved, but no claim says what a view draws. So this plays a Game beside the page,
 // and reads back every list and figure at every crossing.
 test "the page shows what the rules say, all through a game" {
